@@ -1,0 +1,26 @@
+// The reasons for refusing a request.
+
+// Each `bad_` case names an input that's outside the range in its field's comment, or is NaN.
+pub type Problem =
+  | bad_epoch
+  | bad_inclination
+  | bad_orbit_angle
+  | bad_eccentricity
+  | bad_mean_motion
+  | bad_decay
+  | orbit_too_low
+
+Problem is Shown {
+  fn text(self) -> Text { explain(self) }
+}
+
+// Says what's wrong, in words for the operator. The text lasts forever, and isn't freed.
+pub table explain(problem: Problem) -> Str {
+  :bad_epoch        => "the epoch must be in the years 1970 to 9999"
+  :bad_inclination  => "the inclination must be from 0 to 180 degrees"
+  :bad_orbit_angle  => "the node, perigee and mean anomaly must be from -360 to 360 degrees"
+  :bad_eccentricity => "the eccentricity must be at least 0 and less than 1"
+  :bad_mean_motion  => "the mean motion must be from 0.5 to 20 revolutions a day"
+  :bad_decay        => "the decay must be from -1 to 1 revolutions a day squared"
+  :orbit_too_low    => "the orbit dips below 150 km, where the model doesn't hold"
+}

@@ -1,0 +1,57 @@
+// Made-up satellites for the tests.
+
+import random
+import ./orbit { Elements }
+
+// 2027-01-01 at 00:00 UTC.
+pub const epoch = 1_798_761_600_000
+pub const minute = 60_000
+pub const hour = 60 * minute
+pub const day = 24 * hour
+
+// A nearly circular orbit, 570 km up.
+pub const low = Elements {
+  epoch,
+  inclination: 65.0,
+  ascending_node: 40.0,
+  eccentricity: 0.001,
+  argument_of_perigee: 90.0,
+  mean_anomaly: 0.0,
+  mean_motion: 15.0,
+  decay: 0.0,
+}
+
+// A twelve-hour ellipse that lingers over the north.
+pub const elliptical = Elements {
+  ..low,
+  inclination: 63.4,
+  eccentricity: 0.72,
+  argument_of_perigee: 270.0,
+  mean_motion: 2.006,
+}
+
+// This hangs over the equator, at about 30 degrees east.
+pub const geostationary = Elements {
+  ..low,
+  inclination: 0.0,
+  eccentricity: 0.0,
+  mean_motion: 1.0027,  // With the bulge's effect, this is one turn in a sidereal day.
+}
+
+pub fn between(edit rng: random.Rng, from: F64, to: F64) -> F64 { from + (to - from) * rng.float() }
+
+// Returns an orbit of any shape that's accepted. Half of them are low.
+pub fn any_elements(edit rng: random.Rng) -> Elements {
+  mean_motion = between(edit rng, if rng.below(2) == 0 { 0.5 } else { 12.0 }, 16.4)
+  semi_major_axis = 42_241.0 / mean_motion.pow(2.0 / 3.0)
+  Elements {
+    epoch,
+    inclination: between(edit rng, 0.0, 180.0),
+    ascending_node: between(edit rng, -360.0, 360.0),
+    eccentricity: between(edit rng, 0.0, 1.0 - 6530.0 / semi_major_axis),
+    argument_of_perigee: between(edit rng, -360.0, 360.0),
+    mean_anomaly: between(edit rng, -360.0, 360.0),
+    mean_motion,
+    decay: between(edit rng, -0.001, 0.001),
+  }
+}
