@@ -9,6 +9,10 @@ pub type Problem =
   | bad_mean_motion
   | bad_decay
   | orbit_too_low
+  | bad_latitude
+  | bad_longitude
+  | bad_altitude
+  | bad_horizon
 
 Problem is Shown {
   fn text(self) -> Text { explain(self) }
@@ -23,4 +27,8 @@ pub table explain(problem: Problem) -> Str {
   :bad_mean_motion  => "the mean motion must be from 0.5 to 20 revolutions a day"
   :bad_decay        => "the decay must be from -1 to 1 revolutions a day squared"
   :orbit_too_low    => "the orbit dips below 150 km, where the model doesn't hold"
+  :bad_latitude     => "the latitude must be from -90 to 90 degrees"
+  :bad_longitude    => "the longitude must be from -360 to 360 degrees"
+  :bad_altitude     => "the altitude must be from -500 to 9,000 meters"
+  :bad_horizon      => "the horizon must be from -5 to 90 degrees"
 }

@@ -1,7 +1,8 @@
-// Made-up satellites for the tests.
+// Made-up satellites and stations for the tests.
 
 import random
 import ./orbit { Elements }
+import ./sky { Station }
 
 // 2027-01-01 at 00:00 UTC.
 pub const epoch = 1_798_761_600_000
@@ -38,6 +39,8 @@ pub const geostationary = Elements {
   mean_motion: 1.0027,  // With the bulge's effect, this is one turn in a sidereal day.
 }
 
+pub const home = Station { latitude: 48.0, longitude: 11.0, altitude: 500.0, horizon: 0.0 }
+
 pub fn between(edit rng: random.Rng, from: F64, to: F64) -> F64 { from + (to - from) * rng.float() }
 
 // Returns an orbit of any shape that's accepted. Half of them are low.
@@ -53,5 +56,14 @@ pub fn any_elements(edit rng: random.Rng) -> Elements {
     mean_anomaly: between(edit rng, -360.0, 360.0),
     mean_motion,
     decay: between(edit rng, -0.001, 0.001),
+  }
+}
+
+pub fn any_station(edit rng: random.Rng) -> Station {
+  Station {
+    latitude: between(edit rng, -90.0, 90.0),
+    longitude: between(edit rng, -360.0, 360.0),
+    altitude: between(edit rng, -500.0, 9000.0),
+    horizon: between(edit rng, -5.0, if rng.below(4) == 0 { 90.0 } else { 10.0 }),
   }
 }

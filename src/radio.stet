@@ -1,0 +1,26 @@
+// Corrects a frequency for the Doppler shift.
+
+// A frequency in hertz. Radio ends at 3 THz.
+pub type Frequency = Int where 1 <= it <= 3_000_000_000_000
+
+// What to add to the nominal frequency, in hertz.
+pub data Correction {
+  // Listen this far from it, to hear a satellite that sends on it.
+  receive: Int,
+  // Send this far from it, so that the satellite hears it.
+  transmit: Int,
+}
+
+const light_speed = 299_792.458
+
+// `range_rate` is in kilometers a second, and is positive while the satellite moves away.
+pub fn correction(frequency: Frequency, range_rate: F64) -> Correction {
+  Correction {
+    receive: whole_hertz(-F64(frequency) * range_rate / light_speed),
+    transmit: whole_hertz(F64(frequency) * range_rate / (light_speed - range_rate)),
+  }
+}
+
+fn whole_hertz(shift: F64) -> Int {
+  shift.round().to_int() else panic("a satellite is far slower than light")
+}
