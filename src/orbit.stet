@@ -158,6 +158,26 @@ pub fn Orbit.state_at(self, time: UnixMs) -> State {
   State { position, velocity: along_ellipse + spin.cross(position) }
 }
 
+// Bounds on a satellite's motion, on the same axes as a State, for as long as it's trusted.
+pub data Extremes { least_radius: F64, top_speed: F64, top_acceleration: F64 }
+
+// Motion along the ellipse is at its most violent at the perigee, and the effect of the axes'
+// turning is greatest at the apogee. Adding the two is safe, though they never happen together.
+pub fn Orbit.extremes(self) -> Extremes {
+  motion = @mean_anomaly.rate + 2.0 * @decay.abs() * F64(@trusted.end - @epoch) / 1000.0
+  spin = @node_longitude.rate.abs() + @perigee.rate.abs()
+  apogee = @semi_major_axis * (1.0 + @eccentricity)
+  distance_per_radian = @semi_major_axis * ((1.0 + @eccentricity) / (1.0 - @eccentricity)).sqrt()
+  speed = distance_per_radian * motion
+  gravity = @semi_major_axis * (motion / (1.0 - @eccentricity)).powi(2)
+  drag = distance_per_radian * 2.0 * @decay.abs()
+  Extremes {
+    least_radius: @semi_major_axis * (1.0 - @eccentricity),
+    top_speed: speed + spin * apogee,
+    top_acceleration: gravity + drag + 2.0 * spin * speed + spin * spin * apogee,
+  }
+}
+
 // Solves Kepler's equation by Newton's method, which converges from pi for every ellipse.
 fn eccentric_anomaly(mean_anomaly: F64, eccentricity: F64) -> F64 {
   mean = mean_anomaly.floor_mod(tau)

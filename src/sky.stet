@@ -34,6 +34,8 @@ pub type Sky {
   north: Vec3<F64>,
   up: Vec3<F64>,
   horizon_sine: F64,
+  // No less than the size of the clearance's second derivative, in kilometers a second squared.
+  sharpest_bend: F64,
 }
 
 // The WGS 84 ellipsoid, which maps and GPS use.
@@ -55,8 +57,16 @@ pub fn Sky.new(orbit: Orbit, station: Station) -> Sky fails Problem {
   squash = flattening * (2.0 - flattening)
   to_axis = equator_radius / (1.0 - squash * up.z * up.z).sqrt()
   place = up * (to_axis + station.altitude / 1000.0) - vec3(0.0, 0.0, to_axis * squash * up.z)
+
+  // The height above the level bends by at most the acceleration. The range bends by at most that,
+  // plus the speed squared over the range.
   horizon_sine = station.horizon.to_radians().sin()
-  Sky { orbit, place, east, north: up.cross(east), up, horizon_sine }
+  extremes = orbit.extremes()
+  least_range = extremes.least_radius - place.length()
+  range_bend = extremes.top_acceleration + extremes.top_speed.powi(2) / least_range
+  sharpest_bend = extremes.top_acceleration + horizon_sine.abs() * range_bend
+
+  Sky { orbit, place, east, north: up.cross(east), up, horizon_sine, sharpest_bend }
 }
 
 pub fn Sky.look(self, time: UnixMs) -> Look {
@@ -70,4 +80,23 @@ pub fn Sky.look(self, time: UnixMs) -> Look {
     range,
     range_rate: line.dot(state.velocity) / range,
   }
+}
+
+// Returns a height in kilometers that's positive exactly when the satellite is above the horizon.
+// Unlike the elevation, it's smooth even overhead, so there's a simple bound on how it can bend.
+pub fn Sky.clearance(self, time: UnixMs) -> F64 {
+  line = @orbit.state_at(time).position - @place
+  line.dot(@up) - line.length() * @horizon_sine
+}
+
+// In kilometers. This is well above what rounding does to a clearance.
+const rounding_error = 1e-7
+
+// Returns whether the satellite has to stay on one side of the horizon between two times, given its
+// clearance at each. A curve strays from its chord by at most its bend times the time squared,
+// over 8.
+pub fn Sky.rules_out_crossing(self, from: UnixMs, before: F64, to: UnixMs, after: F64) -> Bool {
+  seconds = F64(to - from) / 1000.0
+  stray = @sharpest_bend * seconds * seconds / 8.0 + rounding_error
+  (before > stray and after > stray) or (before < -stray and after < -stray)
 }

@@ -48,6 +48,19 @@ test "the range rate is the rate at which the range changes" (seed: u32) {
   expect sky.look(time).range_rate.is_near(change / 0.02, 1e-5)
 }
 
+test "the clearance never bends more than the search assumes" (seed: u32) {
+  var rng = random.new(seed)
+  elements = any_elements(edit rng)
+  sky = Sky.new(Orbit.new(elements), any_station(edit rng))
+
+  // The bend is sharpest near the perigee, so one turn is sampled closely.
+  period = (F64(day) / elements.mean_motion).to_int() else panic("a period is at most two days")
+  for time in epoch..epoch + period by period / 500 {
+    bend = sky.clearance(time - 1000) - 2.0 * sky.clearance(time) + sky.clearance(time + 1000)
+    expect bend.abs() <= sky.sharpest_bend
+  }
+}
+
 test "a station that makes no sense is refused" {
   orbit = Orbit.new(geostationary)
   bad = each(F64.nan(), -9001.0, 9001.0)

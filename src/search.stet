@@ -1,0 +1,89 @@
+// Finds when a satellite rises and sets, to the millisecond.
+//
+// There's no fixed step for a pass to slip through. The search only steps over a stretch of time
+// when the orbit's physics rules out a crossing there, and otherwise halves the step. The same
+// halving narrows the bracket around a real crossing.
+
+import ./orbit { Span, UnixMs }
+import ./sky { Sky }
+
+pub fn is_up(sky: Sky, time: UnixMs) -> Bool { sky.clearance(time) > 0.0 }
+
+// What the search assumes of the physics: that `rules_out_crossing` is never wrong in this span.
+pub spec fn is_bend_bounded(sky: Sky, span: Span) -> Bool {
+  every from in span.start..span.end + 1 {
+    every to in from..span.end + 1 {
+      if sky.rules_out_crossing(from, sky.clearance(from), to, sky.clearance(to)) {
+        every time in from..to + 1 { is_up(sky, time) == is_up(sky, from) }
+      }
+    }
+  }
+}
+
+const first_step = 60_000
+
+// Returns the last time, up to `until`, at which the satellite hasn't yet crossed the horizon.
+pub fn last_before_crossing(sky: Sky, from: UnixMs, until: UnixMs) -> UnixMs {
+  require from <= until
+  claim from <= result <= until
+  claim result == until or is_up(sky, result + 1) != is_up(sky, from)
+  claim if is_bend_bounded(sky, Span { start: from, end: until }) {
+    every time in from..result + 1 { is_up(sky, time) == is_up(sky, from) }
+  }
+
+  var time = from, clearance = sky.clearance(from), step = first_step
+  while time < until {
+    invariant from <= time <= until and step >= 1
+    invariant identical(clearance, sky.clearance(time)) and is_up(sky, time) == is_up(sky, from)
+    invariant if is_bend_bounded(sky, Span { start: from, end: until }) {
+      every earlier in from..time + 1 { is_up(sky, earlier) == is_up(sky, from) }
+    }
+
+    step = min(step, until - time)
+    next = sky.clearance(time + step)
+    is_same_side = (next > 0.0) == (clearance > 0.0)
+    if is_same_side and (step == 1 or sky.rules_out_crossing(time, clearance, time + step, next)) {
+      time += step
+      clearance = next
+      step *= 2
+    } else if step == 1 {
+      return time
+    } else {
+      step /= 2
+    }
+  }
+
+  until
+}
+
+// Returns each stretch of the span in which the satellite is up, in order.
+pub fn times_up(sky: Sky, span: Span) -> List<Span> {
+  claim every pass in result { span.start <= pass.start <= pass.end <= span.end }
+
+  // No pass is missed, and none is made up.
+  claim if is_bend_bounded(sky, span) {
+    every time in span.start..span.end + 1 {
+      is_up(sky, time) == any pass in result { pass.start <= time <= pass.end }
+    }
+  }
+
+  var found = List<Span>(), start = span.start
+  while start <= span.end {
+    invariant span.start <= start
+    invariant every pass in found {
+      span.start <= pass.start <= pass.end <= span.end and pass.end < start
+    }
+
+    invariant if is_bend_bounded(sky, span) {
+      every time in span.start..start {
+        is_up(sky, time) == any pass in found { pass.start <= time <= pass.end }
+      }
+    }
+
+    end = last_before_crossing(sky, start, span.end)
+    if is_up(sky, start) { found.push(Span { start, end }) }
+    start = end + 1
+  }
+
+  found
+}
