@@ -13,13 +13,15 @@ pub type Problem =
   | bad_longitude
   | bad_altitude
   | bad_horizon
-
-Problem is Shown {
-  fn text(self) -> Text { explain(self) }
-}
+  | bad_frequency
+  | bad_span
+  | elements_too_old
+  | elements_too_new
 
 // Says what's wrong, in words for the operator. The text lasts forever, and isn't freed.
-pub table explain(problem: Problem) -> Str {
+export fn explain(problem: Problem) -> Str { message(problem) }
+
+table message(problem: Problem) -> Str {
   :bad_epoch        => "the epoch must be in the years 1970 to 9999"
   :bad_inclination  => "the inclination must be from 0 to 180 degrees"
   :bad_orbit_angle  => "the node, perigee and mean anomaly must be from -360 to 360 degrees"
@@ -31,4 +33,8 @@ pub table explain(problem: Problem) -> Str {
   :bad_longitude    => "the longitude must be from -360 to 360 degrees"
   :bad_altitude     => "the altitude must be from -500 to 9,000 meters"
   :bad_horizon      => "the horizon must be from -5 to 90 degrees"
+  :bad_frequency    => "the frequency must be from 1 Hz to 3 THz"
+  :bad_span         => "the span ends before it starts"
+  :elements_too_old => "the elements are too old for this span, so get newer ones"
+  :elements_too_new => "the span starts too long before the elements' epoch"
 }

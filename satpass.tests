@@ -1,0 +1,76 @@
+import ./src/samples { day, epoch, geostationary, home, hour, low, minute }
+
+const usual = Request {
+  elements: low,
+  station: home,
+  span: Span { start: epoch + hour, end: epoch + 23 * hour },
+  frequency: 435_000_000,
+}
+
+fn between(start: UnixMs, end: UnixMs) -> Request { Request { ..usual, span: Span { start, end } } }
+
+test "a pass has a point for each second, and is heard high and then low" {
+  passes = plan(usual)
+  expect passes.size >= 5
+  for pass in passes {
+    (first, last) = (pass.points[0], pass.points[pass.points.size - 1])
+    expect not pass.is_rise_cut and not pass.is_set_cut
+    expect first.time == pass.rise and pass.set - 1000 < last.time <= pass.set
+    expect 0.0 < first.satellite.elevation < 0.0001 and 0.0 < last.satellite.elevation < 0.1
+    expect 0 < first.doppler.receive < 11_000 and -11_000 < last.doppler.receive < 0
+    expect pass.points.map(point => point.satellite.elevation).max() == pass.peak_elevation
+    for i in 1..pass.points.size {
+      expect pass.points[i].time == pass.points[i - 1].time + 1000
+      expect pass.points[i].doppler.receive <= pass.points[i - 1].doppler.receive + 1
+    }
+  }
+}
+
+test "a pass that's under way when the span starts is cut, and says so" {
+  whole = plan(usual)[0]
+  [pass] = plan(between(whole.rise + minute, whole.set + minute)) else panic("one pass")
+  expect pass.is_rise_cut and pass.rise == whole.rise + minute and pass.set == whole.set
+}
+
+test "a pass that's under way when the span ends is followed until it sets" {
+  whole = plan(usual)[0]
+  expect plan(between(usual.span.start, each(whole.rise, whole.rise + minute, whole.set)))
+    == [whole]
+  expect plan(between(usual.span.start, whole.rise - 1)).is_empty()
+}
+
+test "a satellite that never sets is followed for just the span" {
+  [pass] = plan(Request { ..between(epoch, epoch + minute), elements: geostationary })
+    else panic("one pass")
+  expect pass.is_rise_cut and pass.is_set_cut and pass.points.size == 61
+}
+
+test "no pass is followed beyond the time that the elements are trusted for" {
+  // Five days after the epoch, this station has the satellite overhead.
+  elements = Elements { ..low, decay: 0.0004 }
+  end = trusted_span(elements).end
+  at = Orbit.new(elements).state_at(end).position
+  latitude = (at.z / at.length()).asin().to_degrees()
+  station = Station { ..home, latitude, longitude: at.y.atan2(at.x).to_degrees() }
+  [pass] = plan(Request { ..between(end - minute, end), elements, station }) else panic("one pass")
+  expect pass.is_set_cut and pass.set == epoch + 5 * day
+}
+
+test "a span has to be within the time that the elements are trusted for" {
+  expect plan(between(epoch + 14 * day - hour, epoch + 14 * day)) succeeds
+  expect plan(between(epoch - 14 * day, epoch - 14 * day + hour)) succeeds
+  expect plan(between(epoch, each(epoch + 14 * day + 1, Int.max_value()))) fails :elements_too_old
+  expect plan(between(each(epoch - 14 * day - 1, Int.min_value()), epoch)) fails :elements_too_new
+
+  dragged = Elements { ..low, decay: 0.01 }
+  expect plan(Request {
+    ..between(epoch, epoch + 2 * day),
+    elements: dragged,
+  }) fails :elements_too_old
+}
+
+test "a request that makes no sense is refused" {
+  expect plan(between(epoch + 1, epoch)) fails :bad_span
+  expect plan(Request { ..usual, frequency: each(0, -1, Int.max_value()) }) fails :bad_frequency
+  expect problem.explain(:bad_span) == "the span ends before it starts"
+}
