@@ -17,24 +17,30 @@ pub type Problem =
   | bad_span
   | elements_too_old
   | elements_too_new
+  | bad_azimuth_stops
+  | bad_elevation_stops
+  | bad_speed
 
 // Says what's wrong, in words for the operator. The text lasts forever, and isn't freed.
 export fn explain(problem: Problem) -> Str { message(problem) }
 
 table message(problem: Problem) -> Str {
-  :bad_epoch        => "the epoch must be in the years 1970 to 9999"
-  :bad_inclination  => "the inclination must be from 0 to 180 degrees"
-  :bad_orbit_angle  => "the node, perigee and mean anomaly must be from -360 to 360 degrees"
-  :bad_eccentricity => "the eccentricity must be at least 0 and less than 1"
-  :bad_mean_motion  => "the mean motion must be from 0.5 to 20 revolutions a day"
-  :bad_decay        => "the decay must be from -1 to 1 revolutions a day squared"
-  :orbit_too_low    => "the orbit dips below 150 km, where the model doesn't hold"
-  :bad_latitude     => "the latitude must be from -90 to 90 degrees"
-  :bad_longitude    => "the longitude must be from -360 to 360 degrees"
-  :bad_altitude     => "the altitude must be from -500 to 9,000 meters"
-  :bad_horizon      => "the horizon must be from -5 to 90 degrees"
-  :bad_frequency    => "the frequency must be from 1 Hz to 3 THz"
-  :bad_span         => "the span ends before it starts"
-  :elements_too_old => "the elements are too old for this span, so get newer ones"
-  :elements_too_new => "the span starts too long before the elements' epoch"
+  :bad_epoch           => "the epoch must be in the years 1970 to 9999"
+  :bad_inclination     => "the inclination must be from 0 to 180 degrees"
+  :bad_orbit_angle     => "the node, perigee and mean anomaly must be from -360 to 360 degrees"
+  :bad_eccentricity    => "the eccentricity must be at least 0 and less than 1"
+  :bad_mean_motion     => "the mean motion must be from 0.5 to 20 revolutions a day"
+  :bad_decay           => "the decay must be from -1 to 1 revolutions a day squared"
+  :orbit_too_low       => "the orbit dips below 150 km, where the model doesn't hold"
+  :bad_latitude        => "the latitude must be from -90 to 90 degrees"
+  :bad_longitude       => "the longitude must be from -360 to 360 degrees"
+  :bad_altitude        => "the altitude must be from -500 to 9,000 meters"
+  :bad_horizon         => "the horizon must be from -5 to 90 degrees"
+  :bad_frequency       => "the frequency must be from 1 Hz to 3 THz"
+  :bad_span            => "the span ends before it starts"
+  :elements_too_old    => "the elements are too old for this span, so get newer ones"
+  :elements_too_new    => "the span starts too long before the elements' epoch"
+  :bad_azimuth_stops   => "the azimuth stops must be in order, and from -720 to 720 degrees"
+  :bad_elevation_stops => "the elevation stops must be in order, and from -90 to 270 degrees"
+  :bad_speed           => "each speed must be from 0.001 to 360 degrees a second"
 }
