@@ -1,8 +1,10 @@
 // Made-up satellites and stations for the tests.
 
 import random
+import vectors { Vec3, vec3 }
+import ./area { Position }
 import ./orbit { Elements }
-import ./sky { Station }
+import ./sky { Look, Station }
 
 // 2027-01-01 at 00:00 UTC.
 pub const epoch = 1_798_761_600_000
@@ -66,4 +68,20 @@ pub fn any_station(edit rng: random.Rng) -> Station {
     altitude: between(edit rng, -500.0, 9000.0),
     horizon: between(edit rng, -5.0, if rng.below(4) == 0 { 90.0 } else { 10.0 }),
   }
+}
+
+pub fn look_at(azimuth: F64, elevation: F64) -> Look {
+  Look { azimuth: azimuth.floor_mod(360.0), elevation, range: 1000.0, range_rate: 0.0 }
+}
+
+fn direction(azimuth: F64, elevation: F64) -> Vec3<F64> {
+  (bearing, rise) = (azimuth.to_radians(), elevation.to_radians())
+  vec3(bearing.sin() * rise.cos(), bearing.cos() * rise.cos(), rise.sin())
+}
+
+// The true angle between the antenna and the satellite, found with none of the planner's code.
+pub fn degrees_off(antenna: Position, satellite: Look) -> F64 {
+  boom = direction(F64(antenna.azimuth) / 1000.0, F64(antenna.elevation) / 1000.0)
+  line = direction(satellite.azimuth, satellite.elevation)
+  boom.cross(line).length().atan2(boom.dot(line)).to_degrees()
 }

@@ -1,0 +1,127 @@
+// Which antenna positions point at a satellite.
+//
+// Several do. The antenna can be a whole turn further round, or half a turn round and flipped. Each
+// of these ways is a *lane*: lane n adds n half turns to the azimuth, and the odd lanes are
+// flipped. A pass's azimuths are unwrapped, so a lane never jumps at north. So an antenna that
+// stays in one lane only turns as the satellite does, and to swing around is to move over by two
+// lanes.
+
+import ./area { Area, Millidegrees, Position, Range, full_turn, half_turn }
+import ./rotator { Goal, Rotator }
+import ./sky { Look }
+
+// How far from the satellite the antenna may point, and still be on it.
+pub type Tolerance = Millidegrees where 10 <= it <= 90_000
+
+pub type Lane = Int
+
+// Where the satellite is at one second, and how far each motor may be from that.
+pub data Aim {
+  azimuth: Millidegrees,
+  elevation: Millidegrees,
+  azimuth_leeway: Millidegrees,
+  elevation_leeway: Millidegrees,
+}
+
+// Returns an aim for each look, with the azimuths unwrapped.
+pub fn aims_along(looks: [Look], tolerance: Tolerance) -> List<Aim> {
+  claim result.size == looks.size
+
+  // Both motors may be off at once, so each gets about 1 over the square root of 2 of the
+  // tolerance.
+  elevation_leeway = tolerance * 7 / 10
+  var aims = List<Aim>()
+  for look in looks {
+    bearing = to_millidegrees(look.azimuth)
+    previous = aims.last()?.azimuth else bearing
+    aims.push(Aim {
+      azimuth: previous + shortest_turn(previous, bearing),
+      elevation: to_millidegrees(look.elevation),
+      azimuth_leeway: azimuth_leeway(look.elevation, elevation_leeway, tolerance),
+      elevation_leeway,
+    })
+  }
+
+  aims
+}
+
+// Returns the widest azimuth error that keeps the antenna within the tolerance, by the haversine
+// formula. It grows toward the zenith, where every azimuth points at much the same place.
+fn azimuth_leeway(
+  elevation: F64,
+  elevation_leeway: Millidegrees,
+  tolerance: Tolerance,
+) -> Millidegrees {
+  // Rounding the aim uses up to a millidegree of the tolerance.
+  spare = haversine(to_radians(tolerance - 1)) - haversine(to_radians(elevation_leeway))
+  satellite = elevation.abs().to_radians()
+  flattest_antenna = max(satellite - to_radians(elevation_leeway), 0.0)
+  scale = satellite.cos() * flattest_antenna.cos()
+  if spare >= scale { return half_turn }
+  to_millidegrees((2.0 * (spare / scale).sqrt().asin()).to_degrees() - 0.0005)  // Rounded down.
+}
+
+fn haversine(angle: F64) -> F64 { (angle / 2.0).sin().powi(2) }
+
+fn to_radians(angle: Millidegrees) -> F64 { (F64(angle) / 1000.0).to_radians() }
+
+fn to_millidegrees(degrees: F64) -> Millidegrees {
+  (degrees * 1000.0).round().to_int() else panic("an angle in the sky is finite")
+}
+
+fn shortest_turn(from: Millidegrees, to: Millidegrees) -> Millidegrees {
+  (to - from + half_turn).floor_mod(full_turn) - half_turn
+}
+
+pub fn is_flipped(lane: Lane) -> Bool { lane.floor_mod(2) == 1 }
+
+pub spec fn Aim.is_in_lane(self, antenna: Position, lane: Int) -> Bool {
+  height = if lane % 2 == 0 { antenna.elevation } else { 180_000 - antenna.elevation }
+  (antenna.azimuth - lane * 180_000 - @azimuth).abs() <= @azimuth_leeway
+    and (height - @elevation).abs() <= @elevation_leeway
+}
+
+pub fn Aim.goal(self, lane: Lane) -> Goal {
+  claim every antenna: Position { result.window.has(antenna) == @is_in_lane(antenna, lane) }
+
+  ideal = Position {
+    azimuth: @azimuth + lane * half_turn,
+    elevation: if is_flipped(lane) { half_turn - @elevation } else { @elevation },
+  }
+
+  window = Area {
+    azimuth: Range.around(ideal.azimuth, @azimuth_leeway),
+    elevation: Range.around(ideal.elevation, @elevation_leeway),
+  }
+
+  Goal { window, ideal }
+}
+
+// Returns the first and last lanes whose windows have an azimuth between the stops.
+pub fn Aim.lanes(self, rotator: Rotator) -> (Lane, Lane) {
+  claim every lane: Lane, antenna: Position {
+    if rotator.is_within_stops(antenna) and @is_in_lane(antenna, lane) {
+      result.0 <= lane <= result.1
+    }
+  }
+
+  (
+    (rotator.azimuth.low_stop - @azimuth - @azimuth_leeway).ceil_div(half_turn),
+    (rotator.azimuth.high_stop - @azimuth + @azimuth_leeway).floor_div(half_turn),
+  )
+}
+
+// Returns whether an antenna at this position is on the satellite.
+pub fn Aim.is_met_by(self, antenna: Position) -> Bool {
+  claim every lane: Lane {
+    if @is_in_lane(antenna, lane) { result }
+  }
+
+  @is_near(antenna.azimuth, antenna.elevation)
+    or @is_near(antenna.azimuth + half_turn, half_turn - antenna.elevation)
+}
+
+fn Aim.is_near(self, azimuth: Millidegrees, elevation: Millidegrees) -> Bool {
+  shortest_turn(@azimuth, azimuth).abs() <= @azimuth_leeway
+    and (elevation - @elevation).abs() <= @elevation_leeway
+}

@@ -1,0 +1,52 @@
+import random
+import ./rotator { Axis }
+import ./samples { between, degrees_off, look_at }
+
+test "azimuths carry on through north, in either direction" {
+  looks = [350.0, 359.9996, 10.0, 5.0, 355.0].map(azimuth => look_at(azimuth, 20.0))
+  expect aims_along(looks, 5000).map(aim => aim.azimuth)
+    == [350_000, 360_000, 370_000, 365_000, 355_000]
+  expect aims_along(looks[2..], 5000).map(aim => aim.azimuth) == [10_000, 5000, -5000]
+}
+
+test "the azimuth matters less as the satellite climbs" {
+  looks = [0.0, 60.0, 90.0].map(elevation => look_at(0.0, elevation))
+  expect aims_along(looks, 5000).map(aim => aim.azimuth_leeway / 100) == [35, 67, 1800]
+}
+
+test "an antenna is on the satellite in any lane, and not a millidegree outside one" {
+  aim = aims_along([look_at(100.0, 30.0)], 5000)[0]
+  (azimuth, elevation) =
+    each((100_000, 30_000), (460_000, 30_000), (280_000, 150_000), (-80_000, 150_000))
+  side = each(-1, 1)
+  expect aim.is_met_by(Position { azimuth, elevation: elevation + side * 3500 })
+  expect not aim.is_met_by(Position { azimuth, elevation: elevation + side * 3501 })
+  expect not aim.is_met_by(Position {
+    azimuth: azimuth + side * (aim.azimuth_leeway + 1),
+    elevation,
+  })
+
+  expect not aim.is_met_by(Position { azimuth: azimuth + half_turn, elevation })
+}
+
+test "all of a window is within the tolerance" (seed: u32, tolerance: Tolerance) {
+  var rng = random.new(seed)
+  for elevation in [between(edit rng, -5.0, 90.0), between(edit rng, 85.0, 90.0), 0.0, 90.0] {
+    look = look_at(between(edit rng, 0.0, 360.0), elevation)
+    window = aims_along([look], tolerance)[0].goal(rng.below(7) - 3).window
+    for azimuth in [window.azimuth.low, window.azimuth.high] {
+      for tenths in 0..=10 {
+        height = window.elevation.low + (window.elevation.high - window.elevation.low) * tenths / 10
+        expect degrees_off(Position { azimuth, elevation: height }, look) <= F64(tolerance) / 1000.0
+      }
+    }
+  }
+}
+
+test "the lanes are those that reach between the stops" {
+  axis = Axis { low_stop: 0, high_stop: 450_000, speed: 1 }
+  rotator = Rotator { azimuth: axis, elevation: axis }
+  (azimuth, lanes) = each((90_000, (0, 2)), (93_000, (0, 2)), (93_001, (0, 1)), (357_000, (-2, 0)))
+  aim = Aim { azimuth, elevation: 0, azimuth_leeway: 3000, elevation_leeway: 3000 }
+  expect aim.lanes(rotator) == lanes
+}
