@@ -11,6 +11,11 @@ pub const full_turn = 360_000
 // as 10,000. Above an elevation of 90,000 the antenna is flipped, and points behind itself.
 pub data Position { azimuth: Millidegrees, elevation: Millidegrees }
 
+// Returns how far the two motors turn in all, to get from one position to the other.
+pub fn Position.distance_to(self, other: Position) -> Millidegrees {
+  (other.azimuth - @azimuth).abs() + (other.elevation - @elevation).abs()
+}
+
 // This includes both ends, and is empty if `low` is above `high`.
 pub data Range { low: Millidegrees, high: Millidegrees }
 

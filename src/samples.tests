@@ -1,9 +1,10 @@
-// Made-up satellites and stations for the tests.
+// Made-up satellites, stations and rotators for the tests.
 
 import random
 import vectors { Vec3, vec3 }
 import ./area { Position }
 import ./orbit { Elements }
+import ./rotator { Axis, Rotator }
 import ./sky { Look, Station }
 
 // 2027-01-01 at 00:00 UTC.
@@ -43,6 +44,14 @@ pub const geostationary = Elements {
 
 pub const home = Station { latitude: 48.0, longitude: 11.0, altitude: 500.0, horizon: 0.0 }
 
+// Returns a rotator with these stops in degrees, which turns 6 degrees a second and tilts 3.
+pub fn rotator_with(low_azimuth: Int, high_azimuth: Int, high_elevation: Int) -> Rotator {
+  Rotator {
+    azimuth: Axis { low_stop: low_azimuth * 1000, high_stop: high_azimuth * 1000, speed: 6000 },
+    elevation: Axis { low_stop: 0, high_stop: high_elevation * 1000, speed: 3000 },
+  }
+}
+
 pub fn between(edit rng: random.Rng, from: F64, to: F64) -> F64 { from + (to - from) * rng.float() }
 
 // Returns an orbit of any shape that's accepted. Half of them are low.
@@ -72,6 +81,20 @@ pub fn any_station(edit rng: random.Rng) -> Station {
 
 pub fn look_at(azimuth: F64, elevation: F64) -> Look {
   Look { azimuth: azimuth.floor_mod(360.0), elevation, range: 1000.0, range_rate: 0.0 }
+}
+
+// Returns 600 seconds of a pass that moves at a steady rate, 20 degrees up.
+pub fn sweep(from: F64, to: F64) -> List<Look> {
+  List.filled_by(601, second => look_at(from + (to - from) * F64(second) / 600.0, 20.0))
+}
+
+// Returns 600 seconds of a straight flight, 500 km up at 7 km/s. It comes from the azimuth `from`,
+// and at its closest is `miss` kilometers to one side of the station.
+pub fn flyover(from: F64, miss: F64) -> List<Look> {
+  List.filled_by(601, second => {
+    ahead = 7.0 * F64(300 - second)
+    look_at(from + miss.atan2(ahead).to_degrees(), 500.0.atan2(ahead.hypot(miss)).to_degrees())
+  })
 }
 
 fn direction(azimuth: F64, elevation: F64) -> Vec3<F64> {

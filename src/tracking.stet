@@ -1,0 +1,73 @@
+// Chooses where the antenna starts a pass, and how it moves from there.
+
+import ./aim { Aim, Lane }
+import ./area { Area, Position }
+import ./rotator { Rotator }
+
+// The antenna is on the satellite at every second, and never swings around or turns over.
+pub spec fn stays_in_lane(path: [Position], aims: [Aim], lane: Lane) -> Bool {
+  path.size == aims.size and every i in 0..aims.size { aims[i].is_in_lane(path[i], lane) }
+}
+
+type Candidate { lane: Lane, path: List<Position>, total_error: Int }
+
+// Returns the best path that follows a whole pass in one lane, if any that begins in `start` can.
+// `now` is where the antenna is before it parks.
+fn follow_in_one_lane(rotator: Rotator, now: Position, start: Area, aims: [Aim]) -> Candidate? {
+  proved require rotator.has_speed() and not start.is_empty() and rotator.travel().covers(start)
+  proved require aims.size > 0
+  claim if result is some(chosen) {
+    rotator.can_drive(start, chosen.path) and stays_in_lane(chosen.path, aims, chosen.lane)
+  }
+
+  claim every lane: Lane, path: List<Position> {
+    if rotator.can_drive(start, path) and stays_in_lane(path, aims, lane) { result is not none }
+  }
+
+  var candidates = List<Candidate>()
+  (first, last) = aims[0].lanes(rotator)
+  for lane in first..last + 1 {
+    invariant every found in candidates {
+      rotator.can_drive(start, found.path) and stays_in_lane(found.path, aims, found.lane)
+    }
+
+    invariant every tried: Lane, path: List<Position> {
+      if tried < lane and rotator.can_drive(start, path) and stays_in_lane(path, aims, tried) {
+        candidates.size > 0
+      }
+    }
+
+    if try_lane(rotator, start, aims, lane) is some(candidate) { candidates.push(candidate) }
+  }
+
+  candidates.min_by(
+    candidate => (
+      candidate.total_error,
+      aim.is_flipped(candidate.lane),
+      now.distance_to(candidate.path[0]),
+    )
+  )
+}
+
+fn try_lane(rotator: Rotator, start: Area, aims: [Aim], lane: Lane) -> Candidate? {
+  proved require rotator.has_speed() and not start.is_empty() and rotator.travel().covers(start)
+  claim if result is some(found) {
+    rotator.can_drive(start, found.path) and stays_in_lane(found.path, aims, found.lane)
+  }
+
+  claim every path: List<Position> {
+    if rotator.can_drive(start, path) and stays_in_lane(path, aims, lane) { result is not none }
+  }
+
+  goals = aims.map(aim => aim.goal(lane))
+  path = rotator.steer(start, goals)
+  var total_error = 0
+  for i, goal in goals {
+    invariant every k in 0..i { goals[k].window.has(path[k]) }
+
+    if not goal.window.has(path[i]) { return none }
+    total_error += path[i].distance_to(goal.ideal)
+  }
+
+  Candidate { lane, path, total_error }
+}
