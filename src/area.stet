@@ -44,6 +44,13 @@ pub fn Area.is_empty(self) -> Bool {
   @azimuth.low > @azimuth.high or @elevation.low > @elevation.high
 }
 
+// Returns how many positions it has.
+pub fn Area.size(self) -> Int {
+  require not @is_empty()
+
+  (@azimuth.high - @azimuth.low + 1) * (@elevation.high - @elevation.low + 1)
+}
+
 pub fn Area.has(self, position: Position) -> Bool {
   @azimuth.low <= position.azimuth <= @azimuth.high
     and @elevation.low <= position.elevation <= @elevation.high

@@ -51,6 +51,13 @@ pub spec fn Rotator.can_drive(self, start: Area, path: [Position]) -> Bool {
     and (every i in 1..path.size { @can_move(path[i - 1], path[i], 1) })
 }
 
+// The rotator can get from `now` to the start of this path in time, and then drive it.
+pub spec fn Rotator.can_follow(self, now: Position, seconds: Int, path: [Position]) -> Bool {
+  (path.size == 0 or @can_move(now, path[0], seconds))
+    and (every position in path { @is_within_stops(position) })
+    and (every i in 1..path.size { @can_move(path[i - 1], path[i], 1) })
+}
+
 // Returns all the positions between the stops.
 pub fn Rotator.travel(self) -> Area {
   Area {

@@ -2,11 +2,35 @@
 
 import ./aim { Aim, Lane }
 import ./area { Area, Position }
+import ./detour
 import ./rotator { Rotator }
 
 // The antenna is on the satellite at every second, and never swings around or turns over.
 pub spec fn stays_in_lane(path: [Position], aims: [Aim], lane: Lane) -> Bool {
   path.size == aims.size and every i in 0..aims.size { aims[i].is_in_lane(path[i], lane) }
+}
+
+// Returns the antenna's position for each aim. It's at `now`, and has this long to get to the
+// first.
+pub fn track(
+  rotator: Rotator,
+  now: Position,
+  seconds_to_park: Size,
+  aims: [Aim],
+) -> List<Position> {
+  proved require rotator.has_speed() and rotator.is_within_stops(now) and aims.size > 0
+  claim result.size == aims.size and rotator.can_follow(now, seconds_to_park, result)
+
+  // If any starting position lets the antenna follow the whole pass without a swing, it does.
+  claim every lane: Lane, other: List<Position> {
+    if rotator.can_follow(now, seconds_to_park, other) and stays_in_lane(other, aims, lane) {
+      any chosen: Lane { stays_in_lane(result, aims, chosen) }
+    }
+  }
+
+  start = rotator.reach(Area.at(now), seconds_to_park)
+  if follow_in_one_lane(rotator, now, start, aims) is some(chosen) { return chosen.path }
+  rotator.steer(start, detour.best_goals(rotator, now, start, aims))
 }
 
 type Candidate { lane: Lane, path: List<Position>, total_error: Int }

@@ -1,4 +1,4 @@
-import ./samples { flyover, rotator_with, sweep }
+import ./samples { degrees_off, flyover, rotator_with, sweep }
 import ./sky { Look }
 
 const north = Position { azimuth: 0, elevation: 0 }
@@ -49,4 +49,49 @@ test "a high pass is followed by getting ahead of it, until it's too high" {
   expect aims[301].azimuth - aims[300].azimuth > rotator.azimuth.speed
   expect parking(rotator, flyover(90.0, 55.0)) is not none
   expect parking(rotator, flyover(90.0, 5.0)) is none
+}
+
+fn tracked(rotator: Rotator, looks: [Look]) -> List<Position> {
+  track(rotator, north, 3600, aim.aims_along(looks, 5000))
+}
+
+fn seconds_lost(rotator: Rotator, looks: [Look]) -> List<Int> {
+  path = tracked(rotator, looks)
+  List.filled_by(looks.size, i => i).filter(i => degrees_off(path[i], looks[i]) > 5.0)
+}
+
+test "a rotator that can flip takes an overhead pass over the top" {
+  rotator = rotator_with(0, 360, 180)
+  looks = flyover(each(10.0, 90.0, 200.0), each(0.0, 5.0, -5.0))
+  path = tracked(rotator, looks)
+  expect seconds_lost(rotator, looks).is_empty()
+  expect (path[0].azimuth - path[600].azimuth).abs() < 5000
+  expect (path[0].elevation < 90_000) != (path[600].elevation < 90_000)
+}
+
+test "no pass near the zenith costs a rotator that can flip anything" {
+  looks = flyover(each(10.0, 90.0, 200.0), each(-20.0, 12.0, 30.0, 60.0))
+  expect seconds_lost(rotator_with(0, 360, 180), looks).is_empty()
+}
+
+test "one that can't flip loses only a few seconds at the zenith" {
+  lost = seconds_lost(rotator_with(0, 360, 90), flyover(90.0, 5.0))
+  expect 1 <= lost.size <= 20 and lost.all(second => 280 < second < 320)
+}
+
+test "the antenna swings when that saves most of the pass" {
+  // It has to turn 353 degrees, less the 0.2 a second that the satellite comes to meet it. It can
+  // arrive from second 282 on, and has to leave by second 318.
+  lost = seconds_lost(rotator_with(0, 360, 90), sweep(300.0, 420.0))
+  expect 40 < lost.size < 60 and lost.all(second => 282 - 58 < second < 318 + 58)
+}
+
+test "it waits at the stop when a swing would lose more" {
+  rotator = rotator_with(0, 360, 90)
+  expect tracked(rotator, sweep(-8.0, 112.0)).all(position => position.azimuth <= 112_000)
+  expect tracked(rotator, sweep(248.0, 368.0)).all(position => position.azimuth >= 248_000)
+}
+
+test "it stays where it is for a pass that it can't reach at all" {
+  expect tracked(rotator_with(0, 90, 90), sweep(150.0, 250.0)).all(position => position == north)
 }
