@@ -111,6 +111,13 @@ pub fn Aim.lanes(self, rotator: Rotator) -> (Lane, Lane) {
   )
 }
 
+// Returns the lane that this antenna is nearest to, without turning it over.
+pub fn Aim.nearest_lane(self, antenna: Position) -> Lane {
+  flip = if antenna.elevation > half_turn / 2 { 1 } else { 0 }
+  ahead = antenna.azimuth - @azimuth - flip * half_turn
+  flip + 2 * (ahead + half_turn).floor_div(full_turn)
+}
+
 // Returns whether an antenna at this position is on the satellite.
 pub fn Aim.is_met_by(self, antenna: Position) -> Bool {
   claim every lane: Lane {

@@ -42,5 +42,5 @@ table message(problem: Problem) -> Str {
   :elements_too_new    => "the span starts too long before the elements' epoch"
   :bad_azimuth_stops   => "the azimuth stops must be in order, and from -720 to 720 degrees"
   :bad_elevation_stops => "the elevation stops must be in order, and from -90 to 270 degrees"
-  :bad_speed           => "each speed must be from 0.001 to 360 degrees a second"
+  :bad_speed           => "each speed must be from 0.001 to 90 degrees a second"
 }

@@ -1,13 +1,13 @@
 // What a rotator can do, and how to steer it through a series of goals.
 
-import ./area { Area, Millidegrees, Position, Range, full_turn }
+import ./area { Area, Millidegrees, Position, Range }
 import ./problem { Problem }
 
 // One motor. Its stops are the ends of its travel, and it may be sent right up to them.
 pub data Axis {
   low_stop: Millidegrees,
   high_stop: Millidegrees,
-  // Millidegrees a second, from 1 to 360,000.
+  // Millidegrees a second, from 1 to 90,000. Give a faster motor as 90,000.
   speed: Int,
 }
 
@@ -19,6 +19,10 @@ pub data Rotator {
   elevation: Axis,
 }
 
+// Any faster, and the antenna could turn away from the satellite and back between two of a plan's
+// points, in a gap that nothing announced.
+const top_speed = 90_000
+
 pub fn Rotator.check(self) fails Problem {
   claim if succeeds { @has_speed() }
 
@@ -27,7 +31,7 @@ pub fn Rotator.check(self) fails Problem {
     fail :bad_elevation_stops
   }
 
-  if not (1 <= @azimuth.speed <= full_turn and 1 <= @elevation.speed <= full_turn) {
+  if not (1 <= @azimuth.speed <= top_speed and 1 <= @elevation.speed <= top_speed) {
     fail :bad_speed
   }
 }

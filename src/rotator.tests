@@ -38,7 +38,7 @@ test "a rotator that makes no sense is refused" {
   expect Rotator { ..small, azimuth: axis }.check() fails :bad_azimuth_stops
   expect Rotator { ..small, elevation: axis }.check() fails :bad_elevation_stops
 
-  stuck = Axis { ..small.azimuth, speed: each(0, -1, 360_001) }
+  stuck = Axis { ..small.azimuth, speed: each(0, -1, 90_001) }
   expect Rotator { ..small, azimuth: stuck }.check() fails :bad_speed
   expect Rotator { ..small, elevation: stuck }.check() fails :bad_speed
   expect small.check() succeeds

@@ -1,0 +1,96 @@
+// Announces the parts of a pass in which the antenna will be off the satellite.
+
+import ./aim { Aim }
+import ./area { Position, half_turn }
+import ./orbit { Span, UnixMs }
+import ./rotator { Rotator }
+
+pub type Cause =
+  // The antenna turns more than halfway round in mid-pass.
+  | swing
+  // The satellite is on the far side of a stop.
+  | beyond_stop
+  // The motors can't keep up, or couldn't park in time.
+  | too_slow
+
+// It runs from the last point that's on the satellite to the next, or else from rise or to set.
+pub data Gap { start: UnixMs, end: UnixMs, cause: Cause }
+
+pub const ms_per_point = 1000
+
+// There's an aim and a position for each second of `pass`.
+pub fn find_gaps(rotator: Rotator, pass: Span, aims: [Aim], path: [Position]) -> List<Gap> {
+  proved require path.size == aims.size and pass.start + (aims.size - 1) * 1000 <= pass.end
+  claim announces(result, pass, aims, path)
+
+  // There are no false alarms.
+  claim if result.size > 0 {
+    any i in 0..aims.size { not aims[i].is_met_by(path[i]) }
+  }
+
+  claim every gap in result { is_all_missed(gap, pass, aims, path) }
+
+  var gaps = List<Gap>(), first = 0
+  while first < aims.size {
+    invariant 0 <= first <= aims.size
+    invariant announces(gaps, pass, aims[..first], path)
+    invariant if gaps.size > 0 {
+      any i in 0..aims.size { not aims[i].is_met_by(path[i]) }
+    }
+
+    invariant every gap in gaps { is_all_missed(gap, pass, aims, path) }
+
+    if aims[first].is_met_by(path[first]) {
+      first += 1
+      continue
+    }
+
+    end = next_hit(aims, path, first)
+    gaps.push(Gap {
+      start: pass.start + max(first - 1, 0) * ms_per_point,
+      end: if end < aims.size { pass.start + end * ms_per_point } else { pass.end },
+      cause: cause_of(rotator, aims, path, first, end),
+    })
+
+    first = end
+  }
+
+  gaps
+}
+
+// Each point that's off the satellite is in a gap.
+pub spec fn announces(gaps: [Gap], pass: Span, aims: [Aim], path: [Position]) -> Bool {
+  every i in 0..min(aims.size, path.size) {
+    aims[i].is_met_by(path[i]) or any gap in gaps { gap.start <= pass.start + i * 1000 <= gap.end }
+  }
+}
+
+pub spec fn is_all_missed(gap: Gap, pass: Span, aims: [Aim], path: [Position]) -> Bool {
+  every i in 0..min(aims.size, path.size) {
+    if gap.start < pass.start + i * 1000 < gap.end { not aims[i].is_met_by(path[i]) }
+  }
+}
+
+// Returns the first point from `from` on that's on the satellite, or else the number of points.
+fn next_hit(aims: [Aim], path: [Position], from: Int) -> Int {
+  for i in from..aims.size {
+    if aims[i].is_met_by(path[i]) { return i }
+  }
+
+  aims.size
+}
+
+// The points in `first..end` are the ones that are missed.
+fn cause_of(rotator: Rotator, aims: [Aim], path: [Position], first: Int, end: Int) -> Cause {
+  is_mid_pass = first > 0 and end < path.size
+  if is_mid_pass and (path[end].azimuth - path[first - 1].azimuth).abs() > half_turn {
+    return :swing
+  }
+
+  for i in first..end {
+    window = aims[i].goal(aims[i].nearest_lane(path[i])).window
+    if window.overlap(rotator.travel()).is_empty() { return :beyond_stop }
+  }
+
+  :too_slow
+}

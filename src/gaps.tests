@@ -1,0 +1,46 @@
+import ./samples { flyover, rotator_with, sweep }
+import ./sky { Look }
+import ./tracking
+
+// Returns each gap's start and end in milliseconds, and its cause.
+fn gaps_of(
+  rotator: Rotator,
+  looks: [Look],
+  seconds_to_park: Size = 3600,
+) -> List<(Int, Int, Cause)> {
+  aims = aim.aims_along(looks, 5000)
+  path = tracking.track(rotator, Position { azimuth: 0, elevation: 0 }, seconds_to_park, aims)
+  gaps = find_gaps(rotator, Span { start: 0, end: 600_400 }, aims, path)
+  gaps.map(gap => (gap.start, gap.end, gap.cause))
+}
+
+test "a pass that's followed throughout has no gaps" {
+  expect gaps_of(rotator_with(0, 450, 90), sweep(300.0, 420.0)).is_empty()
+}
+
+test "a swing is announced" {
+  [(start, end, cause)] = gaps_of(rotator_with(0, 360, 90), sweep(300.0, 420.0)) else panic("one")
+  expect cause == :swing and end - start == 57_000
+}
+
+// The leeway is 3.7 degrees here, and the satellite moves 0.2 a second.
+test "a wait at a stop is announced, from rise or until set" {
+  expect gaps_of(rotator_with(0, 360, 90), sweep(-8.0, 112.0)) == [(0, 22_000, :beyond_stop)]
+  expect gaps_of(rotator_with(0, 360, 90), sweep(248.0, 368.0))
+    == [(578_000, 600_400, :beyond_stop)]
+  expect gaps_of(rotator_with(0, 90, 90), sweep(150.0, 250.0)) == [(0, 600_400, :beyond_stop)]
+  expect gaps_of(rotator_with(0, 360, 10), sweep(150.0, 250.0)) == [(0, 600_400, :beyond_stop)]
+}
+
+test "the zenith is announced, if the rotator can't keep up there" {
+  [(start, end, cause)] = gaps_of(rotator_with(0, 360, 90), flyover(90.0, 5.0)) else panic("one")
+  expect cause == :too_slow and 280_000 < start < end < 320_000
+}
+
+test "an antenna that can't park in time is announced as late" {
+  // It needs 96.3 degrees at rise, and gains 5.8 a second.
+  rotator = rotator_with(0, 360, 90)
+  expect gaps_of(rotator, sweep(100.0, 220.0), 0) == [(0, 17_000, :too_slow)]
+  expect gaps_of(rotator, sweep(100.0, 220.0), 16) == [(0, 1000, :too_slow)]
+  expect gaps_of(rotator, sweep(100.0, 220.0), 17).is_empty()
+}
