@@ -1,10 +1,15 @@
 // Predicts a satellite's passes, and plans the antenna movement and tuning that follow them.
 
+import ./src/aim { Tolerance }
+import ./src/area { Millidegrees, Position }
+import ./src/gaps { Gap, ms_per_point }
 import ./src/orbit { Elements, Orbit, Span, UnixMs }
 import ./src/problem { Problem }
 import ./src/radio { Correction, Frequency }
+import ./src/rotator { Rotator }
 import ./src/search
 import ./src/sky { Look, Sky, Station }
+import ./src/tracking
 
 pub data Request {
   elements: Elements,
@@ -13,10 +18,22 @@ pub data Request {
   span: Span,
   // The nominal frequency in hertz, from 1 Hz to 3 THz.
   frequency: Int,
+  rotator: Rotator,
+  // Where the antenna is at the span's start. It has to be within the stops.
+  antenna: Position,
+  // How far off the satellite the antenna may point, such as half of its beam's width.
+  // Millidegrees, from 10 to 90,000.
+  tolerance: Millidegrees,
 }
 
 // One second of a pass.
-pub data Point { time: UnixMs, satellite: Look, doppler: Correction }
+pub data Point {
+  time: UnixMs,
+  satellite: Look,
+  // Where the antenna should be at `time`. Send the rotator there a second earlier.
+  antenna: Position,
+  doppler: Correction,
+}
 
 pub data Pass {
   // The first and last milliseconds at which the satellite is up.
@@ -28,6 +45,10 @@ pub data Pass {
   is_set_cut: Bool,
   // The highest elevation among the points, in degrees.
   peak_elevation: F64,
+  // Send the rotator here when the pass before has set, or for the first pass at the span's start.
+  park: Position,
+  // When the antenna will be off the satellite, in order.
+  gaps: List<Gap>,
   // A point at `rise`, and one each second from then until `set`.
   points: List<Point>,
 }
@@ -43,24 +64,71 @@ export fn plan(request: Request) -> List<Pass> fails Problem {
       and request.span.end <= request.elements.epoch + 14 * 24 * 3_600_000
   }
 
+  // No command drives the rotator past its stops.
+  claim if succeeds {
+    every pass in result { stays_within_stops(request.rotator, pass) }
+  }
+
+  // The rotator is fast enough to get to each parking position by rise, and to each point after it.
+  claim if succeeds { keeps_up(request, result) }
+
   orbit = Orbit.new(request.elements)
   sky = Sky.new(orbit, request.station)
   frequency = Frequency.of(request.frequency) else fail :bad_frequency
+  tolerance = Tolerance.of(request.tolerance) else fail :bad_tolerance
+  request.rotator.check()
+  if not request.rotator.travel().has(request.antenna) { fail :antenna_past_stop }
+
   span = request.span
   if span.end < span.start { fail :bad_span }
   if span.end > orbit.trusted.end { fail :elements_too_old }
   if span.start < orbit.trusted.start { fail :elements_too_new }
 
-  var passes = List<Pass>()
+  planner = Planner { sky, rotator: request.rotator, frequency, tolerance }
+  var passes = List<Pass>(), antenna = request.antenna, free_from = span.start
   for found in search.times_up(sky, span) {
+    invariant every pass in passes { stays_within_stops(request.rotator, pass) }
+    invariant keeps_up(request, passes) and request.rotator.is_within_stops(antenna)
+    invariant (antenna, free_from) == left_by(request, passes, passes.size)
+
     up = if found.end == span.end { until_set(sky, found, orbit.trusted) } else { found }
-    passes.push(predict(sky, up, frequency))
+    pass = planner.plan_pass(up, antenna, Size((up.start - free_from) / 1000))
+    (antenna, free_from) = (pass.points[pass.points.size - 1].antenna, pass.set)
+    passes.push(pass)
   }
 
   passes
 }
 
-const ms_per_point = 1000
+spec fn stays_within_stops(rotator: Rotator, pass: Pass) -> Bool {
+  rotator.is_within_stops(pass.park)
+    and every point in pass.points { rotator.is_within_stops(point.antenna) }
+}
+
+spec fn keeps_up(request: Request, passes: [Pass]) -> Bool {
+  every i in 0..passes.size {
+    (antenna, free_from) = left_by(request, passes, i)
+    request.rotator.can_move(antenna, passes[i].park, (passes[i].rise - free_from) / 1000)
+      and keeps_up_during(request.rotator, passes[i])
+  }
+}
+
+spec fn keeps_up_during(rotator: Rotator, pass: Pass) -> Bool {
+  points = pass.points
+  points.size > 0
+    and points[0].antenna == pass.park
+    and (every i in 0..points.size { points[i].time == pass.rise + i * 1000 <= pass.set })
+    and (every i in 1..points.size {
+      rotator.can_move(points[i - 1].antenna, points[i].antenna, 1)
+    })
+}
+
+// Where the antenna is after this many passes, and from when.
+spec fn left_by(request: Request, passes: [Pass], count: Int) -> (Position, UnixMs) {
+  pass = passes.get(count - 1) else return (request.antenna, request.span.start)
+  (pass.points.last()?.antenna else pass.park, pass.set)
+}
+
 const longest_overrun = 24 * 3_600_000
 
 // Follows a pass beyond the end of the span, since its end decides where the antenna should start.
@@ -71,20 +139,34 @@ fn until_set(sky: Sky, up: Span, trusted: Span) -> Span {
   if set < limit { Span { ..up, end: set } } else { up }
 }
 
-fn predict(sky: Sky, up: Span, frequency: Frequency) -> Pass {
-  points = List.filled_by((up.end - up.start) / ms_per_point + 1, index => {
-    time = up.start + index * ms_per_point
-    satellite = sky.look(time)
-    Point { time, satellite, doppler: radio.correction(frequency, satellite.range_rate) }
+// The parts of a request that every pass needs, once they've been checked.
+type Planner { sky: Sky, rotator: Rotator, frequency: Frequency, tolerance: Tolerance }
+
+fn Planner.plan_pass(self, up: Span, now: Position, seconds_to_park: Size) -> Pass {
+  proved require @rotator.has_speed() and @rotator.is_within_stops(now) and up.start <= up.end
+  claim result.rise == up.start and @rotator.can_move(now, result.park, seconds_to_park)
+  claim stays_within_stops(@rotator, result) and keeps_up_during(@rotator, result)
+
+  count = (up.end - up.start) / ms_per_point + 1
+  looks = List.filled_by(count, i => @sky.look(up.start + i * ms_per_point))
+  aims = aim.aims_along(looks, @tolerance)
+  movement = tracking.plan_movement(@rotator, now, seconds_to_park, up, aims)
+  points = List.filled_by(count, i => Point {
+    time: up.start + i * ms_per_point,
+    satellite: looks[i],
+    antenna: movement.path[i],
+    doppler: radio.correction(@frequency, looks[i].range_rate),
   })
 
-  peak = points.max_by(point => point.satellite.elevation) else panic("a pass has a point")
+  highest = looks.max_by(look => look.elevation) else panic("a pass has a point")
   Pass {
     rise: up.start,
     set: up.end,
-    is_rise_cut: search.is_up(sky, up.start - 1),
-    is_set_cut: search.is_up(sky, up.end + 1),
-    peak_elevation: peak.satellite.elevation,
+    is_rise_cut: search.is_up(@sky, up.start - 1),
+    is_set_cut: search.is_up(@sky, up.end + 1),
+    peak_elevation: highest.elevation,
+    park: movement.path[0],
+    gaps: movement.gaps,
     points,
   }
 }

@@ -1,13 +1,26 @@
-import ./src/samples { day, epoch, geostationary, home, hour, low, minute }
+import random
+import ./src/rotator { Axis }
+import ./src/samples {
+  day, degrees_off, epoch, geostationary, home, hour, low, minute, rotator_with,
+}
 
 const usual = Request {
   elements: low,
   station: home,
   span: Span { start: epoch + hour, end: epoch + 23 * hour },
   frequency: 435_000_000,
+  rotator: rotator_with(0, 360, 90),
+  antenna: Position { azimuth: 0, elevation: 0 },
+  tolerance: 5000,
 }
 
 fn between(start: UnixMs, end: UnixMs) -> Request { Request { ..usual, span: Span { start, end } } }
+
+fn station_under(elements: Elements, time: UnixMs, degrees_east: F64 = 0.0) -> Station {
+  at = Orbit.new(elements).state_at(time).position
+  latitude = (at.z / at.length()).asin().to_degrees()
+  Station { ..home, latitude, longitude: at.y.atan2(at.x).to_degrees() + degrees_east }
+}
 
 test "a pass has a point for each second, and is heard high and then low" {
   passes = plan(usual)
@@ -49,9 +62,7 @@ test "no pass is followed beyond the time that the elements are trusted for" {
   // Five days after the epoch, this station has the satellite overhead.
   elements = Elements { ..low, decay: 0.0004 }
   end = trusted_span(elements).end
-  at = Orbit.new(elements).state_at(end).position
-  latitude = (at.z / at.length()).asin().to_degrees()
-  station = Station { ..home, latitude, longitude: at.y.atan2(at.x).to_degrees() }
+  station = station_under(elements, end)
   [pass] = plan(Request { ..between(end - minute, end), elements, station }) else panic("one pass")
   expect pass.is_set_cut and pass.set == epoch + 5 * day
 }
@@ -72,5 +83,54 @@ test "a span has to be within the time that the elements are trusted for" {
 test "a request that makes no sense is refused" {
   expect plan(between(epoch + 1, epoch)) fails :bad_span
   expect plan(Request { ..usual, frequency: each(0, -1, Int.max_value()) }) fails :bad_frequency
+  expect plan(Request { ..usual, tolerance: each(9, 90_001) }) fails :bad_tolerance
+  expect plan(Request { ..usual, rotator: rotator_with(360, 0, 90) }) fails :bad_azimuth_stops
+  expect plan(Request { ..usual, rotator: rotator_with(1, 360, 90) }) fails :antenna_past_stop
   expect problem.explain(:bad_span) == "the span ends before it starts"
+}
+
+test "a day's passes need a swing on a plain rotator, and none on one that can flip" {
+  expect plan(usual).any(pass => pass.gaps.any(gap => gap.cause == :swing))
+  for pass in plan(Request { ..usual, rotator: rotator_with(0, 360, 180) }) {
+    expect pass.gaps.is_empty()
+    expect pass.points.all(point => (point.antenna.azimuth - pass.park.azimuth).abs() < 200_000)
+  }
+}
+
+fn any_axis(edit rng: random.Rng, lowest: Int, highest: Int) -> Axis {
+  (one, other) = (lowest + rng.below(highest - lowest), lowest + rng.below(highest - lowest))
+  speed = 1 + rng.below(if rng.below(4) == 0 { 90_000 } else { 6000 })
+  Axis { low_stop: min(one, other), high_stop: max(one, other), speed }
+}
+
+fn any_request(edit rng: random.Rng) -> Request {
+  rotator = Rotator {
+    azimuth: any_axis(edit rng, -720_000, 720_000),
+    elevation: Axis { ..any_axis(edit rng, 60_000, 200_000), low_stop: rng.below(20_000) - 10_000 },
+  }
+
+  // The station is near where the satellite will be, so that there's a pass.
+  elements = samples.any_elements(edit rng)
+  station = station_under(elements, epoch + 2 * minute, samples.between(edit rng, 0.0, 3.0).powi(2))
+  Request {
+    ..between(epoch - rng.below(10 * minute), epoch + 2 * minute),
+    elements,
+    station,
+    rotator,
+    antenna: Position { azimuth: rotator.azimuth.high_stop, elevation: rotator.elevation.low_stop },
+    tolerance: 10 + rng.below(20_000),
+  }
+}
+
+test "outside its gaps, the antenna truly points at the satellite" (seed: u32) {
+  var rng = random.new(seed)
+  request = any_request(edit rng)
+  passes = plan(request)
+  expect passes.size > 0
+  for pass in passes {
+    for point in pass.points {
+      expect degrees_off(point.antenna, point.satellite) <= F64(request.tolerance) / 1000.0
+        or pass.gaps.any(gap => gap.start <= point.time <= gap.end)
+    }
+  }
 }

@@ -9,9 +9,9 @@ fn gaps_of(
   seconds_to_park: Size = 3600,
 ) -> List<(Int, Int, Cause)> {
   aims = aim.aims_along(looks, 5000)
-  path = tracking.track(rotator, Position { azimuth: 0, elevation: 0 }, seconds_to_park, aims)
-  gaps = find_gaps(rotator, Span { start: 0, end: 600_400 }, aims, path)
-  gaps.map(gap => (gap.start, gap.end, gap.cause))
+  (now, pass) = (Position { azimuth: 0, elevation: 0 }, Span { start: 0, end: 600_400 })
+  tracking.plan_movement(rotator, now, seconds_to_park, pass, aims).gaps
+    .map(gap => (gap.start, gap.end, gap.cause))
 }
 
 test "a pass that's followed throughout has no gaps" {

@@ -20,6 +20,8 @@ pub type Problem =
   | bad_azimuth_stops
   | bad_elevation_stops
   | bad_speed
+  | bad_tolerance
+  | antenna_past_stop
 
 // Says what's wrong, in words for the operator. The text lasts forever, and isn't freed.
 export fn explain(problem: Problem) -> Str { message(problem) }
@@ -43,4 +45,6 @@ table message(problem: Problem) -> Str {
   :bad_azimuth_stops   => "the azimuth stops must be in order, and from -720 to 720 degrees"
   :bad_elevation_stops => "the elevation stops must be in order, and from -90 to 270 degrees"
   :bad_speed           => "each speed must be from 0.001 to 90 degrees a second"
+  :bad_tolerance       => "the tolerance must be from 0.01 to 90 degrees"
+  :antenna_past_stop   => "the antenna's position is past one of its stops"
 }

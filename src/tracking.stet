@@ -3,6 +3,8 @@
 import ./aim { Aim, Lane }
 import ./area { Area, Position }
 import ./detour
+import ./gaps { Gap }
+import ./orbit { Span }
 import ./rotator { Rotator }
 
 // The antenna is on the satellite at every second, and never swings around or turns over.
@@ -10,14 +12,35 @@ pub spec fn stays_in_lane(path: [Position], aims: [Aim], lane: Lane) -> Bool {
   path.size == aims.size and every i in 0..aims.size { aims[i].is_in_lane(path[i], lane) }
 }
 
-// Returns the antenna's position for each aim. It's at `now`, and has this long to get to the
-// first.
-pub fn track(
+pub data Movement { path: List<Position>, gaps: List<Gap> }
+
+// Plans a pass that has an aim for each second.
+pub fn plan_movement(
   rotator: Rotator,
   now: Position,
   seconds_to_park: Size,
+  pass: Span,
   aims: [Aim],
-) -> List<Position> {
+) -> Movement {
+  proved require rotator.has_speed() and rotator.is_within_stops(now)
+  proved require aims.size > 0 and pass.start + (aims.size - 1) * 1000 <= pass.end
+  claim result.path.size == aims.size and rotator.can_follow(now, seconds_to_park, result.path)
+  claim gaps.announces(result.gaps, pass, aims, result.path)
+
+  // If any starting position avoids a swing, the plan has no swing and no gap.
+  claim every lane: Lane, other: List<Position> {
+    if rotator.can_follow(now, seconds_to_park, other) and stays_in_lane(other, aims, lane) {
+      result.gaps.is_empty() and any chosen: Lane { stays_in_lane(result.path, aims, chosen) }
+    }
+  }
+
+  path = track(rotator, now, seconds_to_park, aims)
+  Movement { path, gaps: gaps.find_gaps(rotator, pass, aims, path) }
+}
+
+// Returns the antenna's position for each aim. It's at `now`, and has this long to get to the
+// first.
+fn track(rotator: Rotator, now: Position, seconds_to_park: Size, aims: [Aim]) -> List<Position> {
   proved require rotator.has_speed() and rotator.is_within_stops(now) and aims.size > 0
   claim result.size == aims.size and rotator.can_follow(now, seconds_to_park, result)
 

@@ -16,8 +16,9 @@ static void print_pass(const satpass_Pass *pass) {
   print_time(pass->rise);
   printf(" to ");
   print_time(pass->set);
-  printf("  rises at %3.0f  peak %2.0f  %+6" PRId64 " Hz\n", first->satellite.azimuth,
-         pass->peak_elevation, first->doppler.receive);
+  printf("  rises at %3.0f  peak %2.0f  %+6" PRId64 " Hz  park at %3.0f  gaps: %zu\n",
+         first->satellite.azimuth, pass->peak_elevation, first->doppler.receive,
+         pass->park.azimuth / 1000.0, pass->gaps.size);
 }
 
 int main(void) {
@@ -30,6 +31,12 @@ int main(void) {
     .station = {.latitude = 48, .longitude = 11, .altitude = 500, .horizon = 0},
     .span = {.start = new_year_2027 + hour, .end = new_year_2027 + 12 * hour},
     .frequency = 435000000,
+    .rotator = {
+      .azimuth = {.low_stop = 0, .high_stop = 450000, .speed = 6000},
+      .elevation = {.low_stop = 0, .high_stop = 90000, .speed = 3000},
+    },
+    .antenna = {.azimuth = 0, .elevation = 0},
+    .tolerance = 5000,
   };
 
   satpass_PassListOrProblem plan = satpass_plan(&request);
