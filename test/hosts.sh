@@ -5,9 +5,12 @@ set -eu
 stet build --lib c satpass.stet -o dist/c
 
 compile() {
-  cc -O2 -Wall -Wextra -Werror -iquote dist/c "$@" dist/c/libsatpass.a -pthread -lm
+  cc -O2 -Wall -Wextra -Werror -iquote dist/c "hosts/c/$1.c" dist/c/satpass_try.c dist/c/libsatpass.a \
+    -pthread -lm -o "dist/$1"
 }
 
-compile hosts/c/timetable.c -o dist/timetable
-dist/timetable > dist/timetable.txt
-diff hosts/c/timetable.expected dist/timetable.txt
+for demo in timetable controller; do
+  compile $demo
+  dist/$demo > dist/$demo.txt || { cat dist/$demo.txt; exit 1; }
+  diff hosts/c/$demo.expected dist/$demo.txt
+done
