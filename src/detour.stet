@@ -84,6 +84,10 @@ fn Search.add_layer(edit self, second: Int, aim: Aim) {
 // That keeps it quick for a crawling rotator, and lengthens a gap by about one part in this many.
 const exact_lookback = 128
 
+// A pass can last for weeks. After this many seconds, the search only looks past the latest layer
+// at intervals, which grow so that a detour ends late by at most one part in this many of the pass.
+const exact_seconds = 6 * 3600
+
 fn Search.best_visits(self, second: Int, lane: Lane, window: Area) -> List<Visit> {
   var kept = List<Visit>()
   from_start = @rotator.reach(@start, second).overlap(window)
@@ -96,8 +100,10 @@ fn Search.best_visits(self, second: Int, lane: Lane, window: Area) -> List<Visit
     previous: none,
   })
 
+  looks_far = second % (1 + second / exact_seconds) == 0
+  depth = if looks_far { @layers.size } else { min(@layers.size, 1) }
   var back = 1
-  while back <= @layers.size {
+  while back <= depth {
     layer = @layers[@layers.size - back]
     if kept.any(visit => visit.hits > layer.most_hits_so_far + 1) { break }
     for at in layer.first..layer.end {

@@ -95,3 +95,10 @@ test "it waits at the stop when a swing would lose more" {
 test "it stays where it is for a pass that it can't reach at all" {
   expect tracked(rotator_with(0, 90, 90), sweep(150.0, 250.0)).all(position => position == north)
 }
+
+test "a swing late in a very long pass is still found" {
+  // The satellite crosses north after 7 hours, and goes on for one more.
+  looks = List.filled_by(8 * 3600, second => samples.look_at(220.0 + F64(second) / 180.0, 20.0))
+  lost = seconds_lost(rotator_with(0, 360, 90), looks)
+  expect 50 < lost.size < 60 and lost[lost.size - 1] - lost[0] < 60
+}
