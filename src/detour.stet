@@ -25,8 +25,8 @@ type Visit {
 fn Visit.score(self) -> (Int, Int) { (@hits, -@lanes_crossed) }
 
 // Compares two visits of the same second and lane. One that has had no gap only gives way to one
-// that leaves all the same moves open, so a way to avoid every gap is never lost. After a gap, only
-// the likeliest is kept, or a slow rotator would have too many.
+// that leaves all the same moves open, so that a way to avoid every gap isn't lost. After a gap,
+// only the likeliest is kept, or a slow rotator would have too many.
 fn Visit.can_replace(self, other: Visit) -> Bool {
   if other.hits == other.second + 1 {
     return @score() >= other.score() and @area.covers(other.area)
@@ -124,8 +124,16 @@ fn Search.best_visits(self, second: Int, lane: Lane, window: Area) -> List<Visit
   kept
 }
 
+// Only a slow rotator with a wide beam has more gap-free ways than this to one window. A crawling
+// one can have thousands, and comparing them all would take hours.
+const most_kept = 32
+
 fn offer(edit kept: List<Visit>, visit: Visit) {
   if visit.area.is_empty() or kept.any(other => other.can_replace(visit)) { return }
   kept.retain(other => not visit.can_replace(other))
   kept.push(visit)
+  if kept.size > most_kept {
+    kept.sort_by(other => -other.area.size())
+    kept.truncate(most_kept)
+  }
 }

@@ -14,3 +14,6 @@ for demo in timetable controller; do
   dist/$demo > dist/$demo.txt || { cat dist/$demo.txt; exit 1; }
   diff hosts/c/$demo.expected dist/$demo.txt
 done
+
+compile limits
+dist/limits
