@@ -120,12 +120,17 @@ pub fn Aim.nearest_lane(self, antenna: Position) -> Lane {
 
 // Returns whether an antenna at this position is on the satellite.
 pub fn Aim.is_met_by(self, antenna: Position) -> Bool {
-  claim every lane: Lane {
-    if @is_in_lane(antenna, lane) { result }
-  }
+  claim result == any lane: Lane { @is_in_lane(antenna, lane) }
 
-  @is_near(antenna.azimuth, antenna.elevation)
+  is_met = @is_near(antenna.azimuth, antenna.elevation)
     or @is_near(antenna.azimuth + half_turn, half_turn - antenna.elevation)
+
+  // If it's in any lane, it's in the nearest one of its kind.
+  spec upright = 2 * (antenna.azimuth - @azimuth + 180_000).floor_div(360_000)
+  spec flipped = 2 * (antenna.azimuth - @azimuth).floor_div(360_000) + 1
+  prove is_met == (@is_in_lane(antenna, upright) or @is_in_lane(antenna, flipped))
+
+  is_met
 }
 
 fn Aim.is_near(self, azimuth: Millidegrees, elevation: Millidegrees) -> Bool {

@@ -44,3 +44,10 @@ test "an antenna that can't park in time is announced as late" {
   expect gaps_of(rotator, sweep(100.0, 220.0), 16) == [(0, 1000, :too_slow)]
   expect gaps_of(rotator, sweep(100.0, 220.0), 17).is_empty()
 }
+
+test "a gap that can't be avoided doesn't bring on a swing that can" {
+  // This goes from 80 degrees through north to 280, and is higher than the rotator can tilt.
+  looks = flyover(90.0, -350.0)
+  [(_, _, cause)] = gaps_of(rotator_with(0, 450, 40), looks) else panic("one gap")
+  expect cause == :beyond_stop
+}

@@ -15,7 +15,7 @@ test "sidereal time matches Meeus's example, of 1987-04-10 at 19:21" {
   expect angle.floor_mod(tau).to_degrees().is_near(128.7378734, 1e-4)
 }
 
-test "the model stays within 25 km of SGP4 for a day, on Spacetrack Report 3's test satellite" {
+test "the model stays within 20 km of SGP4 for a day, on Spacetrack Report 3's test satellite" {
   start = 339_291_684_114
   orbit = Orbit.new(Elements {
     epoch: start,
@@ -35,7 +35,7 @@ test "the model stays within 25 km of SGP4 for a day, on Spacetrack Report 3's t
     (18, vec3(2663.09, -6115.48, 196.40)),
     (24, vec3(2742.55, -6079.67, -326.38)),
   )
-  expect (position_among_stars(orbit, start + hours * hour) - published).length() < 25.0
+  expect (position_among_stars(orbit, start + hours * hour) - published).length() < 20.0
 }
 
 test "a sun-synchronous orbit's plane turns once a year" {
