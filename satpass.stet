@@ -87,7 +87,6 @@ export fn plan(request: Request) -> List<Pass> fails Problem {
   planner = Planner { sky, rotator: request.rotator, frequency, tolerance }
   var passes = List<Pass>(), antenna = request.antenna, free_from = span.start
   for found in search.times_up(sky, span) {
-    invariant every pass in passes { stays_within_stops(request.rotator, pass) }
     invariant keeps_up(request, passes) and request.rotator.is_within_stops(antenna)
     invariant (antenna, free_from) == left_by(request, passes, passes.size)
 

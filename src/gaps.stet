@@ -32,12 +32,8 @@ pub fn find_gaps(rotator: Rotator, pass: Span, aims: [Aim], path: [Position]) ->
 
   var gaps = List<Gap>(), first = 0
   while first < aims.size {
-    invariant 0 <= first <= aims.size
+    // Each miss before `first` has been announced.
     invariant announces(gaps, pass, aims[..first], path)
-    invariant if gaps.size > 0 {
-      any i in 0..aims.size { not aims[i].is_met_by(path[i]) }
-    }
-
     invariant every gap in gaps { is_all_missed(gap, pass, aims, path) }
 
     if aims[first].is_met_by(path[first]) {

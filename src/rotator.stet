@@ -100,7 +100,6 @@ pub fn Rotator.steer(self, start: Area, goals: [Goal]) -> List<Position> {
   options = @options(start, goals)
   var path = goals.map(goal => goal.ideal)
   for i in reverse 0..goals.size {
-    invariant path.size == goals.size
     invariant every k in i..goals.size { options[k].has(path[k]) }
     invariant every k in i + 1..goals.size { @can_move(path[k - 1], path[k], 1) }
 

@@ -69,7 +69,6 @@ pub fn times_up(sky: Sky, span: Span) -> List<Span> {
 
   var found = List<Span>(), start = span.start
   while start <= span.end {
-    invariant span.start <= start
     invariant every pass in found {
       span.start <= pass.start <= pass.end <= span.end and pass.end < start
     }

@@ -78,6 +78,7 @@ fn follow_in_one_lane(rotator: Rotator, now: Position, start: Area, aims: [Aim])
       rotator.can_drive(start, found.path) and stays_in_lane(found.path, aims, found.lane)
     }
 
+    // No lane that could be followed has been passed over.
     invariant every tried: Lane, path: List<Position> {
       if tried < lane and rotator.can_drive(start, path) and stays_in_lane(path, aims, tried) {
         candidates.size > 0
@@ -110,8 +111,6 @@ fn try_lane(rotator: Rotator, start: Area, aims: [Aim], lane: Lane) -> Candidate
   path = rotator.steer(start, goals)
   var total_error = 0
   for i, goal in goals {
-    invariant every k in 0..i { goals[k].window.has(path[k]) }
-
     if not goal.window.has(path[i]) { return none }
     total_error += path[i].distance_to(goal.ideal)
   }
