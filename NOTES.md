@@ -17,3 +17,22 @@
 5. Whenever my antenna will be off the satellite, the plan tells me beforehand.
 6. I never get a plan from elements that are too old, or from numbers that make no sense.
 7. The angles and the frequency corrections are right, within the limits of the orbit model.
+
+## Other rules that a user would notice
+- A pass that's under way when the span starts is cut there. One that's under way when it ends is
+  followed until it sets, since its end decides where to park. So start the next span after that set.
+  If it stays up for another day, or beyond the trusted time, it's cut at the span's end.
+- A pass that lasts less than a second has one point. A pass's peak is that of its highest point.
+- The antenna counts as on the satellite within a window that fits inside the tolerance: 70% of it in
+  elevation, and what's left in azimuth. So in a gap it may still be just within the tolerance.
+- A gap runs from the last point that's on the satellite to the next, or else from rise or to set.
+- Among starting positions that follow a whole pass, the plan takes the one that points best, then
+  one that isn't flipped, and then the nearest.
+- Passes are planned in order, and each starts from where the one before left the antenna. If there's
+  too little time to park, the plan gives a gap, and doesn't change the earlier pass.
+- In a pass that the rotator can't reach at all, the antenna stays where it is.
+- The search for detours cuts corners on a gap of over two minutes, after six hours of one pass, and
+  when it has over 32 gap-free ways to one window. A gap may then be a little longer than it had to be,
+  or in the last case avoidable. None of that affects a pass that a starting position can follow.
+- A speed above 90° a second is refused, since a swing could then hide between two points.
+- An antenna that's reported to be past a stop is refused, and not moved back.

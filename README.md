@@ -1,4 +1,103 @@
 # satpass
 
 Predicts a satellite's passes, and plans the antenna movement and tuning that follow them. It's a
-library for a rotator controller that's written in C.
+library for a rotator controller that's written in C. The controller keeps the clock, the radio and
+the motors.
+
+## Using it
+
+    stet release satpass.stet --lib c -o dist/c
+    cc -iquote dist/c hosts/c/timetable.c dist/c/libsatpass.a -pthread -lm -o dist/timetable
+    dist/timetable
+
+prints
+
+    01:32:30 to 01:41:46  rises at 319  peak  8   +6564 Hz  park at 319  gaps: 0
+    03:11:58 to 03:23:18  rises at 328  peak 17   +8285 Hz  park at 328  gaps: 0
+    04:50:38 to 05:03:29  rises at 323  peak 75   +9777 Hz  park at 323  gaps: 1
+    06:29:54 to 06:40:37  rises at 307  peak 14   +8259 Hz  park at 307  gaps: 0
+
+Start from [timetable.c](hosts/c/timetable.c). [controller.c](hosts/c/controller.c) goes on to follow
+a day's passes on four simulated rotators, and also needs dist/c/satpass_try.c on its `cc` line.
+dist/c/satpass.h gives each field's unit and range.
+
+| Call | What it does |
+|-|-|
+| `satpass_plan` | Takes the elements, the station, a span, a frequency, the rotator's stops and speeds, where the antenna is, and how far off it may point. Returns the passes, or a problem |
+| `satpass_trusted_span` | Returns the times that some elements can be used for |
+| `satpass_explain` | Puts a problem in words |
+| `satpass_drop_PassList` | Frees a plan |
+
+Times are milliseconds since 1970 in UTC. Angles in the sky are degrees, and **the rotator's angles
+are whole thousandths of a degree,** on its own scales. So an azimuth may be above 360°, and an
+elevation above 90° means that the antenna is flipped.
+
+To follow a plan, do this for each pass:
+1. Tell the operator about its `gaps`. Each has a start, an end and a cause: a swing, a stop, or
+   motors that are too slow.
+2. Send the rotator to `park`, at the span's start or as soon as the pass before has set.
+3. At each point's `time`, add its `doppler` to the frequency, and send the rotator to the *next*
+   point's `antenna`. The points are a second apart.
+
+A day of a low orbit takes a few milliseconds, and under a megabyte. Memory grows with the time that
+the satellite is up, so plan one that never sets a day at a time: all four weeks of it take 2 s and
+700 MB. Calls share nothing, so any thread may make one. If memory runs out, `satpass_plan` aborts
+the process, and `satpass_try_plan` returns a status.
+
+## How it plans
+
+**Passes.** The search has no fixed step. It only steps over time in which the satellite's greatest
+possible acceleration rules out a rise or a set, and otherwise halves the step, down to a millisecond.
+
+**The antenna.** It tries each way to start a pass: as it is, a turn further round, or flipped. If
+one follows the whole pass, it takes that. Otherwise it looks for the mix of going over the top,
+waiting at a stop and swinging around that loses the least time, and announces what's lost.
+
+## The orbit model, and its limits
+
+The orbit is a Kepler ellipse whose plane and perigee are turned by the Earth's bulge (J2), with one
+term for drag. It takes the numbers from a two-line element set, but it isn't SGP4.
+
+- On SGP4's published low test orbit, the two are within 20 km for a day. That's under 3 s of flight,
+  and about half a degree at the horizon, but up to 3° for a satellite that's 400 km overhead. It
+  suits a Yagi, and not a narrow dish. Near the top of a high pass, it can put 435 MHz off by about 500 Hz.
+- It leaves out the Moon, the Sun, the bulge's short-period effects and any maneuver. High orbits
+  haven't been compared with SGP4, and will drift from it over days.
+- It leaves out refraction, which lifts a signal by about half a degree at the horizon. Give a
+  `horizon` of -0.5 to include the passes that this reveals.
+- Orbits that dip below 150 km, or take more than two days, are refused.
+
+**Elements are trusted for 14 days on either side of their epoch,** or until the drag term has moved
+the satellite by a hundredth of an orbit, if that's sooner. With a `decay` of 0.0004, that's 5 days.
+Drag is the model's weakest guess, so near that limit a low pass can be tens of seconds early or late.
+A span that goes beyond it is refused.
+
+## What's proved, and what's only tested
+
+Proved, for every plan that's returned:
+- No parking position or point is past a stop.
+- At its stated speeds, the rotator can reach each parking position by rise, and each point from the
+  one before.
+- The span is within 14 days of the elements' epoch.
+
+Proved of the antenna planner, which is given a window of acceptable positions for each second:
+- If any starting position that can be reached in time lets the antenna stay in those windows without
+  swinging or turning over, the plan does so too, and has no gap.
+- Each point that's outside the windows is in an announced gap, and no point strictly inside a gap is
+  in a window.
+
+Proved of the search: if its bound on the satellite's motion is right, it finds every millisecond of
+the span in which the model has the satellite up, and no other.
+
+Only tested:
+- That bound, the orbit model, the angles, the frequency corrections, and the shorter trust under drag.
+- That the windows lie within the tolerance, and that the passes and gaps which were found are the
+  ones that the controller gets.
+- The plan for a pass that no starting position can follow. In small worlds it's compared with every
+  possible path. There it finds a way with no gap when there is one, but a gap isn't always the shortest.
+- Each gap's cause.
+- That good requests are accepted and bad ones refused, and the callers in C.
+
+Overflow and indexes are checked at run time, where they aren't proved. Pointing is judged at each
+point, and not between them. The motors are taken to start and stop at once, so give a speed that
+allows for their ramps.
