@@ -3,6 +3,7 @@ import ./src/rotator { Axis }
 import ./src/samples {
   day, degrees_off, epoch, geostationary, home, hour, low, minute, rotator_with,
 }
+import ./src/textbook
 
 const usual = Request {
   elements: low,
@@ -133,4 +134,94 @@ test "outside its gaps, the antenna truly points at the satellite" (seed: u32) {
         or pass.gaps.any(gap => gap.start <= point.time <= gap.end)
     }
   }
+}
+
+// Returns a request for any satellite, horizon and frequency, at any time that's trusted. The
+// satellite is nearly overhead two minutes before the span ends.
+fn any_sky_request(edit rng: random.Rng) -> Request {
+  elements = Elements { ..samples.any_elements(edit rng), epoch: epoch + rng.below(4000 * day) }
+  trusted = trusted_span(elements)
+  time = trusted.start + hour + rng.below(trusted.end - trusted.start - 2 * hour)
+  station = Station {
+    ..station_under(elements, time, samples.between(edit rng, -0.3, 0.3)),
+    altitude: samples.between(edit rng, -500.0, 9000.0),
+    horizon: samples.between(edit rng, -5.0, 60.0),
+  }
+
+  frequency = 1 + rng.below(3 * 10.pow(6 + rng.below(7)))
+  Request { ..between(time - rng.below(hour), time + 2 * minute), elements, station, frequency }
+}
+
+test "the passes, angles and corrections are the textbook's, for the request's own sky" (
+  seed: u32,
+) {
+  var rng = random.new(seed)
+  request = any_sky_request(edit rng)
+  Request { elements, station, span, .. } = request
+  passes = plan(request)
+  expect passes.size > 0
+
+  var times = List.filled_by(40, i => span.start + (span.end - span.start) * i / 39)
+  for pass in passes {
+    times.extend([pass.rise - 1, pass.rise, pass.set])
+    if not pass.is_set_cut { times.push(pass.set + 1) }
+  }
+
+  for time in times.filter(time => time >= span.start) {
+    above = textbook.elevation(elements, station, time) - station.horizon
+    is_in_pass = passes.any(pass => pass.rise <= time <= pass.set)
+    expect if is_in_pass { above > -1e-6 } else { above < 1e-6 }
+  }
+
+  hertz = F64(request.frequency)
+  for pass in passes {
+    expect pass.points.size == (pass.set - pass.rise) / 1000 + 1
+    for i in 0..pass.points.size by 1 + pass.points.size / 10 {
+      Point { time, satellite, doppler, .. } = pass.points[i]
+      truth = textbook.look(elements, station, time)
+      expect samples.degrees_apart(satellite, truth) < 1e-6 and 0.0 <= satellite.azimuth < 360.0
+      expect satellite.range.is_near(truth.range, 1e-4)
+      expect satellite.range_rate.is_near(truth.range_rate, 1e-4)
+
+      // The station hears the satellite where it listens, and is heard on the nominal frequency.
+      shift = 1.0 - satellite.range_rate * 1000.0 / 299_792_458.0
+      expect (hertz + F64(doppler.receive)).is_near(hertz * shift, 0.502)
+      expect ((hertz + F64(doppler.transmit)) * shift).is_near(hertz, 0.502)
+    }
+  }
+}
+
+test "the controller gets a pass that lasts a few seconds, or less than one" {
+  (headroom, longest) = each((1e-2, 20_000), (1e-4, 2000), (1e-8, 20))
+  whole = plan(usual).min_by(pass => pass.peak_elevation) else panic("a day has passes")
+  highest = whole.points.max_by(point => point.satellite.elevation) else panic("it has points")
+  top = List
+      .filled_by(2000, i => highest.time - 1000 + i)
+      .max_by(time => textbook.elevation(low, home, time))
+    else panic("it has times")
+
+  horizon = Sky.new(Orbit.new(low), home).look(top).elevation - headroom
+  passes = plan(Request { ..usual, station: Station { ..home, horizon } })
+  expect passes.size == plan(usual).size
+  brief = passes.first_where(pass => pass.rise <= top <= pass.set) else panic("it was missed")
+  expect brief.set - brief.rise < longest and brief.gaps.is_empty()
+  expect degrees_off(brief.park, textbook.look(low, home, brief.rise)) < 0.001
+}
+
+test "the antenna has all the time before a pass to park, and no more" {
+  // The first pass rises in the northwest, so this takes minutes to get there from north.
+  rotator = Rotator {
+    ..usual.rotator,
+    azimuth: Axis { low_stop: 0, high_stop: 450_000, speed: 1000 },
+  }
+
+  ready = plan(Request { ..usual, rotator })[0]
+  expect ready.gaps.is_empty()
+
+  window = aim.aims_along([ready.points[0].satellite], 5000)[0].goal(0).window
+  needed = window.azimuth.low.ceil_div(1000) * 1000
+  expect needed > 5 * minute
+  (notice, gaps) = each((needed, 0), (needed - 1, 1))
+  [pass] = plan(Request { ..between(ready.rise - notice, ready.set), rotator }) else panic("one")
+  expect pass.gaps.size == gaps and pass.gaps.all(gap => gap.start == pass.rise)
 }

@@ -102,9 +102,12 @@ fn direction(azimuth: F64, elevation: F64) -> Vec3<F64> {
   vec3(bearing.sin() * rise.cos(), bearing.cos() * rise.cos(), rise.sin())
 }
 
+pub fn degrees_apart(one: Look, other: Look) -> F64 {
+  (a, b) = (direction(one.azimuth, one.elevation), direction(other.azimuth, other.elevation))
+  a.cross(b).length().atan2(a.dot(b)).to_degrees()
+}
+
 // The true angle between the antenna and the satellite, found with none of the planner's code.
 pub fn degrees_off(antenna: Position, satellite: Look) -> F64 {
-  boom = direction(F64(antenna.azimuth) / 1000.0, F64(antenna.elevation) / 1000.0)
-  line = direction(satellite.azimuth, satellite.elevation)
-  boom.cross(line).length().atan2(boom.dot(line)).to_degrees()
+  degrees_apart(look_at(F64(antenna.azimuth) / 1000.0, F64(antenna.elevation) / 1000.0), satellite)
 }
