@@ -26,8 +26,9 @@
 - The antenna counts as on the satellite within a window that fits inside the tolerance: 70% of it in
   elevation, and what's left in azimuth. So in a gap it may still be just within the tolerance.
 - A gap runs from the last point that's on the satellite to the next, or else from rise or to set.
-- Among starting positions that follow a whole pass, the plan takes the one that points best, then
-  one that isn't flipped, and then the nearest.
+- Among starting positions that follow all of a pass that's within the stops, the plan takes the one
+  that leaves the least parking to do after rise, then the one that points best, then one that isn't
+  flipped, and then the nearest.
 - Passes are planned in order, and each starts from where the one before left the antenna. If there's
   too little time to park, the plan gives a gap, and doesn't change the earlier pass.
 - In a pass that the rotator can't reach at all, the antenna stays where it is.

@@ -111,6 +111,30 @@ pub fn Aim.lanes(self, rotator: Rotator) -> (Lane, Lane) {
   )
 }
 
+// Some position between the stops is on the satellite.
+pub spec fn Aim.can_be_met(self, rotator: Rotator) -> Bool {
+  any antenna: Position, lane: Lane {
+    rotator.is_within_stops(antenna) and @is_in_lane(antenna, lane)
+  }
+}
+
+pub fn Aim.is_in_reach(self, rotator: Rotator) -> Bool {
+  claim result == @can_be_met(rotator)
+
+  (first, last) = @lanes(rotator)
+  for lane in first..last + 1 {
+    window = @goal(lane).window.overlap(rotator.travel())
+    if window.is_empty() { continue }
+
+    spec corner = Position { azimuth: window.azimuth.low, elevation: window.elevation.low }
+    prove rotator.is_within_stops(corner) and @is_in_lane(corner, lane)
+
+    return true
+  }
+
+  false
+}
+
 // Returns the lane that this antenna is nearest to, without turning it over.
 pub fn Aim.nearest_lane(self, antenna: Position) -> Lane {
   flip = if antenna.elevation > half_turn / 2 { 1 } else { 0 }

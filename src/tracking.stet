@@ -1,15 +1,18 @@
 // Chooses where the antenna starts a pass, and how it moves from there.
 
 import ./aim { Aim, Lane }
-import ./area { Area, Position }
+import ./area { Area, Millidegrees, Position }
 import ./detour
 import ./gaps { Gap }
 import ./orbit { Span }
-import ./rotator { Rotator }
+import ./rotator { Goal, Rotator }
 
-// The antenna is on the satellite at every second, and never swings around or turns over.
-pub spec fn stays_in_lane(path: [Position], aims: [Aim], lane: Lane) -> Bool {
-  path.size == aims.size and every i in 0..aims.size { aims[i].is_in_lane(path[i], lane) }
+// The antenna is on the satellite at every second that the stops allow, and never swings around or
+// turns over.
+pub spec fn stays_in_lane(rotator: Rotator, path: [Position], aims: [Aim], lane: Lane) -> Bool {
+  path.size == aims.size and every i in 0..aims.size {
+    if aims[i].can_be_met(rotator) { aims[i].is_in_lane(path[i], lane) }
+  }
 }
 
 pub data Movement { path: List<Position>, gaps: List<Gap> }
@@ -27,10 +30,12 @@ pub fn plan_movement(
   claim result.path.size == aims.size and rotator.can_follow(now, seconds_to_park, result.path)
   claim gaps.announces(result.gaps, pass, aims, result.path)
 
-  // If any starting position avoids a swing, the plan has no swing and no gap.
+  // If any starting position avoids a swing, the plan has none. It only has a gap for a stop.
   claim every lane: Lane, other: List<Position> {
-    if rotator.can_follow(now, seconds_to_park, other) and stays_in_lane(other, aims, lane) {
-      result.gaps.is_empty() and any chosen: Lane { stays_in_lane(result.path, aims, chosen) }
+    if rotator.can_follow(now, seconds_to_park, other)
+        and stays_in_lane(rotator, other, aims, lane) {
+      (any chosen: Lane { stays_in_lane(rotator, result.path, aims, chosen) })
+        and (result.gaps.is_empty() or any aim in aims { not aim.can_be_met(rotator) })
     }
   }
 
@@ -44,10 +49,11 @@ fn track(rotator: Rotator, now: Position, seconds_to_park: Size, aims: [Aim]) ->
   proved require rotator.has_speed() and rotator.is_within_stops(now) and aims.size > 0
   claim result.size == aims.size and rotator.can_follow(now, seconds_to_park, result)
 
-  // If any starting position lets the antenna follow the whole pass without a swing, it does.
+  // If any starting position lets the antenna follow all that's in reach without a swing, it does.
   claim every lane: Lane, other: List<Position> {
-    if rotator.can_follow(now, seconds_to_park, other) and stays_in_lane(other, aims, lane) {
-      any chosen: Lane { stays_in_lane(result, aims, chosen) }
+    if rotator.can_follow(now, seconds_to_park, other)
+        and stays_in_lane(rotator, other, aims, lane) {
+      any chosen: Lane { stays_in_lane(rotator, result, aims, chosen) }
     }
   }
 
@@ -58,29 +64,33 @@ fn track(rotator: Rotator, now: Position, seconds_to_park: Size, aims: [Aim]) ->
 
 type Candidate { lane: Lane, path: List<Position>, total_error: Int }
 
-// Returns the best path that follows a whole pass in one lane, if any that begins in `start` can.
-// `now` is where the antenna is before it parks.
+// Returns the best path that follows all of a pass that's in reach in one lane, if any that begins
+// in `start` can. `now` is where the antenna is before it parks.
 fn follow_in_one_lane(rotator: Rotator, now: Position, start: Area, aims: [Aim]) -> Candidate? {
   proved require rotator.has_speed() and not start.is_empty() and rotator.travel().covers(start)
-  proved require aims.size > 0
   claim if result is some(chosen) {
-    rotator.can_drive(start, chosen.path) and stays_in_lane(chosen.path, aims, chosen.lane)
+    rotator.can_drive(start, chosen.path) and stays_in_lane(rotator, chosen.path, aims, chosen.lane)
   }
 
   claim every lane: Lane, path: List<Position> {
-    if rotator.can_drive(start, path) and stays_in_lane(path, aims, lane) { result is not none }
+    if rotator.can_drive(start, path) and stays_in_lane(rotator, path, aims, lane) {
+      result is not none or every aim in aims { not aim.can_be_met(rotator) }
+    }
   }
 
   var candidates = List<Candidate>()
-  (first, last) = aims[0].lanes(rotator)
+  begin = try aims.find_where(aim => aim.is_in_reach(rotator))
+  (first, last) = aims[begin].lanes(rotator)
   for lane in first..last + 1 {
     invariant every found in candidates {
-      rotator.can_drive(start, found.path) and stays_in_lane(found.path, aims, found.lane)
+      rotator.can_drive(start, found.path) and stays_in_lane(rotator, found.path, aims, found.lane)
     }
 
     // No lane that could be followed has been passed over.
     invariant every tried: Lane, path: List<Position> {
-      if tried < lane and rotator.can_drive(start, path) and stays_in_lane(path, aims, tried) {
+      if tried < lane
+          and rotator.can_drive(start, path)
+          and stays_in_lane(rotator, path, aims, tried) {
         candidates.size > 0
       }
     }
@@ -90,6 +100,7 @@ fn follow_in_one_lane(rotator: Rotator, now: Position, start: Area, aims: [Aim])
 
   candidates.min_by(
     candidate => (
+      lead_in(start, aims, candidate.path),
       candidate.total_error,
       aim.is_flipped(candidate.lane),
       now.distance_to(candidate.path[0]),
@@ -100,14 +111,20 @@ fn follow_in_one_lane(rotator: Rotator, now: Position, start: Area, aims: [Aim])
 fn try_lane(rotator: Rotator, start: Area, aims: [Aim], lane: Lane) -> Candidate? {
   proved require rotator.has_speed() and not start.is_empty() and rotator.travel().covers(start)
   claim if result is some(found) {
-    rotator.can_drive(start, found.path) and stays_in_lane(found.path, aims, found.lane)
+    rotator.can_drive(start, found.path) and stays_in_lane(rotator, found.path, aims, found.lane)
   }
 
   claim every path: List<Position> {
-    if rotator.can_drive(start, path) and stays_in_lane(path, aims, lane) { result is not none }
+    if rotator.can_drive(start, path) and stays_in_lane(rotator, path, aims, lane) {
+      result is not none
+    }
   }
 
-  goals = aims.map(aim => aim.goal(lane))
+  goals = aims.map(aim => {
+    goal = aim.goal(lane)
+    if aim.is_in_reach(rotator) { goal } else { Goal { ..goal, window: rotator.travel() } }
+  })
+
   path = rotator.steer(start, goals)
   var total_error = 0
   for i, goal in goals {
@@ -116,4 +133,16 @@ fn try_lane(rotator: Rotator, start: Area, aims: [Aim], lane: Lane) -> Candidate
   }
 
   Candidate { lane, path, total_error }
+}
+
+// Returns how far the antenna has to turn after rise to get on the satellite, because there was no
+// time to park it there.
+fn lead_in(start: Area, aims: [Aim], path: [Position]) -> Millidegrees {
+  for i, antenna in path {
+    if aims[i].is_met_by(antenna) {
+      return (antenna.azimuth - start.nearest(antenna).azimuth).abs()
+    }
+  }
+
+  0
 }

@@ -1,3 +1,4 @@
+import ./rotator { Axis }
 import ./samples { degrees_off, flyover, rotator_with, sweep }
 import ./sky { Look }
 
@@ -101,4 +102,16 @@ test "a swing late in a very long pass is still found" {
   looks = List.filled_by(8 * 3600, second => samples.look_at(220.0 + F64(second) / 180.0, 20.0))
   lost = seconds_lost(rotator_with(0, 360, 90), looks)
   expect 50 < lost.size < 60 and lost[lost.size - 1] - lost[0] < 60
+}
+
+test "with no time to park, it takes the lane that it's near, and doesn't swing to another" {
+  // The satellite climbs above the low stop after a minute and a half, which would leave time to.
+  upright = rotator_with(0, 450, 90)
+  rotator = Rotator { ..upright, elevation: Axis { ..upright.elevation, low_stop: 20_000 } }
+  looks =
+    List.filled_by(400, second => samples.look_at(20.0 + F64(second) / 10.0, F64(second) / 6.0))
+  now = Position { azimuth: each(10_000, 370_000), elevation: 20_000 }
+  path = track(rotator, now, 0, aim.aims_along(looks, 5000))
+  expect path.all(antenna => (antenna.azimuth - now.azimuth).abs() < 60_000)
+  expect degrees_off(path[399], looks[399]) < 0.001
 }
