@@ -31,6 +31,10 @@ fn Range.overlap(self, other: Range) -> Range {
   Range { low: max(@low, other.low), high: min(@high, other.high) }
 }
 
+fn Range.joined(self, other: Range) -> Range {
+  Range { low: min(@low, other.low), high: max(@high, other.high) }
+}
+
 pub data Area { azimuth: Range, elevation: Range }
 
 pub fn Area.at(position: Position) -> Area {
@@ -65,6 +69,11 @@ pub fn Area.covers(self, other: Area) -> Bool {
 
 pub fn Area.overlap(self, other: Area) -> Area {
   Area { azimuth: @azimuth.overlap(other.azimuth), elevation: @elevation.overlap(other.elevation) }
+}
+
+// Returns the smallest area that covers both.
+pub fn Area.joined(self, other: Area) -> Area {
+  Area { azimuth: @azimuth.joined(other.azimuth), elevation: @elevation.joined(other.elevation) }
 }
 
 pub fn Area.nearest(self, position: Position) -> Position {

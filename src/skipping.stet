@@ -1,0 +1,119 @@
+// Finds which goals to skip, so as to meet as many as possible of the rest.
+//
+// The search for detours keeps only the likeliest way after a gap, so it can underrate a lane in
+// which a slow motor has to leave the satellite early. This one is slower, and never underrates.
+
+import ./area { Area, Range }
+import ./rotator { Goal, Rotator }
+
+// A way through the goals so far. The antenna can be anywhere in `area` for the next one.
+type Way { hits: Int, area: Area, last_hit: Int? }
+
+// A goal that was met, and where to find the one that was met before it.
+type Hit { second: Int, previous: Int? }
+
+// Returns the goals with the windows of those to skip thrown open, or none if no path that begins
+// in `start` meets `least` of them. If there are ever more than `most_ways` to compare, it takes
+// the hopeful view, so the goals may then ask for more than can be done.
+pub fn best_goals(
+  rotator: Rotator,
+  start: Area,
+  goals: [Goal],
+  least: Int,
+  most_ways: Int,
+) -> List<Goal>? {
+  require most_ways >= 1
+
+  travel = rotator.travel()
+  demands = demands_after(rotator, goals)
+  var ways: List<Way> = [Way { hits: 0, area: start, last_hit: none }], trail = List<Hit>()
+  var left = goals.count(goal => is_open(rotator, goal))
+  for second, goal in goals {
+    if is_open(rotator, goal) { left -= 1 }
+    var next = List<Way>()
+    for way in ways {
+      if way.hits + left >= least {
+        next.push(Way { ..way, area: moved_on(rotator, way.area, demands[second]) })
+      }
+
+      on_goal = way.area.overlap(goal.window)
+      if on_goal.is_empty() { continue }
+      trail.push(Hit { second, previous: way.last_hit })
+      next.push(Way {
+        hits: way.hits + 1,
+        area: moved_on(rotator, on_goal, demands[second]),
+        last_hit: trail.size - 1,
+      })
+    }
+
+    ways = thinned(next, most_ways)
+  }
+
+  best = try ways.max_by(way => way.hits)
+  if best.hits < least { return none }
+
+  var chosen = goals.map(goal => Goal { ..goal, window: travel }), next_hit = best.last_hit
+  while next_hit is some(at) {
+    Hit { second, previous } = trail[at]
+    chosen[second] = goals[second]
+    next_hit = previous
+  }
+
+  chosen
+}
+
+fn is_open(rotator: Rotator, goal: Goal) -> Bool {
+  not goal.window.overlap(rotator.travel()).is_empty()
+}
+
+// For each second, returns what the later goals ask of the antenna a second after it. It has to be
+// as high as a range's `low` for one of them, and as low as its `high` for one. They may be
+// crossed.
+fn demands_after(rotator: Rotator, goals: [Goal]) -> List<Area> {
+  var demands = List.filled(goals.size, rotator.travel())
+  for second in reverse 1..goals.size {
+    later = rotator.reach(demands[second], 1)
+    demands[second - 1] = if is_open(rotator, goals[second]) {
+      later.overlap(goals[second].window)
+    } else {
+      later
+    }
+  }
+
+  demands
+}
+
+// Returns where the antenna can be a second later. A side of that area which stands in the way of
+// no later goal is moved out to the stop, so that ways which differ only there become the same.
+fn moved_on(rotator: Rotator, area: Area, demand: Area) -> Area {
+  (reach, travel) = (rotator.reach(area, 1), rotator.travel())
+  Area {
+    azimuth: loosened(reach.azimuth, demand.azimuth, travel.azimuth),
+    elevation: loosened(reach.elevation, demand.elevation, travel.elevation),
+  }
+}
+
+fn loosened(reach: Range, demand: Range, travel: Range) -> Range {
+  Range {
+    low: if reach.low <= demand.high { travel.low } else { reach.low },
+    high: if reach.high >= demand.low { travel.high } else { reach.high },
+  }
+}
+
+// Drops each way that another is as good as. If too many are left, the last stands for the rest.
+fn thinned(ways: [Way], most: Int) -> List<Way> {
+  var kept = List<Way>()
+  for way in ways.sorted_by(way => (-way.hits, -way.area.size())) {
+    if kept.any(other => other.is_as_good_as(way)) { continue }
+    if kept.size < most {
+      kept.push(way)
+    } else {
+      edit last = kept[kept.size - 1]
+      last.area = last.area.joined(way.area)
+    }
+  }
+
+  kept
+}
+
+fn Way.is_as_good_as(self, other: Way) -> Bool { @hits >= other.hits and @area.covers(other.area) }
