@@ -225,3 +225,45 @@ test "the antenna has all the time before a pass to park, and no more" {
   [pass] = plan(Request { ..between(ready.rise - notice, ready.set), rotator }) else panic("one")
   expect pass.gaps.size == gaps and pass.gaps.all(gap => gap.start == pass.rise)
 }
+
+test "a slow tilt doesn't bring on a swing that loses more than going without" {
+  // This pass peaks at 75 degrees. The search for detours alone gives it a swing of 102 seconds.
+  rotator = Rotator {
+    azimuth: Axis { low_stop: 0, high_stop: 360_000, speed: 2000 },
+    elevation: Axis { low_stop: 0, high_stop: 180_000, speed: 250 },
+  }
+
+  request = Request { ..between(epoch + 4 * hour, epoch + 5 * hour), rotator, tolerance: 10_000 }
+  expect plan(request)[0].gaps.map(gap => (gap.end - gap.start, gap.cause)) == [(46_000, :too_slow)]
+}
+
+fn width(angles: [Int]) -> Int { (angles.max() else 0) - (angles.min() else 0) }
+
+// With two turns between its stops, this rotator has a start for any low pass, however it tilts.
+test "a rotator that can't tilt far or fast enough turns no further than the satellite" (
+  seed: u32,
+) {
+  var rng = random.new(seed)
+  rotator = Rotator {
+    azimuth: Axis { low_stop: -180_000, high_stop: 540_000, speed: 90_000 },
+    elevation: Axis {
+      low_stop: rng.below(20_000),
+      high_stop: 20_000 + rng.below(60_000),
+      speed: 100 + rng.below(if rng.below(2) == 0 { 400 } else { 3000 }),
+    },
+  }
+
+  elements = Elements { ..low, mean_anomaly: samples.between(edit rng, 0.0, 360.0) }
+  [pass] = plan(Request {
+    ..between(epoch - 30 * minute, epoch),
+    elements,
+    station: station_under(elements, epoch, samples.between(edit rng, -9.0, 9.0)),
+    rotator,
+    antenna: Position { azimuth: rng.below(720_000) - 180_000, elevation: 20_000 },
+    tolerance: 1000 + rng.below(20_000),
+  }) else panic("one pass")
+
+  satellite =
+    aim.aims_along(pass.points.map(point => point.satellite), 1000).map(aim => aim.azimuth)
+  expect width(pass.points.map(point => point.antenna.azimuth)) <= width(satellite)
+}

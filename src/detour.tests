@@ -2,7 +2,9 @@
 // degrees.
 
 import random
+import ./orbit { Span }
 import ./rotator { Axis }
+import ./tracking
 
 const unit = 45_000
 
@@ -39,14 +41,19 @@ fn World.planned_hits(self, seconds_to_park: Int) -> Int {
   List.filled_by(path.size, i => i).count(i => @aims[i].is_met_by(path[i]))
 }
 
-fn World.most_possible_hits(self, seconds_to_park: Int) -> Int {
+// If a lane is given, only a hit in that lane counts.
+fn is_hit(aim: Aim, antenna: Position, lane: Lane?) -> Bool {
+  aim.goal(lane else return aim.is_met_by(antenna)).window.has(antenna)
+}
+
+fn World.most_possible_hits(self, seconds_to_park: Int, lane: Lane? = none) -> Int {
   var best = Map.of_pairs([((@now.azimuth, @now.elevation), 0)])
   for second, aim in @aims {
     time = if second == 0 { seconds_to_park } else { 1 }
     var next = Map<(Int, Int), Int>()
     for azimuth in @rotator.azimuth.low_stop..=@rotator.azimuth.high_stop by unit {
       for elevation in 0..=@rotator.elevation.high_stop by unit {
-        hit = if aim.is_met_by(Position { azimuth, elevation }) { 1 } else { 0 }
+        hit = if is_hit(aim, Position { azimuth, elevation }, lane) { 1 } else { 0 }
         for (from_azimuth, from_elevation), hits in best {
           if (azimuth - from_azimuth).abs() > @rotator.azimuth.speed * time { continue }
           if (elevation - from_elevation).abs() > @rotator.elevation.speed * time { continue }
@@ -74,4 +81,26 @@ test "there's a gap only if every path has one" (seed: u32) {
   seconds_to_park = rng.below(12)
   expect (world.planned_hits(seconds_to_park) == world.aims.size)
     == (world.most_possible_hits(seconds_to_park) == world.aims.size)
+}
+
+// Returns whether the plan swings, though a path that keeps to one lane could do as well.
+fn swings_needlessly(seed: u32) -> Bool {
+  var rng = random.new(seed)
+  world = any_world(edit rng, 1 + seed % 2)
+  (aims, pass) = (world.aims, Span { start: 0, end: 12_000 })
+  path = tracking.plan_movement(world.rotator, world.now, 20, pass, aims).path
+  hits = List.filled_by(path.size, i => i).filter(i => aims[i].is_met_by(path[i]))
+  lanes = List.filled_by(24, i => i - 16)
+  is_near = lanes.any(
+    lane => hits.all(i => is_hit(aims[i], path[i], lane) or is_hit(aims[i], path[i], lane + 1))
+  )
+  not is_near and lanes.any(lane => world.most_possible_hits(20, lane) >= hits.size)
+}
+
+test "a plan that swings is on the satellite for longer than any path in one lane" (seed: u32) {
+  expect not swings_needlessly(seed)
+}
+
+test "so is one in the worlds where the search for detours underrates a lane" {
+  expect not swings_needlessly(each(905, 2934))
 }

@@ -23,6 +23,7 @@ pub fn best_goals(
   most_ways: Int,
 ) -> List<Goal>? {
   require most_ways >= 1
+  claim if result is some(kept) { kept.size == goals.size }
 
   travel = rotator.travel()
   demands = demands_after(rotator, goals)
@@ -100,12 +101,13 @@ fn loosened(reach: Range, demand: Range, travel: Range) -> Range {
   }
 }
 
-// Drops each way that another is as good as. If too many are left, the last stands for the rest.
+// Drops each way that another is as good as. After the best `most`, it joins those that have the
+// same hits, and after as many again, all the rest.
 fn thinned(ways: [Way], most: Int) -> List<Way> {
   var kept = List<Way>()
   for way in ways.sorted_by(way => (-way.hits, -way.area.size())) {
     if kept.any(other => other.is_as_good_as(way)) { continue }
-    if kept.size < most {
+    if kept.size < most or (kept.size < 2 * most and way.hits < kept[kept.size - 1].hits) {
       kept.push(way)
     } else {
       edit last = kept[kept.size - 1]

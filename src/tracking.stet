@@ -1,11 +1,12 @@
 // Chooses where the antenna starts a pass, and how it moves from there.
 
 import ./aim { Aim, Lane }
-import ./area { Area, Millidegrees, Position }
+import ./area { Area, Millidegrees, Position, half_turn }
 import ./detour
 import ./gaps { Gap }
 import ./orbit { Span }
 import ./rotator { Goal, Rotator }
+import ./skipping
 
 // The antenna is on the satellite at every second that the stops allow, and never swings around or
 // turns over.
@@ -59,7 +60,12 @@ fn track(rotator: Rotator, now: Position, seconds_to_park: Size, aims: [Aim]) ->
 
   start = rotator.reach(Area.at(now), seconds_to_park)
   if follow_in_one_lane(rotator, now, start, aims) is some(chosen) { return chosen.path }
-  rotator.steer(start, detour.best_goals(rotator, now, start, aims))
+  path = rotator.steer(start, detour.best_goals(rotator, now, start, aims))
+  if swings(rotator, start, aims, path) {
+    without_needless_swing(rotator, start, aims, path)
+  } else {
+    path
+  }
 }
 
 type Candidate { lane: Lane, path: List<Position>, total_error: Int }
@@ -145,4 +151,74 @@ fn lead_in(start: Area, aims: [Aim], path: [Position]) -> Millidegrees {
   }
 
   0
+}
+
+// Returns whether the antenna goes all the way around, to get on the satellite or to stay on it.
+// Turning over only takes it to the next lane.
+fn swings(rotator: Rotator, start: Area, aims: [Aim], path: [Position]) -> Bool {
+  if lead_in(start, aims, path) > half_turn { return true }
+
+  hits = hits_of(aims, path)
+  (first, last) = aims[hits.first() else return false].lanes(rotator)
+  for lane in first - 1..=last {
+    if hits.all(i => [lane, lane + 1].any(near => aims[i].goal(near).window.has(path[i]))) {
+      return false
+    }
+  }
+
+  true
+}
+
+// Returns the seconds at which the antenna is on the satellite.
+fn hits_of(aims: [Aim], path: [Position]) -> List<Int> {
+  List.filled_by(path.size, i => i).filter(i => aims[i].is_met_by(path[i]))
+}
+
+// Comparing n ways takes n squared steps for each second, and this many are allowed for a lane.
+const most_comparisons = 1 << 27
+
+// Keeps a path that swings only if it's on the satellite for longer than any one lane can be.
+fn without_needless_swing(
+  rotator: Rotator,
+  start: Area,
+  aims: [Aim],
+  take swinging: List<Position>,
+) -> List<Position> {
+  proved require rotator.has_speed() and not start.is_empty() and rotator.travel().covers(start)
+  proved require swinging.size == aims.size and rotator.can_drive(start, swinging)
+  claim result.size == aims.size and rotator.can_drive(start, result)
+
+  least = hits_of(aims, swinging).size
+  most_ways = (most_comparisons / aims.size).isqrt()
+  var paths: List<List<Position>> = [swinging]
+  for lane, seconds in seconds_in_reach(rotator, aims) {
+    invariant every path in paths { path.size == aims.size and rotator.can_drive(start, path) }
+
+    if seconds < least { continue }
+    goals = aims.map(aim => aim.goal(lane))
+    if skipping.best_goals(rotator, start, goals, least, most_ways) is some(kept) {
+      paths.push(rotator.steer(start, kept))
+    }
+  }
+
+  paths.min_by(
+    path => (
+      swings(rotator, start, aims, path),
+      -hits_of(aims, path).size,
+      lead_in(start, aims, path),
+    )
+  ) else panic("the path that swings is among them")
+}
+
+// Returns how many seconds of each lane are within the stops.
+fn seconds_in_reach(rotator: Rotator, aims: [Aim]) -> Map<Lane, Int> {
+  var seconds = Map<Lane, Int>()
+  for aim in aims {
+    (first, last) = aim.lanes(rotator)
+    for lane in first..=last {
+      if not aim.goal(lane).window.overlap(rotator.travel()).is_empty() { seconds.increment(lane) }
+    }
+  }
+
+  seconds
 }

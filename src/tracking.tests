@@ -115,3 +115,13 @@ test "with no time to park, it takes the lane that it's near, and doesn't swing 
   expect path.all(antenna => (antenna.azimuth - now.azimuth).abs() < 60_000)
   expect degrees_off(path[399], looks[399]) < 0.001
 }
+
+test "nor does it swing to another lane while it waits for a slow motor to tilt" {
+  quick = rotator_with(0, 450, 90)
+  rotator = Rotator { ..quick, elevation: Axis { ..quick.elevation, speed: 100 } }
+  looks = sweep(20.0, 80.0)
+  now = Position { azimuth: each(10_000, 370_000), elevation: 0 }
+  path = track(rotator, now, 0, aim.aims_along(looks, 5000))
+  expect path.all(antenna => (antenna.azimuth - now.azimuth).abs() <= 70_000)
+  expect degrees_off(path[600], looks[600]) < 0.001
+}
