@@ -3,7 +3,7 @@
 // The search for detours keeps only the likeliest way after a gap, so it can underrate a lane in
 // which a slow motor has to leave the satellite early. This one is slower, and never underrates.
 
-import ./area { Area, Range }
+import ./area { Area, Position, Range }
 import ./rotator { Goal, Rotator }
 
 // A way through the goals so far. The antenna can be anywhere in `area` for the next one.
@@ -11,6 +11,17 @@ type Way { hits: Int, area: Area, last_hit: Int? }
 
 // A goal that was met, and where to find the one that was met before it.
 type Hit { second: Int, previous: Int? }
+
+// How many of the first `count` goals a path meets.
+pub spec fn hits_among(path: [Position], goals: [Goal], count: Int) -> Int {
+  if count <= 0 or count > min(path.size, goals.size) { return 0 }
+  hits_among(path, goals, count - 1)
+    + if goals[count - 1].window.has(path[count - 1]) { 1 } else { 0 }
+}
+
+pub spec fn meets_enough(path: [Position], goals: [Goal], least: Int) -> Bool {
+  path.size == goals.size and hits_among(path, goals, goals.size) >= least
+}
 
 // Returns the goals with the windows of those to skip thrown open, or none if no path that begins
 // in `start` meets `least` of them. If there are ever more than `most_ways` to compare, it takes
@@ -25,28 +36,28 @@ pub fn best_goals(
   require most_ways >= 1
   claim if result is some(kept) { kept.size == goals.size }
 
+  // No path is overlooked.
+  claim every path: List<Position> {
+    if rotator.can_drive(start, path) and meets_enough(path, goals, least) { result is not none }
+  }
+
   travel = rotator.travel()
   demands = demands_after(rotator, goals)
   var ways: List<Way> = [Way { hits: 0, area: start, last_hit: none }], trail = List<Hit>()
   var left = goals.count(goal => is_open(rotator, goal))
   for second, goal in goals {
-    if is_open(rotator, goal) { left -= 1 }
-    var next = List<Way>()
-    for way in ways {
-      if way.hits + left >= least {
-        next.push(Way { ..way, area: moved_on(rotator, way.area, demands[second]) })
+    invariant left == goals[second..].count(later => is_open(rotator, later))
+    invariant every path: List<Position> {
+      if rotator.can_drive(start, path) and meets_enough(path, goals, least) {
+        any way in ways {
+          way.hits >= hits_among(path, goals, second)
+            and (second == path.size or way.area.has(path[second]))
+        }
       }
-
-      on_goal = way.area.overlap(goal.window)
-      if on_goal.is_empty() { continue }
-      trail.push(Hit { second, previous: way.last_hit })
-      next.push(Way {
-        hits: way.hits + 1,
-        area: moved_on(rotator, on_goal, demands[second]),
-        last_hit: trail.size - 1,
-      })
     }
 
+    if is_open(rotator, goal) { left -= 1 }
+    next = past_goal(rotator, ways, second, goal, demands[second], least - left, edit trail)
     ways = thinned(next, most_ways)
   }
 
@@ -61,6 +72,49 @@ pub fn best_goals(
   }
 
   chosen
+}
+
+// Returns the ways that meet this goal, and those that skip it and already have `enough` hits.
+fn past_goal(
+  rotator: Rotator,
+  ways: [Way],
+  second: Int,
+  goal: Goal,
+  demand: Area,
+  enough: Int,
+  edit trail: List<Hit>,
+) -> List<Way> {
+  claim every way in ways { carries_on(rotator, way, goal, enough, result) }
+
+  var next = List<Way>()
+  for at, way in ways {
+    invariant every done in ways[..at] { carries_on(rotator, done, goal, enough, next) }
+
+    if way.hits >= enough {
+      next.push(Way { ..way, area: moved_on(rotator, way.area, demand) })
+    }
+
+    on_goal = way.area.overlap(goal.window)
+    if on_goal.is_empty() { continue }
+    trail.push(Hit { second, previous: way.last_hit })
+    next.push(Way {
+      hits: way.hits + 1,
+      area: moved_on(rotator, on_goal, demand),
+      last_hit: trail.size - 1,
+    })
+  }
+
+  next
+}
+
+spec fn carries_on(rotator: Rotator, way: Way, goal: Goal, enough: Int, next: [Way]) -> Bool {
+  on_goal = way.area.overlap(goal.window)
+  (way.hits < enough or allows(next, way.hits, rotator.reach(way.area, 1)))
+    and (on_goal.is_empty() or allows(next, way.hits + 1, rotator.reach(on_goal, 1)))
+}
+
+spec fn allows(ways: [Way], hits: Int, area: Area) -> Bool {
+  any way in ways { way.hits >= hits and way.area.covers(area) }
 }
 
 fn is_open(rotator: Rotator, goal: Goal) -> Bool {
@@ -104,14 +158,24 @@ fn loosened(reach: Range, demand: Range, travel: Range) -> Range {
 // Drops each way that another is as good as. After the best `most`, it joins those that have the
 // same hits, and after as many again, all the rest.
 fn thinned(ways: [Way], most: Int) -> List<Way> {
+  require most >= 1
+  claim every way in ways { allows(result, way.hits, way.area) }
+
   var kept = List<Way>()
-  for way in ways.sorted_by(way => (-way.hits, -way.area.size())) {
+  ranked = ways.sorted_by(way => (-way.hits, -way.area.size()))
+  for at, way in ranked {
+    invariant every done in ranked[..at] { allows(kept, done.hits, done.area) }
+
     if kept.any(other => other.is_as_good_as(way)) { continue }
     if kept.size < most or (kept.size < 2 * most and way.hits < kept[kept.size - 1].hits) {
       kept.push(way)
     } else {
-      edit last = kept[kept.size - 1]
-      last.area = last.area.joined(way.area)
+      last = kept[kept.size - 1]
+      kept[kept.size - 1] = Way {
+        ..last,
+        hits: max(last.hits, way.hits),
+        area: last.area.joined(way.area),
+      }
     }
   }
 
