@@ -58,10 +58,12 @@ export fn trusted_span(elements: Elements) -> Span fails Problem { Orbit.new(ele
 
 // Returns the passes that are under way at some time in the request's span, in order.
 export fn plan(request: Request) -> List<Pass> fails Problem {
-  // No plan is made for a span that goes more than 14 days from the elements' epoch.
+  // No plan is made for a span that goes more than 14 days from the elements' epoch, and no pass is
+  // followed beyond that.
   claim if succeeds {
     request.elements.epoch - 14 * 24 * 3_600_000 <= request.span.start
       and request.span.end <= request.elements.epoch + 14 * 24 * 3_600_000
+      and every pass in result { pass.set <= request.elements.epoch + 14 * 24 * 3_600_000 }
   }
 
   // No command drives the rotator past its stops.
@@ -71,6 +73,23 @@ export fn plan(request: Request) -> List<Pass> fails Problem {
 
   // The rotator is fast enough to get to each parking position by rise, and to each point after it.
   claim if succeeds { keeps_up(request, result) }
+
+  // No pass is missed, however short, and none is made up.
+  claim if succeeds {
+    finds_every_pass(
+      Sky.new(Orbit.new(request.elements), request.station),
+      trusted_span(request.elements),
+      request.span,
+      result,
+    )
+  }
+
+  // Each pass runs from a rise to a set, or else says that an end of the span cut it.
+  claim if succeeds {
+    every pass in result {
+      is_whole(Sky.new(Orbit.new(request.elements), request.station), request.span, pass)
+    }
+  }
 
   orbit = Orbit.new(request.elements)
   sky = Sky.new(orbit, request.station)
@@ -86,7 +105,17 @@ export fn plan(request: Request) -> List<Pass> fails Problem {
 
   planner = Planner { sky, rotator: request.rotator, frequency, tolerance }
   var passes = List<Pass>(), antenna = request.antenna, free_from = span.start
-  for found in search.times_up(sky, span) {
+  times_up = search.times_up(sky, span)
+  for at, found in times_up {
+    invariant passes.size == at and every i in 0..at {
+      passes[i].rise == times_up[i].start and min(passes[i].set, span.end) == times_up[i].end
+    }
+
+    invariant every pass in passes { is_whole(sky, span, pass) and pass.set <= orbit.trusted.end }
+    invariant if search.is_bend_bounded(sky, orbit.trusted) {
+      every pass in passes { is_up_throughout(sky, pass.rise, pass.set) }
+    }
+
     invariant keeps_up(request, passes) and request.rotator.is_within_stops(antenna)
     invariant (antenna, free_from) == left_by(request, passes, passes.size)
 
@@ -97,6 +126,33 @@ export fn plan(request: Request) -> List<Pass> fails Problem {
   }
 
   passes
+}
+
+// This assumes that the search's bound on the satellite's motion is right while it's trusted.
+spec fn finds_every_pass(sky: Sky, trusted: Span, span: Span, passes: [Pass]) -> Bool {
+  if not search.is_bend_bounded(sky, trusted) { return true }
+
+  (every time in span.start..span.end + 1 {
+    if is_up(sky, time) {
+      any pass in passes { pass.rise <= time <= pass.set }
+    }
+  }) and (every pass in passes { is_up_throughout(sky, pass.rise, pass.set) })
+}
+
+spec fn is_up_throughout(sky: Sky, rise: UnixMs, set: UnixMs) -> Bool {
+  every time in rise..set + 1 { is_up(sky, time) }
+}
+
+spec fn is_whole(sky: Sky, span: Span, pass: Pass) -> Bool {
+  span.start <= pass.rise <= min(pass.set, span.end)
+    and pass.is_rise_cut == is_up(sky, pass.rise - 1)
+    and pass.is_set_cut == is_up(sky, pass.set + 1)
+    and (not pass.is_rise_cut or pass.rise == span.start)
+    and (not pass.is_set_cut or pass.set == span.end)
+}
+
+spec fn is_up(sky: Sky, time: Int) -> Bool {
+  Int.min_value() <= time <= Int.max_value() and search.is_up(sky, time)
 }
 
 spec fn stays_within_stops(rotator: Rotator, pass: Pass) -> Bool {
@@ -133,6 +189,11 @@ const longest_overrun = 24 * 3_600_000
 // Follows a pass beyond the end of the span, since its end decides where the antenna should start.
 // Some satellites never set, so a pass that goes on for another day is left as it is.
 fn until_set(sky: Sky, up: Span, trusted: Span) -> Span {
+  proved require trusted.start <= up.start <= up.end <= trusted.end and search.is_up(sky, up.end)
+  claim result.start == up.start and up.end <= result.end <= trusted.end
+  claim result.end == up.end or not is_up(sky, result.end + 1)
+  claim if search.is_bend_bounded(sky, trusted) { is_up_throughout(sky, up.end, result.end) }
+
   limit = min(up.end + longest_overrun, trusted.end)
   set = search.last_before_crossing(sky, up.end, limit)
   if set < limit { Span { ..up, end: set } } else { up }
@@ -143,7 +204,10 @@ type Planner { sky: Sky, rotator: Rotator, frequency: Frequency, tolerance: Tole
 
 fn Planner.plan_pass(self, up: Span, now: Position, seconds_to_park: Size) -> Pass {
   proved require @rotator.has_speed() and @rotator.is_within_stops(now) and up.start <= up.end
-  claim result.rise == up.start and @rotator.can_move(now, result.park, seconds_to_park)
+  claim result.is_rise_cut == is_up(@sky, up.start - 1)
+  claim result.is_set_cut == is_up(@sky, up.end + 1)
+  claim result.rise == up.start and result.set == up.end
+  claim @rotator.can_move(now, result.park, seconds_to_park)
   claim stays_within_stops(@rotator, result) and keeps_up_during(@rotator, result)
 
   count = (up.end - up.start) / ms_per_point + 1

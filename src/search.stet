@@ -26,6 +26,7 @@ const first_step = 60_000
 pub fn last_before_crossing(sky: Sky, from: UnixMs, until: UnixMs) -> UnixMs {
   require from <= until
   claim from <= result <= until
+  claim is_up(sky, result) == is_up(sky, from)
   claim result == until or is_up(sky, result + 1) != is_up(sky, from)
   claim if is_bend_bounded(sky, Span { start: from, end: until }) {
     every time in from..result + 1 { is_up(sky, time) == is_up(sky, from) }
@@ -56,9 +57,18 @@ pub fn last_before_crossing(sky: Sky, from: UnixMs, until: UnixMs) -> UnixMs {
   until
 }
 
+// It runs from a rise to a set, unless an end of the span cuts it.
+pub spec fn is_whole(sky: Sky, span: Span, pass: Span) -> Bool {
+  span.start <= pass.start <= pass.end <= span.end
+    and is_up(sky, pass.start)
+    and is_up(sky, pass.end)
+    and (pass.start == span.start or not is_up(sky, pass.start - 1))
+    and (pass.end == span.end or not is_up(sky, pass.end + 1))
+}
+
 // Returns each stretch of the span in which the satellite is up, in order.
 pub fn times_up(sky: Sky, span: Span) -> List<Span> {
-  claim every pass in result { span.start <= pass.start <= pass.end <= span.end }
+  claim every pass in result { is_whole(sky, span, pass) }
 
   // No pass is missed, and none is made up.
   claim if is_bend_bounded(sky, span) {
@@ -69,9 +79,8 @@ pub fn times_up(sky: Sky, span: Span) -> List<Span> {
 
   var found = List<Span>(), start = span.start
   while start <= span.end {
-    invariant every pass in found {
-      span.start <= pass.start <= pass.end <= span.end and pass.end < start
-    }
+    invariant every pass in found { is_whole(sky, span, pass) and pass.end < start }
+    invariant start == span.start or start > span.end or is_up(sky, start - 1) != is_up(sky, start)
 
     invariant if is_bend_bounded(sky, span) {
       every time in span.start..start {
