@@ -91,6 +91,13 @@ export fn plan(request: Request) -> List<Pass> fails Problem {
     }
   }
 
+  // Each second has the model's angles for this station, and the corrections for this frequency.
+  claim if succeeds {
+    every pass in result {
+      follows_model(Sky.new(Orbit.new(request.elements), request.station), request.frequency, pass)
+    }
+  }
+
   orbit = Orbit.new(request.elements)
   sky = Sky.new(orbit, request.station)
   frequency = Frequency.of(request.frequency) else fail :bad_frequency
@@ -112,6 +119,7 @@ export fn plan(request: Request) -> List<Pass> fails Problem {
     }
 
     invariant every pass in passes { is_whole(sky, span, pass) and pass.set <= orbit.trusted.end }
+    invariant every pass in passes { follows_model(sky, request.frequency, pass) }
     invariant if search.is_bend_bounded(sky, orbit.trusted) {
       every pass in passes { is_up_throughout(sky, pass.rise, pass.set) }
     }
@@ -153,6 +161,14 @@ spec fn is_whole(sky: Sky, span: Span, pass: Pass) -> Bool {
 
 spec fn is_up(sky: Sky, time: Int) -> Bool {
   Int.min_value() <= time <= Int.max_value() and search.is_up(sky, time)
+}
+
+spec fn follows_model(sky: Sky, frequency: Int, pass: Pass) -> Bool {
+  hertz = Frequency.of(frequency) else return false
+  pass.points.size == (pass.set - pass.rise) / 1000 + 1 and every point in pass.points {
+    identical(point.satellite, sky.look(point.time))
+      and point.doppler == radio.correction(hertz, point.satellite.range_rate)
+  }
 }
 
 spec fn stays_within_stops(rotator: Rotator, pass: Pass) -> Bool {
@@ -207,6 +223,7 @@ fn Planner.plan_pass(self, up: Span, now: Position, seconds_to_park: Size) -> Pa
   claim result.is_rise_cut == is_up(@sky, up.start - 1)
   claim result.is_set_cut == is_up(@sky, up.end + 1)
   claim result.rise == up.start and result.set == up.end
+  claim follows_model(@sky, @frequency, result)
   claim @rotator.can_move(now, result.park, seconds_to_park)
   claim stays_within_stops(@rotator, result) and keeps_up_during(@rotator, result)
 
