@@ -74,29 +74,33 @@ export fn plan(request: Request) -> List<Pass> fails Problem {
   // The rotator is fast enough to get to each parking position by rise, and to each point after it.
   claim if succeeds { keeps_up(request, result) }
 
-  // No pass is missed, however short, and none is made up.
-  claim if succeeds {
-    finds_every_pass(
-      Sky.new(Orbit.new(request.elements), request.station),
-      trusted_span(request.elements),
-      request.span,
-      result,
-    )
+  // No pass is missed, however short, and none is made up. That assumes that the search's bound on
+  // the satellite's motion is right for as long as the elements are trusted.
+  claim if succeeds and search.is_bend_bounded(sky_for(request), trusted_span(request.elements)) {
+    every time in request.span.start..request.span.end + 1 {
+      if search.is_up(sky_for(request), time) {
+        any pass in result { pass.rise <= time <= pass.set }
+      }
+    }
+  }
+
+  claim if succeeds and search.is_bend_bounded(sky_for(request), trusted_span(request.elements)) {
+    every pass in result { is_up_throughout(sky_for(request), pass.rise, pass.set) }
   }
 
   // Each pass runs from a rise to a set, or else says that an end of the span cut it.
   claim if succeeds {
-    every pass in result {
-      is_whole(Sky.new(Orbit.new(request.elements), request.station), request.span, pass)
-    }
+    every pass in result { is_whole(sky_for(request), request.span, pass) }
   }
 
   // Each second has the model's angles for this station, and the corrections for this frequency.
   claim if succeeds {
-    every pass in result {
-      follows_model(Sky.new(Orbit.new(request.elements), request.station), request.frequency, pass)
-    }
+    every pass in result { follows_model(sky_for(request), request.frequency, pass) }
   }
+
+  // If any start can follow all of a pass that's within the stops and not swing, the antenna does.
+  // The gaps are just the times when it's off the satellite.
+  claim if succeeds { tracks_each_pass(request, result) }
 
   orbit = Orbit.new(request.elements)
   sky = Sky.new(orbit, request.station)
@@ -120,6 +124,7 @@ export fn plan(request: Request) -> List<Pass> fails Problem {
 
     invariant every pass in passes { is_whole(sky, span, pass) and pass.set <= orbit.trusted.end }
     invariant every pass in passes { follows_model(sky, request.frequency, pass) }
+    invariant tracks_each_pass(request, passes)
     invariant if search.is_bend_bounded(sky, orbit.trusted) {
       every pass in passes { is_up_throughout(sky, pass.rise, pass.set) }
     }
@@ -130,21 +135,16 @@ export fn plan(request: Request) -> List<Pass> fails Problem {
     up = if found.end == span.end { until_set(sky, found, orbit.trusted) } else { found }
     pass = planner.plan_pass(up, antenna, Size((up.start - free_from) / 1000))
     (antenna, free_from) = (pass.points[pass.points.size - 1].antenna, pass.set)
+    proof tracks_one_more(request, tolerance, passes, pass)
     passes.push(pass)
   }
 
   passes
 }
 
-// This assumes that the search's bound on the satellite's motion is right while it's trusted.
-spec fn finds_every_pass(sky: Sky, trusted: Span, span: Span, passes: [Pass]) -> Bool {
-  if not search.is_bend_bounded(sky, trusted) { return true }
-
-  (every time in span.start..span.end + 1 {
-    if is_up(sky, time) {
-      any pass in passes { pass.rise <= time <= pass.set }
-    }
-  }) and (every pass in passes { is_up_throughout(sky, pass.rise, pass.set) })
+// Only the claims call this, so that a slip in `plan` can't change what they're about.
+fn sky_for(request: Request) -> Sky fails Problem {
+  Sky.new(Orbit.new(request.elements), request.station)
 }
 
 spec fn is_up_throughout(sky: Sky, rise: UnixMs, set: UnixMs) -> Bool {
@@ -169,6 +169,37 @@ spec fn follows_model(sky: Sky, frequency: Int, pass: Pass) -> Bool {
     identical(point.satellite, sky.look(point.time))
       and point.doppler == radio.correction(hertz, point.satellite.range_rate)
   }
+}
+
+spec fn tracks_each_pass(request: Request, passes: [Pass]) -> Bool {
+  tolerance = Tolerance.of(request.tolerance) else return false
+  every i in 0..passes.size {
+    (antenna, free_from) = left_by(request, passes, i)
+    tracks(request.rotator, tolerance, antenna, (passes[i].rise - free_from) / 1000, passes[i])
+  }
+}
+
+spec fn tracks(
+  rotator: Rotator,
+  tolerance: Tolerance,
+  now: Position,
+  seconds_to_park: Int,
+  pass: Pass,
+) -> Bool {
+  opaque
+  aims = aim.aims_for(pass.points.map(point => point.satellite), tolerance)
+  path = pass.points.map(point => point.antenna)
+  tracking.avoids_swing(rotator, now, seconds_to_park, aims, path)
+    and gaps.are_exact(pass.gaps, Span { start: pass.rise, end: pass.set }, aims, path)
+}
+
+proof fn tracks_one_more(request: Request, tolerance: Tolerance, passes: [Pass], pass: Pass) {
+  spec left = left_by(request, passes, passes.size)
+
+  require tolerance == request.tolerance and tracks_each_pass(request, passes)
+  require tracks(request.rotator, tolerance, left.0, (pass.rise - left.1) / 1000, pass)
+
+  claim tracks_each_pass(request, passes + [pass])
 }
 
 spec fn stays_within_stops(rotator: Rotator, pass: Pass) -> Bool {
@@ -224,6 +255,7 @@ fn Planner.plan_pass(self, up: Span, now: Position, seconds_to_park: Size) -> Pa
   claim result.is_set_cut == is_up(@sky, up.end + 1)
   claim result.rise == up.start and result.set == up.end
   claim follows_model(@sky, @frequency, result)
+  claim tracks(@rotator, @tolerance, now, seconds_to_park, result)
   claim @rotator.can_move(now, result.park, seconds_to_park)
   claim stays_within_stops(@rotator, result) and keeps_up_during(@rotator, result)
 
@@ -237,6 +269,9 @@ fn Planner.plan_pass(self, up: Span, now: Position, seconds_to_park: Size) -> Pa
     antenna: movement.path[i],
     doppler: radio.correction(@frequency, looks[i].range_rate),
   })
+
+  prove identical(points.map(point => point.satellite), looks)
+  prove points.map(point => point.antenna) == movement.path
 
   highest = looks.max_by(look => look.elevation) else panic("a pass has a point")
   Pass {

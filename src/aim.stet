@@ -25,24 +25,44 @@ pub data Aim {
 
 // Returns an aim for each look, with the azimuths unwrapped.
 pub fn aims_along(looks: [Look], tolerance: Tolerance) -> List<Aim> {
-  claim result.size == looks.size
+  claim result.size == looks.size and result == aims_for(looks, tolerance)
 
-  // Both motors may be off at once, so each gets about 1 over the square root of 2 of the
-  // tolerance.
-  elevation_leeway = tolerance * 7 / 10
+  // A lane never jumps, so an antenna that stays in one has no cause to swing.
+  claim every i in 1..result.size { (result[i].azimuth - result[i - 1].azimuth).abs() <= 180_000 }
+
   var aims = List<Aim>()
-  for look in looks {
-    bearing = to_millidegrees(look.azimuth)
-    previous = aims.last()?.azimuth else bearing
-    aims.push(Aim {
-      azimuth: previous + shortest_turn(previous, bearing),
-      elevation: to_millidegrees(look.elevation),
-      azimuth_leeway: azimuth_leeway(look.elevation, elevation_leeway, tolerance),
-      elevation_leeway,
-    })
+  for at, look in looks {
+    invariant aims == aims_for(looks[..at], tolerance)
+    invariant every i in 1..aims.size { (aims[i].azimuth - aims[i - 1].azimuth).abs() <= 180_000 }
+
+    aims.push(aim_at(look, tolerance, aims.last()?.azimuth))
   }
 
   aims
+}
+
+// The same aims, in a form that claims can use.
+pub spec fn aims_for(looks: [Look], tolerance: Tolerance) -> [Aim] {
+  claim result.size == looks.size
+
+  look = looks.last() else return []
+  before = aims_for(looks[..looks.size - 1], tolerance)
+  before + [aim_at(look, tolerance, before.last()?.azimuth)]
+}
+
+// `previous` is the azimuth of the aim before.
+fn aim_at(look: Look, tolerance: Tolerance, previous: Millidegrees?) -> Aim {
+  // Both motors may be off at once, so each gets about 1 over the square root of 2 of the
+  // tolerance.
+  elevation_leeway = tolerance * 7 / 10
+  bearing = to_millidegrees(look.azimuth)
+  from = previous else bearing
+  Aim {
+    azimuth: from + shortest_turn(from, bearing),
+    elevation: to_millidegrees(look.elevation),
+    azimuth_leeway: azimuth_leeway(look.elevation, elevation_leeway, tolerance),
+    elevation_leeway,
+  }
 }
 
 // Returns the widest azimuth error that keeps the antenna within the tolerance, by the haversine
@@ -79,6 +99,10 @@ pub spec fn Aim.is_in_lane(self, antenna: Position, lane: Int) -> Bool {
   height = if lane % 2 == 0 { antenna.elevation } else { 180_000 - antenna.elevation }
   (antenna.azimuth - lane * 180_000 - @azimuth).abs() <= @azimuth_leeway
     and (height - @elevation).abs() <= @elevation_leeway
+}
+
+pub spec fn Aim.is_in_any_lane(self, antenna: Position) -> Bool {
+  any lane: Lane { @is_in_lane(antenna, lane) }
 }
 
 pub fn Aim.goal(self, lane: Lane) -> Goal {
@@ -144,7 +168,7 @@ pub fn Aim.nearest_lane(self, antenna: Position) -> Lane {
 
 // Returns whether an antenna at this position is on the satellite.
 pub fn Aim.is_met_by(self, antenna: Position) -> Bool {
-  claim result == any lane: Lane { @is_in_lane(antenna, lane) }
+  claim result == @is_in_any_lane(antenna)
 
   is_met = @is_near(antenna.azimuth, antenna.elevation)
     or @is_near(antenna.azimuth + half_turn, half_turn - antenna.elevation)

@@ -21,20 +21,13 @@ pub const ms_per_point = 1000
 // There's an aim and a position for each second of `pass`.
 pub fn find_gaps(rotator: Rotator, pass: Span, aims: [Aim], path: [Position]) -> List<Gap> {
   proved require path.size == aims.size and pass.start + (aims.size - 1) * 1000 <= pass.end
-  claim announces(result, pass, aims, path)
-
-  // There are no false alarms.
-  claim if result.size > 0 {
-    any i in 0..aims.size { not aims[i].is_met_by(path[i]) }
-  }
-
-  claim every gap in result { is_all_missed(gap, pass, aims, path) }
+  claim are_exact(result, pass, aims, path)
 
   var gaps = List<Gap>(), first = 0
   while first < aims.size {
     // Each miss before `first` has been announced.
     invariant announces(gaps, pass, aims[..first], path)
-    invariant every gap in gaps { is_all_missed(gap, pass, aims, path) }
+    invariant every gap in gaps { is_real(gap, pass, aims, path) }
 
     if aims[first].is_met_by(path[first]) {
       first += 1
@@ -54,17 +47,30 @@ pub fn find_gaps(rotator: Rotator, pass: Span, aims: [Aim], path: [Position]) ->
   gaps
 }
 
+// The gaps leave nothing out, and have no false alarms.
+pub spec fn are_exact(gaps: [Gap], pass: Span, aims: [Aim], path: [Position]) -> Bool {
+  opaque
+  announces(gaps, pass, aims, path) and every gap in gaps { is_real(gap, pass, aims, path) }
+}
+
 // Each point that's off the satellite is in a gap.
-pub spec fn announces(gaps: [Gap], pass: Span, aims: [Aim], path: [Position]) -> Bool {
+spec fn announces(gaps: [Gap], pass: Span, aims: [Aim], path: [Position]) -> Bool {
   every i in 0..min(aims.size, path.size) {
-    aims[i].is_met_by(path[i]) or any gap in gaps { gap.start <= pass.start + i * 1000 <= gap.end }
+    aims[i].is_in_any_lane(path[i])
+      or any gap in gaps { gap.start <= pass.start + i * 1000 <= gap.end }
   }
 }
 
-pub spec fn is_all_missed(gap: Gap, pass: Span, aims: [Aim], path: [Position]) -> Bool {
-  every i in 0..min(aims.size, path.size) {
-    if gap.start < pass.start + i * 1000 < gap.end { not aims[i].is_met_by(path[i]) }
-  }
+// The gap is within the pass, and has a point that's off the satellite. Only its ends may be on it.
+spec fn is_real(gap: Gap, pass: Span, aims: [Aim], path: [Position]) -> Bool {
+  count = min(aims.size, path.size)
+  pass.start <= gap.start <= gap.end <= pass.end
+    and (any i in 0..count {
+      gap.start <= pass.start + i * 1000 <= gap.end and not aims[i].is_in_any_lane(path[i])
+    })
+    and (every i in 0..count {
+      if gap.start < pass.start + i * 1000 < gap.end { not aims[i].is_in_any_lane(path[i]) }
+    })
 }
 
 // Returns the first point from `from` on that's on the satellite, or else the number of points.

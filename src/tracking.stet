@@ -16,6 +16,24 @@ pub spec fn stays_in_lane(rotator: Rotator, path: [Position], aims: [Aim], lane:
   }
 }
 
+// If any starting position that can be reached in time lets the antenna stay in a lane, this path
+// stays in one.
+pub spec fn avoids_swing(
+  rotator: Rotator,
+  now: Position,
+  seconds_to_park: Int,
+  aims: [Aim],
+  path: [Position],
+) -> Bool {
+  opaque
+  every lane: Lane, other: List<Position> {
+    if rotator.can_follow(now, seconds_to_park, other)
+        and stays_in_lane(rotator, other, aims, lane) {
+      any chosen: Lane { stays_in_lane(rotator, path, aims, chosen) }
+    }
+  }
+}
+
 pub data Movement { path: List<Position>, gaps: List<Gap> }
 
 // Plans a pass that has an aim for each second.
@@ -29,14 +47,14 @@ pub fn plan_movement(
   proved require rotator.has_speed() and rotator.is_within_stops(now)
   proved require aims.size > 0 and pass.start + (aims.size - 1) * 1000 <= pass.end
   claim result.path.size == aims.size and rotator.can_follow(now, seconds_to_park, result.path)
-  claim gaps.announces(result.gaps, pass, aims, result.path)
+  claim gaps.are_exact(result.gaps, pass, aims, result.path)
+  claim avoids_swing(rotator, now, seconds_to_park, aims, result.path)
 
-  // If any starting position avoids a swing, the plan has none. It only has a gap for a stop.
+  // So if that start can follow the whole pass, there's no gap.
   claim every lane: Lane, other: List<Position> {
     if rotator.can_follow(now, seconds_to_park, other)
         and stays_in_lane(rotator, other, aims, lane) {
-      (any chosen: Lane { stays_in_lane(rotator, result.path, aims, chosen) })
-        and (result.gaps.is_empty() or any aim in aims { not aim.can_be_met(rotator) })
+      result.gaps.is_empty() or any aim in aims { not aim.can_be_met(rotator) }
     }
   }
 
@@ -49,14 +67,7 @@ pub fn plan_movement(
 fn track(rotator: Rotator, now: Position, seconds_to_park: Size, aims: [Aim]) -> List<Position> {
   proved require rotator.has_speed() and rotator.is_within_stops(now) and aims.size > 0
   claim result.size == aims.size and rotator.can_follow(now, seconds_to_park, result)
-
-  // If any starting position lets the antenna follow all that's in reach without a swing, it does.
-  claim every lane: Lane, other: List<Position> {
-    if rotator.can_follow(now, seconds_to_park, other)
-        and stays_in_lane(rotator, other, aims, lane) {
-      any chosen: Lane { stays_in_lane(rotator, result, aims, chosen) }
-    }
-  }
+  claim avoids_swing(rotator, now, seconds_to_park, aims, result)
 
   start = rotator.reach(Area.at(now), seconds_to_park)
   if follow_in_one_lane(rotator, now, start, aims) is some(chosen) { return chosen.path }
