@@ -54,10 +54,22 @@ pub data Pass {
 }
 
 // Returns the times that these elements can be used for.
-export fn trusted_span(elements: Elements) -> Span fails Problem { Orbit.new(elements).trusted }
+export fn trusted_span(elements: Elements) -> Span fails Problem {
+  // Elements that make sense are only refused for an orbit that's too low.
+  claim if elements.makes_sense() { succeeds or fails :orbit_too_low } else { fails }
+
+  Orbit.new(elements).trusted
+}
 
 // Returns the passes that are under way at some time in the request's span, in order.
 export fn plan(request: Request) -> List<Pass> fails Problem {
+  // Numbers that make no sense are refused, and so is a span that the elements aren't trusted for.
+  // Nothing else is.
+  claim succeeds
+    == (makes_sense(request)
+      and trusted_span(request.elements) returns trusted
+      and trusted.start <= request.span.start <= request.span.end <= trusted.end)
+
   // No plan is made for a span that goes more than 14 days from the elements' epoch, and no pass is
   // followed beyond that.
   claim if succeeds {
@@ -91,6 +103,11 @@ export fn plan(request: Request) -> List<Pass> fails Problem {
   // Each pass runs from a rise to a set, or else says that an end of the span cut it.
   claim if succeeds {
     every pass in result { is_whole(sky_for(request), request.span, pass) }
+  }
+
+  // The passes are in order, and none is given twice.
+  claim if succeeds {
+    every i in 1..result.size { result[i - 1].set < result[i].rise }
   }
 
   // Each second has the model's angles for this station, and the corrections for this frequency.
@@ -140,6 +157,16 @@ export fn plan(request: Request) -> List<Pass> fails Problem {
   }
 
   passes
+}
+
+// The ranges that satpass.h gives, for all but the span.
+spec fn makes_sense(request: Request) -> Bool {
+  request.elements.makes_sense()
+    and request.station.makes_sense()
+    and request.rotator.makes_sense()
+    and request.rotator.is_within_stops(request.antenna)
+    and 1 <= request.frequency <= 3_000_000_000_000
+    and 10 <= request.tolerance <= 90_000
 }
 
 // Only the claims call this, so that a slip in `plan` can't change what they're about.

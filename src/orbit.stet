@@ -113,8 +113,21 @@ pub fn Orbit.new(elements: Elements) -> Orbit fails Problem {
   }
 }
 
+pub spec fn Elements.makes_sense(self) -> Bool {
+  0 <= @epoch < 253_402_300_800_000  // That's when the year 10000 starts.
+    and 0.0 <= @inclination <= 180.0
+    and -360.0 <= @ascending_node <= 360.0
+    and 0.0 <= @eccentricity < 1.0
+    and -360.0 <= @argument_of_perigee <= 360.0
+    and -360.0 <= @mean_anomaly <= 360.0
+    and 0.5 <= @mean_motion <= 20.0
+    and -1.0 <= @decay <= 1.0
+}
+
 // Each test is written so that NaN fails it.
 fn Elements.check(self) fails Problem {
+  claim succeeds == @makes_sense()
+
   if not 0 <= @epoch <= time.max_millis { fail :bad_epoch }
   if not 0.0 <= @inclination <= 180.0 { fail :bad_inclination }
   for angle in [@ascending_node, @argument_of_perigee, @mean_anomaly] {

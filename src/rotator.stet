@@ -24,7 +24,7 @@ pub data Rotator {
 const top_speed = 90_000
 
 pub fn Rotator.check(self) fails Problem {
-  claim if succeeds { @has_speed() }
+  claim succeeds == @makes_sense()
 
   if not -720_000 <= @azimuth.low_stop <= @azimuth.high_stop <= 720_000 { fail :bad_azimuth_stops }
   if not -90_000 <= @elevation.low_stop <= @elevation.high_stop <= 270_000 {
@@ -34,6 +34,13 @@ pub fn Rotator.check(self) fails Problem {
   if not (1 <= @azimuth.speed <= top_speed and 1 <= @elevation.speed <= top_speed) {
     fail :bad_speed
   }
+}
+
+pub spec fn Rotator.makes_sense(self) -> Bool {
+  -720_000 <= @azimuth.low_stop <= @azimuth.high_stop <= 720_000
+    and -90_000 <= @elevation.low_stop <= @elevation.high_stop <= 270_000
+    and 1 <= @azimuth.speed <= 90_000
+    and 1 <= @elevation.speed <= 90_000
 }
 
 pub spec fn Rotator.has_speed(self) -> Bool { @azimuth.speed > 0 and @elevation.speed > 0 }

@@ -69,6 +69,7 @@ pub spec fn is_whole(sky: Sky, span: Span, pass: Span) -> Bool {
 // Returns each stretch of the span in which the satellite is up, in order.
 pub fn times_up(sky: Sky, span: Span) -> List<Span> {
   claim every pass in result { is_whole(sky, span, pass) }
+  claim every i in 1..result.size { result[i - 1].end < result[i].start }
 
   // No pass is missed, and none is made up.
   claim if is_bend_bounded(sky, span) {
@@ -80,6 +81,7 @@ pub fn times_up(sky: Sky, span: Span) -> List<Span> {
   var found = List<Span>(), start = span.start
   while start <= span.end {
     invariant every pass in found { is_whole(sky, span, pass) and pass.end < start }
+    invariant every i in 1..found.size { found[i - 1].end < found[i].start }
     invariant start == span.start or start > span.end or is_up(sky, start - 1) != is_up(sky, start)
 
     invariant if is_bend_bounded(sky, span) {

@@ -15,6 +15,13 @@ pub data Station {
   horizon: F64,
 }
 
+pub spec fn Station.makes_sense(self) -> Bool {
+  -90.0 <= @latitude <= 90.0
+    and -360.0 <= @longitude <= 360.0
+    and -500.0 <= @altitude <= 9000.0
+    and -5.0 <= @horizon <= 90.0
+}
+
 pub data Look {
   // Degrees clockwise from true north, at least 0 and less than 360.
   azimuth: F64,
@@ -43,6 +50,8 @@ const equator_radius = 6378.137
 const flattening = 1.0 / 298.257223563
 
 pub fn Sky.new(orbit: Orbit, station: Station) -> Sky fails Problem {
+  claim succeeds == station.makes_sense()
+
   if not station.latitude.abs() <= 90.0 { fail :bad_latitude }
   if not station.longitude.abs() <= 360.0 { fail :bad_longitude }
   if not -500.0 <= station.altitude <= 9000.0 { fail :bad_altitude }
