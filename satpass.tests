@@ -123,17 +123,19 @@ fn any_request(edit rng: random.Rng) -> Request {
   }
 }
 
+fn is_on_target_outside_gaps(request: Request, passes: [Pass]) -> Bool {
+  passes.all(pass => pass.points.all(point => {
+    degrees_off(point.antenna, point.satellite) <= F64(request.tolerance) / 1000.0
+      or pass.gaps.any(gap => gap.start <= point.time <= gap.end)
+  }))
+}
+
 test "outside its gaps, the antenna truly points at the satellite" (seed: u32) {
   var rng = random.new(seed)
   request = any_request(edit rng)
   passes = plan(request)
   expect passes.size > 0
-  for pass in passes {
-    for point in pass.points {
-      expect degrees_off(point.antenna, point.satellite) <= F64(request.tolerance) / 1000.0
-        or pass.gaps.any(gap => gap.start <= point.time <= gap.end)
-    }
-  }
+  expect is_on_target_outside_gaps(request, passes)
 }
 
 // Returns a request for any satellite, horizon and frequency, at any time that's trusted. The
@@ -266,4 +268,58 @@ test "a rotator that can't tilt far or fast enough turns no further than the sat
   satellite =
     aim.aims_along(pass.points.map(point => point.satellite), 1000).map(aim => aim.azimuth)
   expect width(pass.points.map(point => point.antenna.azimuth)) <= width(satellite)
+}
+
+fn one_of<T: Copy + Owned>(edit rng: random.Rng, choices: [T]) -> T {
+  choices[rng.below(choices.size)]
+}
+
+fn edge_axis(edit rng: random.Rng, lowest: Int, highest: Int) -> Axis {
+  (low_stop, high_stop) =
+    one_of(edit rng, [(lowest, highest), (lowest, lowest), (highest, highest), (0, 1)])
+  Axis { low_stop, high_stop, speed: one_of(edit rng, [1, 90_000]) }
+}
+
+// The claims only cover the calls that return, so this looks for one that panics.
+test "a request with its numbers at the ends of their ranges is planned" (seed: u32) {
+  var rng = random.new(seed)
+  (mean_motion, eccentricity) =
+    one_of(edit rng, [(16.45, 0.0), (12.0, 0.18), (0.5, 0.0), (0.5, 0.9)])
+  elements = Elements {
+    epoch: one_of(edit rng, [0, 253_402_300_799_999]),
+    inclination: one_of(edit rng, [0.0, 90.0, 180.0]),
+    ascending_node: one_of(edit rng, [-360.0, 360.0]),
+    eccentricity,
+    argument_of_perigee: one_of(edit rng, [-360.0, 90.0, 360.0]),
+    mean_anomaly: one_of(edit rng, [-360.0, 180.0, 360.0]),
+    mean_motion,
+    decay: one_of(edit rng, [-1.0, 0.0, 1.0]),
+  }
+
+  // A pass that's under way as the trust runs out is cut there, which keeps this quick.
+  end = trusted_span(elements).end
+  under = station_under(elements, end - 30_000)
+  station = Station {
+    latitude: one_of(edit rng, [under.latitude, under.latitude, -90.0, 90.0]),
+    longitude: one_of(edit rng, [under.longitude, under.longitude, -360.0, 360.0]),
+    altitude: one_of(edit rng, [-500.0, 9000.0]),
+    horizon: one_of(edit rng, [-5.0, 0.0, 90.0]),
+  }
+
+  rotator = Rotator {
+    azimuth: edge_axis(edit rng, -720_000, 720_000),
+    elevation: edge_axis(edit rng, -90_000, 270_000),
+  }
+
+  request = Request {
+    elements,
+    station,
+    span: Span { start: end - one_of(edit rng, [0, 999, 1000, minute]), end },
+    frequency: one_of(edit rng, [1, 3_000_000_000_000]),
+    rotator,
+    antenna: Position { azimuth: rotator.azimuth.low_stop, elevation: rotator.elevation.high_stop },
+    tolerance: one_of(edit rng, [10, 90_000]),
+  }
+
+  expect is_on_target_outside_gaps(request, plan(request))
 }
