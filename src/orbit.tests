@@ -98,3 +98,24 @@ test "elements that make no sense are refused" {
   expect Orbit.new(Elements { ..low, mean_motion: 16.5 }) fails :orbit_too_low
   expect Orbit.new(Elements { ..low, eccentricity: 0.1 }) fails :orbit_too_low
 }
+
+test "the perigee has to be 150 km up" {
+  // A circular orbit at that height takes 5,249 seconds.
+  circle = Elements { ..low, eccentricity: 0.0 }
+  expect Orbit.new(Elements { ..circle, mean_motion: 86_400.0 / 5250.0 }) succeeds
+  expect Orbit.new(Elements { ..circle, mean_motion: 86_400.0 / 5248.0 }) fails :orbit_too_low
+}
+
+// The proof that no pass is missed rests on these bounds.
+test "the motion is within its extremes for as long as it's trusted" (seed: u32) {
+  var rng = random.new(seed)
+  orbit = Orbit.new(samples.any_dragged_elements(edit rng))
+  (trusted, extremes) = (orbit.trusted, orbit.extremes())
+  for time in trusted.start..=trusted.end by (trusted.end - trusted.start) / 1000 {
+    state = orbit.state_at(time)
+    change = orbit.state_at(time + 500).velocity - orbit.state_at(time - 500).velocity
+    expect state.position.length() >= extremes.least_radius - 1e-9
+    expect state.velocity.length() <= extremes.top_speed + 1e-9
+    expect change.length() <= extremes.top_acceleration
+  }
+}

@@ -111,3 +111,13 @@ pub fn degrees_apart(one: Look, other: Look) -> F64 {
 pub fn degrees_off(antenna: Position, satellite: Look) -> F64 {
   degrees_apart(look_at(F64(antenna.azimuth) / 1000.0, F64(antenna.elevation) / 1000.0), satellite)
 }
+
+// Returns an orbit of any shape with any drag that's accepted, from a millionth to the most.
+pub fn any_dragged_elements(edit rng: random.Rng) -> Elements {
+  decay = 10.0.pow(between(edit rng, -6.0, 0.0)) * if rng.below(2) == 0 { 1.0 } else { -1.0 }
+  elements = Elements { ..any_elements(edit rng), decay }
+
+  // The bounds on an orbit's motion are tightest for a circle over the equator.
+  if rng.below(3) > 0 { return elements }
+  Elements { ..elements, eccentricity: 0.0, inclination: F64(180 * rng.below(2)) }
+}
