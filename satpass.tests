@@ -59,6 +59,17 @@ test "a satellite that never sets is followed for just the span" {
   expect pass.is_rise_cut and pass.is_set_cut and pass.points.size == 61
 }
 
+test "a pass is followed for up to a day beyond the span" {
+  // This satellite drifts east, and sinks by a few degrees a day.
+  elements = Elements { ..geostationary, mean_motion: 1.05 }
+  (hours, is_followed) = each((23, true), (25, false))
+  set = epoch + hours * hour
+  station = Station { ..home, horizon: textbook.elevation(elements, home, set) }
+  [pass] = plan(Request { ..between(epoch, epoch), elements, station }) else panic("one pass")
+  expect pass.is_set_cut != is_followed
+  expect if is_followed { (pass.set - set).abs() < 1000 } else { pass.set == epoch }
+}
+
 test "no pass is followed beyond the time that the elements are trusted for" {
   // Five days after the epoch, this station has the satellite overhead.
   elements = Elements { ..low, decay: 0.0004 }
@@ -88,6 +99,10 @@ test "a request that makes no sense is refused" {
   expect plan(Request { ..usual, rotator: rotator_with(360, 0, 90) }) fails :bad_azimuth_stops
   expect plan(Request { ..usual, rotator: rotator_with(1, 360, 90) }) fails :antenna_past_stop
   expect problem.explain(:bad_span) == "the span ends before it starts"
+}
+
+test "each problem has its own explanation" {
+  expect Set.of(Problem.all.map(each_one => "{problem.explain(each_one)}")).size == Problem.all.size
 }
 
 test "a day's passes need a swing on a plain rotator, and none on one that can flip" {

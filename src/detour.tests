@@ -104,3 +104,14 @@ test "a plan that swings is on the satellite for longer than any path in one lan
 test "so is one in the worlds where the search for detours underrates a lane" {
   expect not swings_needlessly(each(905, 2934))
 }
+
+test "with no leeway, it only swings or turns over if that gains time" (seed: u32) {
+  var rng = random.new(seed)
+  world = any_world(edit rng, 0)
+  (aims, travel) = (world.aims, world.rotator.travel())
+  path = world.rotator.steer(travel, best_goals(world.rotator, world.now, travel, aims))
+  hits = List.filled_by(path.size, i => i).filter(i => aims[i].is_met_by(path[i]))
+  lanes = List.filled_by(24, i => i - 16)
+  expect lanes.any(lane => hits.all(i => is_hit(aims[i], path[i], lane)))
+    or lanes.all(lane => world.most_possible_hits(20, lane) < hits.size)
+}

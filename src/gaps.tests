@@ -51,3 +51,20 @@ test "a gap that can't be avoided doesn't bring on a swing that can" {
   [(_, _, cause)] = gaps_of(rotator_with(0, 450, 40), looks) else panic("one gap")
   expect cause == :beyond_stop
 }
+
+// Returns the cause of the one gap in a pass with these azimuths, and the antenna's, in degrees.
+fn cause_with(satellite: [Int], antenna: [Int]) -> Cause {
+  aims = aim.aims_along(satellite.map(azimuth => samples.look_at(F64(azimuth), 0.0)), 1000)
+  path = antenna.map(azimuth => Position { azimuth: azimuth * 1000, elevation: 0 })
+  [gap] =
+    find_gaps(rotator_with(0, 300, 90), Span { start: 0, end: 9000 }, aims, path) else panic("one")
+  gap.cause
+}
+
+test cause_with {
+  [10, 100, 190], [10, 90, 190]              => :too_slow
+  [10, 100, 191], [10, 90, 191]              => :swing
+  [191, 100, 10], [191, 90, 10]              => :swing
+  [10, 330, 290], [10, 150, 290]             => :swing
+  [280, 290, 310, 290], [280, 285, 300, 290] => :beyond_stop
+}

@@ -44,6 +44,11 @@ test "of two equal lanes, the nearer one is taken" {
     == (370, 20)
 }
 
+test "an upright lane wins over a flipped one that's nearer" {
+  flipped = Position { azimuth: 280_000, elevation: 160_000 }
+  expect parking(rotator_with(0, 360, 180), sweep(100.0, 150.0), flipped) == (100, 20)
+}
+
 test "a high pass is followed by getting ahead of it, until it's too high" {
   rotator = rotator_with(0, 360, 90)
   aims = aim.aims_along(flyover(90.0, 55.0), 5000)
@@ -95,6 +100,10 @@ test "it waits at the stop when a swing would lose more" {
 
 test "it stays where it is for a pass that it can't reach at all" {
   expect tracked(rotator_with(0, 90, 90), sweep(150.0, 250.0)).all(position => position == north)
+
+  now = Position { azimuth: 30_000, elevation: 45_000 }
+  path = track(rotator_with(0, 90, 90), now, 3600, aim.aims_along(sweep(150.0, 250.0), 5000))
+  expect path.all(position => position == now)
 }
 
 test "a swing late in a very long pass is still found" {
@@ -114,6 +123,20 @@ test "with no time to park, it takes the lane that it's near, and doesn't swing 
   path = track(rotator, now, 0, aim.aims_along(looks, 5000))
   expect path.all(antenna => (antenna.azimuth - now.azimuth).abs() < 60_000)
   expect degrees_off(path[399], looks[399]) < 0.001
+}
+
+test "it doesn't swing to a lane that would point better, if its own will do" {
+  // From 370 degrees, the satellite ends up 2 degrees past the stop. It stays there for hours, so
+  // that adds up to more error than a swing would.
+  upright = rotator_with(0, 450, 90)
+  rotator = Rotator { ..upright, elevation: Axis { ..upright.elevation, low_stop: 20_000 } }
+  looks = List.filled_by(30_000, second => {
+    samples.look_at(min(20.0 + F64(second) / 5.0, 92.0), min(F64(second) / 6.0, 30.0))
+  })
+
+  now = Position { azimuth: 370_000, elevation: 20_000 }
+  expect track(rotator, now, 0, aim.aims_along(looks, 5000))
+    .all(antenna => antenna.azimuth >= 370_000)
 }
 
 test "nor does it swing to another lane while it waits for a slow motor to tilt" {
