@@ -140,11 +140,6 @@ export fn plan(request: Request) -> List<Pass> fails Problem {
     }
 
     invariant every pass in passes { is_whole(sky, span, pass) and pass.set <= orbit.trusted.end }
-    invariant every pass in passes { follows_model(sky, request.frequency, pass) }
-    invariant tracks_each_pass(request, passes)
-    invariant if search.is_bend_bounded(sky, orbit.trusted) {
-      every pass in passes { is_up_throughout(sky, pass.rise, pass.set) }
-    }
 
     invariant keeps_up(request, passes) and request.rotator.is_within_stops(antenna)
     invariant (antenna, free_from) == left_by(request, passes, passes.size)

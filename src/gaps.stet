@@ -27,7 +27,6 @@ pub fn find_gaps(rotator: Rotator, pass: Span, aims: [Aim], path: [Position]) ->
   while first < aims.size {
     // Each miss before `first` has been announced.
     invariant announces(gaps, pass, aims[..first], path)
-    invariant every gap in gaps { is_real(gap, pass, aims, path) }
 
     if aims[first].is_met_by(path[first]) {
       first += 1

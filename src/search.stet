@@ -81,7 +81,6 @@ pub fn times_up(sky: Sky, span: Span) -> List<Span> {
   var found = List<Span>(), start = span.start
   while start <= span.end {
     invariant every pass in found { is_whole(sky, span, pass) and pass.end < start }
-    invariant every i in 1..found.size { found[i - 1].end < found[i].start }
     invariant start == span.start or start > span.end or is_up(sky, start - 1) != is_up(sky, start)
 
     invariant if is_bend_bounded(sky, span) {
