@@ -3,7 +3,8 @@
 ## Open questions about the spec
 - **Is a swing ever right?** An antenna can always avoid one by waiting at its stop and losing the
   rest of the pass. We take "another starting position would avoid it" to mean one from which the
-  whole pass can be followed. If there's none, the plan swings only to save time on the air.
+  whole pass can be followed. If there's none, the plan swings only to save time on the air. One
+  second is enough, so it may swing during a gap that it has anyway, for a very small gain.
 - **Where is the antenna to begin with?** The spec doesn't list that among the inputs, but without it
   nobody can say whether the antenna will be parked in time. So the controller passes it.
 - **How far off is a gap?** The spec doesn't say, and it depends on the antenna. So the controller
@@ -35,5 +36,7 @@
 - The search for detours cuts corners on a gap of over two minutes, after six hours of one pass, and
   when it has over 32 gap-free ways to one window. A gap may then be a little longer than it had to be,
   or in the last case avoidable. None of that affects a pass that a starting position can follow.
+- With very slow motors, there can be too many ways to compare to tell whether a swing saves time.
+  The plan then goes without the swing, even if that makes a gap longer.
 - A speed above 90° a second is refused, since a swing could then hide between two points.
 - An antenna that's reported to be past a stop is refused, and not moved back.

@@ -50,8 +50,9 @@ the process, and `satpass_try_plan` returns a status.
 possible acceleration rules out a rise or a set, and otherwise halves the step, down to a millisecond.
 
 **The antenna.** It tries each way to start a pass: as it is, a turn further round, or flipped. If
-one follows the whole pass, it takes that. Otherwise it looks for the mix of going over the top,
-waiting at a stop and swinging around that loses the least time, and announces what's lost.
+one follows all of the pass that's within the stops, it takes that. Otherwise it looks for the mix of
+going over the top, waiting at a stop and swinging around that loses the least time. It keeps a swing
+only if each start would lose more without one, and announces what's lost.
 
 ## The orbit model, and its limits
 
@@ -74,30 +75,47 @@ A span that goes beyond it is refused.
 
 ## What's proved, and what's only tested
 
-Proved, for every plan that's returned:
-- No parking position or point is past a stop.
-- At its stated speeds, the rotator can reach each parking position by rise, and each point from the
-  one before.
-- The span is within 14 days of the elements' epoch.
+The proofs are about what `satpass_plan` returns, and take three things as they are: the orbit model,
+the Doppler formula, and the *window* of antenna positions that count as on the satellite at each
+point. Those three are only tested.
 
-Proved of the antenna planner, which is given a window of acceptable positions for each second:
-- If any starting position that can be reached in time lets the antenna stay in those windows without
-  swinging or turning over, the plan does so too, and has no gap.
-- Each point that's outside the windows is in an announced gap, and no point strictly inside a gap is
-  in a window.
+Proved:
+- **Stops and speed.** No parking position or point is past a stop. At its stated speeds, the rotator
+  can reach each parking position by rise, and each point from the one before.
+- **Passes.** They are in order, and each runs from a rise to a set, or else is marked as cut by an
+  end of the span. If the search's bound on the satellite's motion is right, each millisecond of the
+  span in which the model has the satellite up is in a pass, and it's up for all of each pass.
+- **Points.** A pass has one for each second. It has the model's angles for the request's elements and
+  station, and the formula's corrections for the request's frequency.
+- **Swings.** Suppose that some starting position can be reached in time, and lets the antenna be in
+  the window at every point where the stops allow that, without swinging or turning over between
+  them. Then the plan does so too. That covers a rotator that can't tilt high enough.
+- **Gaps.** Each point that's outside its window is in an announced gap. Each gap is within its pass
+  and has such a point, and only its ends can be in a window.
+- **Refusals.** A request is refused just when a number is outside its range or is NaN, the orbit is
+  judged too low, or the span is backward or outside `satpass_trusted_span`. No plan goes more than 14
+  days from the elements' epoch.
 
-Proved of the search: if its bound on the satellite's motion is right, it finds every millisecond of
-the span in which the model has the satellite up, and no other.
+If no start can follow all that the stops allow, as when a motor is too slow, the rule on swings is
+mostly tested. Before the plan keeps a swing, it searches for a way to be on the satellite for as long
+without swinging or turning over. It's proved that this search never reports "none" when there is
+one. That the plan asks it about each start, and then follows its answer, is only tested.
 
 Only tested:
-- That bound, the orbit model, the angles, the frequency corrections, and the shorter trust under drag.
-- That the windows lie within the tolerance, and that the passes and gaps which were found are the
-  ones that the controller gets.
-- The plan for a pass that no starting position can follow. In small worlds it's compared with every
-  possible path. There it finds a way with no gap when there is one, but a gap isn't always the shortest.
-- Each gap's cause.
-- That good requests are accepted and bad ones refused, and the callers in C.
+- The orbit model, the angles and the corrections, and that "up" means above the station's horizon.
+  Whole plans are compared with a textbook version that shares no code with the library. It's the same
+  model, so that catches a slip, and not a fault of the model.
+- The bound on the satellite's motion, the 150 km limit, and how long elements are trusted within the
+  14 days.
+- That the windows lie within the tolerance.
+- How much of a pass is lost when a gap can't be avoided. In small worlds the plan is compared with
+  every possible path. There it finds a way with no gap when there is one, but a gap isn't always the
+  shortest. The same search chooses between a swing and turning over, so it may miss a turn that's as good.
+- That an antenna with no time to park doesn't swing needlessly just after rise.
+- Each gap's cause, each pass's peak, the day that a pass is followed beyond the span, which problem a
+  refusal names, and the callers in C.
 
-Overflow and indexes are checked at run time, where they aren't proved. Pointing is judged at each
-point, and not between them. The motors are taken to start and stop at once, so give a speed that
-allows for their ramps.
+The proofs cover the calls that return. Overflow and indexes are checked at run time, where they
+aren't proved, and it's only tested that a good request doesn't fail such a check. Pointing is judged
+at each point, and not between them. The motors are taken to start and stop at once, so give a speed
+that allows for their ramps.
