@@ -338,3 +338,25 @@ test "a request with its numbers at the ends of their ranges is planned" (seed: 
 
   expect is_on_target_outside_gaps(request, plan(request))
 }
+
+test "a pass that goes past a stop by less than the tolerance is followed, with no swing" {
+  // This one rises 18 degrees past the stop at south.
+  request = Request {
+    ..between(epoch + 4 * hour, epoch + 5 * hour),
+    elements: Elements {
+      ..low,
+      inclination: 98.0,
+      ascending_node: 116.0,
+      mean_anomaly: 60.0,
+      mean_motion: 13.0,
+    },
+    station: Station { ..home, latitude: -57.0, longitude: -9.0 },
+    rotator: rotator_with(180, 540, 90),
+    antenna: Position { azimuth: 360_000, elevation: 0 },
+    tolerance: 20_000,
+  }
+
+  [pass] = plan(request) else panic("one pass")
+  expect pass.gaps.is_empty() and is_on_target_outside_gaps(request, [pass])
+  expect width(pass.points.map(point => point.antenna.azimuth)) < 180_000
+}
