@@ -360,3 +360,66 @@ test "a pass that goes past a stop by less than the tolerance is followed, with 
   expect pass.gaps.is_empty() and is_on_target_outside_gaps(request, [pass])
   expect width(pass.points.map(point => point.antenna.azimuth)) < 180_000
 }
+
+// Returns an axis whose stops each cut up to 25 degrees off these angles.
+fn cramped_axis(edit rng: random.Rng, angles: [Int]) -> Axis {
+  (lowest, highest) = (angles.min() else panic("no angles"), angles.max() else panic("no angles"))
+  low_stop = lowest + rng.below(2) * rng.below(25_000)
+  high_stop = max(low_stop, highest - rng.below(2) * rng.below(25_000))
+  Axis { low_stop, high_stop, speed: 90_000 }
+}
+
+// The request is built from its answer: an antenna that follows the satellite, upright or flipped,
+// and waits at any stop that's in its way. The tolerance is just enough for that.
+test "there's no gap if an antenna that waits at its stops stays within the tolerance" (seed: u32) {
+  var rng = random.new(seed)
+  elements = Elements { ..low, mean_anomaly: samples.between(edit rng, 0.0, 360.0) }
+  open = Request {
+    ..between(epoch - 30 * minute, epoch),
+    elements,
+    station: Station {
+      ..station_under(elements, epoch, samples.between(edit rng, -15.0, 15.0)),
+      horizon: samples.between(edit rng, -5.0, 5.0),
+    },
+  }
+
+  looks = plan(open)[0].points.map(point => point.satellite)
+  flip = rng.below(2)
+  var azimuths = List<Int>(), elevations = List<Int>()
+  for look in looks {
+    bearing = (look.azimuth * 1000.0).to_int_clamped(0, 360_000) - flip * 180_000
+    previous = azimuths.last() else bearing
+    azimuths.push(previous + (bearing - previous + 180_000).floor_mod(360_000) - 180_000)
+    height = (look.elevation * 1000.0).to_int_clamped(-90_000, 90_000)
+    elevations.push(if flip == 1 { 180_000 - height } else { height })
+  }
+
+  (turn, tilt) = (cramped_axis(edit rng, azimuths), cramped_axis(edit rng, elevations))
+  var worst = 0.0
+  for i, look in looks {
+    waiting = Position {
+      azimuth: azimuths[i].clamp(turn.low_stop, turn.high_stop),
+      elevation: elevations[i].clamp(tilt.low_stop, tilt.high_stop),
+    }
+
+    worst = max(worst, degrees_off(waiting, look))
+  }
+
+  // With a whole turn between the stops, the plan could swing.
+  request = Request {
+    ..open,
+    rotator: Rotator {
+      azimuth: Axis {
+        ..turn,
+        high_stop: one_of(edit rng, [turn.high_stop, turn.low_stop + 360_000]),
+      },
+      elevation: tilt,
+    },
+    antenna: Position { azimuth: turn.low_stop, elevation: tilt.low_stop },
+    tolerance: (worst * 1000.0).to_int_clamped(0, 90_000) + 10,
+  }
+
+  [pass] = plan(request) else panic("one pass")
+  expect pass.gaps.is_empty() and is_on_target_outside_gaps(request, [pass])
+  expect width(pass.points.map(point => point.antenna.azimuth)) <= width(azimuths) + 2
+}
