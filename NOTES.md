@@ -25,7 +25,8 @@
   If it stays up for another day, or beyond the trusted time, it's cut at the span's end.
 - A pass that lasts less than a second has one point. A pass's peak is that of its highest point.
 - The antenna counts as on the satellite within a window that fits inside the tolerance: 70% of it in
-  elevation, and what's left in azimuth. So in a gap it may still be just within the tolerance.
+  elevation, and what's left in azimuth. If that window is wholly past a stop, all of the tolerance
+  counts along the stop. So where a motor is too slow, a gap may still be just within the tolerance.
 - A gap runs from the last point that's on the satellite to the next, or else from rise or to set.
 - Among starting positions that follow all of a pass that's within the stops, the plan takes the one
   that leaves the least parking to do after rise, then the one that points best, then one that isn't

@@ -209,7 +209,7 @@ spec fn tracks(
   pass: Pass,
 ) -> Bool {
   opaque
-  aims = aim.aims_for(pass.points.map(point => point.satellite), tolerance)
+  aims = aim.aims_for(rotator, pass.points.map(point => point.satellite), tolerance)
   path = pass.points.map(point => point.antenna)
   tracking.avoids_swing(rotator, now, seconds_to_park, aims, path)
     and gaps.are_exact(pass.gaps, Span { start: pass.rise, end: pass.set }, aims, path)
@@ -283,7 +283,7 @@ fn Planner.plan_pass(self, up: Span, now: Position, seconds_to_park: Size) -> Pa
 
   count = (up.end - up.start) / ms_per_point + 1
   looks = List.filled_by(count, i => @sky.look(up.start + i * ms_per_point))
-  aims = aim.aims_along(looks, @tolerance)
+  aims = aim.aims_along(@rotator, looks, @tolerance)
   movement = tracking.plan_movement(@rotator, now, seconds_to_park, up, aims)
   points = List.filled_by(count, i => Point {
     time: up.start + i * ms_per_point,

@@ -235,7 +235,7 @@ test "the antenna has all the time before a pass to park, and no more" {
   ready = plan(Request { ..usual, rotator })[0]
   expect ready.gaps.is_empty()
 
-  window = aim.aims_along([ready.points[0].satellite], 5000)[0].goal(0).window
+  window = aim.aims_along(rotator, [ready.points[0].satellite], 5000)[0].goal(0).window
   needed = window.azimuth.low.ceil_div(1000) * 1000
   expect needed > 5 * minute
   (notice, gaps) = each((needed, 0), (needed - 1, 1))
@@ -281,7 +281,7 @@ test "a rotator that can't tilt far or fast enough turns no further than the sat
   }) else panic("one pass")
 
   satellite =
-    aim.aims_along(pass.points.map(point => point.satellite), 1000).map(aim => aim.azimuth)
+    aim.aims_along(rotator, pass.points.map(point => point.satellite), 1000).map(aim => aim.azimuth)
   expect width(pass.points.map(point => point.antenna.azimuth)) <= width(satellite)
 }
 

@@ -7,6 +7,7 @@
 // lanes.
 
 import ./area { Area, Millidegrees, Position, Range, full_turn, half_turn }
+import ./beam
 import ./rotator { Goal, Rotator }
 import ./sky { Look }
 
@@ -21,69 +22,105 @@ pub data Aim {
   elevation: Millidegrees,
   azimuth_leeway: Millidegrees,
   elevation_leeway: Millidegrees,
+  // The lanes in which that isn't enough to reach a stop, though the tolerance is.
+  edges: List<Edge> = [],
 }
 
+// A lane's window, when it's a line along a stop.
+pub data Edge { lane: Lane, window: Area }
+
 // Returns an aim for each look, with the azimuths unwrapped.
-pub fn aims_along(looks: [Look], tolerance: Tolerance) -> List<Aim> {
-  claim result.size == looks.size and result == aims_for(looks, tolerance)
+pub fn aims_along(rotator: Rotator, looks: [Look], tolerance: Tolerance) -> List<Aim> {
+  claim result.size == looks.size and result == aims_for(rotator, looks, tolerance)
 
   // A lane never jumps, so an antenna that stays in one has no cause to swing.
   claim every i in 1..result.size { (result[i].azimuth - result[i - 1].azimuth).abs() <= 180_000 }
 
   var aims = List<Aim>()
   for at, look in looks {
-    invariant aims == aims_for(looks[..at], tolerance)
+    invariant aims == aims_for(rotator, looks[..at], tolerance)
     invariant every i in 1..aims.size { (aims[i].azimuth - aims[i - 1].azimuth).abs() <= 180_000 }
 
-    aims.push(aim_at(look, tolerance, aims.last()?.azimuth))
+    aims.push(aim_at(rotator, look, tolerance, aims.last()?.azimuth))
   }
 
   aims
 }
 
 // The same aims, in a form that claims can use.
-pub spec fn aims_for(looks: [Look], tolerance: Tolerance) -> [Aim] {
+pub spec fn aims_for(rotator: Rotator, looks: [Look], tolerance: Tolerance) -> [Aim] {
   claim result.size == looks.size
 
   look = looks.last() else return []
-  before = aims_for(looks[..looks.size - 1], tolerance)
-  before + [aim_at(look, tolerance, before.last()?.azimuth)]
+  before = aims_for(rotator, looks[..looks.size - 1], tolerance)
+  before + [aim_at(rotator, look, tolerance, before.last()?.azimuth)]
 }
 
 // `previous` is the azimuth of the aim before.
-fn aim_at(look: Look, tolerance: Tolerance, previous: Millidegrees?) -> Aim {
+fn aim_at(rotator: Rotator, look: Look, tolerance: Tolerance, previous: Millidegrees?) -> Aim {
+  // Rounding the aim uses up to a millidegree of the tolerance.
+  radius = tolerance - 1
+
   // Both motors may be off at once, so each gets about 1 over the square root of 2 of the
   // tolerance.
   elevation_leeway = tolerance * 7 / 10
-  bearing = to_millidegrees(look.azimuth)
+  (bearing, elevation) = (to_millidegrees(look.azimuth), to_millidegrees(look.elevation))
   from = previous else bearing
-  Aim {
+  aim = Aim {
     azimuth: from + shortest_turn(from, bearing),
-    elevation: to_millidegrees(look.elevation),
-    azimuth_leeway: azimuth_leeway(look.elevation, elevation_leeway, tolerance),
+    elevation,
+    azimuth_leeway: beam.azimuth_leeway(radius, elevation, elevation_leeway),
     elevation_leeway,
   }
+
+  Aim { ..aim, edges: aim.find_edges(rotator.travel(), radius) }
 }
 
-// Returns the widest azimuth error that keeps the antenna within the tolerance, by the haversine
-// formula. It grows toward the zenith, where every azimuth points at much the same place.
-fn azimuth_leeway(
-  elevation: F64,
-  elevation_leeway: Millidegrees,
-  tolerance: Tolerance,
-) -> Millidegrees {
-  // Rounding the aim uses up to a millidegree of the tolerance.
-  spare = haversine(to_radians(tolerance - 1)) - haversine(to_radians(elevation_leeway))
-  satellite = elevation.abs().to_radians()
-  flattest_antenna = max(satellite - to_radians(elevation_leeway), 0.0)
-  scale = satellite.cos() * flattest_antenna.cos()
-  if spare >= scale { return half_turn }
-  to_millidegrees((2.0 * (spare / scale).sqrt().asin()).to_degrees() - 0.0005)  // Rounded down.
+// A motor that's held at a stop may use all of the tolerance, and the other then gets what's left.
+fn Aim.find_edges(self, travel: Area, radius: Millidegrees) -> List<Edge> {
+  var edges = List<Edge>()
+  (first, last) = @lanes_at(travel.azimuth.widened(half_turn))
+  for lane in first..=last {
+    if not @goal(lane).window.overlap(travel).is_empty() { continue }
+    if @along_stop(travel, radius, lane) is some(window) and not window.is_empty() {
+      edges.push(Edge { lane, window })
+    }
+  }
+
+  edges
 }
 
-fn haversine(angle: F64) -> F64 { (angle / 2.0).sin().powi(2) }
+// Returns the positions that are within `radius` of the satellite, on the stop that it's past.
+fn Aim.along_stop(self, travel: Area, radius: Millidegrees, lane: Lane) -> Area? {
+  // An antenna that's further round than this, or over the top, is in another lane.
+  ideal = @goal(lane).ideal
+  room = travel.overlap(Area {
+    azimuth: Range.around(ideal.azimuth, half_turn),
+    elevation: if is_flipped(lane) { past_zenith } else { up_to_zenith },
+  })
 
-fn to_radians(angle: Millidegrees) -> F64 { (F64(angle) / 1000.0).to_radians() }
+  if room.is_empty() { return none }
+  nearest = room.nearest(ideal)
+  var line = Area.at(nearest)
+  if nearest.azimuth == ideal.azimuth {
+    turn = try beam.azimuth_error(radius, @elevation, tilted(lane, nearest.elevation))
+    line.azimuth = Range.around(ideal.azimuth, turn)
+  } else {
+    upright = try beam.elevations(radius, @elevation, nearest.azimuth - ideal.azimuth)
+    flipped = Range { low: half_turn - upright.high, high: half_turn - upright.low }
+    line.elevation = if is_flipped(lane) { flipped } else { upright }
+  }
+
+  line.overlap(room)
+}
+
+const up_to_zenith = Range { low: -90_000, high: 90_000 }
+const past_zenith = Range { low: 90_001, high: 270_000 }
+
+// Converts an elevation in the sky to the rotator's scale, or back.
+fn tilted(lane: Lane, elevation: Millidegrees) -> Millidegrees {
+  if is_flipped(lane) { half_turn - elevation } else { elevation }
+}
 
 fn to_millidegrees(degrees: F64) -> Millidegrees {
   (degrees * 1000.0).round().to_int() else panic("an angle in the sky is finite")
@@ -96,6 +133,7 @@ fn shortest_turn(from: Millidegrees, to: Millidegrees) -> Millidegrees {
 pub fn is_flipped(lane: Lane) -> Bool { lane.floor_mod(2) == 1 }
 
 pub spec fn Aim.is_in_lane(self, antenna: Position, lane: Int) -> Bool {
+  if @edges.first_where(edge => edge.lane == lane) is some(edge) { return edge.window.has(antenna) }
   height = if lane % 2 == 0 { antenna.elevation } else { 180_000 - antenna.elevation }
   (antenna.azimuth - lane * 180_000 - @azimuth).abs() <= @azimuth_leeway
     and (height - @elevation).abs() <= @elevation_leeway
@@ -108,9 +146,9 @@ pub spec fn Aim.is_in_any_lane(self, antenna: Position) -> Bool {
 pub fn Aim.goal(self, lane: Lane) -> Goal {
   claim every antenna: Position { result.window.has(antenna) == @is_in_lane(antenna, lane) }
 
-  ideal = Position {
-    azimuth: @azimuth + lane * half_turn,
-    elevation: if is_flipped(lane) { half_turn - @elevation } else { @elevation },
+  ideal = Position { azimuth: @azimuth + lane * half_turn, elevation: tilted(lane, @elevation) }
+  if @edges.first_where(edge => edge.lane == lane) is some(edge) {
+    return Goal { window: edge.window, ideal }
   }
 
   window = Area {
@@ -121,7 +159,7 @@ pub fn Aim.goal(self, lane: Lane) -> Goal {
   Goal { window, ideal }
 }
 
-// Returns the first and last lanes whose windows have an azimuth between the stops.
+// Returns the first and last lanes whose windows may have an azimuth between the stops.
 pub fn Aim.lanes(self, rotator: Rotator) -> (Lane, Lane) {
   claim every lane: Lane, antenna: Position {
     if rotator.is_within_stops(antenna) and @is_in_lane(antenna, lane) {
@@ -129,10 +167,28 @@ pub fn Aim.lanes(self, rotator: Rotator) -> (Lane, Lane) {
     }
   }
 
-  (
-    (rotator.azimuth.low_stop - @azimuth - @azimuth_leeway).ceil_div(half_turn),
-    (rotator.azimuth.high_stop - @azimuth + @azimuth_leeway).floor_div(half_turn),
-  )
+  @lanes_at(rotator.travel().azimuth)
+}
+
+// Returns a first and a last lane, outside which no window has any of these azimuths.
+fn Aim.lanes_at(self, azimuths: Range) -> (Lane, Lane) {
+  claim every lane: Lane, antenna: Position {
+    if azimuths.low <= antenna.azimuth <= azimuths.high and @is_in_lane(antenna, lane) {
+      result.0 <= lane <= result.1
+    }
+  }
+
+  var first = (azimuths.low - @azimuth - @azimuth_leeway).ceil_div(half_turn)
+  var last = (azimuths.high - @azimuth + @azimuth_leeway).floor_div(half_turn)
+  spec usual = (first, last)
+  for at, edge in @edges {
+    invariant first <= usual.0 and usual.1 <= last
+    invariant every earlier in @edges[..at] { first <= earlier.lane <= last }
+
+    (first, last) = (min(first, edge.lane), max(last, edge.lane))
+  }
+
+  (first, last)
 }
 
 // Some position between the stops is on the satellite.
@@ -170,18 +226,10 @@ pub fn Aim.nearest_lane(self, antenna: Position) -> Lane {
 pub fn Aim.is_met_by(self, antenna: Position) -> Bool {
   claim result == @is_in_any_lane(antenna)
 
-  is_met = @is_near(antenna.azimuth, antenna.elevation)
-    or @is_near(antenna.azimuth + half_turn, half_turn - antenna.elevation)
+  (first, last) = @lanes_at(Range.around(antenna.azimuth, 0))
+  for lane in first..last + 1 {
+    if @goal(lane).window.has(antenna) { return true }
+  }
 
-  // If it's in any lane, it's in the nearest one of its kind.
-  spec upright = 2 * (antenna.azimuth - @azimuth + 180_000).floor_div(360_000)
-  spec flipped = 2 * (antenna.azimuth - @azimuth).floor_div(360_000) + 1
-  prove is_met == (@is_in_lane(antenna, upright) or @is_in_lane(antenna, flipped))
-
-  is_met
-}
-
-fn Aim.is_near(self, azimuth: Millidegrees, elevation: Millidegrees) -> Bool {
-  shortest_turn(@azimuth, azimuth).abs() <= @azimuth_leeway
-    and (elevation - @elevation).abs() <= @elevation_leeway
+  false
 }

@@ -8,7 +8,7 @@ fn gaps_of(
   looks: [Look],
   seconds_to_park: Size = 3600,
 ) -> List<(Int, Int, Cause)> {
-  aims = aim.aims_along(looks, 5000)
+  aims = aim.aims_along(rotator, looks, 5000)
   (now, pass) = (Position { azimuth: 0, elevation: 0 }, Span { start: 0, end: 600_400 })
   tracking.plan_movement(rotator, now, seconds_to_park, pass, aims).gaps
     .map(gap => (gap.start, gap.end, gap.cause))
@@ -23,11 +23,11 @@ test "a swing is announced" {
   expect cause == :swing and end - start == 57_000
 }
 
-// The leeway is 3.7 degrees here, and the satellite moves 0.2 a second.
+// The tolerance reaches 5.3 degrees past the stop here, and the satellite moves 0.2 a second.
 test "a wait at a stop is announced, from rise or until set" {
-  expect gaps_of(rotator_with(0, 360, 90), sweep(-8.0, 112.0)) == [(0, 22_000, :beyond_stop)]
+  expect gaps_of(rotator_with(0, 360, 90), sweep(-8.0, 112.0)) == [(0, 14_000, :beyond_stop)]
   expect gaps_of(rotator_with(0, 360, 90), sweep(248.0, 368.0))
-    == [(578_000, 600_400, :beyond_stop)]
+    == [(586_000, 600_400, :beyond_stop)]
   expect gaps_of(rotator_with(0, 90, 90), sweep(150.0, 250.0)) == [(0, 600_400, :beyond_stop)]
   expect gaps_of(rotator_with(0, 360, 10), sweep(150.0, 250.0)) == [(0, 600_400, :beyond_stop)]
 }
@@ -54,10 +54,10 @@ test "a gap that can't be avoided doesn't bring on a swing that can" {
 
 // Returns the cause of the one gap in a pass with these azimuths, and the antenna's, in degrees.
 fn cause_with(satellite: [Int], antenna: [Int]) -> Cause {
-  aims = aim.aims_along(satellite.map(azimuth => samples.look_at(F64(azimuth), 0.0)), 1000)
+  rotator = rotator_with(0, 300, 90)
+  aims = aim.aims_along(rotator, satellite.map(azimuth => samples.look_at(F64(azimuth), 0.0)), 1000)
   path = antenna.map(azimuth => Position { azimuth: azimuth * 1000, elevation: 0 })
-  [gap] =
-    find_gaps(rotator_with(0, 300, 90), Span { start: 0, end: 9000 }, aims, path) else panic("one")
+  [gap] = find_gaps(rotator, Span { start: 0, end: 9000 }, aims, path) else panic("one")
   gap.cause
 }
 

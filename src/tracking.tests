@@ -6,13 +6,14 @@ const north = Position { azimuth: 0, elevation: 0 }
 
 // Returns where the antenna starts a pass that it follows in one lane, in degrees.
 fn parking(rotator: Rotator, looks: [Look], now: Position = north) -> (Int, Int)? {
-  chosen = try follow_in_one_lane(rotator, now, rotator.travel(), aim.aims_along(looks, 5000))
+  chosen =
+    try follow_in_one_lane(rotator, now, rotator.travel(), aim.aims_along(rotator, looks, 5000))
   (chosen.path[0].azimuth / 1000, chosen.path[0].elevation / 1000)
 }
 
 test "a pass that's clear of the stops is followed exactly, and the right way up" {
   rotator = rotator_with(-180, 540, 180)
-  aims = aim.aims_along(sweep(100.0, 250.0), 5000)
+  aims = aim.aims_along(rotator, sweep(100.0, 250.0), 5000)
   chosen = follow_in_one_lane(rotator, north, rotator.travel(), aims) else panic("it has a lane")
   expect chosen.path == aims.map(aim => Position { azimuth: aim.azimuth, elevation: 20_000 })
 }
@@ -29,8 +30,8 @@ test "a pass through north starts flipped, if that's the only way" {
 }
 
 test "a pass that only just crosses a stop is followed from the stop" {
-  expect parking(rotator_with(0, 360, 90), sweep(-3.0, 140.0)) == (0, 20)
-  expect parking(rotator_with(0, 360, 90), sweep(-4.0, 140.0)) is none
+  expect parking(rotator_with(0, 360, 90), sweep(-5.3, 140.0)) == (0, 20)
+  expect parking(rotator_with(0, 360, 90), sweep(-5.4, 140.0)) is none
 }
 
 test "a lane that points exactly wins over one that leans on a stop" {
@@ -51,14 +52,14 @@ test "an upright lane wins over a flipped one that's nearer" {
 
 test "a high pass is followed by getting ahead of it, until it's too high" {
   rotator = rotator_with(0, 360, 90)
-  aims = aim.aims_along(flyover(90.0, 55.0), 5000)
+  aims = aim.aims_along(rotator, flyover(90.0, 55.0), 5000)
   expect aims[301].azimuth - aims[300].azimuth > rotator.azimuth.speed
   expect parking(rotator, flyover(90.0, 55.0)) is not none
   expect parking(rotator, flyover(90.0, 5.0)) is none
 }
 
 fn tracked(rotator: Rotator, looks: [Look]) -> List<Position> {
-  track(rotator, north, 3600, aim.aims_along(looks, 5000))
+  track(rotator, north, 3600, aim.aims_along(rotator, looks, 5000))
 }
 
 fn seconds_lost(rotator: Rotator, looks: [Look]) -> List<Int> {
@@ -87,9 +88,9 @@ test "one that can't flip loses only a few seconds at the zenith" {
 
 test "the antenna swings when that saves most of the pass" {
   // It has to turn 353 degrees, less the 0.2 a second that the satellite comes to meet it. It can
-  // arrive from second 282 on, and has to leave by second 318.
+  // arrive from second 274 on, and has to leave by second 326.
   lost = seconds_lost(rotator_with(0, 360, 90), sweep(300.0, 420.0))
-  expect 40 < lost.size < 60 and lost.all(second => 282 - 58 < second < 318 + 58)
+  expect 40 < lost.size < 60 and lost.all(second => 274 - 58 < second < 326 + 58)
 }
 
 test "it waits at the stop when a swing would lose more" {
@@ -99,10 +100,11 @@ test "it waits at the stop when a swing would lose more" {
 }
 
 test "it stays where it is for a pass that it can't reach at all" {
-  expect tracked(rotator_with(0, 90, 90), sweep(150.0, 250.0)).all(position => position == north)
+  rotator = rotator_with(0, 90, 90)
+  expect tracked(rotator, sweep(150.0, 250.0)).all(position => position == north)
 
   now = Position { azimuth: 30_000, elevation: 45_000 }
-  path = track(rotator_with(0, 90, 90), now, 3600, aim.aims_along(sweep(150.0, 250.0), 5000))
+  path = track(rotator, now, 3600, aim.aims_along(rotator, sweep(150.0, 250.0), 5000))
   expect path.all(position => position == now)
 }
 
@@ -120,7 +122,7 @@ test "with no time to park, it takes the lane that it's near, and doesn't swing 
   looks =
     List.filled_by(400, second => samples.look_at(20.0 + F64(second) / 10.0, F64(second) / 6.0))
   now = Position { azimuth: each(10_000, 370_000), elevation: 20_000 }
-  path = track(rotator, now, 0, aim.aims_along(looks, 5000))
+  path = track(rotator, now, 0, aim.aims_along(rotator, looks, 5000))
   expect path.all(antenna => (antenna.azimuth - now.azimuth).abs() < 60_000)
   expect degrees_off(path[399], looks[399]) < 0.001
 }
@@ -135,7 +137,7 @@ test "it doesn't swing to a lane that would point better, if its own will do" {
   })
 
   now = Position { azimuth: 370_000, elevation: 20_000 }
-  expect track(rotator, now, 0, aim.aims_along(looks, 5000))
+  expect track(rotator, now, 0, aim.aims_along(rotator, looks, 5000))
     .all(antenna => antenna.azimuth >= 370_000)
 }
 
@@ -144,7 +146,7 @@ test "nor does it swing to another lane while it waits for a slow motor to tilt"
   rotator = Rotator { ..quick, elevation: Axis { ..quick.elevation, speed: 100 } }
   looks = sweep(20.0, 80.0)
   now = Position { azimuth: each(10_000, 370_000), elevation: 0 }
-  path = track(rotator, now, 0, aim.aims_along(looks, 5000))
+  path = track(rotator, now, 0, aim.aims_along(rotator, looks, 5000))
   expect path.all(antenna => (antenna.azimuth - now.azimuth).abs() <= 70_000)
   expect degrees_off(path[600], looks[600]) < 0.001
 }

@@ -22,14 +22,14 @@ One turn, and it can flip
   20:33 peak  4, parking at 242/0
 A slow one on a balcony that faces south
   06:30 peak 16, parking at  90/0
-        gap of 312 s from 0 s after rise: the satellite is beyond a stop
+        gap of 307 s from 0 s after rise: the satellite is beyond a stop
   08:04 peak 52, parking at 270/0
-        gap of 382 s from 0 s after rise: the satellite is beyond a stop
+        gap of 379 s from 0 s after rise: the satellite is beyond a stop
   09:41 peak  6, parking at 270/0
-        gap of 425 s from 0 s after rise: the satellite is beyond a stop
+        gap of 415 s from 0 s after rise: the satellite is beyond a stop
   17:21 peak 17, parking at 123/0
-        gap of 406 s from 238 s after rise: the satellite is beyond a stop
+        gap of 401 s from 243 s after rise: the satellite is beyond a stop
   18:55 peak 53, parking at 177/0
-        gap of 356 s from 381 s after rise: the satellite is beyond a stop
+        gap of 353 s from 384 s after rise: the satellite is beyond a stop
   20:33 peak  4, parking at 242/0
-        gap of 238 s from 187 s after rise: the satellite is beyond a stop
+        gap of 230 s from 195 s after rise: the satellite is beyond a stop
