@@ -423,3 +423,24 @@ test "there's no gap if an antenna that waits at its stops stays within the tole
   expect pass.gaps.is_empty() and is_on_target_outside_gaps(request, [pass])
   expect width(pass.points.map(point => point.antenna.azimuth)) <= width(azimuths) + 2
 }
+
+// Returns how far the antenna turns during a gap, and how far apart the gap's ends are.
+fn turning_in(pass: Pass, gap: Gap) -> (Int, Int) {
+  azimuths = pass.points
+    .filter(point => gap.start <= point.time <= gap.end)
+    .map(point => point.antenna.azimuth)
+  steps = List.filled_by(azimuths.size - 1, i => azimuths[i + 1] - azimuths[i])
+  (steps.sum(step => step.abs()), steps.sum().abs())
+}
+
+test "an antenna that loses a high pass doesn't run to the far stop and back" {
+  request = Request {
+    ..between(epoch + 4 * hour, epoch + 5 * hour),
+    rotator: rotator_with(0, 360, 20),
+  }
+
+  [pass] = plan(request) else panic("one pass")
+  [gap] = pass.gaps else panic("one gap")
+  (turned, needed) = turning_in(pass, gap)
+  expect turned == needed and needed < 200_000
+}
