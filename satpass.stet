@@ -4,6 +4,7 @@ import ./src/aim { Tolerance }
 import ./src/area { Millidegrees, Position }
 import ./src/gaps { Gap, ms_per_point }
 import ./src/orbit { Elements, Orbit, Span, UnixMs }
+import ./src/overshoot
 import ./src/problem { Problem }
 import ./src/radio { Correction, Frequency }
 import ./src/rotator { Rotator }
@@ -116,7 +117,7 @@ export fn plan(request: Request) -> List<Pass> fails Problem {
   }
 
   // If any start can follow all of a pass that's within the stops and not swing, the antenna does.
-  // The gaps are just the times when it's off the satellite.
+  // The gaps are just the times when it's off the satellite, and in a gap it only turns one way.
   claim if succeeds { tracks_each_pass(request, result) }
 
   orbit = Orbit.new(request.elements)
@@ -212,6 +213,7 @@ spec fn tracks(
   aims = aim.aims_for(rotator, pass.points.map(point => point.satellite), tolerance)
   path = pass.points.map(point => point.antenna)
   tracking.avoids_swing(rotator, now, seconds_to_park, aims, path)
+    and overshoot.never_turns_back(aims, path)
     and gaps.are_exact(pass.gaps, Span { start: pass.rise, end: pass.set }, aims, path)
 }
 

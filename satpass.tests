@@ -444,3 +444,20 @@ test "an antenna that loses a high pass doesn't run to the far stop and back" {
   (turned, needed) = turning_in(pass, gap)
   expect turned == needed and needed < 200_000
 }
+
+test "in a gap, the antenna turns no further than it has to" (seed: u32) {
+  var rng = random.new(seed)
+  low_stop = rng.below(360) - 180
+  request = Request {
+    ..any_request(edit rng),
+    rotator: rotator_with(low_stop, low_stop + 270 + rng.below(180), rng.below(90)),
+    antenna: Position { azimuth: (low_stop + rng.below(270)) * 1000, elevation: 0 },
+  }
+
+  for pass in plan(request) {
+    for gap in pass.gaps {
+      (turned, needed) = turning_in(pass, gap)
+      expect turned == needed
+    }
+  }
+}

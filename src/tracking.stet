@@ -5,6 +5,7 @@ import ./area { Area, Millidegrees, Position, half_turn }
 import ./detour
 import ./gaps { Gap }
 import ./orbit { Span }
+import ./overshoot
 import ./rotator { Goal, Rotator }
 import ./skipping
 
@@ -49,6 +50,7 @@ pub fn plan_movement(
   claim result.path.size == aims.size and rotator.can_follow(now, seconds_to_park, result.path)
   claim gaps.are_exact(result.gaps, pass, aims, result.path)
   claim avoids_swing(rotator, now, seconds_to_park, aims, result.path)
+  claim overshoot.never_turns_back(aims, result.path)
 
   // So if that start can follow the whole pass, there's no gap.
   claim every lane: Lane, other: List<Position> {
