@@ -27,6 +27,7 @@
 - The antenna counts as on the satellite within a window that fits inside the tolerance: 70% of it in
   elevation, and what's left in azimuth. If that window is wholly past a stop, all of the tolerance
   counts along the stop. So where a motor is too slow, a gap may still be just within the tolerance.
+- In a gap, the antenna only turns toward where the gap ends, even if the satellite goes elsewhere.
 - A gap runs from the last point that's on the satellite to the next, or else from rise or to set.
 - Among starting positions that follow all of a pass that's within the stops, the plan takes the one
   that leaves the least parking to do after rise, then the one that points best, then one that isn't

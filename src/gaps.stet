@@ -73,7 +73,7 @@ spec fn is_real(gap: Gap, pass: Span, aims: [Aim], path: [Position]) -> Bool {
 }
 
 // Returns the first point from `from` on that's on the satellite, or else the number of points.
-fn next_hit(aims: [Aim], path: [Position], from: Int) -> Int {
+pub fn next_hit(aims: [Aim], path: [Position], from: Int) -> Int {
   for i in from..aims.size {
     if aims[i].is_met_by(path[i]) { return i }
   }

@@ -1,7 +1,9 @@
 // Keeps an antenna that's off the satellite from turning further than it has to.
 
 import ./aim { Aim }
-import ./area { Position }
+import ./area { Area, Position }
+import ./gaps
+import ./rotator { Rotator }
 
 // While the antenna is off the satellite, it never turns one way and then back.
 pub spec fn never_turns_back(aims: [Aim], path: [Position]) -> Bool {
@@ -27,4 +29,48 @@ spec fn turns_one_way(path: [Position], from: Int, to: Int) -> Bool {
 
 spec fn is_between(one: Int, middle: Int, other: Int) -> Bool {
   one <= middle <= other or other <= middle <= one
+}
+
+// In a gap, the searches have the antenna chase the satellite, which may be anywhere. This leaves
+// out each turn that doesn't bring it nearer to where the gap ends.
+pub fn trimmed(rotator: Rotator, aims: [Aim], path: [Position]) -> List<Position> {
+  proved require path.size == aims.size > 0 and rotator.can_drive(Area.at(path[0]), path)
+  claim result.size == path.size and rotator.can_drive(Area.at(path[0]), result)
+  claim every i in 0..path.size {
+    if aims[i].is_in_any_lane(path[i]) { result[i] == path[i] }
+  }
+
+  claim never_turns_back(aims, result)
+
+  var direct: List<Position> = [path[0]], end = 0
+  for at in 1..path.size {
+    invariant direct.size == at and rotator.can_drive(Area.at(path[0]), direct)
+    invariant every i in 0..at {
+      if aims[i].is_in_any_lane(path[i]) { direct[i] == path[i] }
+    }
+
+    invariant at - 1 <= end < path.size and is_off_between(aims, path, at - 2, end)
+    invariant at == 1 or end == path.size - 1 or aims[end].is_in_any_lane(path[end])
+    invariant at > 1 or end == 0
+    invariant direct[at - 1].elevation == path[at - 1].elevation
+    invariant is_between(path[at - 1].azimuth, direct[at - 1].azimuth, path[end].azimuth)
+    invariant every from in 0..at {
+      if is_off_between(aims, path, from, at) {
+        is_between(direct[from].azimuth, direct[at - 1].azimuth, path[end].azimuth)
+      }
+    }
+
+    invariant every from in 0..at {
+      every to in from..at {
+        if is_off_between(aims, path, from, to) { turns_one_way(direct, from, to) }
+      }
+    }
+
+    if end < at { end = min(gaps.next_hit(aims, path, at), path.size - 1) }
+    (now, target) = (direct[at - 1].azimuth, path[end].azimuth)
+    azimuth = path[at].azimuth.clamp(min(now, target), max(now, target))
+    direct.push(Position { ..path[at], azimuth })
+  }
+
+  direct
 }

@@ -60,7 +60,7 @@ pub fn plan_movement(
     }
   }
 
-  path = track(rotator, now, seconds_to_park, aims)
+  path = overshoot.trimmed(rotator, aims, track(rotator, now, seconds_to_park, aims))
   Movement { path, gaps: gaps.find_gaps(rotator, pass, aims, path) }
 }
 
