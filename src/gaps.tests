@@ -45,6 +45,11 @@ test "an antenna that can't park in time is announced as late" {
   expect gaps_of(rotator, sweep(100.0, 220.0), 17).is_empty()
 }
 
+test "it's still just late, if it has to go the long way round" {
+  // The antenna is at the low stop, and the pass is well clear of both.
+  expect gaps_of(rotator_with(0, 360, 90), sweep(300.0, 240.0), 0) == [(0, 49_000, :too_slow)]
+}
+
 test "a gap that can't be avoided doesn't bring on a swing that can" {
   // This goes from 80 degrees through north to 280, and is higher than the rotator can tilt.
   looks = flyover(90.0, -350.0)
