@@ -1,3 +1,5 @@
+import random
+import ./rotator { Axis }
 import ./samples { flyover, rotator_with, sweep }
 import ./sky { Look }
 import ./tracking
@@ -72,4 +74,36 @@ test cause_with {
   [191, 100, 10], [191, 90, 10]              => :swing
   [10, 330, 290], [10, 150, 290]             => :swing
   [280, 290, 310, 290], [280, 285, 300, 290] => :beyond_stop
+}
+
+// Returns a sweep that's at least 10 degrees from each of these stops.
+fn any_sweep_between(edit rng: random.Rng, low_stop: Int, high_stop: Int) -> List<Look> {
+  (low, high) = (F64(low_stop + 10), F64(high_stop - 10))
+  sweep(samples.between(edit rng, low, high), samples.between(edit rng, low, high))
+}
+
+test "a stop isn't blamed for a gap in a pass that's clear of the stops" (seed: u32) {
+  var rng = random.new(seed)
+  low_stop = -rng.below(180)
+  high_stop = low_stop + 180 + rng.below(181)
+  quick = rotator_with(low_stop, high_stop, 90)
+  rotator = Rotator {
+    azimuth: Axis {
+      ..quick.azimuth,
+      speed: 100 + rng.below(if rng.below(2) == 0 { 500 } else { 6000 }),
+    },
+    elevation: Axis { ..quick.elevation, speed: 10 + rng.below(3000) },
+  }
+
+  looks = any_sweep_between(edit rng, low_stop, high_stop)
+  for (_, _, cause) in gaps_of(rotator, looks, rng.below(20)) { expect cause != :beyond_stop }
+}
+
+test "nor are the motors, if they're quick and have time to park" (seed: u32) {
+  var rng = random.new(seed)
+  low_stop = -rng.below(180)
+  rotator = rotator_with(low_stop, low_stop + 180 + rng.below(271), rng.below(90))
+  from = samples.between(edit rng, 0.0, 360.0)
+  looks = sweep(from, from + samples.between(edit rng, -180.0, 180.0))
+  for (_, _, cause) in gaps_of(rotator, looks) { expect cause != :too_slow }
 }
