@@ -29,6 +29,9 @@
   counts along the stop. So where a motor is too slow, a gap may still be just within the tolerance.
 - In a gap, the antenna only turns toward where the gap ends, even if the satellite goes elsewhere.
 - A gap runs from the last point that's on the satellite to the next, or else from rise or to set.
+- Each gap has one cause. It's a swing if the gap is in mid-pass and its ends are over half a turn
+  apart. Otherwise it's a stop if, at any time in the gap, one keeps the antenna from following the
+  way that it was going (or, from rise, the way that it will go). Otherwise the motors are too slow.
 - Among starting positions that follow all of a pass that's within the stops, the plan takes the one
   that leaves the least parking to do after rise, then the one that points best, then one that isn't
   flipped, and then the nearest.

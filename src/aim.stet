@@ -73,15 +73,16 @@ fn aim_at(rotator: Rotator, look: Look, tolerance: Tolerance, previous: Millideg
     elevation_leeway,
   }
 
-  Aim { ..aim, edges: aim.find_edges(rotator.travel(), radius) }
+  Aim { ..aim, edges: aim.find_edges(rotator, radius) }
 }
 
 // A motor that's held at a stop may use all of the tolerance, and the other then gets what's left.
-fn Aim.find_edges(self, travel: Area, radius: Millidegrees) -> List<Edge> {
+fn Aim.find_edges(self, rotator: Rotator, radius: Millidegrees) -> List<Edge> {
+  travel = rotator.travel()
   var edges = List<Edge>()
   (first, last) = @lanes_at(travel.azimuth.widened(half_turn))
   for lane in first..=last {
-    if not @goal(lane).window.overlap(travel).is_empty() { continue }
+    if @is_open(rotator, lane) { continue }
     if @along_stop(travel, radius, lane) is some(window) and not window.is_empty() {
       edges.push(Edge { lane, window })
     }
@@ -189,6 +190,11 @@ fn Aim.lanes_at(self, azimuths: Range) -> (Lane, Lane) {
   }
 
   (first, last)
+}
+
+// Returns whether any of a lane's window is between the stops.
+pub fn Aim.is_open(self, rotator: Rotator, lane: Lane) -> Bool {
+  not @goal(lane).window.overlap(rotator.travel()).is_empty()
 }
 
 // Some position between the stops is on the satellite.

@@ -88,9 +88,18 @@ fn cause_of(rotator: Rotator, aims: [Aim], path: [Position], first: Int, end: In
     return :swing
   }
 
-  for i in first..end {
-    window = aims[i].goal(aims[i].nearest_lane(path[i])).window
-    if window.overlap(rotator.travel()).is_empty() { return :beyond_stop }
+  // The lane that counts is the one that the antenna leaves, or else the one that it's heading for.
+  // In the gap itself, it may be nearer to a lane that it was never meant to be in.
+  hit = if first > 0 { first - 1 } else { end }
+  lane = aims.get(hit).map(aim => aim.nearest_lane(path[hit]))
+  for aim in aims[first..end] {
+    is_in_reach = if lane is some(own) {
+      aim.is_open(rotator, own)
+    } else {
+      aim.is_in_reach(rotator)
+    }
+
+    if not is_in_reach { return :beyond_stop }
   }
 
   :too_slow

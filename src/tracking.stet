@@ -229,7 +229,7 @@ fn seconds_in_reach(rotator: Rotator, aims: [Aim]) -> Map<Lane, Int> {
   for aim in aims {
     (first, last) = aim.lanes(rotator)
     for lane in first..=last {
-      if not aim.goal(lane).window.overlap(rotator.travel()).is_empty() { seconds.increment(lane) }
+      if aim.is_open(rotator, lane) { seconds.increment(lane) }
     }
   }
 
