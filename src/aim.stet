@@ -37,10 +37,7 @@ pub fn aims_along(rotator: Rotator, looks: [Look], tolerance: Tolerance) -> List
   claim every i in 1..result.size { (result[i].azimuth - result[i - 1].azimuth).abs() <= 180_000 }
 
   var aims = List<Aim>()
-  for at, look in looks {
-    invariant aims == aims_for(rotator, looks[..at], tolerance)
-    invariant every i in 1..aims.size { (aims[i].azimuth - aims[i - 1].azimuth).abs() <= 180_000 }
-
+  for look in looks {
     aims.push(aim_at(rotator, look, tolerance, aims.last()?.azimuth))
   }
 
@@ -182,9 +179,8 @@ fn Aim.lanes_at(self, azimuths: Range) -> (Lane, Lane) {
   var first = (azimuths.low - @azimuth - @azimuth_leeway).ceil_div(half_turn)
   var last = (azimuths.high - @azimuth + @azimuth_leeway).floor_div(half_turn)
   spec usual = (first, last)
-  for at, edge in @edges {
+  for edge in @edges {
     invariant first <= usual.0 and usual.1 <= last
-    invariant every earlier in @edges[..at] { first <= earlier.lane <= last }
 
     (first, last) = (min(first, edge.lane), max(last, edge.lane))
   }

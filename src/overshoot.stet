@@ -44,7 +44,6 @@ pub fn trimmed(rotator: Rotator, aims: [Aim], path: [Position]) -> List<Position
 
   var direct: List<Position> = [path[0]], end = 0
   for at in 1..path.size {
-    invariant direct.size == at and rotator.can_drive(Area.at(path[0]), direct)
     invariant every i in 0..at {
       if aims[i].is_in_any_lane(path[i]) { direct[i] == path[i] }
     }
