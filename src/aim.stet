@@ -81,6 +81,7 @@ fn Aim.find_edges(self, rotator: Rotator, radius: Millidegrees) -> List<Edge> {
   for lane in first..=last {
     if @is_open(rotator, lane) { continue }
     if @along_stop(travel, radius, lane) is some(window) and not window.is_empty() {
+      edges.reserve_exact(1)  // There's seldom a second, and a pass can have millions of aims.
       edges.push(Edge { lane, window })
     }
   }
