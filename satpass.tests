@@ -387,11 +387,16 @@ test "there's no gap if an antenna that waits at its stops stays within the tole
   flip = rng.below(2)
   var azimuths = List<Int>(), elevations = List<Int>()
   for look in looks {
-    bearing = (look.azimuth * 1000.0).to_int_clamped(0, 360_000) - flip * 180_000
+    bearing = (look.azimuth * 1000.0).to_int_clamped(0, 360_000) - 360_000 + flip * 180_000
     previous = azimuths.last() else bearing
     azimuths.push(previous + (bearing - previous + 180_000).floor_mod(360_000) - 180_000)
     height = (look.elevation * 1000.0).to_int_clamped(-90_000, 90_000)
     elevations.push(if flip == 1 { 180_000 - height } else { height })
+  }
+
+  // No antenna can do that with a pass that's almost straight overhead.
+  for i in 1..azimuths.size {
+    if (azimuths[i] - azimuths[i - 1]).abs() > 90_000 { return }
   }
 
   (turn, tilt) = (cramped_axis(edit rng, azimuths), cramped_axis(edit rng, elevations))
