@@ -5,6 +5,12 @@
   rest of the pass. We take "another starting position would avoid it" to mean one from which the
   whole pass can be followed. If there's none, the plan swings only to save time on the air. One
   second is enough, so it may swing during a gap that it has anyway, for a very small gain.
+- **Should a pass that's cut at the span's end be planned for what comes after?** It isn't. So a
+  satellite that never sets, planned an hour at a time, can get a swing in a later hour that a
+  day-long plan avoids. Looking a day ahead would cost each such call a day's time and memory.
+- **Should a swing be named if the antenna is on the satellite during part of it?** Near the zenith,
+  the antenna may go round the other way with no gap, or with two short ones. Each gap is announced,
+  but with its own cause, which is a stop or slow motors.
 - **Where is the antenna to begin with?** The spec doesn't list that among the inputs, but without it
   nobody can say whether the antenna will be parked in time. So the controller passes it.
 - **How far off is a gap?** The spec doesn't say, and it depends on the antenna. So the controller

@@ -40,9 +40,9 @@ To follow a plan, do this for each pass:
    point's `antenna`. The points are a second apart.
 
 A day of a low orbit takes a few milliseconds, and under a megabyte. Memory grows with the time that
-the satellite is up, so plan one that never sets a day at a time: all four weeks of it take 2 s and
-700 MB. Calls share nothing, so any thread may make one. If memory runs out, `satpass_plan` aborts
-the process, and `satpass_try_plan` returns a status.
+the satellite is up, so plan one that never sets a day at a time: all four weeks of it take 3 to 8 s
+and up to about 1.3 GB. Calls share nothing, so any thread may make one. If memory runs out,
+`satpass_plan` aborts the process, and `satpass_try_plan` returns a status.
 
 ## How it plans
 
@@ -52,7 +52,8 @@ possible acceleration rules out a rise or a set, and otherwise halves the step, 
 **The antenna.** It tries each way to start a pass: as it is, a turn further round, or flipped. If
 one follows all of the pass that's within the stops, it takes that. Otherwise it looks for the mix of
 going over the top, waiting at a stop and swinging around that loses the least time. It keeps a swing
-only if each start would lose more without one, and announces what's lost.
+only if each start would lose more without one, and announces what's lost. Waiting at a stop loses
+nothing while the satellite is within the tolerance.
 
 ## The orbit model, and its limits
 
@@ -88,10 +89,11 @@ Proved:
 - **Points.** A pass has one for each second. It has the model's angles for the request's elements and
   station, and the formula's corrections for the request's frequency.
 - **Swings.** Suppose that some starting position can be reached in time, and lets the antenna be in
-  the window at every point where the stops allow that, without swinging or turning over between
-  them. Then the plan does so too. That covers a rotator that can't tilt high enough.
+  the window at every point where the stops allow that, all on the same turn and the same way up.
+  Then the plan does so too. That covers a rotator that can't tilt high enough.
 - **Gaps.** Each point that's outside its window is in an announced gap. Each gap is within its pass
-  and has such a point, and only its ends can be in a window.
+  and has such a point, and only its ends can be in a window. In a gap, the antenna never turns one
+  way and then back.
 - **Refusals.** A request is refused just when a number is outside its range or is NaN, the orbit is
   judged too low, or the span is backward or outside `satpass_trusted_span`. No plan goes more than 14
   days from the elements' epoch.
@@ -107,15 +109,18 @@ Only tested:
   model, so that catches a slip, and not a fault of the model.
 - The bound on the satellite's motion, the 150 km limit, and how long elements are trusted within the
   14 days.
-- That the windows lie within the tolerance.
+- That the windows lie within the tolerance, and that there's one between the stops whenever the
+  antenna could point within the tolerance from there.
 - How much of a pass is lost when a gap can't be avoided. In small worlds the plan is compared with
   every possible path. There it finds a way with no gap when there is one, but a gap isn't always the
-  shortest. The same search chooses between a swing and turning over, so it may miss a turn that's as good.
+  shortest. Near the zenith it has been 15 s longer with motors of 2° a second, and it can be minutes
+  longer at 0.1° a second. The same search chooses between a swing and turning over, so it may miss
+  a turn that's as good.
 - That an antenna with no time to park doesn't swing needlessly just after rise.
 - Each gap's cause, each pass's peak, the day that a pass is followed beyond the span, which problem a
   refusal names, and the callers in C.
 
 The proofs cover the calls that return. Overflow and indexes are checked at run time, where they
 aren't proved, and it's only tested that a good request doesn't fail such a check. Pointing is judged
-at each point, and not between them. The motors are taken to start and stop at once, so give a speed
-that allows for their ramps.
+at each point, and not between them, where a low satellite can move by about a degree. The motors are
+taken to start and stop at once, so give a speed that allows for their ramps.
