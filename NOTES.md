@@ -1,33 +1,38 @@
 # Notes
 
 ## Open questions about the spec
-- **Is a swing ever right?** An antenna can always avoid one by waiting at its stop and losing the
-  rest of the pass. We take "another starting position would avoid it" to mean one from which the
-  whole pass can be followed. If there's none, the plan swings only to save time on the air. One
-  second is enough, so it may swing during a gap that it has anyway, for a very small gain.
-- **Should a pass that's cut at the span's end be planned for what comes after?** It isn't. So a
-  satellite that never sets, planned an hour at a time, can get a swing in a later hour that a
-  day-long plan avoids. Looking a day ahead would cost each such call a day's time and memory.
-- **Should a swing be named if the antenna is on the satellite during part of it?** Near the zenith,
-  the antenna may go round the other way with no gap, or with two short ones. Each gap is announced,
-  but with its own cause, which is a stop or slow motors.
-- **Where is the antenna to begin with?** The spec doesn't list that among the inputs, but without it
-  nobody can say whether the antenna will be parked in time. So the controller passes it.
-- **How far off is a gap?** The spec doesn't say, and it depends on the antenna. So the controller
-  passes a pointing tolerance.
+- **May a turn that gives way keep its pass's last point?** A turn with that point ends at set, up to
+  a second later. So we count the time to park from set, and if that's too little, the turn ends a
+  point earlier, with a short busy gap.
+- **Should a turn choose its start with the next one in mind?** It doesn't, since it's "planned as a
+  pass is today". So it may give way earlier, or be dropped, where another start would have left the
+  antenna nearer to the next parking position.
 
 ## Rules that must always hold
 1. No command drives my rotator past its stops.
 2. No command asks my rotator to move faster than it can.
 3. I never miss a pass, however short and low it is.
 4. My antenna never swings around in mid-pass if another starting position would have avoided it.
+   In a schedule, that holds for each turn.
 5. Whenever my antenna will be off the satellite, the plan tells me beforehand.
 6. I never get a plan from elements that are too old, or from numbers that make no sense.
 7. The angles and the frequency corrections are right, within the limits of the orbit model.
+8. Adding a satellite to the end of my list never changes the parking, points or gaps of those
+   before it.
+9. Turns never overlap, and within or between them my rotator is never sent past a stop or faster
+   than it can move.
+10. Every pass of a satellite that isn't left out is listed, and I'm told beforehand of each second
+    of it that I won't get.
 
 ## Other rules that a user would notice
+- "Another starting position" is one from which the whole pass can be followed. If there's none, the
+  plan swings only to save time on the air, and one second is enough.
+- A pass that's cut at the span's end isn't planned for what comes after. So a satellite that never
+  sets, planned an hour at a time, can get a swing that a day-long plan avoids.
+- Near the zenith, the antenna may go round the other way with no gap, or with two short ones. Each
+  has its own cause, which is a stop or slow motors, and isn't named a swing.
 - A pass that's under way when the span starts is cut there. One that's under way when it ends is
-  followed until it sets, since its end decides where to park. So start the next span after that set.
+  followed until it sets, since its end decides where to park. So start the next plan after that set.
   If it stays up for another day, or beyond the trusted time, it's cut at the span's end.
 - A pass that lasts less than a second has one point. A pass's peak is that of its highest point.
 - The antenna counts as on the satellite within a window that fits inside the tolerance: 70% of it in
@@ -51,3 +56,28 @@
   The plan then goes without the swing, even if that makes a gap longer.
 - A speed above 90° a second is refused, since a swing could then hide between two points.
 - An antenna that's reported to be past a stop is refused, and not moved back.
+
+In a schedule:
+- Satellites are planned in the list's order. Each gets only the time that those before it leave
+  free, so a pass may have several turns or none.
+- A turn starts at the first point of its pass in a free stretch. A turn includes both of its ends,
+  so a point at the very millisecond that another starts or ends isn't free.
+- A turn ends at its last point, or at set if the pass has no more.
+- A turn is planned as a pass is, over the points in its free stretch, from where the turn before
+  leaves the antenna, with the whole seconds between them to park.
+- A turn gives way if it would run into a more wanted one, or leave too few whole seconds to park for
+  it. It then ends at its last point that's on the satellite and leaves enough. With no such point,
+  there's no turn.
+- If what's left of a turn that gave way has a swing, or another start would follow all of it, it's
+  planned again for just those points. It may then have to give way again.
+- A turn that has only part of its pass is dropped if it's on the satellite at fewer points than the
+  shortest turn. A whole pass is never dropped for being short.
+- A pass that the rotator can't reach at all gets no turn, and one gap that's beyond a stop.
+- In any other pass, points outside its turns count as off the satellite. A gap that has such a point
+  is busy, whatever else is wrong in it.
+- A pass that's under way at the span's end is followed as in a plan, but passes that rise later are
+  unknown. So start the next schedule at the span's end.
+- A satellite is left out if a plan would refuse its elements, its frequencies (but for an uplink of
+  0), or its elements' age for the span, too old or too new. The others are planned as though it
+  weren't listed, and keep their numbers.
+- Anything else that's wrong refuses the whole request, even if every satellite would be left out.
