@@ -129,15 +129,14 @@ export fn plan(request: Request) -> List<Pass> fails Problem {
 
   span = request.span
   if span.end < span.start { fail :bad_span }
-  if span.end > orbit.trusted.end { fail :elements_too_old }
-  if span.start < orbit.trusted.start { fail :elements_too_new }
+  orbit.check_age(span)
 
   planner = Planner { sky, rotator: request.rotator, frequency, tolerance }
   var passes = List<Pass>(), antenna = request.antenna, free_from = span.start
-  times_up = search.times_up(sky, span)
-  for at, found in times_up {
+  times_up = search.passes(sky, span, orbit.trusted)
+  for at, up in times_up {
     invariant passes.size == at and every i in 0..at {
-      passes[i].rise == times_up[i].start and min(passes[i].set, span.end) == times_up[i].end
+      passes[i].rise == times_up[i].start and passes[i].set == times_up[i].end
     }
 
     invariant every pass in passes { is_whole(sky, span, pass) and pass.set <= orbit.trusted.end }
@@ -145,7 +144,6 @@ export fn plan(request: Request) -> List<Pass> fails Problem {
     invariant keeps_up(request, passes) and request.rotator.is_within_stops(antenna)
     invariant (antenna, free_from) == left_by(request, passes, passes.size)
 
-    up = if found.end == span.end { until_set(sky, found, orbit.trusted) } else { found }
     pass = planner.plan_pass(up, antenna, Size((up.start - free_from) / 1000))
     (antenna, free_from) = (pass.points[pass.points.size - 1].antenna, pass.set)
     proof tracks_one_more(request, tolerance, passes, pass)
@@ -253,21 +251,6 @@ spec fn keeps_up_during(rotator: Rotator, pass: Pass) -> Bool {
 spec fn left_by(request: Request, passes: [Pass], count: Int) -> (Position, UnixMs) {
   pass = passes.get(count - 1) else return (request.antenna, request.span.start)
   (pass.points.last()?.antenna else pass.park, pass.set)
-}
-
-const longest_overrun = 24 * 3_600_000
-
-// Follows a pass beyond the end of the span, since its end decides where the antenna should start.
-// Some satellites never set, so a pass that goes on for another day is left as it is.
-fn until_set(sky: Sky, up: Span, trusted: Span) -> Span {
-  proved require trusted.start <= up.start <= up.end <= trusted.end and search.is_up(sky, up.end)
-  claim result.start == up.start and up.end <= result.end <= trusted.end
-  claim result.end == up.end or not is_up(sky, result.end + 1)
-  claim if search.is_bend_bounded(sky, trusted) { is_up_throughout(sky, up.end, result.end) }
-
-  limit = min(up.end + longest_overrun, trusted.end)
-  set = search.last_before_crossing(sky, up.end, limit)
-  if set < limit { Span { ..up, end: set } } else { up }
 }
 
 // The parts of a request that every pass needs, once they've been checked.

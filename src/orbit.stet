@@ -149,6 +149,13 @@ fn oldest_trusted_age(decay: F64) -> Int {
   (days * F64(ms_per_day)).to_int_clamped(0, longest_trust)
 }
 
+pub fn Orbit.check_age(self, span: Span) fails Problem {
+  claim succeeds == (@trusted.start <= span.start and span.end <= @trusted.end)
+
+  if span.end > @trusted.end { fail :elements_too_old }
+  if span.start < @trusted.start { fail :elements_too_new }
+}
+
 pub fn Orbit.state_at(self, time: UnixMs) -> State {
   seconds = F64(time - @epoch) / 1000.0
   mean_anomaly = @mean_anomaly.after(seconds) + @decay * seconds * seconds

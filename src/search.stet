@@ -96,3 +96,55 @@ pub fn times_up(sky: Sky, span: Span) -> List<Span> {
 
   found
 }
+
+// Returns the passes that are under way at some time in the span, in order. The last may go on
+// after it.
+pub fn passes(sky: Sky, span: Span, trusted: Span) -> List<Span> {
+  proved require trusted.start <= span.start <= span.end <= trusted.end < Int.max_value()
+  claim every pass in result { is_pass(sky, span, pass) and pass.end <= trusted.end }
+  claim every i in 1..result.size { result[i - 1].end < result[i].start }
+  claim if is_bend_bounded(sky, trusted) {
+    every time in span.start..span.end + 1 {
+      if is_up(sky, time) {
+        any pass in result { pass.start <= time <= pass.end }
+      }
+    }
+  }
+
+  claim if is_bend_bounded(sky, trusted) {
+    every pass in result {
+      every time in pass.start..pass.end + 1 { is_up(sky, time) }
+    }
+  }
+
+  var found = times_up(sky, span)
+  if found.last() is some(last) and last.end == span.end {
+    found[found.size - 1] = until_set(sky, last, trusted)
+  }
+
+  found
+}
+
+// It rises in the span, or is cut at its start. It ends when it sets, or is cut at the span's end.
+pub spec fn is_pass(sky: Sky, span: Span, pass: Span) -> Bool {
+  span.start <= pass.start <= min(pass.end, span.end)
+    and (pass.start == span.start or not is_up(sky, pass.start - 1))
+    and (pass.end == span.end or (pass.end < Int.max_value() and not is_up(sky, pass.end + 1)))
+}
+
+const longest_overrun = 24 * 3_600_000
+
+// Follows a pass beyond the end of the span, since its end decides where the antenna should start.
+// Some satellites never set, so a pass that goes on for another day is left as it is.
+fn until_set(sky: Sky, up: Span, trusted: Span) -> Span {
+  proved require trusted.start <= up.start <= up.end <= trusted.end and is_up(sky, up.end)
+  claim result.start == up.start and up.end <= result.end <= trusted.end
+  claim result.end == up.end or not is_up(sky, result.end + 1)
+  claim if is_bend_bounded(sky, trusted) {
+    every time in up.end..result.end + 1 { is_up(sky, time) }
+  }
+
+  limit = min(up.end + longest_overrun, trusted.end)
+  set = last_before_crossing(sky, up.end, limit)
+  if set < limit { Span { ..up, end: set } } else { up }
+}

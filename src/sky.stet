@@ -22,6 +22,15 @@ pub spec fn Station.makes_sense(self) -> Bool {
     and -5.0 <= @horizon <= 90.0
 }
 
+pub fn Station.check(self) fails Problem {
+  claim succeeds == @makes_sense()
+
+  if not @latitude.abs() <= 90.0 { fail :bad_latitude }
+  if not @longitude.abs() <= 360.0 { fail :bad_longitude }
+  if not -500.0 <= @altitude <= 9000.0 { fail :bad_altitude }
+  if not -5.0 <= @horizon <= 90.0 { fail :bad_horizon }
+}
+
 pub data Look {
   // Degrees clockwise from true north, at least 0 and less than 360.
   azimuth: F64,
@@ -52,11 +61,7 @@ const flattening = 1.0 / 298.257223563
 pub fn Sky.new(orbit: Orbit, station: Station) -> Sky fails Problem {
   claim succeeds == station.makes_sense()
 
-  if not station.latitude.abs() <= 90.0 { fail :bad_latitude }
-  if not station.longitude.abs() <= 360.0 { fail :bad_longitude }
-  if not -500.0 <= station.altitude <= 9000.0 { fail :bad_altitude }
-  if not -5.0 <= station.horizon <= 90.0 { fail :bad_horizon }
-
+  station.check()
   latitude = station.latitude.to_radians()
   longitude = station.longitude.to_radians()
   up = vec3(latitude.cos() * longitude.cos(), latitude.cos() * longitude.sin(), latitude.sin())
