@@ -212,7 +212,12 @@ spec fn tracks(
   path = pass.points.map(point => point.antenna)
   tracking.avoids_swing(rotator, now, seconds_to_park, aims, path)
     and overshoot.never_turns_back(aims, path)
-    and gaps.are_exact(pass.gaps, Span { start: pass.rise, end: pass.set }, aims, path)
+    and gaps.are_exact(
+      pass.gaps,
+      Span { start: pass.rise, end: pass.set },
+      aims,
+      path.map(antenna => some(antenna)),
+    )
 }
 
 proof fn tracks_one_more(request: Request, tolerance: Tolerance, passes: [Pass], pass: Pass) {

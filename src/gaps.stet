@@ -12,14 +12,16 @@ pub type Cause =
   | beyond_stop
   // The motors can't keep up, or couldn't park in time.
   | too_slow
+  // Only in a schedule: for some of the gap, this pass doesn't have the antenna.
+  | busy
 
 // It runs from the last point that's on the satellite to the next, or else from rise or to set.
 pub data Gap { start: UnixMs, end: UnixMs, cause: Cause }
 
 pub const ms_per_point = 1000
 
-// There's an aim and a position for each second of `pass`.
-pub fn find_gaps(rotator: Rotator, pass: Span, aims: [Aim], path: [Position]) -> List<Gap> {
+// There's an aim for each second of `pass`, and a position unless it doesn't have the antenna then.
+pub fn find_gaps(rotator: Rotator, pass: Span, aims: [Aim], path: [Position?]) -> List<Gap> {
   proved require path.size == aims.size and pass.start + (aims.size - 1) * 1000 <= pass.end
   claim are_exact(result, pass, aims, path)
 
@@ -28,12 +30,13 @@ pub fn find_gaps(rotator: Rotator, pass: Span, aims: [Aim], path: [Position]) ->
     // Each miss before `first` has been announced.
     invariant announces(gaps, pass, aims[..first], path)
 
-    if aims[first].is_met_by(path[first]) {
+    if is_hit(aims[first], path[first]) {
       first += 1
       continue
     }
 
-    end = next_hit(aims, path, first)
+    var end = first + 1
+    while end < aims.size and not is_hit(aims[end], path[end]) { end += 1 }
     gaps.push(Gap {
       start: pass.start + max(first - 1, 0) * ms_per_point,
       end: if end < aims.size { pass.start + end * ms_per_point } else { pass.end },
@@ -47,51 +50,52 @@ pub fn find_gaps(rotator: Rotator, pass: Span, aims: [Aim], path: [Position]) ->
 }
 
 // The gaps leave nothing out, and have no false alarms.
-pub spec fn are_exact(gaps: [Gap], pass: Span, aims: [Aim], path: [Position]) -> Bool {
+pub spec fn are_exact(gaps: [Gap], pass: Span, aims: [Aim], path: [Position?]) -> Bool {
   opaque
   announces(gaps, pass, aims, path) and every gap in gaps { is_real(gap, pass, aims, path) }
 }
 
 // Each point that's off the satellite is in a gap.
-spec fn announces(gaps: [Gap], pass: Span, aims: [Aim], path: [Position]) -> Bool {
+spec fn announces(gaps: [Gap], pass: Span, aims: [Aim], path: [Position?]) -> Bool {
   every i in 0..min(aims.size, path.size) {
-    aims[i].is_in_any_lane(path[i])
-      or any gap in gaps { gap.start <= pass.start + i * 1000 <= gap.end }
+    is_on(aims[i], path[i]) or any gap in gaps { gap.start <= pass.start + i * 1000 <= gap.end }
   }
 }
 
 // The gap is within the pass, and has a point that's off the satellite. Only its ends may be on it.
-spec fn is_real(gap: Gap, pass: Span, aims: [Aim], path: [Position]) -> Bool {
+spec fn is_real(gap: Gap, pass: Span, aims: [Aim], path: [Position?]) -> Bool {
   count = min(aims.size, path.size)
   pass.start <= gap.start <= gap.end <= pass.end
     and (any i in 0..count {
-      gap.start <= pass.start + i * 1000 <= gap.end and not aims[i].is_in_any_lane(path[i])
+      gap.start <= pass.start + i * 1000 <= gap.end and not is_on(aims[i], path[i])
     })
     and (every i in 0..count {
-      if gap.start < pass.start + i * 1000 < gap.end { not aims[i].is_in_any_lane(path[i]) }
+      if gap.start < pass.start + i * 1000 < gap.end { not is_on(aims[i], path[i]) }
     })
 }
 
-// Returns the first point from `from` on that's on the satellite, or else the number of points.
-pub fn next_hit(aims: [Aim], path: [Position], from: Int) -> Int {
-  for i in from..aims.size {
-    if aims[i].is_met_by(path[i]) { return i }
-  }
+spec fn is_on(aim: Aim, antenna: Position?) -> Bool {
+  antenna is some(position) and aim.is_in_any_lane(position)
+}
 
-  aims.size
+fn is_hit(aim: Aim, antenna: Position?) -> Bool {
+  antenna is some(position) and aim.is_met_by(position)
 }
 
 // The points in `first..end` are the ones that are missed.
-fn cause_of(rotator: Rotator, aims: [Aim], path: [Position], first: Int, end: Int) -> Cause {
-  is_mid_pass = first > 0 and end < path.size
-  if is_mid_pass and (path[end].azimuth - path[first - 1].azimuth).abs() > half_turn {
+fn cause_of(rotator: Rotator, aims: [Aim], path: [Position?], first: Int, end: Int) -> Cause {
+  if path[first..end].any(antenna => antenna is none) { return :busy }
+
+  before = if first > 0 { path[first - 1] } else { none }
+  after = if end < path.size { path[end] } else { none }
+  if before is some(from) and after is some(to) and (to.azimuth - from.azimuth).abs() > half_turn {
     return :swing
   }
 
   // The lane that counts is the one that the antenna leaves, or else the one that it's heading for.
   // In the gap itself, it may be nearer to a lane that it was never meant to be in.
   hit = if first > 0 { first - 1 } else { end }
-  lane = aims.get(hit).map(aim => aim.nearest_lane(path[hit]))
+  lane = (before else after).map(antenna => aims[hit].nearest_lane(antenna))
   for aim in aims[first..end] {
     is_in_reach = if lane is some(own) {
       aim.is_open(rotator, own)

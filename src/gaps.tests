@@ -63,7 +63,7 @@ test "a gap that can't be avoided doesn't bring on a swing that can" {
 fn cause_with(satellite: [Int], antenna: [Int]) -> Cause {
   rotator = rotator_with(0, 300, 90)
   aims = aim.aims_along(rotator, satellite.map(azimuth => samples.look_at(F64(azimuth), 0.0)), 1000)
-  path = antenna.map(azimuth => Position { azimuth: azimuth * 1000, elevation: 0 })
+  path = antenna.map(azimuth => some(Position { azimuth: azimuth * 1000, elevation: 0 }))
   [gap] = find_gaps(rotator, Span { start: 0, end: 9000 }, aims, path) else panic("one")
   gap.cause
 }
@@ -74,6 +74,28 @@ test cause_with {
   [191, 100, 10], [191, 90, 10]              => :swing
   [10, 330, 290], [10, 150, 290]             => :swing
   [280, 290, 310, 290], [280, 285, 300, 290] => :beyond_stop
+}
+
+// Each letter is a second: the antenna is on the satellite (o), off it (x), or elsewhere (-).
+fn shared_gaps(seconds: Str) -> List<(Int, Int, Cause)> {
+  rotator = rotator_with(0, 360, 90)
+  aims = aim.aims_along(rotator, List.filled(seconds.size, samples.look_at(100.0, 0.0)), 1000)
+  path = seconds.bytes.map(letter => match letter {
+    'o' => some(Position { azimuth: 100_000, elevation: 0 })
+    'x' => some(Position { azimuth: 90_000, elevation: 0 })
+    else => none
+  })
+
+  find_gaps(rotator, Span { start: 0, end: seconds.size * 1000 - 500 }, aims, path)
+    .map(gap => (gap.start, gap.end, gap.cause))
+}
+
+test shared_gaps {
+  "-"      => [(0, 500, :busy)]
+  "--o"    => [(0, 2000, :busy)]
+  "oo-"    => [(1000, 2500, :busy)]
+  "o--xxo" => [(0, 5000, :busy)]
+  "xo-oxo" => [(0, 1000, :too_slow), (1000, 3000, :busy), (3000, 5000, :too_slow)]
 }
 
 // Returns a sweep that's at least 10 degrees from each of these stops.

@@ -2,7 +2,6 @@
 
 import ./aim { Aim }
 import ./area { Area, Position }
-import ./gaps
 import ./rotator { Rotator }
 
 // While the antenna is off the satellite, it never turns one way and then back.
@@ -65,11 +64,20 @@ pub fn trimmed(rotator: Rotator, aims: [Aim], path: [Position]) -> List<Position
       }
     }
 
-    if end < at { end = min(gaps.next_hit(aims, path, at), path.size - 1) }
+    if end < at { end = min(next_hit(aims, path, at), path.size - 1) }
     (now, target) = (direct[at - 1].azimuth, path[end].azimuth)
     azimuth = path[at].azimuth.clamp(min(now, target), max(now, target))
     direct.push(Position { ..path[at], azimuth })
   }
 
   direct
+}
+
+// Returns the first point from `from` on that's on the satellite, or else the number of points.
+fn next_hit(aims: [Aim], path: [Position], from: Int) -> Int {
+  for i in from..aims.size {
+    if aims[i].is_met_by(path[i]) { return i }
+  }
+
+  aims.size
 }
