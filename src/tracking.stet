@@ -60,12 +60,55 @@ pub fn plan_movement(
     }
   }
 
-  path = overshoot.trimmed(rotator, aims, track(rotator, now, seconds_to_park, aims))
+  path = plan_path(rotator, now, seconds_to_park, aims)
   Movement { path, gaps: gaps.find_gaps(rotator, pass, aims, path.map(antenna => some(antenna))) }
 }
 
 // Returns the antenna's position for each aim. It's at `now`, and has this long to get to the
 // first.
+pub fn plan_path(
+  rotator: Rotator,
+  now: Position,
+  seconds_to_park: Size,
+  aims: [Aim],
+) -> List<Position> {
+  proved require rotator.has_speed() and rotator.is_within_stops(now) and aims.size > 0
+  claim result.size == aims.size and rotator.can_follow(now, seconds_to_park, result)
+  claim avoids_swing(rotator, now, seconds_to_park, aims, result)
+  claim overshoot.never_turns_back(aims, result)
+
+  overshoot.trimmed(rotator, aims, track(rotator, now, seconds_to_park, aims))
+}
+
+// Returns whether a path that was planned for more aims than these is still right without them. It
+// may have swung, or passed over a better start, only for their sake.
+pub fn stands_alone(
+  rotator: Rotator,
+  now: Position,
+  seconds_to_park: Size,
+  aims: [Aim],
+  path: [Position],
+) -> Bool {
+  start = rotator.reach(Area.at(now), seconds_to_park)
+  if swings(rotator, start, aims, path) { return false }
+  is_in_one_lane(rotator, aims, path) or follow_in_one_lane(rotator, now, start, aims) is none
+}
+
+fn is_in_one_lane(rotator: Rotator, aims: [Aim], path: [Position]) -> Bool {
+  begin = aims.find_where(aim => aim.is_in_reach(rotator)) else return true
+  (first, last) = aims[begin].lanes(rotator)
+  for lane in first..last + 1 {
+    if every i in 0..aims.size {
+      aims[i].goal(lane).window.has(path[i]) or not aims[i].is_in_reach(rotator)
+    } {
+      return true
+    }
+  }
+
+  false
+}
+
+// This may still overshoot in a gap.
 fn track(rotator: Rotator, now: Position, seconds_to_park: Size, aims: [Aim]) -> List<Position> {
   proved require rotator.has_speed() and rotator.is_within_stops(now) and aims.size > 0
   claim result.size == aims.size and rotator.can_follow(now, seconds_to_park, result)
@@ -183,7 +226,7 @@ fn swings(rotator: Rotator, start: Area, aims: [Aim], path: [Position]) -> Bool 
 }
 
 // Returns the seconds at which the antenna is on the satellite.
-fn hits_of(aims: [Aim], path: [Position]) -> List<Int> {
+pub fn hits_of(aims: [Aim], path: [Position]) -> List<Int> {
   List.filled_by(path.size, i => i).filter(i => aims[i].is_met_by(path[i]))
 }
 

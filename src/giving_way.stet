@@ -1,0 +1,62 @@
+// Follows a pass for as long as a more wanted turn allows.
+
+import ./aim { Aim }
+import ./area { Area, Position }
+import ./gaps { ms_per_point }
+import ./orbit { Span, UnixMs }
+import ./rotator { Rotator }
+import ./tracking
+
+// When a more wanted turn starts, and where the antenna has to be by then.
+pub data Deadline { time: UnixMs, park: Position }
+
+// Returns a position for each point of a turn, or no positions if there's no turn. `rest` runs from
+// the turn's first point to set, and has an aim for each second.
+pub fn plan_path(
+  rotator: Rotator,
+  now: Position,
+  seconds_to_park: Size,
+  rest: Span,
+  aims: [Aim],
+  deadline: Deadline?,
+) -> List<Position> {
+  next = deadline else return tracking.plan_path(rotator, now, seconds_to_park, aims)
+  if next.time <= rest.start { return [] }
+
+  free = min(aims.size, (next.time - rest.start).ceil_div(ms_per_point))
+  var path = tracking.plan_path(rotator, now, seconds_to_park, aims[..free])
+  if free == aims.size and next.can_be_met(rotator, path[free - 1], rest.end) { return path }
+
+  // The path gets shorter each time. It's seldom planned again more than once.
+  loop {
+    count = points_kept(rotator, rest, aims, path, next)
+    if count == 0 { return [] }
+    if count == path.size { return path }
+
+    path.truncate(count)
+    if tracking.stands_alone(rotator, now, seconds_to_park, aims[..count], path) { return path }
+    path = tracking.plan_path(rotator, now, seconds_to_park, aims[..count])
+  }
+}
+
+// Returns when a turn of this many points ends: at the last of them, or at set if there are no
+// more.
+pub fn end_of(rest: Span, count: Int) -> UnixMs {
+  last = rest.start + (count - 1) * ms_per_point
+  if last + ms_per_point > rest.end { rest.end } else { last }
+}
+
+// Counts the points up to the last that's on the satellite and leaves enough time to park.
+fn points_kept(rotator: Rotator, rest: Span, aims: [Aim], path: [Position], next: Deadline) -> Int {
+  for i in reverse 0..path.size {
+    if next.can_be_met(rotator, path[i], end_of(rest, i + 1)) and aims[i].is_met_by(path[i]) {
+      return i + 1
+    }
+  }
+
+  0
+}
+
+fn Deadline.can_be_met(self, rotator: Rotator, antenna: Position, free_from: UnixMs) -> Bool {
+  free_from < @time and rotator.reach(Area.at(antenna), (@time - free_from) / 1000).has(@park)
+}
