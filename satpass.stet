@@ -5,11 +5,12 @@ import ./src/area { Millidegrees, Position }
 import ./src/gaps { Gap, ms_per_point }
 import ./src/orbit { Elements, Orbit, Span, UnixMs }
 import ./src/overshoot
+import ./src/point { Point }
 import ./src/problem { Problem }
-import ./src/radio { Correction, Frequency }
+import ./src/radio { Frequency }
 import ./src/rotator { Rotator }
 import ./src/search
-import ./src/sky { Look, Sky, Station }
+import ./src/sky { Sky, Station }
 import ./src/tracking
 
 pub data Request {
@@ -25,15 +26,6 @@ pub data Request {
   // How far off the satellite the antenna may point, such as half of its beam's width.
   // Millidegrees, from 10 to 90,000.
   tolerance: Millidegrees,
-}
-
-// One second of a pass.
-pub data Point {
-  time: UnixMs,
-  satellite: Look,
-  // Where the antenna should be at `time`. Send the rotator there a second earlier.
-  antenna: Position,
-  doppler: Correction,
 }
 
 pub data Pass {

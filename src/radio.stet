@@ -21,6 +21,16 @@ pub fn correction(frequency: Frequency, range_rate: F64) -> Correction {
   }
 }
 
+// The frequencies that a satellite sends and listens on.
+pub data Link { downlink: Frequency, uplink: Frequency? }
+
+pub fn Link.correction(self, range_rate: F64) -> Correction {
+  Correction {
+    receive: correction(@downlink, range_rate).receive,
+    transmit: if @uplink is some(uplink) { correction(uplink, range_rate).transmit } else { 0 },
+  }
+}
+
 fn whole_hertz(shift: F64) -> Int {
   shift.round().to_int() else panic("a satellite is far slower than light")
 }

@@ -1,0 +1,112 @@
+// Fits passes into the time that a rotator has free. A turn never changes once it's been added, so
+// the most wanted passes go in first.
+
+import ./aim { Aim, Tolerance }
+import ./area { Position }
+import ./gaps { Gap, ms_per_point }
+import ./giving_way { Deadline }
+import ./orbit { Span, UnixMs }
+import ./point { Point }
+import ./radio { Link }
+import ./rotator { Rotator }
+import ./sky { Look }
+import ./tracking
+
+// An unbroken run of one pass's points, in which that satellite has the antenna.
+pub data Turn {
+  // Its pass's position in the schedule's `passes`, from 0.
+  pass: Int,
+  // The time of its first point.
+  start: UnixMs,
+  // The time of its last point, or the pass's set if that has no more.
+  end: UnixMs,
+  // Send the rotator here when the turn before ends, or for the first turn at the span's start.
+  park: Position,
+  // A second apart.
+  points: List<Point>,
+}
+
+// In seconds.
+pub type ShortestTurn = Int where 1 <= it <= 3600
+
+// What every pass is planned with. The antenna is at `antenna` at `start`.
+pub data Terms {
+  rotator: Rotator,
+  antenna: Position,
+  start: UnixMs,
+  tolerance: Tolerance,
+  shortest_turn: ShortestTurn,
+}
+
+// A pass that's to be fitted in, with a look for each second.
+pub data Sighting { number: Int, up: Span, looks: List<Look>, link: Link }
+
+// Gives a pass up to one turn in each free stretch, and returns its gaps. The turns are in order.
+pub fn add_pass(edit turns: List<Turn>, terms: Terms, pass: Sighting) -> List<Gap> {
+  aims = aim.aims_along(terms.rotator, pass.looks, terms.tolerance)
+  if not aims.any(aim => aim.is_in_reach(terms.rotator)) {
+    return [Gap { start: pass.up.start, end: pass.up.end, cause: :beyond_stop }]
+  }
+
+  // Each time round, this is at the free stretch before `turns[at]`, or else after the last turn.
+  var at = turns.partition_point(turn => turn.end < pass.up.start)
+  var path = List<Position?>.filled(aims.size, none)
+  while at <= turns.size {
+    first = if at > 0 { first_point_after(pass.up, turns[at - 1].end) } else { 0 }
+    if first >= aims.size { break }
+
+    if plan_turn(turns, at, terms, pass, aims, first) is some(turn) {
+      for i, point in turn.points { path[first + i] = point.antenna }
+      turns.insert(at, turn)
+      at += 1
+    }
+
+    at += 1
+  }
+
+  gaps.find_gaps(terms.rotator, pass.up, aims, path)
+}
+
+fn first_point_after(up: Span, time: UnixMs) -> Int {
+  if time < up.start { 0 } else { (time - up.start) / ms_per_point + 1 }
+}
+
+// Returns the turn that starts at the pass's point `first`, and goes before `turns[at]`.
+fn plan_turn(
+  turns: [Turn],
+  at: Int,
+  terms: Terms,
+  pass: Sighting,
+  aims: [Aim],
+  first: Int,
+) -> Turn? {
+  (now, free_from) = if at > 0 {
+    before = turns[at - 1]
+    (before.points[before.points.size - 1].antenna, before.end)
+  } else {
+    (terms.antenna, terms.start)
+  }
+
+  rest = Span { ..pass.up, start: pass.up.start + first * ms_per_point }
+  seconds_to_park = Size((rest.start - free_from) / 1000)
+  deadline = turns.get(at).map(next => Deadline { time: next.start, park: next.park })
+  path = giving_way.plan_path(terms.rotator, now, seconds_to_park, rest, aims[first..], deadline)
+
+  is_whole = path.size == aims.size
+  if not is_whole and tracking.hits_of(aims[first..], path).size < terms.shortest_turn {
+    return none
+  }
+
+  Turn {
+    pass: pass.number,
+    start: rest.start,
+    end: giving_way.end_of(rest, path.size),
+    park: path[0],
+    points: List.filled_by(path.size, i => Point {
+      time: rest.start + i * ms_per_point,
+      satellite: pass.looks[first + i],
+      antenna: path[i],
+      doppler: pass.link.correction(pass.looks[first + i].range_rate),
+    }),
+  }
+}

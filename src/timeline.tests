@@ -1,0 +1,82 @@
+import ./gaps { Cause }
+import ./samples { look_at, rotator_with }
+
+// The rotator turns 6 degrees a second, and a tolerance of a degree allows it 0.7.
+const usual = Terms {
+  rotator: rotator_with(0, 300, 90),
+  antenna: Position { azimuth: 100_000, elevation: 0 },
+  start: 0,
+  tolerance: 1000,
+  shortest_turn: 1,
+}
+
+// Each turn's pass, start and end, and each pass's gaps.
+data Outcome { turns: List<(Int, UnixMs, UnixMs)>, gaps: List<List<(UnixMs, UnixMs, Cause)>> }
+
+// Each pass has a rise, a set, and an azimuth at which its satellite stays.
+fn share(passes: [(UnixMs, UnixMs, Int)], terms: Terms = usual) -> Outcome {
+  var turns = List<Turn>(), announced = List<List<(UnixMs, UnixMs, Cause)>>()
+  for number, (start, end, azimuth) in passes {
+    found = add_pass(edit turns, terms, Sighting {
+      number,
+      up: Span { start, end },
+      looks: List.filled((end - start) / 1000 + 1, look_at(F64(azimuth), 0.0)),
+      link: Link { downlink: 435_000_000, uplink: none },
+    })
+
+    announced.push(found.map(gap => (gap.start, gap.end, gap.cause)))
+  }
+
+  Outcome { turns: turns.map(turn => (turn.pass, turn.start, turn.end)), gaps: announced }
+}
+
+test "a pass gets a turn in each free stretch, and comes back from where the antenna was left" {
+  outcome = share([(50_000, 60_500, 160), (100_000, 110_000, 100), (0, 200_700, 100)])
+  expect outcome.turns == [
+    (2, 0, 40_000),
+    (0, 50_000, 60_500),
+    (2, 61_000, 99_000),
+    (1, 100_000, 110_000),
+    (2, 111_000, 200_700),
+  ]
+
+  expect outcome.gaps == [[], [], [(40_000, 71_000, :busy), (99_000, 111_000, :busy)]]
+}
+
+test "a point at the very start or end of a turn isn't free" {
+  expect share([(0, 5000, 100), (0, 9000, 100), (9000, 9999, 100)]).turns
+    == [(0, 0, 5000), (1, 6000, 9000)]
+}
+
+test "a pass of under a second can come between two points of another" {
+  outcome = share([(5200, 5300, 100), (0, 9000, 100)])
+  expect outcome.turns == [(1, 0, 5000), (0, 5200, 5300), (1, 6000, 9000)]
+  expect outcome.gaps == [[], []]
+}
+
+test "only the points that are on the satellite count toward the shortest turn" {
+  // The second pass has 20 points after the first, and takes 10 of them to get there.
+  passes = [(0, 10_000, 100), (0, 30_000, 166)]
+  expect share(passes, Terms { ..usual, shortest_turn: 10 }).gaps[1] == [(0, 21_000, :busy)]
+  expect share(passes, Terms { ..usual, shortest_turn: 11 }).gaps[1] == [(0, 30_000, :busy)]
+}
+
+test "a turn that's dropped doesn't move the antenna" {
+  outcome = share([(0, 10_000, 100), (0, 30_000, 166), (31_000, 40_000, 100)], Terms {
+    ..usual,
+    shortest_turn: 11,
+  })
+
+  expect outcome.turns == [(0, 0, 10_000), (2, 31_000, 40_000)] and outcome.gaps[2].is_empty()
+}
+
+test "a whole pass keeps its turn, even if the antenna never gets there" {
+  outcome = share([(0, 5000, 280)], Terms { ..usual, shortest_turn: 3600 })
+  expect outcome.turns == [(0, 0, 5000)] and outcome.gaps == [[(0, 5000, :too_slow)]]
+}
+
+test "a pass that's out of reach takes no time, and isn't busy" {
+  outcome = share([(0, 9000, 330), (0, 9000, 100), (0, 9000, 330)])
+  expect outcome.turns == [(1, 0, 9000)]
+  expect outcome.gaps == [[(0, 9000, :beyond_stop)], [], [(0, 9000, :beyond_stop)]]
+}
