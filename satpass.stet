@@ -10,6 +10,7 @@ import ./src/problem { Problem }
 import ./src/radio { Frequency }
 import ./src/rotator { Rotator }
 import ./src/search
+import ./src/sharing
 import ./src/sky { Sky, Station }
 import ./src/tracking
 

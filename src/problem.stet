@@ -1,4 +1,4 @@
-// The reasons for refusing a request.
+// The reasons for refusing a request, or for leaving a satellite out of a schedule.
 
 // Each `bad_` case names an input that's outside the range in its field's comment, or is NaN.
 pub type Problem =
@@ -22,6 +22,8 @@ pub type Problem =
   | bad_speed
   | bad_tolerance
   | antenna_past_stop
+  | bad_satellite_count
+  | bad_shortest_turn
 
 // Says what's wrong, in words for the operator. The text lasts forever, and isn't freed.
 export fn explain(problem: Problem) -> Str { message(problem) }
@@ -47,4 +49,6 @@ table message(problem: Problem) -> Str {
   :bad_speed           => "each speed must be from 0.001 to 90 degrees a second"
   :bad_tolerance       => "the tolerance must be from 0.01 to 90 degrees"
   :antenna_past_stop   => "the antenna's position is past one of its stops"
+  :bad_satellite_count => "there must be from 1 to 100 satellites"
+  :bad_shortest_turn   => "the shortest turn must be from 1 to 3,600 seconds"
 }
