@@ -1,6 +1,10 @@
+import random
 import ../satpass { Request }
 import ./gaps { Cause }
+import ./point { Point }
+import ./rotator { Axis }
 import ./samples { day, epoch, geostationary, home, hour, low, minute, rotator_with }
+import ./tracking
 
 fn satellite_with(elements: Elements) -> Satellite {
   Satellite { elements, downlink: 435_000_000, uplink: 145_900_000 }
@@ -228,4 +232,226 @@ test "the ends of those ranges are accepted" {
   made =
     schedule(ScheduleRequest { ..request_for(List.filled(100, a)), shortest_turn: each(1, 3600) })
   expect made.passes.size == 100 and made.turns == [turn_of_a()]
+}
+
+fn any_satellite(edit rng: random.Rng) -> Satellite {
+  if rng.below(8) == 0 { return g }
+  elements = Elements {
+    ..low,
+    epoch: if rng.below(12) == 0 { epoch - 20 * day } else { epoch },
+    inclination: samples.between(edit rng, 48.0, 70.0),
+    ascending_node: samples.between(edit rng, 0.0, 90.0),
+    mean_anomaly: samples.between(edit rng, -40.0, 70.0),
+  }
+
+  Satellite {
+    elements,
+    downlink: 1 + rng.below(10.pow(10)),
+    uplink: rng.below(2) * rng.below(10.pow(10)),
+  }
+}
+
+fn any_speed(edit rng: random.Rng) -> Int {
+  300 + rng.below(if rng.below(4) == 0 { 89_000 } else { 6000 })
+}
+
+// Returns a request whose passes mostly overlap, on a rotator that may be slow or cramped.
+fn any_request(edit rng: random.Rng) -> ScheduleRequest {
+  low_stop = rng.below(360_000) - 180_000
+  width = [120_000, 270_000, 360_000, 360_000, 450_000, 540_000][rng.below(6)]
+  ScheduleRequest {
+    satellites: List.filled_by(2 + rng.below(4), _ => any_satellite(edit rng)),
+    station: Station { ..home, horizon: samples.between(edit rng, -2.0, 15.0) },
+    span: Span { start: at(0, rng.below(12 * minute)), end: at(12, rng.below(20 * minute)) },
+    rotator: Rotator {
+      azimuth: Axis { low_stop, high_stop: low_stop + width, speed: any_speed(edit rng) },
+      elevation: Axis {
+        low_stop: 0,
+        high_stop: [30_000, 90_000, 180_000][rng.below(3)],
+        speed: any_speed(edit rng),
+      },
+    },
+    antenna: Position { azimuth: low_stop + rng.below(width), elevation: rng.below(30_000) },
+    tolerance: 500 + rng.below(15_000),
+    shortest_turn: 1 + rng.below(if rng.below(2) == 0 { 5 } else { 200 }),
+  }
+}
+
+// Returns one satellite's passes and turns, which mustn't depend on the passes' numbers.
+fn Schedule.share_of(self, satellite: Int) -> (List<ListedPass>, List<Turn>) {
+  turns = @turns.filter(turn => @passes[turn.pass].satellite == satellite)
+  (
+    @passes.filter(pass => pass.satellite == satellite),
+    turns.map(turn => Turn {
+      ..turn,
+      pass: @passes[..turn.pass].count(pass => pass.satellite == satellite),
+    }),
+  )
+}
+
+test "adding satellites to the end of the list changes nothing for those before" (seed: u32) {
+  var rng = random.new(seed)
+  request = any_request(edit rng)
+  count = 1 + rng.below(request.satellites.size - 1)
+  shorter = schedule(ScheduleRequest { ..request, satellites: request.satellites[..count] })
+  longer = schedule(request)
+  for satellite in 0..count {
+    expect longer.share_of(satellite) == shorter.share_of(satellite)
+  }
+}
+
+test "each pass of a plan is listed, and each second is on the satellite or announced" (seed: u32) {
+  var rng = random.new(seed)
+  request = any_request(edit rng)
+  made = schedule(request)
+  expect made.passes.map(pass => (pass.rise, pass.satellite)).is_sorted()
+
+  for satellite in 0..request.satellites.size {
+    (listed, turns) = made.share_of(satellite)
+    planned = satpass.plan(request.alone(satellite)) catch problem {
+      expect made.left_out.has(LeftOut { satellite, problem }) and listed.is_empty()
+      continue
+    }
+
+    expect listed.map(p => (p.rise, p.set, p.is_rise_cut, p.is_set_cut, p.peak_elevation))
+      == planned.map(p => (p.rise, p.set, p.is_rise_cut, p.is_set_cut, p.peak_elevation))
+
+    followed = Map.of(turns.flat_map(turn => turn.points), point => (point.time, point))
+    for number, pass in planned {
+      announced = listed[number].gaps
+      for point in pass.points {
+        is_on = followed.get(point.time) is some(own)
+          and samples.degrees_off(own.antenna, point.satellite) <= F64(request.tolerance) / 1000.0
+        expect is_on or announced.any(gap => gap.start <= point.time <= gap.end)
+      }
+
+      is_out_of_reach = pass.points.all(point => {
+        not aim.aims_along(request.rotator, [point.satellite], request.tolerance)[0]
+          .is_in_reach(request.rotator)
+      })
+
+      if is_out_of_reach { expect announced == pass.gaps }
+      for gap in announced {
+        lacks_antenna = pass.points.any(
+          point => gap.start <= point.time <= gap.end and not followed.has(point.time)
+        )
+        expect (gap.cause == :busy) == (lacks_antenna and not is_out_of_reach)
+      }
+    }
+  }
+}
+
+fn is_in_time(
+  rotator: Rotator,
+  from: Position,
+  since: UnixMs,
+  to: Position,
+  until: UnixMs,
+) -> Bool {
+  seconds = (until - since) / 1000
+  since <= until
+    and (to.azimuth - from.azimuth).abs() <= rotator.azimuth.speed * seconds
+    and (to.elevation - from.elevation).abs() <= rotator.elevation.speed * seconds
+}
+
+// A slow model of the rules on sharing. It takes its passes from `plan`, and tries each point.
+data Booking { start: UnixMs, end: UnixMs, satellite: Int, path: List<Position> }
+
+fn booked_slowly(request: ScheduleRequest) -> List<Booking> {
+  var booked = List<Booking>()
+  for satellite in 0..request.satellites.size {
+    passes = satpass.plan(request.alone(satellite)) catch _ { continue }
+    for pass in passes {
+      aims = aim.aims_along(
+        request.rotator,
+        pass.points.map(point => point.satellite),
+        request.tolerance,
+      )
+      if not aims.any(aim => aim.is_in_reach(request.rotator)) { continue }
+
+      free =
+        pass.points.filter(point => not booked.any(turn => turn.start <= point.time <= turn.end))
+      stretches = free.group_by(point => booked.count(turn => turn.end < point.time))
+      for _, points in stretches {
+        if turn_slowly(request, booked, satellite, pass, points) is some(turn) { booked.push(turn) }
+      }
+    }
+  }
+
+  booked.sorted_by(turn => turn.start)
+}
+
+fn turn_slowly(
+  request: ScheduleRequest,
+  booked: [Booking],
+  satellite: Int,
+  pass: satpass.Pass,
+  points: [Point],
+) -> Booking? {
+  (rotator, start) = (request.rotator, points[0].time)
+  before = booked.filter(turn => turn.end < start).max_by(turn => turn.end)
+  after = booked.filter(turn => turn.start > start).min_by(turn => turn.start)
+  now = before.map(turn => turn.path[turn.path.size - 1]) else request.antenna
+  seconds = Size((start - (before?.end else request.span.start)) / 1000)
+  ends = points.map(point => if point.time + 1000 > pass.set { pass.set } else { point.time })
+
+  var aims = aim.aims_along(rotator, points.map(point => point.satellite), request.tolerance)
+  var path = tracking.plan_path(rotator, now, seconds, aims), gives_way = ends.last() != pass.set
+  while after is some(next) {
+    leaves_enough = List.filled_by(path.size, i => {
+      ends[i] < next.start and is_in_time(rotator, path[i], ends[i], next.path[0], next.start)
+    })
+
+    if not gives_way and leaves_enough[path.size - 1] { break }
+    gives_way = true
+    last = try tracking.hits_of(aims, path).filter(i => leaves_enough[i]).max()
+    if last == path.size - 1 { break }
+
+    path.truncate(last + 1)
+    aims.truncate(last + 1)
+    if not tracking.stands_alone(rotator, now, seconds, aims, path) {
+      path = tracking.plan_path(rotator, now, seconds, aims)
+    }
+  }
+
+  if path.size < pass.points.size and tracking.hits_of(aims, path).size < request.shortest_turn {
+    return none
+  }
+
+  Booking { start, end: ends[path.size - 1], satellite, path }
+}
+
+test "the turns are those of a slow model" (seed: u32) {
+  var rng = random.new(seed)
+  request = any_request(edit rng)
+  made = schedule(request)
+  expect booked_slowly(request) == made.turns.map(turn => Booking {
+    start: turn.start,
+    end: turn.end,
+    satellite: made.passes[turn.pass].satellite,
+    path: turn.points.map(point => point.antenna),
+  })
+}
+
+test "the rotator can do all that a schedule asks, and the radio stays on each link" (seed: u32) {
+  var rng = random.new(seed)
+  request = any_request(edit rng)
+  made = schedule(request)
+  var antenna = request.antenna, time = request.span.start
+  for number, turn in made.turns {
+    expect number == 0 or time < turn.start
+    expect turn.points[0].time == turn.start and turn.points[0].antenna == turn.park
+    Satellite { downlink, uplink, .. } = request.satellites[made.passes[turn.pass].satellite]
+    for point in turn.points {
+      expect request.rotator.travel().has(point.antenna)
+      expect is_in_time(request.rotator, antenna, time, point.antenna, point.time)
+      (antenna, time) = (point.antenna, point.time)
+
+      shift = 1.0 - point.satellite.range_rate / 299_792.458
+      expect F64(downlink + point.doppler.receive).is_near(F64(downlink) * shift, 0.502)
+      expect (F64(uplink + point.doppler.transmit) * shift).is_near(F64(uplink), 0.502)
+    }
+
+    time = turn.end
+  }
 }
