@@ -9,7 +9,7 @@ compile() {
     -pthread -lm -o "dist/$1"
 }
 
-for demo in timetable controller; do
+for demo in timetable controller share; do
   compile $demo
   dist/$demo > dist/$demo.txt || { cat dist/$demo.txt; exit 1; }
   diff hosts/c/$demo.expected dist/$demo.txt

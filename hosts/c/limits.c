@@ -106,10 +106,47 @@ static void test_largest_requests(void) {
   expect(count_points(&hovering) == 6 * 3600 + 1, "a hovering satellite is planned");
 }
 
-int main(void) {
+// Schedules four weeks of 100 satellites. The last few never set, and the rest are low.
+static void test_largest_schedule(int low_count) {
+  satpass_Satellite satellites[100];
+  for (int i = 0; i < 100; i++) {
+    satpass_Request one = i < low_count ? four_weeks(50 + i / 2, 0.001, 13 + i / 40.0) : four_weeks(0, 0, 1.0027);
+    if (i < low_count) one.elements.ascending_node = i * 37 % 360;
+    satellites[i] = (satpass_Satellite){.elements = one.elements, .downlink = one.frequency};
+  }
+
+  satpass_Request shared = four_weeks(0, 0, 1);
+  satpass_ScheduleRequest request = {
+    .satellites = {.data = satellites, .size = 100}, .station = shared.station, .span = shared.span,
+    .rotator = shared.rotator, .tolerance = shared.tolerance, .shortest_turn = 1,
+  };
+  satpass_ScheduleOrProblem made = satpass_schedule(&request);
+  expect(made.kind == satpass_ScheduleOrProblem_ok && made.ok.left_out.size == 0, "100 satellites are scheduled");
+
+  size_t points = 0;
+  for (size_t i = 0; i < made.ok.turns.size; i++) {
+    expect(i == 0 || made.ok.turns.data[i - 1].end < made.ok.turns.data[i].start, "turns don't overlap");
+    points += made.ok.turns.data[i].points.size;
+  }
+  expect(points > 25 * 86400, "the antenna is seldom idle");
+  satpass_drop_Schedule(&made.ok);
+
+  request.satellites = (satpass_SatelliteList){0};
+  made = satpass_schedule(&request);
+  expect(made.kind == satpass_ScheduleOrProblem_failed && made.failed == satpass_Problem_bad_satellite_count,
+         "a list with no satellites is refused");
+}
+
+int main(int argc, char **argv) {
+  if (argc > 1 && !strcmp(argv[1], "slowest")) {
+    test_largest_schedule(0);
+    return 0;
+  }
+
   test_refusals();
   test_memory_limit();
   test_threads();
   test_largest_requests();
+  test_largest_schedule(99);
   return 0;
 }
