@@ -20,6 +20,27 @@ pub fn plan_path(
   aims: [Aim],
   deadline: Deadline?,
 ) -> List<Position> {
+  proved require rotator.has_speed() and rotator.is_within_stops(now)
+  proved require rest.start <= rest.end and aims.size == (rest.end - rest.start) / 1000 + 1
+  claim result.size <= aims.size and rotator.can_follow(now, seconds_to_park, result)
+  claim if deadline is none { result.size == aims.size }
+
+  // It ends before the deadline, and leaves enough whole seconds to park.
+  claim if result.last() is some(last) and deadline is some(next) {
+    end = if result.size == aims.size { rest.end } else { rest.start + (result.size - 1) * 1000 }
+    end < next.time and rotator.can_move(last, next.park, (next.time - end) / 1000)
+  }
+
+  // One that gives way ends on the satellite.
+  claim if 0 < result.size < aims.size {
+    aims[result.size - 1].is_in_any_lane(result[result.size - 1])
+  }
+
+  // The rule on swings holds for just the points that it keeps.
+  claim if result.size > 0 {
+    tracking.avoids_swing(rotator, now, seconds_to_park, aims[..result.size], result)
+  }
+
   next = deadline else return tracking.plan_path(rotator, now, seconds_to_park, aims)
   if next.time <= rest.start { return [] }
 
@@ -29,6 +50,10 @@ pub fn plan_path(
 
   // The path gets shorter each time. It's seldom planned again more than once.
   loop {
+    invariant 0 < path.size <= aims.size and rotator.can_follow(now, seconds_to_park, path)
+    invariant tracking.avoids_swing(rotator, now, seconds_to_park, aims[..path.size], path)
+    decreases path.size
+
     count = points_kept(rotator, rest, aims, path, next)
     if count == 0 { return [] }
     if count == path.size { return path }

@@ -74,25 +74,30 @@ const most_satellites = 100
 // Turns may go on after the span, but know nothing of the passes that rise then. So start the next
 // schedule at this span's end, from where the antenna is then, and leave the rest of this one.
 export fn schedule(request: ScheduleRequest) -> Schedule fails Problem {
-  terms = request.terms()
+  // A request is refused just when something that belongs to no one satellite makes no sense.
+  claim succeeds == request.makes_sense()
 
-  var targets = List<Target>(), left_out = List<LeftOut>()
-  for number in 0..request.satellites.size {
-    target = request.target(number) catch problem {
-      left_out.push(LeftOut { satellite: number, problem })
-      continue
-    }
-
-    targets.push(target)
+  // Turns never overlap, and within or between them the rotator is never sent past a stop or faster
+  // than it can move.
+  claim if succeeds {
+    timeline.can_be_driven(request.rotator, request.antenna, request.span.start, result.turns)
   }
 
-  // A turn names its pass by its position, so the passes are put in order first.
-  var passes = targets.flat_map(target => target.passes(request.span))
-  passes.sort_by(pass => (pass.rise, pass.satellite))
+  terms = request.terms()
 
+  (targets, left_out) = request.targets()
+
+  // A turn names its pass by its position, so the passes are put in order first.
+  var passes = list_passes(targets, request.span)
   var turns = List<Turn>()
   for target in targets {
+    invariant terms.allow(turns)
+    invariant every pass in passes { terms.start <= pass.rise <= pass.set }
+
     for number in 0..passes.size {
+      invariant terms.allow(turns)
+      invariant every pass in passes { terms.start <= pass.rise <= pass.set }
+
       if passes[number].satellite == target.number {
         target.follow(edit passes[number], number, terms, edit turns)
       }
@@ -100,6 +105,16 @@ export fn schedule(request: ScheduleRequest) -> Schedule fails Problem {
   }
 
   Schedule { passes, turns, left_out }
+}
+
+spec fn ScheduleRequest.makes_sense(self) -> Bool {
+  1 <= @satellites.size <= 100
+    and @station.makes_sense()
+    and @span.start <= @span.end
+    and @rotator.makes_sense()
+    and @rotator.is_within_stops(@antenna)
+    and 10 <= @tolerance <= 90_000
+    and 1 <= @shortest_turn <= 3600
 }
 
 // Checks all that doesn't belong to one satellite.
@@ -118,6 +133,26 @@ fn ScheduleRequest.terms(self) -> Terms fails Problem {
 // A satellite that isn't left out.
 type Target { number: Int, sky: Sky, trusted: Span, link: Link }
 
+spec fn Target.covers(self, span: Span) -> Bool {
+  @trusted.start <= span.start and span.end <= @trusted.end < Int.max_value()
+}
+
+fn ScheduleRequest.targets(self) -> (List<Target>, List<LeftOut>) {
+  claim every target in result.0 { target.covers(@span) }
+
+  var targets = List<Target>(), left_out = List<LeftOut>()
+  for number in 0..@satellites.size {
+    target = @target(number) catch problem {
+      left_out.push(LeftOut { satellite: number, problem })
+      continue
+    }
+
+    targets.push(target)
+  }
+
+  (targets, left_out)
+}
+
 fn ScheduleRequest.target(self, number: Int) -> Target fails Problem {
   satellite = @satellites[number]
   orbit = Orbit.new(satellite.elements)
@@ -134,8 +169,21 @@ fn ScheduleRequest.target(self, number: Int) -> Target fails Problem {
   }
 }
 
+fn list_passes(targets: [Target], span: Span) -> List<ListedPass> {
+  proved require span.start <= span.end and every target in targets { target.covers(span) }
+  claim every pass in result { span.start <= pass.rise <= pass.set }
+
+  var passes = List<ListedPass>()
+  for target in targets { passes.append(target.passes(span)) }
+  passes.sort_by(pass => (pass.rise, pass.satellite))
+  passes
+}
+
 // Their peaks and gaps are left for `follow`, so that only one pass's looks are held at a time.
 fn Target.passes(self, span: Span) -> List<ListedPass> {
+  proved require span.start <= span.end and @covers(span)
+  claim every pass in result { span.start <= pass.rise <= pass.set }
+
   search.passes(@sky, span, @trusted).map(up => ListedPass {
     satellite: @number,
     rise: up.start,
@@ -149,6 +197,14 @@ fn Target.passes(self, span: Span) -> List<ListedPass> {
 
 // Adds a pass's turns, and fills in its peak and its gaps.
 fn Target.follow(self, edit pass: ListedPass, number: Int, terms: Terms, edit turns: List<Turn>) {
+  proved require terms.allow(turns) and terms.start <= pass.rise <= pass.set
+  claim terms.allow(turns)
+  claim identical(pass, ListedPass {
+    ..old pass,
+    peak_elevation: pass.peak_elevation,
+    gaps: pass.gaps,
+  })
+
   up = Span { start: pass.rise, end: pass.set }
   looks = List.filled_by(
     (up.end - up.start) / ms_per_point + 1,

@@ -41,8 +41,55 @@ pub data Terms {
 // A pass that's to be fitted in, with a look for each second.
 pub data Sighting { number: Int, up: Span, looks: List<Look>, link: Link }
 
+// The turns are in order and apart, and a rotator that's at `antenna` at `start` can do them all.
+pub spec fn can_be_driven(
+  rotator: Rotator,
+  antenna: Position,
+  start: UnixMs,
+  turns: [Turn],
+) -> Bool {
+  (every turn in turns { is_drivable(rotator, turn) })
+    and (turns.size == 0 or can_park(rotator, antenna, start, turns[0]))
+    and every i in 1..turns.size { can_follow_on(rotator, turns[i - 1], turns[i]) }
+}
+
+spec fn is_drivable(rotator: Rotator, turn: Turn) -> Bool {
+  points = turn.points
+  points.size > 0
+    and points[0].antenna == turn.park
+    and turn.start <= turn.end
+    and (every point in points { rotator.is_within_stops(point.antenna) })
+    and (every i in 0..points.size { points[i].time == turn.start + i * 1000 <= turn.end })
+    and (every i in 1..points.size {
+      rotator.can_move(points[i - 1].antenna, points[i].antenna, 1)
+    })
+}
+
+spec fn can_park(rotator: Rotator, antenna: Position, free_from: UnixMs, turn: Turn) -> Bool {
+  free_from <= turn.start and rotator.can_move(antenna, turn.park, (turn.start - free_from) / 1000)
+}
+
+spec fn can_follow_on(rotator: Rotator, before: Turn, turn: Turn) -> Bool {
+  last = before.points.last() else return false
+  before.end < turn.start and can_park(rotator, last.antenna, before.end, turn)
+}
+
+pub spec fn Terms.allow(self, turns: [Turn]) -> Bool {
+  @rotator.has_speed()
+    and @rotator.is_within_stops(@antenna)
+    and can_be_driven(@rotator, @antenna, @start, turns)
+}
+
+spec fn Terms.admit(self, pass: Sighting) -> Bool {
+  @start <= pass.up.start <= pass.up.end
+    and pass.looks.size == (pass.up.end - pass.up.start) / 1000 + 1
+}
+
 // Gives a pass up to one turn in each free stretch, and returns its gaps. The turns are in order.
 pub fn add_pass(edit turns: List<Turn>, terms: Terms, pass: Sighting) -> List<Gap> {
+  proved require terms.allow(turns) and terms.admit(pass)
+  claim terms.allow(turns)
+
   aims = aim.aims_along(terms.rotator, pass.looks, terms.tolerance)
   if not aims.any(aim => aim.is_in_reach(terms.rotator)) {
     return [Gap { start: pass.up.start, end: pass.up.end, cause: :beyond_stop }]
@@ -52,6 +99,8 @@ pub fn add_pass(edit turns: List<Turn>, terms: Terms, pass: Sighting) -> List<Ga
   var at = turns.partition_point(turn => turn.end < pass.up.start)
   var path = List<Position?>.filled(aims.size, none)
   while at <= turns.size {
+    invariant at >= 0 and terms.allow(turns) and path.size == aims.size
+
     first = if at > 0 { first_point_after(pass.up, turns[at - 1].end) } else { 0 }
     if first >= aims.size { break }
 
@@ -80,6 +129,16 @@ fn plan_turn(
   aims: [Aim],
   first: Int,
 ) -> Turn? {
+  proved require terms.allow(turns) and terms.admit(pass) and aims.size == pass.looks.size
+  proved require 0 <= first < aims.size and 0 <= at <= turns.size
+  proved require at == 0 or turns[at - 1].end < pass.up.start + first * 1000
+  claim if result is some(turn) {
+    is_drivable(terms.rotator, turn)
+      and (at > 0 or can_park(terms.rotator, terms.antenna, terms.start, turn))
+      and (at == 0 or can_follow_on(terms.rotator, turns[at - 1], turn))
+      and (at == turns.size or can_follow_on(terms.rotator, turn, turns[at]))
+  }
+
   (now, free_from) = if at > 0 {
     before = turns[at - 1]
     (before.points[before.points.size - 1].antenna, before.end)

@@ -89,12 +89,20 @@ pub fn stands_alone(
   aims: [Aim],
   path: [Position],
 ) -> Bool {
+  proved require rotator.has_speed() and rotator.is_within_stops(now) and path.size == aims.size
+  claim if result { avoids_swing(rotator, now, seconds_to_park, aims, path) }
+
   start = rotator.reach(Area.at(now), seconds_to_park)
   if swings(rotator, start, aims, path) { return false }
   is_in_one_lane(rotator, aims, path) or follow_in_one_lane(rotator, now, start, aims) is none
 }
 
 fn is_in_one_lane(rotator: Rotator, aims: [Aim], path: [Position]) -> Bool {
+  proved require path.size == aims.size
+  claim if result {
+    any lane: Lane { stays_in_lane(rotator, path, aims, lane) }
+  }
+
   begin = aims.find_where(aim => aim.is_in_reach(rotator)) else return true
   (first, last) = aims[begin].lanes(rotator)
   for lane in first..last + 1 {
