@@ -83,27 +83,46 @@ export fn schedule(request: ScheduleRequest) -> Schedule fails Problem {
     timeline.can_be_driven(request.rotator, request.antenna, request.span.start, result.turns)
   }
 
+  // A satellite is left out just when its elements, its frequencies or its elements' age are wrong.
+  claim if succeeds {
+    every number in 0..request.satellites.size {
+      request.accepts(number) != any left in result.left_out { left.satellite == number }
+    }
+  }
+
+  // No pass of the others is missed, however short. As in a plan, that assumes that the search's
+  // bound on the satellite's motion is right.
+  claim if succeeds {
+    every number in 0..request.satellites.size {
+      if request.accepts(number) {
+        lists_all(
+          result.passes,
+          number,
+          request.sky_for(number),
+          request.trusted_for(number),
+          request.span,
+        )
+      }
+    }
+  }
+
+  // Each pass is one of theirs. It runs from a rise to a set, or says that the span cut it.
+  claim if succeeds {
+    every pass in result.passes {
+      request.accepts(pass.satellite)
+        and pass.is_whole(request.sky_for(pass.satellite), request.span)
+    }
+  }
+
+  claim if succeeds { are_in_order(result.passes) }
+
   terms = request.terms()
 
   (targets, left_out) = request.targets()
 
   // A turn names its pass by its position, so the passes are put in order first.
   var passes = list_passes(targets, request.span)
-  var turns = List<Turn>()
-  for target in targets {
-    invariant terms.allow(turns)
-    invariant every pass in passes { terms.start <= pass.rise <= pass.set }
-
-    for number in 0..passes.size {
-      invariant terms.allow(turns)
-      invariant every pass in passes { terms.start <= pass.rise <= pass.set }
-
-      if passes[number].satellite == target.number {
-        target.follow(edit passes[number], number, terms, edit turns)
-      }
-    }
-  }
-
+  turns = follow_all(targets, terms, edit passes)
   Schedule { passes, turns, left_out }
 }
 
@@ -115,6 +134,61 @@ spec fn ScheduleRequest.makes_sense(self) -> Bool {
     and @rotator.is_within_stops(@antenna)
     and 10 <= @tolerance <= 90_000
     and 1 <= @shortest_turn <= 3600
+}
+
+spec fn ScheduleRequest.accepts(self, number: Int) -> Bool {
+  0 <= number < @satellites.size
+    and @trusted_for(number) returns trusted
+    and trusted.start <= @span.start
+    and @span.end <= trusted.end
+    and 1 <= @satellites[number].downlink <= 3_000_000_000_000
+    and 0 <= @satellites[number].uplink <= 3_000_000_000_000
+}
+
+// Only the claims call these two, so that a slip in `schedule` can't change what they're about.
+fn ScheduleRequest.trusted_for(self, number: Int) -> Span fails Problem {
+  Orbit.new(@satellites[number].elements).trusted
+}
+
+fn ScheduleRequest.sky_for(self, number: Int) -> Sky fails Problem {
+  Sky.new(Orbit.new(@satellites[number].elements), @station)
+}
+
+spec fn lists_all(
+  passes: [ListedPass],
+  satellite: Int,
+  sky: Sky,
+  trusted: Span,
+  span: Span,
+) -> Bool {
+  not search.is_bend_bounded(sky, trusted) or every time in span.start..span.end + 1 {
+    if search.is_up(sky, time) {
+      any pass in passes {
+        pass.satellite == satellite and pass.rise <= time <= pass.set
+      }
+    }
+  }
+}
+
+spec fn ListedPass.is_whole(self, sky: Sky, span: Span) -> Bool {
+  span.start <= @rise <= min(@set, span.end)
+    and Int.min_value() < @rise
+    and @set < Int.max_value()
+    and @is_rise_cut == search.is_up(sky, @rise - 1)
+    and @is_set_cut == search.is_up(sky, @set + 1)
+    and (not @is_rise_cut or @rise == span.start)
+    and (not @is_set_cut or @set == span.end)
+}
+
+spec fn are_in_order(passes: [ListedPass]) -> Bool {
+  every i in 1..passes.size {
+    (passes[i - 1].rise, passes[i - 1].satellite) <= (passes[i].rise, passes[i].satellite)
+  }
+}
+
+// The two are the same, but for what `follow` fills in.
+spec fn ListedPass.matches(self, other: ListedPass) -> Bool {
+  identical(self, ListedPass { ..other, peak_elevation: @peak_elevation, gaps: @gaps })
 }
 
 // Checks all that doesn't belong to one satellite.
@@ -134,11 +208,30 @@ fn ScheduleRequest.terms(self) -> Terms fails Problem {
 type Target { number: Int, sky: Sky, trusted: Span, link: Link }
 
 spec fn Target.covers(self, span: Span) -> Bool {
-  @trusted.start <= span.start and span.end <= @trusted.end < Int.max_value()
+  Int.min_value() < @trusted.start <= span.start and span.end <= @trusted.end < Int.max_value()
+}
+
+spec fn Target.is_from(self, request: ScheduleRequest) -> Bool {
+  request.accepts(@number)
+    and @covers(request.span)
+    and request.trusted_for(@number) returns trusted
+    and trusted == @trusted
+    and request.sky_for(@number) returns sky
+    and identical(sky, @sky)
+    and @link.downlink == request.satellites[@number].downlink
+    and (@link.uplink else 0) == request.satellites[@number].uplink
 }
 
 fn ScheduleRequest.targets(self) -> (List<Target>, List<LeftOut>) {
-  claim every target in result.0 { target.covers(@span) }
+  proved require @station.makes_sense()
+  claim every target in result.0 { target.is_from(self) }
+  claim every number in 0..@satellites.size {
+    @accepts(number) == any target in result.0 { target.number == number }
+  }
+
+  claim every number in 0..@satellites.size {
+    @accepts(number) != any left in result.1 { left.satellite == number }
+  }
 
   var targets = List<Target>(), left_out = List<LeftOut>()
   for number in 0..@satellites.size {
@@ -154,6 +247,10 @@ fn ScheduleRequest.targets(self) -> (List<Target>, List<LeftOut>) {
 }
 
 fn ScheduleRequest.target(self, number: Int) -> Target fails Problem {
+  proved require @station.makes_sense() and 0 <= number < @satellites.size
+  claim succeeds == @accepts(number)
+  claim if succeeds { result.number == number and result.is_from(self) }
+
   satellite = @satellites[number]
   orbit = Orbit.new(satellite.elements)
   downlink = Frequency.of(satellite.downlink) else fail :bad_frequency
@@ -171,18 +268,46 @@ fn ScheduleRequest.target(self, number: Int) -> Target fails Problem {
 
 fn list_passes(targets: [Target], span: Span) -> List<ListedPass> {
   proved require span.start <= span.end and every target in targets { target.covers(span) }
-  claim every pass in result { span.start <= pass.rise <= pass.set }
+  claim are_in_order(result)
+  claim every target in targets {
+    lists_all(result, target.number, target.sky, target.trusted, span)
+  }
+
+  claim every pass in result {
+    any target in targets {
+      pass.satellite == target.number and pass.is_whole(target.sky, span)
+    }
+  }
 
   var passes = List<ListedPass>()
-  for target in targets { passes.append(target.passes(span)) }
+  for at, target in targets {
+    invariant every done in targets[..at] {
+      lists_all(passes, done.number, done.sky, done.trusted, span)
+    }
+
+    invariant every pass in passes {
+      any own in targets {
+        pass.satellite == own.number and pass.is_whole(own.sky, span)
+      }
+    }
+
+    passes.append(target.passes(span))
+  }
+
+  spec unsorted = passes
   passes.sort_by(pass => (pass.rise, pass.satellite))
+  prove every pass in unsorted {
+    any same in passes { identical(same, pass) }
+  }
+
   passes
 }
 
 // Their peaks and gaps are left for `follow`, so that only one pass's looks are held at a time.
 fn Target.passes(self, span: Span) -> List<ListedPass> {
   proved require span.start <= span.end and @covers(span)
-  claim every pass in result { span.start <= pass.rise <= pass.set }
+  claim lists_all(result, @number, @sky, @trusted, span)
+  claim every pass in result { pass.satellite == @number and pass.is_whole(@sky, span) }
 
   search.passes(@sky, span, @trusted).map(up => ListedPass {
     satellite: @number,
@@ -195,15 +320,38 @@ fn Target.passes(self, span: Span) -> List<ListedPass> {
   })
 }
 
+// Returns the turns, and fills in each pass's peak and gaps.
+fn follow_all(targets: [Target], terms: Terms, edit passes: List<ListedPass>) -> List<Turn> {
+  proved require terms.allow([]) and every pass in passes { terms.start <= pass.rise <= pass.set }
+  claim terms.allow(result)
+  claim passes.size == old passes.size
+    and every i in 0..passes.size { passes[i].matches((old passes)[i]) }
+
+  var turns = List<Turn>()
+  for target in targets {
+    invariant terms.allow(turns)
+    invariant passes.size == old passes.size
+      and every i in 0..passes.size { passes[i].matches((old passes)[i]) }
+
+    for number in 0..passes.size {
+      invariant terms.allow(turns)
+      invariant passes.size == old passes.size
+        and every i in 0..passes.size { passes[i].matches((old passes)[i]) }
+
+      if passes[number].satellite == target.number {
+        target.follow(edit passes[number], number, terms, edit turns)
+      }
+    }
+  }
+
+  turns
+}
+
 // Adds a pass's turns, and fills in its peak and its gaps.
 fn Target.follow(self, edit pass: ListedPass, number: Int, terms: Terms, edit turns: List<Turn>) {
   proved require terms.allow(turns) and terms.start <= pass.rise <= pass.set
   claim terms.allow(turns)
-  claim identical(pass, ListedPass {
-    ..old pass,
-    peak_elevation: pass.peak_elevation,
-    gaps: pass.gaps,
-  })
+  claim pass.matches(old pass)
 
   up = Span { start: pass.rise, end: pass.set }
   looks = List.filled_by(
