@@ -24,7 +24,18 @@ pub fn correction(frequency: Frequency, range_rate: F64) -> Correction {
 // The frequencies that a satellite sends and listens on.
 pub data Link { downlink: Frequency, uplink: Frequency? }
 
+// It's for the downlink to receive, and for the uplink to transmit, or 0 without one.
+pub spec fn Correction.suits(self, range_rate: F64, downlink: Int, uplink: Int) -> Bool {
+  opaque
+  heard = Frequency.of(downlink) else return false
+  @receive == correction(heard, range_rate).receive
+    and @transmit
+      == if Frequency.of(uplink) is some(sent) { correction(sent, range_rate).transmit } else { 0 }
+}
+
 pub fn Link.correction(self, range_rate: F64) -> Correction {
+  claim result.suits(range_rate, @downlink, @uplink else 0)
+
   Correction {
     receive: correction(@downlink, range_rate).receive,
     transmit: if @uplink is some(uplink) { correction(uplink, range_rate).transmit } else { 0 },

@@ -8,7 +8,7 @@ import ./problem { Problem }
 import ./radio { Frequency, Link }
 import ./rotator { Rotator }
 import ./search
-import ./sky { Sky, Station }
+import ./sky { Look, Sky, Station }
 import ./timeline { ShortestTurn, Sighting, Terms, Turn }
 
 pub data Satellite {
@@ -116,6 +116,33 @@ export fn schedule(request: ScheduleRequest) -> Schedule fails Problem {
 
   claim if succeeds { are_in_order(result.passes) }
 
+  // Each second of a pass is in a gap, unless one of its turns has the antenna on the satellite.
+  claim if succeeds {
+    every number, pass in result.passes {
+      pass.announces(
+        number,
+        result.turns,
+        request.sky_for(pass.satellite),
+        request.rotator,
+        request.tolerance,
+      )
+    }
+  }
+
+  // A turn is a run of its pass's points, with the model's angles and each link's corrections.
+  claim if succeeds {
+    every turn in result.turns {
+      result.passes.get(turn.pass) is some(pass)
+        and turn.is_within(Span { start: pass.rise, end: pass.set })
+        and follows_model(turn, request.sky_for(pass.satellite))
+        and is_tuned(
+          turn,
+          request.satellites[pass.satellite].downlink,
+          request.satellites[pass.satellite].uplink,
+        )
+    }
+  }
+
   terms = request.terms()
 
   (targets, left_out) = request.targets()
@@ -183,6 +210,35 @@ spec fn ListedPass.is_whole(self, sky: Sky, span: Span) -> Bool {
 spec fn are_in_order(passes: [ListedPass]) -> Bool {
   every i in 1..passes.size {
     (passes[i - 1].rise, passes[i - 1].satellite) <= (passes[i].rise, passes[i].satellite)
+  }
+}
+
+spec fn ListedPass.announces(
+  self,
+  number: Int,
+  turns: [Turn],
+  sky: Sky,
+  rotator: Rotator,
+  tolerance: Int,
+) -> Bool {
+  checked = Tolerance.of(tolerance) else return false
+  aims = aim.aims_for(rotator, looks_from(sky, @rise, (@set - @rise) / 1000 + 1), checked)
+  timeline.announces(@gaps, turns, number, @rise, aims)
+}
+
+spec fn looks_from(sky: Sky, rise: UnixMs, count: Int) -> [Look] {
+  time = rise + (count - 1) * 1000
+  if count <= 0 or time > Int.max_value() { return [] }
+  looks_from(sky, rise, count - 1) + [sky.look(time)]
+}
+
+spec fn follows_model(turn: Turn, sky: Sky) -> Bool {
+  every point in turn.points { identical(point.satellite, sky.look(point.time)) }
+}
+
+spec fn is_tuned(turn: Turn, downlink: Int, uplink: Int) -> Bool {
+  every point in turn.points {
+    point.doppler.suits(point.satellite.range_rate, downlink, uplink)
   }
 }
 
@@ -323,18 +379,37 @@ fn Target.passes(self, span: Span) -> List<ListedPass> {
 // Returns the turns, and fills in each pass's peak and gaps.
 fn follow_all(targets: [Target], terms: Terms, edit passes: List<ListedPass>) -> List<Turn> {
   proved require terms.allow([]) and every pass in passes { terms.start <= pass.rise <= pass.set }
-  claim terms.allow(result)
+  claim terms.allow(result) and are_owned(targets, old passes, result)
+  claim every number, pass in passes {
+    if any target in targets { target.number == pass.satellite } {
+      is_done(targets, terms, pass, number, result)
+    }
+  }
+
   claim passes.size == old passes.size
     and every i in 0..passes.size { passes[i].matches((old passes)[i]) }
 
   var turns = List<Turn>()
-  for target in targets {
-    invariant terms.allow(turns)
+  for at, target in targets {
+    invariant terms.allow(turns) and are_owned(targets, old passes, turns)
+    invariant every i, pass in passes {
+      if any done in targets[..at] { done.number == pass.satellite } {
+        is_done(targets, terms, pass, i, turns)
+      }
+    }
+
     invariant passes.size == old passes.size
       and every i in 0..passes.size { passes[i].matches((old passes)[i]) }
 
     for number in 0..passes.size {
-      invariant terms.allow(turns)
+      invariant terms.allow(turns) and are_owned(targets, old passes, turns)
+      invariant every i, pass in passes {
+        if (i < number and pass.satellite == target.number)
+            or any done in targets[..at] { done.number == pass.satellite } {
+          is_done(targets, terms, pass, i, turns)
+        }
+      }
+
       invariant passes.size == old passes.size
         and every i in 0..passes.size { passes[i].matches((old passes)[i]) }
 
@@ -352,13 +427,56 @@ fn Target.follow(self, edit pass: ListedPass, number: Int, terms: Terms, edit tu
   proved require terms.allow(turns) and terms.start <= pass.rise <= pass.set
   claim terms.allow(turns)
   claim pass.matches(old pass)
+  claim pass.announces(number, turns, @sky, terms.rotator, terms.tolerance)
+  claim every turn in old turns { timeline.has_turn(turns, turn) }
+  claim every turn in turns {
+    timeline.has_turn(old turns, turn) or (turn.pass == number and @owns(turn, pass))
+  }
 
   up = Span { start: pass.rise, end: pass.set }
-  looks = List.filled_by(
-    (up.end - up.start) / ms_per_point + 1,
-    i => @sky.look(up.start + i * ms_per_point),
-  )
+  looks = looks_during(@sky, up)
   highest = looks.max_by(look => look.elevation) else panic("a pass has a point")
   pass.peak_elevation = highest.elevation
   pass.gaps = timeline.add_pass(edit turns, terms, Sighting { number, up, looks, link: @link })
+}
+
+fn looks_during(sky: Sky, up: Span) -> List<Look> {
+  proved require up.start <= up.end
+  claim result.size == (up.end - up.start) / 1000 + 1
+  claim every i, look in result { identical(look, sky.look(up.start + i * 1000)) }
+  claim identical(result, looks_from(sky, up.start, result.size))
+
+  var looks = List<Look>()
+  for i in 0..(up.end - up.start) / ms_per_point + 1 {
+    looks.push(sky.look(up.start + i * ms_per_point))
+  }
+
+  looks
+}
+
+spec fn Target.owns(self, turn: Turn, pass: ListedPass) -> Bool {
+  turn.is_within(Span { start: pass.rise, end: pass.set })
+    and follows_model(turn, @sky)
+    and is_tuned(turn, @link.downlink, @link.uplink else 0)
+}
+
+// A pass has been followed, for one of these targets.
+spec fn is_done(
+  targets: [Target],
+  terms: Terms,
+  pass: ListedPass,
+  number: Int,
+  turns: [Turn],
+) -> Bool {
+  any target in targets {
+    target.number == pass.satellite
+      and pass.announces(number, turns, target.sky, terms.rotator, terms.tolerance)
+  }
+}
+
+spec fn are_owned(targets: [Target], passes: [ListedPass], turns: [Turn]) -> Bool {
+  every turn in turns {
+    passes.get(turn.pass) is some(pass)
+      and any target in targets { target.number == pass.satellite and target.owns(turn, pass) }
+  }
 }

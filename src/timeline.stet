@@ -85,10 +85,67 @@ spec fn Terms.admit(self, pass: Sighting) -> Bool {
     and pass.looks.size == (pass.up.end - pass.up.start) / 1000 + 1
 }
 
+// At each second of a pass, either one of its turns is on the satellite or there's a gap.
+pub spec fn announces(
+  announced: [Gap],
+  turns: [Turn],
+  number: Int,
+  rise: UnixMs,
+  aims: [Aim],
+) -> Bool {
+  every i in 0..aims.size {
+    is_followed(turns, number, rise + i * 1000, aims[i])
+      or any gap in announced { gap.start <= rise + i * 1000 <= gap.end }
+  }
+}
+
+spec fn is_followed(turns: [Turn], number: Int, time: Int, aim: Aim) -> Bool {
+  any turn in turns {
+    turn.pass == number
+      and any point in turn.points { point.time == time and aim.is_in_any_lane(point.antenna) }
+  }
+}
+
+pub spec fn has_turn(turns: [Turn], turn: Turn) -> Bool {
+  any same in turns { identical(same, turn) }
+}
+
+// It's a run of the pass's points, and ends at the last of them, or at set if there are no more.
+pub spec fn Turn.is_within(self, up: Span) -> Bool {
+  last = @start + (@points.size - 1) * 1000
+  up.start <= @start <= last <= up.end
+    and (@start - up.start) % 1000 == 0
+    and @end == if last + 1000 > up.end { up.end } else { last }
+}
+
+pub spec fn Turn.is_part_of(self, pass: Sighting) -> Bool {
+  @pass == pass.number and @is_within(pass.up) and every point in @points {
+    (any i in 0..pass.looks.size {
+      point.time == pass.up.start + i * 1000 and identical(point.satellite, pass.looks[i])
+    })
+      and point.doppler.suits(
+        point.satellite.range_rate,
+        pass.link.downlink,
+        pass.link.uplink else 0,
+      )
+  }
+}
+
 // Gives a pass up to one turn in each free stretch, and returns its gaps. The turns are in order.
 pub fn add_pass(edit turns: List<Turn>, terms: Terms, pass: Sighting) -> List<Gap> {
   proved require terms.allow(turns) and terms.admit(pass)
   claim terms.allow(turns)
+  claim announces(
+    result,
+    turns,
+    pass.number,
+    pass.up.start,
+    aim.aims_for(terms.rotator, pass.looks, terms.tolerance),
+  )
+
+  // No earlier turn is changed or lost, and each new one is this pass's.
+  claim every turn in old turns { has_turn(turns, turn) }
+  claim every turn in turns { has_turn(old turns, turn) or turn.is_part_of(pass) }
 
   aims = aim.aims_along(terms.rotator, pass.looks, terms.tolerance)
   if not aims.any(aim => aim.is_in_reach(terms.rotator)) {
@@ -100,12 +157,28 @@ pub fn add_pass(edit turns: List<Turn>, terms: Terms, pass: Sighting) -> List<Ga
   var path = List<Position?>.filled(aims.size, none)
   while at <= turns.size {
     invariant at >= 0 and terms.allow(turns) and path.size == aims.size
+    invariant every turn in old turns { has_turn(turns, turn) }
+    invariant every turn in turns { has_turn(old turns, turn) or turn.is_part_of(pass) }
+    invariant every i in 0..aims.size {
+      if path[i] is some(antenna) and aims[i].is_in_any_lane(antenna) {
+        is_followed(turns, pass.number, pass.up.start + i * 1000, aims[i])
+      }
+    }
 
     first = if at > 0 { first_point_after(pass.up, turns[at - 1].end) } else { 0 }
     if first >= aims.size { break }
 
     if plan_turn(turns, at, terms, pass, aims, first) is some(turn) {
-      for i, point in turn.points { path[first + i] = point.antenna }
+      spec before = path
+      for i, point in turn.points {
+        invariant path.size == aims.size and every k in 0..path.size {
+          path[k]
+            == if first <= k < first + i { some(turn.points[k - first].antenna) } else { before[k] }
+        }
+
+        path[first + i] = point.antenna
+      }
+
       turns.insert(at, turn)
       at += 1
     }
@@ -132,6 +205,10 @@ fn plan_turn(
   proved require terms.allow(turns) and terms.admit(pass) and aims.size == pass.looks.size
   proved require 0 <= first < aims.size and 0 <= at <= turns.size
   proved require at == 0 or turns[at - 1].end < pass.up.start + first * 1000
+  claim if result is some(turn) {
+    turn.is_part_of(pass) and turn.start == pass.up.start + first * 1000
+  }
+
   claim if result is some(turn) {
     is_drivable(terms.rotator, turn)
       and (at > 0 or can_park(terms.rotator, terms.antenna, terms.start, turn))
