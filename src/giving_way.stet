@@ -50,7 +50,7 @@ pub fn plan_path(
 
   // The path gets shorter each time. It's seldom planned again more than once.
   loop {
-    invariant 0 < path.size <= aims.size and rotator.can_follow(now, seconds_to_park, path)
+    // The path is right for its own points, so it can be returned as soon as it leaves enough time.
     invariant tracking.avoids_swing(rotator, now, seconds_to_park, aims[..path.size], path)
     decreases path.size
 

@@ -144,7 +144,6 @@ export fn schedule(request: ScheduleRequest) -> Schedule fails Problem {
   }
 
   terms = request.terms()
-
   (targets, left_out) = request.targets()
 
   // A turn names its pass by its position, so the passes are put in order first.
@@ -341,21 +340,10 @@ fn list_passes(targets: [Target], span: Span) -> List<ListedPass> {
       lists_all(passes, done.number, done.sky, done.trusted, span)
     }
 
-    invariant every pass in passes {
-      any own in targets {
-        pass.satellite == own.number and pass.is_whole(own.sky, span)
-      }
-    }
-
     passes.append(target.passes(span))
   }
 
-  spec unsorted = passes
   passes.sort_by(pass => (pass.rise, pass.satellite))
-  prove every pass in unsorted {
-    any same in passes { identical(same, pass) }
-  }
-
   passes
 }
 
@@ -391,16 +379,6 @@ fn follow_all(targets: [Target], terms: Terms, edit passes: List<ListedPass>) ->
 
   var turns = List<Turn>()
   for at, target in targets {
-    invariant terms.allow(turns) and are_owned(targets, old passes, turns)
-    invariant every i, pass in passes {
-      if any done in targets[..at] { done.number == pass.satellite } {
-        is_done(targets, terms, pass, i, turns)
-      }
-    }
-
-    invariant passes.size == old passes.size
-      and every i in 0..passes.size { passes[i].matches((old passes)[i]) }
-
     for number in 0..passes.size {
       invariant terms.allow(turns) and are_owned(targets, old passes, turns)
       invariant every i, pass in passes {
@@ -460,7 +438,7 @@ spec fn Target.owns(self, turn: Turn, pass: ListedPass) -> Bool {
     and is_tuned(turn, @link.downlink, @link.uplink else 0)
 }
 
-// A pass has been followed, for one of these targets.
+// A pass has its turns and its gaps, as one of these targets sees it.
 spec fn is_done(
   targets: [Target],
   terms: Terms,

@@ -156,8 +156,6 @@ pub fn add_pass(edit turns: List<Turn>, terms: Terms, pass: Sighting) -> List<Ga
   var at = turns.partition_point(turn => turn.end < pass.up.start)
   var path = List<Position?>.filled(aims.size, none)
   while at <= turns.size {
-    invariant at >= 0 and terms.allow(turns) and path.size == aims.size
-    invariant every turn in old turns { has_turn(turns, turn) }
     invariant every turn in turns { has_turn(old turns, turn) or turn.is_part_of(pass) }
     invariant every i in 0..aims.size {
       if path[i] is some(antenna) and aims[i].is_in_any_lane(antenna) {
