@@ -337,6 +337,25 @@ test "a request with its numbers at the ends of their ranges is planned" (seed: 
   }
 
   expect is_on_target_outside_gaps(request, plan(request))
+
+  // So is a schedule, in which that satellite comes after one that's close to it.
+  nearby = Elements { ..elements, mean_anomaly: elements.mean_anomaly * 0.99 }
+  made = sharing.schedule(sharing.ScheduleRequest {
+    satellites: [nearby, elements].map(own => sharing.Satellite {
+      elements: own,
+      downlink: request.frequency,
+      uplink: one_of(edit rng, [0, 1, 3_000_000_000_000]),
+    }),
+    station,
+    span: request.span,
+    rotator,
+    antenna: request.antenna,
+    tolerance: request.tolerance,
+    shortest_turn: one_of(edit rng, [1, 3600]),
+  })
+
+  expect made.left_out.is_empty()
+    and made.passes.count(pass => pass.satellite == 1) == plan(request).size
 }
 
 test "a pass that goes past a stop by less than the tolerance is followed, with no swing" {

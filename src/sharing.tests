@@ -341,6 +341,35 @@ test "each pass of a plan is listed, and each second is on the satellite or anno
   }
 }
 
+test "a schedule's gaps are in order, and raise no false alarms" (seed: u32) {
+  var rng = random.new(seed)
+  request = any_request(edit rng)
+  made = schedule(request)
+  for number, pass in made.passes {
+    hits = made.turns
+      .filter(turn => turn.pass == number)
+      .flat_map(turn => turn.points)
+      .filter(
+        point => aim.aims_along(request.rotator, [point.satellite], request.tolerance)[0]
+          .is_met_by(point.antenna)
+      )
+      .map(point => point.time)
+
+    // A gap lies between each two hits that aren't neighbors, or else reaches an end of the pass.
+    after_last = pass.rise + ((pass.set - pass.rise) / 1000 + 1) * 1000
+    var expected = List<(UnixMs, UnixMs)>(), previous = pass.rise - 1000
+    for time in hits + [after_last] {
+      if time - previous > 1000 {
+        expected.push((max(previous, pass.rise), min(time, pass.set)))
+      }
+
+      previous = time
+    }
+
+    expect pass.gaps.map(gap => (gap.start, gap.end)) == expected
+  }
+}
+
 fn is_in_time(
   rotator: Rotator,
   from: Position,
