@@ -1,8 +1,8 @@
 # satpass
 
-Predicts a satellite's passes, and plans the antenna movement and tuning that follow them. It's a
-library for a rotator controller that's written in C. The controller keeps the clock, the radio and
-the motors.
+Predicts a satellite's passes, and plans the antenna movement and tuning that follow them, or
+shares one antenna among several satellites. It's a library for a rotator controller that's written in
+C. The controller keeps the clock, the radio and the motors.
 
 ## Using it
 
@@ -24,9 +24,10 @@ dist/c/satpass.h gives each field's unit and range.
 | Call | What it does |
 |-|-|
 | `satpass_plan` | Takes the elements, the station, a span, a frequency, the rotator's stops and speeds, where the antenna is, and how far off it may point. Returns the passes, or a problem |
+| `satpass_schedule` | Takes the same, but for a list of satellites, and a shortest turn. Returns one schedule for them all, or a problem |
 | `satpass_trusted_span` | Returns the times that some elements can be used for |
 | `satpass_explain` | Puts a problem in words |
-| `satpass_drop_PassList` | Frees a plan |
+| `satpass_drop_PassList`, `satpass_drop_Schedule` | Free a plan and a schedule |
 
 Times are milliseconds since 1970 in UTC. Angles in the sky are degrees, and **the rotator's angles
 are whole thousandths of a degree,** on its own scales. So an azimuth may be above 360°, and an
@@ -43,6 +44,36 @@ A day of a low orbit takes a few milliseconds, and under a megabyte. Memory grow
 the satellite is up, so plan one that never sets a day at a time: all four weeks of it take 3 to 8 s
 and up to about 1.3 GB. Calls share nothing, so any thread may make one. If memory runs out,
 `satpass_plan` aborts the process, and `satpass_try_plan` returns a status.
+
+## Sharing the rotator
+
+[share.c](hosts/c/share.c) is built like timetable.c, and prints a schedule. Give `satpass_schedule`
+from 1 to 100 satellites, with the most wanted first. Each has elements, a `downlink`, and an `uplink`
+or 0 for none. It returns:
+- **`passes`:** every pass, followed or not, in order of rise and then of the list. Each has its
+  satellite's position in the list (from 0), and its gaps.
+- **`turns`:** the runs of points in which one pass has the antenna, in order. Each has its pass's
+  position in `passes`.
+- **`left_out`:** the satellites whose elements or frequencies a plan would refuse, or whose elements
+  aren't trusted for the span, each with its problem. The rest keep their numbers.
+
+Each satellite gets only the time that those before it leave free, so a pass may have several turns or
+none. A turn ends early enough to park for a more wanted one. One with only part of its pass is dropped
+if it's on the satellite for under `shortest_turn` seconds. [NOTES.md](NOTES.md) has the exact rules.
+
+To follow a schedule:
+1. Tell the operator what's `left_out`, and about each pass's `gaps`. A gap is *busy* if its pass
+   doesn't have the antenna for some of it.
+2. For each turn, send the rotator to `park`, at the span's start or as soon as the turn before ends.
+3. Follow its points as in a plan. Add `doppler.receive` to the downlink, and `doppler.transmit` to
+   the uplink.
+4. **Start the next schedule at this span's end,** from where the antenna is then, even in the middle
+   of a turn. A pass that's under way is followed beyond the span, but this schedule knows nothing of
+   passes that rise later, so waiting for its last turn could lose a more wanted one.
+
+A day of six low satellites takes about 40 ms. Four weeks of 100 take 15 s and 170 MB, or three times
+as long with motors of 0.1° a second. Four weeks of 100 that never set take three minutes and 0.6 GB.
+`satpass_try_schedule` returns a status if memory runs out.
 
 ## How it plans
 
@@ -76,11 +107,10 @@ A span that goes beyond it is refused.
 
 ## What's proved, and what's only tested
 
-The proofs are about what `satpass_plan` returns, and take three things as they are: the orbit model,
-the Doppler formula, and the *window* of antenna positions that count as on the satellite at each
-point. Those three are only tested.
+The proofs take three things as they are: the orbit model, the Doppler formula, and the *window* of
+antenna positions that count as on the satellite at each point. Those three are only tested.
 
-Proved:
+Proved of what `satpass_plan` returns:
 - **Stops and speed.** No parking position or point is past a stop. At its stated speeds, the rotator
   can reach each parking position by rise, and each point from the one before.
 - **Passes.** They are in order, and each runs from a rise to a set, or else is marked as cut by an
@@ -103,7 +133,31 @@ mostly tested. Before the plan keeps a swing, it searches for a way to be on the
 without swinging or turning over. It's proved that this search never reports "none" when there is
 one. That the plan asks it about each start, and then follows its answer, is only tested.
 
+Proved of what `satpass_schedule` returns:
+- **Turns.** They are in order and never overlap. No parking position or point is past a stop. The
+  rotator can reach each parking position in the whole seconds after the turn before, and each point
+  from the one before.
+- **Passes.** They are in order, and each runs from a rise to a set, or else is marked as cut. If the
+  search's bound is right, each millisecond of the span in which a satellite that isn't left out is up
+  is in one of its passes.
+- **Gaps.** Each point of each pass is in one of its gaps, unless one of its turns has the antenna in
+  the window then.
+- **Points.** A turn is an unbroken run of its pass's points, and ends at the last of them, or at set
+  if there are no more. They have the model's angles, and the corrections for that satellite's
+  downlink and uplink.
+- **Refusals.** A satellite is left out just when its elements or frequencies are refused, or the span
+  is outside `satpass_trusted_span`. The request is refused just when another number is outside its
+  range or is NaN, or the span is backward.
+
+Two more are proved of the steps that make a schedule, and only tested of the whole. The path that's
+planned for a turn keeps the rule on swings, for just the points that are left once it has given way.
+And adding a pass never changes or removes an earlier turn.
+
 Only tested:
+- That adding a satellite to the end of the list changes nothing for those before it.
+- That a satellite gets all the turns that the rules on sharing give it, and no others. Random
+  schedules are compared with a slow model, which shares the code that plans one path. Also that a
+  schedule lists no pass twice, and that its gaps are no longer than what's lost.
 - The orbit model, the angles and the corrections, and that "up" means above the station's horizon.
   Whole plans are compared with a textbook version that shares no code with the library. It's the same
   model, so that catches a slip, and not a fault of the model.
@@ -118,7 +172,7 @@ Only tested:
   a turn that's as good.
 - That an antenna with no time to park doesn't swing needlessly just after rise.
 - Each gap's cause, each pass's peak, the day that a pass is followed beyond the span, which problem a
-  refusal names, and the callers in C.
+  refusal or a satellite that's left out is given, and the callers in C.
 
 The proofs cover the calls that return. Overflow and indexes are checked at run time, where they
 aren't proved, and it's only tested that a good request doesn't fail such a check. Pointing is judged
