@@ -128,6 +128,8 @@ pub fn passes(sky: Sky, span: Span, trusted: Span) -> List<Span> {
 // It rises in the span, or is cut at its start. It ends when it sets, or is cut at the span's end.
 pub spec fn is_pass(sky: Sky, span: Span, pass: Span) -> Bool {
   span.start <= pass.start <= min(pass.end, span.end)
+    and is_up(sky, pass.start)
+    and is_up(sky, pass.end)
     and (pass.start == span.start or not is_up(sky, pass.start - 1))
     and (pass.end == span.end or (pass.end < Int.max_value() and not is_up(sky, pass.end + 1)))
 }
@@ -138,7 +140,7 @@ const longest_overrun = 24 * 3_600_000
 // Some satellites never set, so a pass that goes on for another day is left as it is.
 fn until_set(sky: Sky, up: Span, trusted: Span) -> Span {
   proved require trusted.start <= up.start <= up.end <= trusted.end and is_up(sky, up.end)
-  claim result.start == up.start and up.end <= result.end <= trusted.end
+  claim result.start == up.start and up.end <= result.end <= trusted.end and is_up(sky, result.end)
   claim result.end == up.end or not is_up(sky, result.end + 1)
   claim if is_bend_bounded(sky, trusted) {
     every time in up.end..result.end + 1 { is_up(sky, time) }

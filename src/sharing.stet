@@ -148,7 +148,21 @@ export fn schedule(request: ScheduleRequest) -> Schedule fails Problem {
 
   // A turn names its pass by its position, so the passes are put in order first.
   var passes = list_passes(targets, request.span)
+  spec listed = passes
   turns = follow_all(targets, terms, edit passes)
+
+  // Following the passes doesn't change which they are.
+  prove every i, pass in listed { passes[i].matches(pass) }
+  prove every target in targets {
+    lists_all(passes, target.number, target.sky, target.trusted, request.span)
+  }
+
+  prove every pass in passes {
+    any target in targets {
+      pass.satellite == target.number and pass.is_whole(target.sky, request.span)
+    }
+  }
+
   Schedule { passes, turns, left_out }
 }
 
@@ -196,12 +210,17 @@ spec fn lists_all(
   }
 }
 
+spec fn is_up(sky: Sky, time: Int) -> Bool {
+  opaque
+  Int.min_value() <= time <= Int.max_value() and search.is_up(sky, time)
+}
+
 spec fn ListedPass.is_whole(self, sky: Sky, span: Span) -> Bool {
   span.start <= @rise <= min(@set, span.end)
-    and Int.min_value() < @rise
-    and @set < Int.max_value()
-    and @is_rise_cut == search.is_up(sky, @rise - 1)
-    and @is_set_cut == search.is_up(sky, @set + 1)
+    and is_up(sky, @rise)
+    and is_up(sky, @set)
+    and @is_rise_cut == is_up(sky, @rise - 1)
+    and @is_set_cut == is_up(sky, @set + 1)
     and (not @is_rise_cut or @rise == span.start)
     and (not @is_set_cut or @set == span.end)
 }
@@ -232,10 +251,12 @@ spec fn looks_from(sky: Sky, rise: UnixMs, count: Int) -> [Look] {
 }
 
 spec fn follows_model(turn: Turn, sky: Sky) -> Bool {
+  opaque
   every point in turn.points { identical(point.satellite, sky.look(point.time)) }
 }
 
 spec fn is_tuned(turn: Turn, downlink: Int, uplink: Int) -> Bool {
+  opaque
   every point in turn.points {
     point.doppler.suits(point.satellite.range_rate, downlink, uplink)
   }
