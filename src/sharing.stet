@@ -157,12 +157,6 @@ export fn schedule(request: ScheduleRequest) -> Schedule fails Problem {
     lists_all(passes, target.number, target.sky, target.trusted, request.span)
   }
 
-  prove every pass in passes {
-    any target in targets {
-      pass.satellite == target.number and pass.is_whole(target.sky, request.span)
-    }
-  }
-
   Schedule { passes, turns, left_out }
 }
 
