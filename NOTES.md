@@ -1,12 +1,11 @@
 # Notes
 
 ## Open questions about the spec
-- **May a turn that gives way keep its pass's last point?** A turn with that point ends at set, up to
-  a second later. So we count the time to park from set, and if that's too little, the turn ends a
-  point earlier, with a short busy gap.
-- **Should a turn choose its start with the next one in mind?** It doesn't, since it's "planned as a
-  pass is today". So it may give way earlier, or be dropped, where another start would have left the
-  antenna nearer to the next parking position.
+- **Should a least move give way to rules 2 and 5?** The ticket's rule can break both: a motor of 3°
+  a second can't make a move of 4° between two points, and with a tolerance of 1°, one that's held
+  back by 2° is off the satellite with no gap. We keep rules 2 and 5, and the gaps as they are, so
+  just there a motor moves sooner, by less than the least move. A least move that's larger than the
+  speed or the tolerance allows therefore saves no more moves.
 
 ## Rules that must always hold
 1. No command drives my rotator past its stops.
@@ -23,6 +22,10 @@
    than it can move.
 10. Every pass of a satellite that isn't left out is listed, and I'm told beforehand of each second
     of it that I won't get.
+11. With a least move of 0, no motor is held back. Each point then has its *planned* position.
+12. A least move changes nothing but the antenna's positions between the first and last points of a
+    pass or a turn.
+13. A motor is never held back by as much as the least move from its planned position.
 
 ## Other rules that a user would notice
 - "Another starting position" is one from which the whole pass can be followed. If there's none, the
@@ -57,12 +60,28 @@
 - A speed above 90° a second is refused, since a swing could then hide between two points.
 - An antenna that's reported to be past a stop is refused, and not moved back.
 
+With a least move, in each pass of a plan and each turn of a schedule:
+- Between the first and last points, a motor stays where it was, unless its planned position is at
+  least the least move from there. Then it goes to that position. Each motor is judged separately, on
+  the rotator's own scale.
+- A motor also goes to its planned position if that's on the satellite, and staying wouldn't be
+  (rule 5). If moving either motor would do, it's the azimuth that moves.
+- If those two rules would ask a motor for a move that's too fast, the last included, then in that
+  pass or turn it also goes to its planned position whenever the next one is over a second away from
+  where it is (rule 2).
+- Gaps, turns and starts are decided from the planned positions. So an antenna that's held back may
+  happen to be on the satellite during a gap.
+- A least move outside 0 to 20,000 refuses the request, but any other problem that does is given first.
+
 In a schedule:
 - Satellites are planned in the list's order. Each gets only the time that those before it leave
   free, so a pass may have several turns or none.
 - A turn starts at the first point of its pass in a free stretch. A turn includes both of its ends,
   so a point at the very millisecond that another starts or ends isn't free.
-- A turn ends at its last point, or at set if the pass has no more.
+- A turn ends at its last point, or at set if the pass has no more. The time to park then counts from
+  set, and if that's too little, the turn ends a point earlier, with a short busy gap.
+- A turn doesn't choose its start with the next one in mind. So it may give way earlier, or be
+  dropped, where another start would have left the antenna nearer to the next parking position.
 - A turn is planned as a pass is, over the points in its free stretch, from where the turn before
   leaves the antenna, with the whole seconds between them to park.
 - A turn gives way if it would run into a more wanted one, or leave too few whole seconds to park for
