@@ -12,6 +12,7 @@ import ./src/rotator { Rotator }
 import ./src/search
 import ./src/sharing
 import ./src/sky { Sky, Station }
+import ./src/sparing { LeastMove }
 import ./src/tracking
 
 pub data Request {
@@ -27,6 +28,9 @@ pub data Request {
   // How far off the satellite the antenna may point, such as half of its beam's width.
   // Millidegrees, from 10 to 90,000.
   tolerance: Millidegrees,
+  // In mid-pass, a motor waits until it has this far to go, unless that would lose the satellite or
+  // need more than its speed. Millidegrees, from 0 to 20,000.
+  least_move: Millidegrees = 0,
 }
 
 pub data Pass {
@@ -123,8 +127,9 @@ export fn plan(request: Request) -> List<Pass> fails Problem {
   span = request.span
   if span.end < span.start { fail :bad_span }
   orbit.check_age(span)
+  least_move = LeastMove.of(request.least_move) else fail :bad_least_move
 
-  planner = Planner { sky, rotator: request.rotator, frequency, tolerance }
+  planner = Planner { sky, rotator: request.rotator, frequency, tolerance, least_move }
   var passes = List<Pass>(), antenna = request.antenna, free_from = span.start
   times_up = search.passes(sky, span, orbit.trusted)
   for at, up in times_up {
@@ -154,6 +159,7 @@ spec fn makes_sense(request: Request) -> Bool {
     and request.rotator.is_within_stops(request.antenna)
     and 1 <= request.frequency <= 3_000_000_000_000
     and 10 <= request.tolerance <= 90_000
+    and 0 <= request.least_move <= 20_000
 }
 
 // Only the claims call this, so that a slip in `plan` can't change what they're about.
@@ -252,7 +258,13 @@ spec fn left_by(request: Request, passes: [Pass], count: Int) -> (Position, Unix
 }
 
 // The parts of a request that every pass needs, once they've been checked.
-type Planner { sky: Sky, rotator: Rotator, frequency: Frequency, tolerance: Tolerance }
+type Planner {
+  sky: Sky,
+  rotator: Rotator,
+  frequency: Frequency,
+  tolerance: Tolerance,
+  least_move: LeastMove,
+}
 
 fn Planner.plan_pass(self, up: Span, now: Position, seconds_to_park: Size) -> Pass {
   proved require @rotator.has_speed() and @rotator.is_within_stops(now) and up.start <= up.end
@@ -268,15 +280,16 @@ fn Planner.plan_pass(self, up: Span, now: Position, seconds_to_park: Size) -> Pa
   looks = List.filled_by(count, i => @sky.look(up.start + i * ms_per_point))
   aims = aim.aims_along(@rotator, looks, @tolerance)
   movement = tracking.plan_movement(@rotator, now, seconds_to_park, up, aims)
+  path = sparing.hold_back(@rotator, @least_move, aims, movement.path)
   points = List.filled_by(count, i => Point {
     time: up.start + i * ms_per_point,
     satellite: looks[i],
-    antenna: movement.path[i],
+    antenna: path[i],
     doppler: radio.correction(@frequency, looks[i].range_rate),
   })
 
   prove identical(points.map(point => point.satellite), looks)
-  prove points.map(point => point.antenna) == movement.path
+  prove points.map(point => point.antenna) == path
 
   highest = looks.max_by(look => look.elevation) else panic("a pass has a point")
   Pass {
@@ -285,7 +298,7 @@ fn Planner.plan_pass(self, up: Span, now: Position, seconds_to_park: Size) -> Pa
     is_rise_cut: search.is_up(@sky, up.start - 1),
     is_set_cut: search.is_up(@sky, up.end + 1),
     peak_elevation: highest.elevation,
-    park: movement.path[0],
+    park: path[0],
     gaps: movement.gaps,
     points,
   }

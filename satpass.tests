@@ -1,4 +1,5 @@
 import random
+import ./src/moves
 import ./src/rotator { Axis }
 import ./src/samples {
   day, degrees_off, epoch, geostationary, home, hour, low, minute, rotator_with,
@@ -334,6 +335,7 @@ test "a request with its numbers at the ends of their ranges is planned" (seed: 
     rotator,
     antenna: Position { azimuth: rotator.azimuth.low_stop, elevation: rotator.elevation.high_stop },
     tolerance: one_of(edit rng, [10, 90_000]),
+    least_move: each(0, 20_000),
   }
 
   expect is_on_target_outside_gaps(request, plan(request))
@@ -479,6 +481,127 @@ test "in a gap, the antenna turns no further than it has to" (seed: u32) {
   }
 
   for pass in plan(request) {
+    for gap in pass.gaps {
+      (turned, needed) = turning_in(pass, gap)
+      expect turned == needed
+    }
+  }
+}
+
+// Returns a time after 03:00.
+fn after_three(minutes: Int, ms: Int) -> UnixMs { epoch + 3 * hour + minutes * minute + ms }
+
+// One low pass, with a least move of two degrees.
+const spared = Request {
+  ..between(after_three(0, 0), after_three(60, 0)),
+  elements: Elements { ..low, decay: 0.00002 },
+  rotator: rotator_with(0, 450, 90),
+  least_move: 2000,
+}
+
+fn only_pass(request: Request) -> Pass {
+  [pass] = plan(request) else panic("one pass")
+  pass
+}
+
+test "a least move of 0 or 1 holds nothing back" {
+  pass = only_pass(Request { ..spared, least_move: 0 })
+  moved = moves.among(pass.points)
+  expect (pass.points.size, moved.azimuth.size, moved.elevation.size) == (681, 654, 680)
+  expect only_pass(Request { ..spared, least_move: 1 }) == pass
+}
+
+test "a least move gives fewer moves, and the same corrections" {
+  pass = only_pass(spared)
+  expect pass.points.map(point => point.doppler)
+    == only_pass(Request { ..spared, least_move: 0 }).points.map(point => point.doppler)
+  expect pass.gaps.is_empty() and pass.park == Position { azimuth: 327_755, elevation: 0 }
+  expect pass.points.last()?.antenna == Position { azimuth: 450_000, elevation: 5 }
+
+  moved = moves.among(pass.points)
+  expect moved.azimuth.size == 59 and moved.azimuth[0] == (after_three(12, 22_269), 329_803)
+  expect moved.elevation.size == 17 and moved.elevation[0] == (after_three(12, 37_269), 2049)
+}
+
+const flipped = Request { ..spared, rotator: rotator_with(0, 360, 180) }
+
+test "a flipped antenna is held back on the rotator's own scales" {
+  pass = only_pass(flipped)
+  expect pass.park == Position { azimuth: 147_755, elevation: 180_000 }
+  expect pass.points.last()?.antenna == Position { azimuth: 272_273, elevation: 179_995 }
+
+  moved = moves.among(pass.points)
+  expect moved.azimuth.size == 60
+  expect moved.elevation.size == 17 and moved.elevation[0] == (after_three(12, 37_269), 177_951)
+}
+
+test "a motor moves when it has exactly the least move to go" {
+  (least_move, ms, azimuth) = each((2048, 22_269, 149_803), (2049, 23_269, 149_892))
+  moved = moves.among(only_pass(Request { ..flipped, least_move }).points)
+  expect moved.azimuth[0] == (after_three(12, ms), azimuth)
+}
+
+test "a short pass still ends at its planned position" {
+  pass = only_pass(Request {
+    ..spared,
+    elements: Elements { ..low, inclination: 52.0, ascending_node: 0.0, mean_anomaly: 40.0 },
+    station: Station { ..home, horizon: 8.8 },
+  })
+
+  expect pass.points.size == 18 and pass.park == Position { azimuth: 234_752, elevation: 8800 }
+  last = pass.points[17].time
+  moved = moves.among(pass.points)
+  expect moved.azimuth == [(after_three(11, 59_918), 232_583), (last, 231_064)]
+  expect moved.elevation == [(last, 8801)]
+}
+
+test "with the largest least move, a low pass needs no tilting, even from a slow motor" {
+  rotator = Rotator {
+    azimuth: Axis { ..spared.rotator.azimuth, speed: 30_000 },
+    elevation: Axis { ..spared.rotator.elevation, speed: each(30_000, 3000) },
+  }
+
+  pass = only_pass(Request { ..spared, rotator, tolerance: 45_000, least_move: 20_000 })
+  moved = moves.among(pass.points)
+  expect moved.azimuth.size == 7 and moved.azimuth[0] == (after_three(14, 46_269), 347_810)
+  expect pass.park.elevation == 0 and moved.elevation == [(pass.points[680].time, 5)]
+}
+
+test "a least move that's too much for the motors or the tolerance still saves most moves" {
+  request = each(
+    Request { ..spared, tolerance: 45_000, least_move: 20_000 },
+    Request { ..spared, tolerance: 2000 },
+  )
+
+  (pass, planned) = (only_pass(request), only_pass(Request { ..request, least_move: 0 }))
+  Request { rotator, tolerance, least_move, .. } = request
+  moves.expect_held_back(rotator, tolerance, least_move, planned.points, pass.points)
+  expect is_on_target_outside_gaps(request, [pass])
+
+  moved = moves.among(pass.points)
+  expect moved.azimuth.size < 90 and moved.elevation.size < 30
+}
+
+test "a least move that's out of range is refused, after any other problem" {
+  bad = Request { ..spared, least_move: each(-1, 20_001, Int.min_value(), Int.max_value()) }
+  expect plan(bad) fails :bad_least_move
+  expect plan(Request { ..bad, station: Station { ..home, latitude: 91.0 } }) fails :bad_latitude
+  expect plan(Request { ..bad, span: Span { start: 0, end: epoch } }) fails :elements_too_new
+  expect problem.explain(:bad_least_move) == "the least move must be from 0 to 20 degrees"
+}
+
+test "a least move only holds the motors back, and by the plain rule unless that does harm" (
+  seed: u32,
+) {
+  var rng = random.new(seed)
+  request = Request { ..any_request(edit rng), least_move: moves.any_least_move(edit rng) }
+  (passes, planned) = (plan(request), plan(Request { ..request, least_move: 0 }))
+  expect passes.size == planned.size and is_on_target_outside_gaps(request, passes)
+
+  Request { rotator, tolerance, least_move, .. } = request
+  for i, pass in passes {
+    expect Pass { ..pass, points: planned[i].points } == planned[i]
+    moves.expect_held_back(rotator, tolerance, least_move, planned[i].points, pass.points)
     for gap in pass.gaps {
       (turned, needed) = turning_in(pass, gap)
       expect turned == needed

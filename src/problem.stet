@@ -24,6 +24,7 @@ pub type Problem =
   | antenna_past_stop
   | bad_satellite_count
   | bad_shortest_turn
+  | bad_least_move
 
 // Says what's wrong, in words for the operator. The text lasts forever, and isn't freed.
 export fn explain(problem: Problem) -> Str { message(problem) }
@@ -51,4 +52,5 @@ table message(problem: Problem) -> Str {
   :antenna_past_stop   => "the antenna's position is past one of its stops"
   :bad_satellite_count => "there must be from 1 to 100 satellites"
   :bad_shortest_turn   => "the shortest turn must be from 1 to 3,600 seconds"
+  :bad_least_move      => "the least move must be from 0 to 20 degrees"
 }
