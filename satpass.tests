@@ -354,6 +354,7 @@ test "a request with its numbers at the ends of their ranges is planned" (seed: 
     antenna: request.antenna,
     tolerance: request.tolerance,
     shortest_turn: one_of(edit rng, [1, 3600]),
+    least_move: request.least_move,
   })
 
   expect made.left_out.is_empty()

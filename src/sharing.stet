@@ -9,6 +9,7 @@ import ./radio { Frequency, Link }
 import ./rotator { Rotator }
 import ./search
 import ./sky { Look, Sky, Station }
+import ./sparing { LeastMove }
 import ./timeline { ShortestTurn, Sighting, Terms, Turn }
 
 pub data Satellite {
@@ -33,6 +34,9 @@ pub data ScheduleRequest {
   // A turn with only part of its pass has to be on the satellite for this long. Seconds, from 1 to
   // 3,600.
   shortest_turn: Int,
+  // In mid-turn, a motor waits until it has this far to go, unless that would lose the satellite or
+  // need more than its speed. Millidegrees, from 0 to 20,000.
+  least_move: Millidegrees = 0,
 }
 
 // A pass in a schedule, which may have several turns or none.
@@ -168,6 +172,7 @@ spec fn ScheduleRequest.makes_sense(self) -> Bool {
     and @rotator.is_within_stops(@antenna)
     and 10 <= @tolerance <= 90_000
     and 1 <= @shortest_turn <= 3600
+    and 0 <= @least_move <= 20_000
 }
 
 spec fn ScheduleRequest.accepts(self, number: Int) -> Bool {
@@ -270,8 +275,16 @@ fn ScheduleRequest.terms(self) -> Terms fails Problem {
   @rotator.check()
   if not @rotator.travel().has(@antenna) { fail :antenna_past_stop }
   if @span.end < @span.start { fail :bad_span }
+  least_move = LeastMove.of(@least_move) else fail :bad_least_move
 
-  Terms { rotator: @rotator, antenna: @antenna, start: @span.start, tolerance, shortest_turn }
+  Terms {
+    rotator: @rotator,
+    antenna: @antenna,
+    start: @span.start,
+    tolerance,
+    shortest_turn,
+    least_move,
+  }
 }
 
 // A satellite that isn't left out.

@@ -1,6 +1,7 @@
 import random
 import ../satpass { Request }
 import ./gaps { Cause }
+import ./moves
 import ./point { Point }
 import ./rotator { Axis }
 import ./samples { day, epoch, geostationary, home, hour, low, minute, rotator_with }
@@ -232,6 +233,41 @@ test "the ends of those ranges are accepted" {
   made =
     schedule(ScheduleRequest { ..request_for(List.filled(100, a)), shortest_turn: each(1, 3600) })
   expect made.passes.size == 100 and made.turns == [turn_of_a()]
+}
+
+test "a least move holds the motors back in each turn" {
+  request = ScheduleRequest {
+    ..request_for([a, b].map(satellite => Satellite { ..satellite, uplink: 0 })),
+    least_move: 2000,
+  }
+
+  made = schedule(request)
+  expect made.outline()
+    == [(1, b_pass.start, at(11, 41_349), 267), (0, a_pass.start, a_pass.end, 681)]
+  expect made.turns[0].points[266].antenna == Position { azimuth: 236_607, elevation: 8763 }
+  expect made.passes[0].gap_list() == [(at(11, 41_349), b_pass.end, :busy)]
+
+  moved = moves.among(made.turns[0].points)
+  expect moved.azimuth.size == 21 and moved.azimuth[0] == (at(7, 34_349), 278_171)
+  expect moved.elevation.size == 5
+
+  alone = satpass.plan(Request { ..request.alone(0), least_move: 2000 })[0]
+  expect made.turns[1].points.map(point => point.antenna)
+    == alone.points.map(point => point.antenna)
+}
+
+test "a least move that's out of range refuses the request, after any other problem" {
+  bad = ScheduleRequest {
+    ..request_for([each(a, Satellite { ..a, downlink: 0 })]),
+    least_move: each(-1, 20_001),
+  }
+
+  expect schedule(bad) fails :bad_least_move
+  expect schedule(ScheduleRequest { ..bad, span: Span { start: 1, end: 0 } }) fails :bad_span
+  expect schedule(ScheduleRequest {
+    ..bad,
+    station: Station { ..home, latitude: 91.0 },
+  }) fails :bad_latitude
 }
 
 fn any_satellite(edit rng: random.Rng) -> Satellite {
@@ -482,5 +518,21 @@ test "the rotator can do all that a schedule asks, and the radio stays on each l
     }
 
     time = turn.end
+  }
+}
+
+test "a least move only holds the motors back, and by the plain rule unless that does harm" (
+  seed: u32,
+) {
+  var rng = random.new(seed)
+  request = any_request(edit rng)
+  least_move = moves.any_least_move(edit rng)
+  (made, planned) = (schedule(ScheduleRequest { ..request, least_move }), schedule(request))
+  expect Schedule { ..made, turns: planned.turns } == planned
+  expect made.turns.size == planned.turns.size
+  for i, turn in made.turns {
+    points = planned.turns[i].points
+    expect Turn { ..turn, points } == planned.turns[i]
+    moves.expect_held_back(request.rotator, request.tolerance, least_move, points, turn.points)
   }
 }

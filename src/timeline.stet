@@ -10,6 +10,7 @@ import ./point { Point }
 import ./radio { Link }
 import ./rotator { Rotator }
 import ./sky { Look }
+import ./sparing { LeastMove }
 import ./tracking
 
 // An unbroken run of one pass's points, in which that satellite has the antenna.
@@ -36,6 +37,7 @@ pub data Terms {
   start: UnixMs,
   tolerance: Tolerance,
   shortest_turn: ShortestTurn,
+  least_move: LeastMove,
 }
 
 // A pass that's to be fitted in, with a look for each second.
@@ -166,15 +168,15 @@ pub fn add_pass(edit turns: List<Turn>, terms: Terms, pass: Sighting) -> List<Ga
     first = if at > 0 { first_point_after(pass.up, turns[at - 1].end) } else { 0 }
     if first >= aims.size { break }
 
-    if plan_turn(turns, at, terms, pass, aims, first) is some(turn) {
+    if plan_turn(turns, at, terms, pass, aims, first) is some((turn, planned)) {
+      // The gaps come from the planned positions, so that a least move doesn't change them.
       spec before = path
-      for i, point in turn.points {
+      for i, antenna in planned {
         invariant path.size == aims.size and every k in 0..path.size {
-          path[k]
-            == if first <= k < first + i { some(turn.points[k - first].antenna) } else { before[k] }
+          path[k] == if first <= k < first + i { some(planned[k - first]) } else { before[k] }
         }
 
-        path[first + i] = point.antenna
+        path[first + i] = antenna
       }
 
       turns.insert(at, turn)
@@ -191,7 +193,8 @@ fn first_point_after(up: Span, time: UnixMs) -> Int {
   if time < up.start { 0 } else { (time - up.start) / ms_per_point + 1 }
 }
 
-// Returns the turn that starts at the pass's point `first`, and goes before `turns[at]`.
+// Returns the turn that starts at the pass's point `first`, and goes before `turns[at]`. With it
+// comes the path that was planned for it, before the motors were held back.
 fn plan_turn(
   turns: [Turn],
   at: Int,
@@ -199,15 +202,15 @@ fn plan_turn(
   pass: Sighting,
   aims: [Aim],
   first: Int,
-) -> Turn? {
+) -> (Turn, List<Position>)? {
   proved require terms.allow(turns) and terms.admit(pass) and aims.size == pass.looks.size
   proved require 0 <= first < aims.size and 0 <= at <= turns.size
   proved require at == 0 or turns[at - 1].end < pass.up.start + first * 1000
-  claim if result is some(turn) {
+  claim if result is some((turn, _)) {
     turn.is_part_of(pass) and turn.start == pass.up.start + first * 1000
   }
 
-  claim if result is some(turn) {
+  claim if result is some((turn, _)) {
     is_drivable(terms.rotator, turn)
       and (at > 0 or can_park(terms.rotator, terms.antenna, terms.start, turn))
       and (at == 0 or can_follow_on(terms.rotator, turns[at - 1], turn))
@@ -224,14 +227,16 @@ fn plan_turn(
   rest = Span { ..pass.up, start: pass.up.start + first * ms_per_point }
   seconds_to_park = Size((rest.start - free_from) / 1000)
   deadline = turns.get(at).map(next => Deadline { time: next.start, park: next.park })
-  path = giving_way.plan_path(terms.rotator, now, seconds_to_park, rest, aims[first..], deadline)
+  planned = giving_way.plan_path(terms.rotator, now, seconds_to_park, rest, aims[first..], deadline)
 
-  is_whole = path.size == aims.size
-  if not is_whole and tracking.hits_of(aims[first..], path).size < terms.shortest_turn {
+  is_whole = planned.size == aims.size
+  if not is_whole and tracking.hits_of(aims[first..], planned).size < terms.shortest_turn {
     return none
   }
 
-  Turn {
+  path =
+    sparing.hold_back(terms.rotator, terms.least_move, aims[first..first + planned.size], planned)
+  turn = Turn {
     pass: pass.number,
     start: rest.start,
     end: giving_way.end_of(rest, path.size),
@@ -243,4 +248,6 @@ fn plan_turn(
       doppler: pass.link.correction(pass.looks[first + i].range_rate),
     }),
   }
+
+  (turn, planned)
 }

@@ -8,6 +8,7 @@ const usual = Terms {
   start: 0,
   tolerance: 1000,
   shortest_turn: 1,
+  least_move: 0,
 }
 
 // Each turn's pass, start and end, and each pass's gaps.
