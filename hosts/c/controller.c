@@ -13,6 +13,7 @@ static const int64_t NEW_YEAR_2027 = 1798761600000, HOUR = 3600000;
 typedef struct {
   satpass_Axis axis;
   double position, target;  // Millidegrees.
+  int moves;
 } Motor;
 
 typedef struct {
@@ -42,9 +43,14 @@ static void wait_until(Hardware *hardware, int64_t time) {
   hardware->now = time;
 }
 
+static void set_target(Motor *motor, double target) {
+  if (target != motor->target) motor->moves++;
+  motor->target = target;
+}
+
 static void send_to(Hardware *hardware, satpass_Position position) {
-  hardware->azimuth.target = position.azimuth;
-  hardware->elevation.target = position.elevation;
+  set_target(&hardware->azimuth, position.azimuth);
+  set_target(&hardware->elevation, position.elevation);
 }
 
 // ---- Watching what the antenna does ----
@@ -104,7 +110,7 @@ static void follow(Hardware *hardware, const satpass_Request *request, const sat
   wait_until(hardware, pass->set);
 }
 
-static void run_day(const char *title, satpass_Axis azimuth, satpass_Axis elevation) {
+static void run_day(const char *title, satpass_Axis azimuth, satpass_Axis elevation, int64_t least_move) {
   satpass_Request request = {
     .elements = {
       .epoch = NEW_YEAR_2027, .inclination = 97.7, .ascending_node = 40, .eccentricity = 0.001,
@@ -116,6 +122,7 @@ static void run_day(const char *title, satpass_Axis azimuth, satpass_Axis elevat
     .rotator = {.azimuth = azimuth, .elevation = elevation},
     .antenna = {.azimuth = 180000, .elevation = 0},
     .tolerance = 5000,
+    .least_move = least_move,
   };
   Hardware hardware = {
     .now = request.span.start,
@@ -131,6 +138,7 @@ static void run_day(const char *title, satpass_Axis azimuth, satpass_Axis elevat
 
   printf("%s\n", title);
   for (size_t i = 0; i < plan.ok.size; i++) follow(&hardware, &request, &plan.ok.data[i]);
+  printf("  %d moves in azimuth, and %d in elevation\n", hardware.azimuth.moves, hardware.elevation.moves);
   satpass_free_heap(&heap);  // This frees the plan too.
 }
 
@@ -141,9 +149,10 @@ static satpass_Axis axis(int low_degrees, int high_degrees, int degrees_per_seco
 }
 
 int main(void) {
-  run_day("One turn, with its stop at north", axis(0, 360, 6), axis(0, 90, 3));
-  run_day("A turn and a quarter", axis(0, 450, 6), axis(0, 90, 3));
-  run_day("One turn, and it can flip", axis(0, 360, 6), axis(0, 180, 3));
-  run_day("A slow one on a balcony that faces south", axis(90, 270, 1), axis(0, 90, 1));
+  run_day("One turn, with its stop at north", axis(0, 360, 6), axis(0, 90, 3), 0);
+  run_day("A turn and a quarter", axis(0, 450, 6), axis(0, 90, 3), 0);
+  run_day("The same, with a least move of 2 degrees", axis(0, 450, 6), axis(0, 90, 3), 2000);
+  run_day("One turn, and it can flip", axis(0, 360, 6), axis(0, 180, 3), 0);
+  run_day("A slow one on a balcony that faces south", axis(90, 270, 1), axis(0, 90, 1), 0);
   return 0;
 }

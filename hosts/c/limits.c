@@ -54,6 +54,12 @@ static void test_refusals(void) {
   expect_refusal(four_weeks(NAN, 0, 15), satpass_Problem_bad_inclination);
 
   request = four_weeks(65, 0, 15);
+  request.least_move = 20001;
+  expect_refusal(request, satpass_Problem_bad_least_move);
+  expect(satpass_Problem_bad_shortest_turn == 21 && satpass_Problem_bad_least_move == 22,
+         "problems keep their numbers");
+
+  request = four_weeks(65, 0, 15);
   request.elements.decay = 0.0004;
   expect_refusal(request, satpass_Problem_elements_too_old);
   satpass_SpanOrProblem trusted = satpass_trusted_span(&request.elements);
@@ -95,6 +101,12 @@ static void test_largest_requests(void) {
   satpass_Request geostationary = four_weeks(0, 0, 1.0027);
   expect(count_points(&geostationary) == 28 * 86400 + 1, "a satellite that never sets has a point for each second");
 
+  // Both motors are too slow for this least move, which takes the most work.
+  satpass_Request spared = four_weeks(5, 0, 1.0027);
+  spared.least_move = 20000;
+  spared.rotator.azimuth.speed = spared.rotator.elevation.speed = 10;
+  expect(count_points(&spared) == 28 * 86400 + 1, "so it has with a least move");
+
   // A crawling rotator under a satellite that hovers near the zenith has a great many ways to go on.
   satpass_Request hovering = four_weeks(2.08, 0.0152, 1.0027);
   hovering.station = (satpass_Station){.latitude = 1.018, .longitude = 29.58};
@@ -107,7 +119,7 @@ static void test_largest_requests(void) {
 }
 
 // Schedules four weeks of 100 satellites. The last few never set, and the rest are low.
-static void test_largest_schedule(int low_count) {
+static void test_largest_schedule(int low_count, int64_t least_move) {
   satpass_Satellite satellites[100];
   for (int i = 0; i < 100; i++) {
     satpass_Request one = i < low_count ? four_weeks(50 + i / 2, 0.001, 13 + i / 40.0) : four_weeks(0, 0, 1.0027);
@@ -118,7 +130,7 @@ static void test_largest_schedule(int low_count) {
   satpass_Request shared = four_weeks(0, 0, 1);
   satpass_ScheduleRequest request = {
     .satellites = {.data = satellites, .size = 100}, .station = shared.station, .span = shared.span,
-    .rotator = shared.rotator, .tolerance = shared.tolerance, .shortest_turn = 1,
+    .rotator = shared.rotator, .tolerance = shared.tolerance, .shortest_turn = 1, .least_move = least_move,
   };
   satpass_ScheduleOrProblem made = satpass_schedule(&request);
   expect(made.kind == satpass_ScheduleOrProblem_ok && made.ok.left_out.size == 0, "100 satellites are scheduled");
@@ -139,7 +151,9 @@ static void test_largest_schedule(int low_count) {
 
 int main(int argc, char **argv) {
   if (argc > 1 && !strcmp(argv[1], "slowest")) {
-    test_largest_schedule(0);
+    test_largest_schedule(0, 0);
+    test_largest_schedule(0, 20000);
+    test_largest_schedule(99, 20000);
     return 0;
   }
 
@@ -147,6 +161,6 @@ int main(int argc, char **argv) {
   test_memory_limit();
   test_threads();
   test_largest_requests();
-  test_largest_schedule(99);
+  test_largest_schedule(99, 0);
   return 0;
 }
