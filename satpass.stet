@@ -113,8 +113,10 @@ export fn plan(request: Request) -> List<Pass> fails Problem {
     every pass in result { follows_model(sky_for(request), request.frequency, pass) }
   }
 
-  // If any start can follow all of a pass that's within the stops and not swing, the antenna does.
-  // The gaps are just the times when it's off the satellite, and in a gap it only turns one way.
+  // If any start can follow all of a pass that's within the stops and not swing, the planned path
+  // does. The gaps are just the times when that's off the satellite. Each motor is on that path, or
+  // held back by less than the least move. The antenna is only off the satellite in a gap, where it
+  // only turns one way.
   claim if succeeds { tracks_each_pass(request, result) }
 
   orbit = Orbit.new(request.elements)
@@ -195,13 +197,21 @@ spec fn tracks_each_pass(request: Request, passes: [Pass]) -> Bool {
   tolerance = Tolerance.of(request.tolerance) else return false
   every i in 0..passes.size {
     (antenna, free_from) = left_by(request, passes, i)
-    tracks(request.rotator, tolerance, antenna, (passes[i].rise - free_from) / 1000, passes[i])
+    tracks(
+      request.rotator,
+      tolerance,
+      request.least_move,
+      antenna,
+      (passes[i].rise - free_from) / 1000,
+      passes[i],
+    )
   }
 }
 
 spec fn tracks(
   rotator: Rotator,
   tolerance: Tolerance,
+  least_move: Int,
   now: Position,
   seconds_to_park: Int,
   pass: Pass,
@@ -209,21 +219,30 @@ spec fn tracks(
   opaque
   aims = aim.aims_for(rotator, pass.points.map(point => point.satellite), tolerance)
   path = pass.points.map(point => point.antenna)
-  tracking.avoids_swing(rotator, now, seconds_to_park, aims, path)
-    and overshoot.never_turns_back(aims, path)
-    and gaps.are_exact(
-      pass.gaps,
-      Span { start: pass.rise, end: pass.set },
-      aims,
-      path.map(antenna => some(antenna)),
-    )
+  up = Span { start: pass.rise, end: pass.set }
+  overshoot.never_turns_back(aims, path)
+    and gaps.announces(pass.gaps, up, aims, path.map(antenna => some(antenna)))
+    and any planned: List<Position> {
+      sparing.is_held_back(least_move, aims, planned, path)
+        and sparing.waits_if_it_can(rotator, least_move, aims, planned, path)
+        and rotator.can_follow(now, seconds_to_park, planned)
+        and tracking.avoids_swing(rotator, now, seconds_to_park, aims, planned)
+        and gaps.are_exact(pass.gaps, up, aims, planned.map(antenna => some(antenna)))
+    }
 }
 
 proof fn tracks_one_more(request: Request, tolerance: Tolerance, passes: [Pass], pass: Pass) {
   spec left = left_by(request, passes, passes.size)
 
   require tolerance == request.tolerance and tracks_each_pass(request, passes)
-  require tracks(request.rotator, tolerance, left.0, (pass.rise - left.1) / 1000, pass)
+  require tracks(
+    request.rotator,
+    tolerance,
+    request.least_move,
+    left.0,
+    (pass.rise - left.1) / 1000,
+    pass,
+  )
 
   claim tracks_each_pass(request, passes + [pass])
 }
@@ -272,7 +291,7 @@ fn Planner.plan_pass(self, up: Span, now: Position, seconds_to_park: Size) -> Pa
   claim result.is_set_cut == is_up(@sky, up.end + 1)
   claim result.rise == up.start and result.set == up.end
   claim follows_model(@sky, @frequency, result)
-  claim tracks(@rotator, @tolerance, now, seconds_to_park, result)
+  claim tracks(@rotator, @tolerance, @least_move, now, seconds_to_park, result)
   claim @rotator.can_move(now, result.park, seconds_to_park)
   claim stays_within_stops(@rotator, result) and keeps_up_during(@rotator, result)
 
@@ -281,6 +300,7 @@ fn Planner.plan_pass(self, up: Span, now: Position, seconds_to_park: Size) -> Pa
   aims = aim.aims_along(@rotator, looks, @tolerance)
   movement = tracking.plan_movement(@rotator, now, seconds_to_park, up, aims)
   path = sparing.hold_back(@rotator, @least_move, aims, movement.path)
+  proof overshoot.trailing_never_turns_back(aims, movement.path, path)
   points = List.filled_by(count, i => Point {
     time: up.start + i * ms_per_point,
     satellite: looks[i],

@@ -56,7 +56,7 @@ pub spec fn are_exact(gaps: [Gap], pass: Span, aims: [Aim], path: [Position?]) -
 }
 
 // Each point that's off the satellite is in a gap.
-spec fn announces(gaps: [Gap], pass: Span, aims: [Aim], path: [Position?]) -> Bool {
+pub spec fn announces(gaps: [Gap], pass: Span, aims: [Aim], path: [Position?]) -> Bool {
   every i in 0..min(aims.size, path.size) {
     is_on(aims[i], path[i]) or any gap in gaps { gap.start <= pass.start + i * 1000 <= gap.end }
   }

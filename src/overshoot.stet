@@ -30,6 +30,58 @@ spec fn is_between(one: Int, middle: Int, other: Int) -> Bool {
   one <= middle <= other or other <= middle <= one
 }
 
+// One path trails another if it's on the satellite whenever that is, and only turns to where that
+// is. In a gap, it only turns the way that the other has just turned, or is about to.
+pub spec fn trails(aims: [Aim], lead: [Position], path: [Position]) -> Bool {
+  path.size == lead.size == aims.size
+    and (every i in 1..path.size {
+      path[i].azimuth == path[i - 1].azimuth or path[i].azimuth == lead[i].azimuth
+    })
+    and every i in 1..path.size - 1 {
+      (before, now, next) = (lead[i - 1].azimuth, lead[i].azimuth, lead[i + 1].azimuth)
+      if not aims[i].is_in_any_lane(path[i]) {
+        not aims[i].is_in_any_lane(lead[i])
+          and (path[i].azimuth <= path[i - 1].azimuth or before < now or now < next)
+          and (path[i].azimuth >= path[i - 1].azimuth or before > now or now > next)
+      }
+    }
+}
+
+pub proof fn trailing_never_turns_back(aims: [Aim], lead: [Position], path: [Position]) {
+  require never_turns_back(aims, lead) and trails(aims, lead, path)
+  claim never_turns_back(aims, path)
+
+  prove every from in 0..path.size {
+    every to in from..path.size {
+      if is_off_between(aims, path, from, to) { turns_one_way(path, from, to) }
+    }
+  } by {
+    trails_one_way(aims, lead, path, from, to)
+  }
+}
+
+proof fn trails_one_way(aims: [Aim], lead: [Position], path: [Position], from: Int, to: Int) {
+  require never_turns_back(aims, lead) and trails(aims, lead, path)
+  require 0 <= from <= to < path.size and is_off_between(aims, path, from, to)
+  claim turns_one_way(path, from, to)
+
+  // Once it has turned in the gap, it's behind the lead, which is going the same way.
+  claim if from < to and path[from].azimuth < path[to - 1].azimuth {
+    lead[from].azimuth < lead[to].azimuth and path[to - 1].azimuth <= lead[to].azimuth
+  }
+
+  claim if from < to and path[from].azimuth > path[to - 1].azimuth {
+    lead[from].azimuth > lead[to].azimuth and path[to - 1].azimuth >= lead[to].azimuth
+  }
+
+  if from + 1 < to {
+    trails_one_way(aims, lead, path, from, to - 1)
+    prove is_off_between(aims, lead, from, to) and is_off_between(aims, lead, to - 2, to)
+    prove turns_one_way(lead, from, to) and turns_one_way(lead, to - 2, to)
+    prove turns_one_way(lead, from, to - 1)
+  }
+}
+
 // In a gap, the searches have the antenna chase the satellite, which may be anywhere. This leaves
 // out each turn that doesn't bring it nearer to where the gap ends.
 pub fn trimmed(rotator: Rotator, aims: [Aim], path: [Position]) -> List<Position> {

@@ -210,6 +210,20 @@ fn plan_turn(
     turn.is_part_of(pass) and turn.start == pass.up.start + first * 1000
   }
 
+  claim if result is some((turn, planned)) {
+    turn.points.size == planned.size <= aims.size - first and every i in 0..planned.size {
+      if aims[first + i].is_in_any_lane(planned[i]) {
+        aims[first + i].is_in_any_lane(turn.points[i].antenna)
+      }
+    }
+  }
+
+  claim if result is some((turn, planned)) {
+    (own, path) = (aims[first..first + planned.size], turn.points.map(point => point.antenna))
+    sparing.is_held_back(terms.least_move, own, planned, path)
+      and sparing.waits_if_it_can(terms.rotator, terms.least_move, own, planned, path)
+  }
+
   claim if result is some((turn, _)) {
     is_drivable(terms.rotator, turn)
       and (at > 0 or can_park(terms.rotator, terms.antenna, terms.start, turn))
@@ -248,6 +262,8 @@ fn plan_turn(
       doppler: pass.link.correction(pass.looks[first + i].range_rate),
     }),
   }
+
+  prove turn.points.map(point => point.antenna) == path
 
   (turn, planned)
 }
