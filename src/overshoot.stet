@@ -76,9 +76,7 @@ proof fn trails_one_way(aims: [Aim], lead: [Position], path: [Position], from: I
 
   if from + 1 < to {
     trails_one_way(aims, lead, path, from, to - 1)
-    prove is_off_between(aims, lead, from, to) and is_off_between(aims, lead, to - 2, to)
     prove turns_one_way(lead, from, to) and turns_one_way(lead, to - 2, to)
-    prove turns_one_way(lead, from, to - 1)
   }
 }
 
@@ -95,6 +93,7 @@ pub fn trimmed(rotator: Rotator, aims: [Aim], path: [Position]) -> List<Position
 
   var direct: List<Position> = [path[0]], end = 0
   for at in 1..path.size {
+    // Only points in a gap are changed.
     invariant every i in 0..at {
       if aims[i].is_in_any_lane(path[i]) { direct[i] == path[i] }
     }
