@@ -18,12 +18,12 @@ prints
     06:29:54 to 06:40:37  rises at 307  peak 14   +8259 Hz  park at 307  gaps: 0
 
 Start from [timetable.c](hosts/c/timetable.c). [controller.c](hosts/c/controller.c) goes on to follow
-a day's passes on four simulated rotators, and also needs dist/c/satpass_try.c on its `cc` line.
-dist/c/satpass.h gives each field's unit and range.
+a day's passes on four simulated rotators, and on one of them again with a least move. It also needs
+dist/c/satpass_try.c on its `cc` line. dist/c/satpass.h gives each field's unit and range.
 
 | Call | What it does |
 |-|-|
-| `satpass_plan` | Takes the elements, the station, a span, a frequency, the rotator's stops and speeds, where the antenna is, and how far off it may point. Returns the passes, or a problem |
+| `satpass_plan` | Takes the elements, the station, a span, a frequency, the rotator's stops and speeds, where the antenna is, how far off it may point, and a least move. Returns the passes, or a problem |
 | `satpass_schedule` | Takes the same, but for a list of satellites, and a shortest turn. Returns one schedule for them all, or a problem |
 | `satpass_trusted_span` | Returns the times that some elements can be used for |
 | `satpass_explain` | Puts a problem in words |
@@ -75,6 +75,25 @@ A day of six low satellites takes about 40 ms. Four weeks of 100 take 15 s and 1
 as long with motors of 0.1° a second. Four weeks of 100 that never set take three minutes and 0.6 GB.
 `satpass_try_schedule` returns a status if memory runs out.
 
+## Sparing the rotator
+
+The antenna's *planned* path has a new position at nearly every point, which wears out a rotator
+that's switched by relays. So a plan and a schedule each take a `least_move`, from 0 to 20,000
+thousandths of a degree. Between the first and last points of a pass or a turn, each motor then stays
+where it is until its planned position is that far away, and then goes there. Nothing else changes,
+and there's still a point for each second. With 0, nothing is held back.
+
+**To choose one,** start with 2,000. On a low pass, that cuts 654 moves in azimuth to 59, and 680 in
+elevation to 17. Each motor can then trail by almost 2°, which costs some signal on a narrow beam.
+Keep it below both of these:
+- **70% of the tolerance.** A motor moves sooner if waiting would take the antenna off the satellite.
+- **What the slower motor turns in a second,** less the satellite's own motion, which for a low one is
+  mostly under a degree a second. Each move has to fit between two points, so a motor moves sooner if
+  it couldn't catch up.
+
+A larger one is safe, and adds no gap, but saves little more on a motor that's at either limit. With a
+tolerance of 5° and motors of 6° and 3° a second, they allow up to about 2,500.
+
 ## How it plans
 
 **Passes.** The search has no fixed step. It only steps over time in which the satellite's greatest
@@ -120,10 +139,14 @@ Proved of what `satpass_plan` returns:
   station, and the formula's corrections for the request's frequency.
 - **Swings.** Suppose that some starting position can be reached in time, and lets the antenna be in
   the window at every point where the stops allow that, all on the same turn and the same way up.
-  Then the plan does so too. That covers a rotator that can't tilt high enough.
-- **Gaps.** Each point that's outside its window is in an announced gap. Each gap is within its pass
-  and has such a point, and only its ends can be in a window. In a gap, the antenna never turns one
-  way and then back.
+  Then the planned path does so too. That covers a rotator that can't tilt high enough.
+- **The least move.** The first and last points are on the planned path. At each other point, a motor
+  is on it, or stays where it was, less than the least move away. The antenna is in a window wherever
+  that path is. If waiting for every least move would do that, and be within the speeds, the motors
+  make just those moves.
+- **Gaps.** Each point that's outside its window is in an announced gap, and there the antenna never
+  turns one way and then back. Each gap is within its pass. The planned path is outside its window at
+  some point of it, and can only be in one at its ends.
 - **Refusals.** A request is refused just when a number is outside its range or is NaN, the orbit is
   judged too low, or the span is backward or outside `satpass_trusted_span`. No plan goes more than 14
   days from the elements' epoch.
@@ -149,11 +172,14 @@ Proved of what `satpass_schedule` returns:
   is outside `satpass_trusted_span`. The request is refused just when another number is outside its
   range or is NaN, or the span is backward.
 
-Two more are proved of the steps that make a schedule, and only tested of the whole. The path that's
+Three more are proved of the steps that make a schedule, and only tested of the whole. The path that's
 planned for a turn keeps the rule on swings, for just the points that are left once it has given way.
-And adding a pass never changes or removes an earlier turn.
+A turn's motors are held back from that path as a pass's are. And adding a pass never changes or
+removes an earlier turn.
 
 Only tested:
+- That the planned path, and all else in a plan or a schedule, is the same whatever the least move.
+  Also how many moves are saved where a motor has to move sooner.
 - That adding a satellite to the end of the list changes nothing for those before it.
 - That a satellite gets all the turns that the rules on sharing give it, and no others. Random
   schedules are compared with a slow model, which shares the code that plans one path. Also that a
