@@ -594,6 +594,7 @@ test "a least move that's out of range is refused, after any other problem" {
 test "a least move only holds the motors back, and by the plain rule unless that does harm" (
   seed: u32,
 ) {
+  set_time_limit(120s)  // Some of these passes last for a day.
   var rng = random.new(seed)
   request = Request { ..any_request(edit rng), least_move: moves.any_least_move(edit rng) }
   (passes, planned) = (plan(request), plan(Request { ..request, least_move: 0 }))
