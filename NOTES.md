@@ -5,7 +5,7 @@
   a second can't make a move of 4° between two points, and with a tolerance of 1°, one that's held
   back by 2° is off the satellite with no gap. We keep rules 2 and 5, and the gaps as they are, so
   just there a motor moves sooner, by less than the least move. A least move that's larger than the
-  speed or the tolerance allows therefore saves no more moves.
+  speed or the tolerance allows therefore saves few more moves.
 
 ## Rules that must always hold
 1. No command drives my rotator past its stops.
