@@ -179,12 +179,7 @@ pub fn add_pass(edit turns: List<Turn>, terms: Terms, pass: Sighting) -> List<Ga
         path[first + i] = antenna
       }
 
-      spec earlier = turns
       turns.insert(at, turn)
-
-      // This makes the first invariant quicker to prove.
-      prove every kept in turns { identical(kept, turns[at]) or has_turn(earlier, kept) }
-
       at += 1
     }
 
