@@ -129,6 +129,10 @@ A span that goes beyond it is refused.
 The proofs take three things as they are: the orbit model, the Doppler formula, and the *window* of
 antenna positions that count as on the satellite at each point. Those three are only tested.
 
+The *planned path* is where the antenna would go if no motor were held back. The proofs show that a
+plan has such a path, which keeps the rules below. That it's the very path that you get with a least
+move of 0 is only tested.
+
 Proved of what `satpass_plan` returns:
 - **Stops and speed.** No parking position or point is past a stop. At its stated speeds, the rotator
   can reach each parking position by rise, and each point from the one before.
@@ -138,15 +142,17 @@ Proved of what `satpass_plan` returns:
 - **Points.** A pass has one for each second. It has the model's angles for the request's elements and
   station, and the formula's corrections for the request's frequency.
 - **Swings.** Suppose that some starting position can be reached in time, and lets the antenna be in
-  the window at every point where the stops allow that, all on the same turn and the same way up.
+  the window at every point where the stops allow that, without swinging around or turning over.
   Then the planned path does so too. That covers a rotator that can't tilt high enough.
 - **The least move.** The first and last points are on the planned path. At each other point, a motor
   is on it, or stays where it was, less than the least move away. The antenna is in a window wherever
-  that path is. If waiting for every least move would do that, and be within the speeds, the motors
-  make just those moves.
-- **Gaps.** Each point that's outside its window is in an announced gap, and there the antenna never
-  turns one way and then back. Each gap is within its pass. The planned path is outside its window at
-  some point of it, and can only be in one at its ends.
+  that path is. If both motors can wait for every least move of a pass, without leaving a window or
+  moving too fast, they do. If either has to move sooner even once, as it may for a swing or at a
+  stop, it's only tested that the pass saves any moves.
+- **Gaps.** Each point at which the antenna is outside its window is in an announced gap. While it's
+  outside, its azimuth never goes one way and then back, though its elevation may. Each gap is within
+  its pass, and has a point at which the planned path is outside its window. That path can only be in
+  a window at the gap's ends.
 - **Refusals.** A request is refused just when a number is outside its range or is NaN, the orbit is
   judged too low, or the span is backward or outside `satpass_trusted_span`. No plan goes more than 14
   days from the elements' epoch.
@@ -164,7 +170,7 @@ Proved of what `satpass_schedule` returns:
   search's bound is right, each millisecond of the span in which a satellite that isn't left out is up
   is in one of its passes.
 - **Gaps.** Each point of each pass is in one of its gaps, unless one of its turns has the antenna in
-  the window then.
+  the window then. That a pass gets its turns, and isn't just given a gap, is only tested.
 - **Points.** A turn is an unbroken run of its pass's points, and ends at the last of them, or at set
   if there are no more. They have the model's angles, and the corrections for that satellite's
   downlink and uplink.
@@ -172,14 +178,14 @@ Proved of what `satpass_schedule` returns:
   is outside `satpass_trusted_span`. The request is refused just when another number is outside its
   range or is NaN, or the span is backward.
 
-Three more are proved of the steps that make a schedule, and only tested of the whole. The path that's
-planned for a turn keeps the rule on swings, for just the points that are left once it has given way.
-A turn's motors are held back from that path as a pass's are. And adding a pass never changes or
-removes an earlier turn.
+Proved of the steps that make a schedule, and only tested of the whole:
+- A turn's planned path keeps the rule on swings. If the turn ends early for a more wanted one, that
+  holds for the points that it keeps.
+- A turn keeps the rule on the least move, as a pass does.
+- Adding a pass never changes or removes a turn that's already in the schedule.
 
 Only tested:
-- That the planned path, and all else in a plan or a schedule, is the same whatever the least move.
-  Also how many moves are saved where a motor has to move sooner.
+- That a least move changes no pass, gap, turn or parking position.
 - That adding a satellite to the end of the list changes nothing for those before it.
 - That a satellite gets all the turns that the rules on sharing give it, and no others. Random
   schedules are compared with a slow model, which shares the code that plans one path. Also that a
