@@ -39,3 +39,52 @@ uses satellite A and the other settings of the cases in "Spare the rotator with 
    00:12:18.803 azimuth moves by just 322, to its stop, to stay in the narrower window. Those two passes
    get one extra move between them. At the other end, 5,000, 10,000 and 20,000 all give the ticket's
    pass 33 moves in azimuth and 11 in elevation, and nothing tells the caller that it was capped.
+
+## 6 January 2027, a second look
+
+**No bug was found.** I read the code again, and tried from C what the review above didn't:
+- One argument changed, in 328,000 pairs of passes: a faster motor, wider stops, a wider tolerance,
+  stops a turn lower, or all mirrored south of the equator. No pass without a gap gained one. Eight
+  lost over 4 s more, each with wider stops (case 7).
+- 230,000 schedules restarted during the most wanted pass or its parking, from where simulated motors
+  had got to. None lost over 4 s more of that pass, and 64 got a gap where there had been none.
+- Eight kinds of low orbit without drag, against an SGP4 that I wrote and checked on the published
+  test orbit. They agreed to about 1° on the first day. See case 8 for the last.
+- Pointing halfway between points, outside gaps, in 38,000 passes. With motors of up to 12° a second,
+  it was at most about 0.2° beyond the tolerance. See case 9 for faster ones.
+- 120 four-week plans and 257 three-day schedules with a satellite that circles or hovers overhead.
+  The slowest took 12 s, and the largest 1.3 GB.
+- 60,000 plans and as many schedules with extreme numbers, infinities and NaN, and none panicked.
+  Schedules also came through 3,000 memory limits, and agreed on four threads with 96 KB stacks.
+
+### For the owner to decide
+NOTES.md or README.md allows each of these. The settings are those of the cases above. B is the
+ticket's, G is the one in share.c, and any other satellite has an eccentricity of 0.001, a perigee of
+90 and no decay.
+
+5. **The shortest turn is judged afresh in each schedule.** Schedule A and then B, with a shortest turn
+   of 240. From 03:00 to 04:00, B has the antenna from 03:07:15 to 03:11:41. Split that span at 03:08,
+   as README.md says to chain them, and B is dropped in mid-contact, though the antenna is on it and
+   isn't needed for another 221 s. It goes the other way too, since a pass that's cut at its rise
+   counts as whole. Schedule B and then G from 03:16:20, with a shortest turn of 60. B gets a turn of
+   21 s that's never on it, and G waits 48 s instead of 27. Should a turn that's under way be kept,
+   and should a cut pass count as only part of one?
+6. **A gap that's mostly a stop's can be named a swing.** Fix the elevation at 30°, with azimuth from 0
+   to 360 at 3° a second, a tolerance of 2°, and the antenna at 341,035. Schedule from 03:14:01 a
+   satellite with an inclination of 77, a node of 358, an anomaly of 96 and a motion of 13. The gap
+   from 03:20:25 to 03:28:33 is a "swing", though the turning takes about a minute and the satellite is
+   too high for all eight. From 00:00, the same gap is "beyond a stop". Should a stop be named first
+   when no position could have followed?
+7. **Wider stops can lengthen even a short gap.** Plan 1 January with an inclination of 101, a node of
+   148, an anomaly of 335 and a motion of 15, a tolerance of 20° and no least move. Azimuth does 1° a
+   second, and elevation runs to 180 at 2°. With azimuth from 0 to 350, the pass at 01:25:45 loses 5 s.
+   From 0 to 395, where the same path would do, it loses 16 s. README.md says that a gap isn't always
+   the shortest, but NOTES.md's list of when that happens doesn't have this case.
+8. **The model drifts from SGP4 while the elements are still trusted, even with no drag.** README.md
+   compares them for one day, and warns only of drag after that. On the 14th day, the worst error was
+   2.4° with an inclination of 51.6 and a motion of 15.5. It was 4.8° with an inclination of 10, a node
+   of 350, an anomaly of 0 and a motion of 15, seen from 5 N at 21:47:58. Should README.md say so?
+9. **A very fast motor can leave the satellite between two points, with no gap.** Plan 1 January with
+   an inclination of 48, a node of 51, an anomaly of 276 and a motion of 13. Azimuth runs from 0 to 350,
+   both motors do 90° a second, the tolerance is 30°, and there's no least move. At 02:16:31.163 the
+   antenna is 35° off. README.md says that pointing isn't judged there, but speaks of about a degree.
