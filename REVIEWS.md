@@ -83,7 +83,7 @@ ticket's, G is the one in share.c, and any other satellite has an eccentricity o
 8. **The model drifts from SGP4 while the elements are still trusted, even with no drag.** README.md
    compares them for one day, and warns only of drag after that. On the 14th day, the worst error was
    2.4° with an inclination of 51.6 and a motion of 15.5. It was 4.8° with an inclination of 10, a node
-   of 350, an anomaly of 0 and a motion of 15, seen from 5 N at 21:47:58. Should README.md say so?
+   of 40, an anomaly of 0 and a motion of 15, seen from 5 N at 21:47:58. Should README.md say so?
 9. **A very fast motor can leave the satellite between two points, with no gap.** Plan 1 January with
    an inclination of 48, a node of 51, an anomaly of 276 and a motion of 13. Azimuth runs from 0 to 350,
    both motors do 90° a second, the tolerance is 30°, and there's no least move. At 02:16:31.163 the
