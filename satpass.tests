@@ -610,3 +610,32 @@ test "a least move only holds the motors back, and by the plain rule unless that
     }
   }
 }
+
+test "a gap is beyond a stop if the satellite is too high throughout, though the antenna swings" {
+  pass = only_pass(Request {
+    ..between(after_three(14, 1000), after_three(60, 0)),
+    elements: Elements {
+      ..low,
+      inclination: 77.0,
+      ascending_node: 358.0,
+      mean_anomaly: 96.0,
+      mean_motion: 13.0,
+    },
+    rotator: Rotator {
+      azimuth: Axis { low_stop: 0, high_stop: 360_000, speed: 3000 },
+      elevation: Axis { low_stop: 30_000, high_stop: 30_000, speed: 3000 },
+    },
+    antenna: Position { azimuth: 341_035, elevation: 30_000 },
+    tolerance: 2000,
+  })
+
+  gap = pass.gaps.first_where(gap => gap.start == after_three(20, 25_000)) else panic("no such gap")
+  expect gap.end == after_three(28, 33_000) and turning_in(pass, gap).1 > 180_000
+  expect gap.cause == :beyond_stop
+}
+
+test "it's a swing if the satellite is in reach meanwhile" {
+  pass = only_pass(Request { ..spared, rotator: rotator_with(0, 360, 90), least_move: 0 })
+  expect pass.gaps
+    == [Gap { start: after_three(14, 27_269), end: after_three(15, 24_269), cause: :swing }]
+}

@@ -152,6 +152,19 @@ test "a pass that's out of reach leaves its time to the others" {
   expect made.passes[1].gap_list() == [(a_pass.start, a_pass.end, :beyond_stop)]
 }
 
+// B goes out of reach at this stop, and all of A's pass is in reach.
+fn on_balcony(satellites: [Satellite], low_stop: Millidegrees) -> ScheduleRequest {
+  var request = request_for(satellites)
+  request.rotator.azimuth.low_stop = low_stop
+  request.antenna.azimuth = 300_000
+  request
+}
+
+test "a gap isn't busy if the satellite is out of reach throughout" {
+  made = schedule(on_balcony([a, b], 250_000))
+  expect made.passes[0].gap_list() == [(at(11, 1349), b_pass.end, :beyond_stop)]
+}
+
 test "passes that rise together are in the list's order" {
   made = schedule(request_for([a, g, a, g]))
   expect made.passes.map(pass => pass.satellite) == [1, 3, 0, 2]
