@@ -116,7 +116,7 @@ export fn plan(request: Request) -> List<Pass> fails Problem {
   // If any start can follow all of a pass that's within the stops and not swing, the planned path
   // does. The gaps are just the times when that's off the satellite. Each motor is on that path, or
   // held back by less than the least move. The antenna is only off the satellite in a gap, where it
-  // only turns one way.
+  // only turns one way. A gap in which no position could have followed is blamed on a stop.
   claim if succeeds { tracks_each_pass(request, result) }
 
   orbit = Orbit.new(request.elements)
@@ -222,6 +222,7 @@ spec fn tracks(
   up = Span { start: pass.rise, end: pass.set }
   overshoot.never_turns_back(aims, path)
     and gaps.announces(pass.gaps, up, aims, path.map(antenna => some(antenna)))
+    and gaps.blames_stops(pass.gaps, rotator, pass.rise, aims)
     and any planned: List<Position> {
       sparing.is_held_back(least_move, aims, planned, path)
         and sparing.waits_if_it_can(rotator, least_move, aims, planned, path)

@@ -24,6 +24,17 @@ pub const ms_per_point = 1000
 pub fn find_gaps(rotator: Rotator, pass: Span, aims: [Aim], path: [Position?]) -> List<Gap> {
   proved require path.size == aims.size and pass.start + (aims.size - 1) * 1000 <= pass.end
   claim are_exact(result, pass, aims, path)
+  claim blames_stops(result, rotator, pass.start, aims)
+
+  // Given the path, that also holds for a gap that runs from a hit at the first point, or to one at
+  // the last.
+  claim every gap in result {
+    gap.cause == :beyond_stop or any i in 0..aims.size {
+      gap.start <= pass.start + i * 1000 <= gap.end
+        and not is_on(aims[i], path[i])
+        and aims[i].can_be_met(rotator)
+    }
+  }
 
   var gaps = List<Gap>(), first = 0
   while first < aims.size {
@@ -72,6 +83,20 @@ spec fn is_real(gap: Gap, pass: Span, aims: [Aim], path: [Position?]) -> Bool {
     and (every i in 0..count {
       if gap.start < pass.start + i * 1000 < gap.end { not is_on(aims[i], path[i]) }
     })
+}
+
+// A gap is blamed on a stop, unless some position could have followed one of its points. An end in
+// mid-pass doesn't count, since that point isn't lost.
+pub spec fn blames_stops(gaps: [Gap], rotator: Rotator, rise: UnixMs, aims: [Aim]) -> Bool {
+  opaque
+  every gap in gaps {
+    gap.cause == :beyond_stop or any i in 0..aims.size {
+      time = rise + i * 1000
+      aims[i].can_be_met(rotator)
+        and (if i == 0 { gap.start <= time } else { gap.start < time })
+        and (if i == aims.size - 1 { time <= gap.end } else { time < gap.end })
+    }
+  }
 }
 
 spec fn is_on(aim: Aim, antenna: Position?) -> Bool {

@@ -120,7 +120,8 @@ export fn schedule(request: ScheduleRequest) -> Schedule fails Problem {
 
   claim if succeeds { are_in_order(result.passes) }
 
-  // Each second of a pass is in a gap, unless one of its turns has the antenna on the satellite.
+  // Each second of a pass is in a gap, unless one of its turns has the antenna on the satellite. A
+  // gap in which no position could have followed is blamed on a stop.
   claim if succeeds {
     every number, pass in result.passes {
       pass.announces(
@@ -241,6 +242,7 @@ spec fn ListedPass.announces(
   checked = Tolerance.of(tolerance) else return false
   aims = aim.aims_for(rotator, looks_from(sky, @rise, (@set - @rise) / 1000 + 1), checked)
   timeline.announces(@gaps, turns, number, @rise, aims)
+    and gaps.blames_stops(@gaps, rotator, @rise, aims)
 }
 
 spec fn looks_from(sky: Sky, rise: UnixMs, count: Int) -> [Look] {

@@ -54,6 +54,10 @@ fn ScheduleRequest.alone(self, number: Int) -> Request {
   }
 }
 
+fn ScheduleRequest.aims_at(self, points: [Point]) -> List<aim.Aim> {
+  aim.aims_along(@rotator, points.map(point => point.satellite), @tolerance)
+}
+
 fn ListedPass.gap_list(self) -> List<(UnixMs, UnixMs, Cause)> {
   @gaps.map(gap => (gap.start, gap.end, gap.cause))
 }
@@ -374,17 +378,20 @@ test "each pass of a plan is listed, and each second is on the satellite or anno
         expect is_on or announced.any(gap => gap.start <= point.time <= gap.end)
       }
 
-      is_out_of_reach = pass.points.all(point => {
-        not aim.aims_along(request.rotator, [point.satellite], request.tolerance)[0]
-          .is_in_reach(request.rotator)
-      })
-
-      if is_out_of_reach { expect announced == pass.gaps }
+      aims = request.aims_at(pass.points)
+      if not aims.any(aim => aim.is_in_reach(request.rotator)) { expect announced == pass.gaps }
       for gap in announced {
-        lacks_antenna = pass.points.any(
-          point => gap.start <= point.time <= gap.end and not followed.has(point.time)
-        )
-        expect (gap.cause == :busy) == (lacks_antenna and not is_out_of_reach)
+        missed = List.filled_by(aims.size, i => i).filter(i => {
+          time = pass.points[i].time
+          gap.start <= time <= gap.end
+            and not (followed.get(time) is some(own) and aims[i].is_met_by(own.antenna))
+        })
+
+        if missed.any(i => aims[i].is_in_reach(request.rotator)) {
+          expect (gap.cause == :busy) == missed.any(i => not followed.has(pass.points[i].time))
+        } else {
+          expect gap.cause == :beyond_stop
+        }
       }
     }
   }
@@ -440,11 +447,7 @@ fn booked_slowly(request: ScheduleRequest) -> List<Booking> {
   for satellite in 0..request.satellites.size {
     passes = satpass.plan(request.alone(satellite)) catch _ { continue }
     for pass in passes {
-      aims = aim.aims_along(
-        request.rotator,
-        pass.points.map(point => point.satellite),
-        request.tolerance,
-      )
+      aims = request.aims_at(pass.points)
       if not aims.any(aim => aim.is_in_reach(request.rotator)) { continue }
 
       free =
@@ -473,7 +476,7 @@ fn turn_slowly(
   seconds = Size((start - (before?.end else request.span.start)) / 1000)
   ends = points.map(point => if point.time + 1000 > pass.set { pass.set } else { point.time })
 
-  var aims = aim.aims_along(rotator, points.map(point => point.satellite), request.tolerance)
+  var aims = request.aims_at(points)
   var path = tracking.plan_path(rotator, now, seconds, aims), gives_way = ends.last() != pass.set
   while after is some(next) {
     leaves_enough = List.filled_by(path.size, i => {

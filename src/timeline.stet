@@ -136,14 +136,11 @@ pub spec fn Turn.is_part_of(self, pass: Sighting) -> Bool {
 // Gives a pass up to one turn in each free stretch, and returns its gaps. The turns are in order.
 pub fn add_pass(edit turns: List<Turn>, terms: Terms, pass: Sighting) -> List<Gap> {
   proved require terms.allow(turns) and terms.admit(pass)
+  spec all_aims = aim.aims_for(terms.rotator, pass.looks, terms.tolerance)
+
   claim terms.allow(turns)
-  claim announces(
-    result,
-    turns,
-    pass.number,
-    pass.up.start,
-    aim.aims_for(terms.rotator, pass.looks, terms.tolerance),
-  )
+  claim announces(result, turns, pass.number, pass.up.start, all_aims)
+  claim gaps.blames_stops(result, terms.rotator, pass.up.start, all_aims)
 
   // No earlier turn is changed or lost, and each new one is this pass's.
   claim every turn in old turns { has_turn(turns, turn) }

@@ -49,6 +49,7 @@ pub fn plan_movement(
   proved require aims.size > 0 and pass.start + (aims.size - 1) * 1000 <= pass.end
   claim result.path.size == aims.size and rotator.can_follow(now, seconds_to_park, result.path)
   claim gaps.are_exact(result.gaps, pass, aims, result.path.map(antenna => some(antenna)))
+  claim gaps.blames_stops(result.gaps, rotator, pass.start, aims)
   claim avoids_swing(rotator, now, seconds_to_park, aims, result.path)
   claim overshoot.never_turns_back(aims, result.path)
 
