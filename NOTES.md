@@ -26,6 +26,7 @@
 12. A least move changes nothing but the antenna's positions between the first and last points of a
     pass or a turn.
 13. A motor is never held back by as much as the least move from its planned position.
+14. A gap in which no position could have followed is always blamed on a stop.
 
 ## Other rules that a user would notice
 - "Another starting position" is one from which the whole pass can be followed. If there's none, the
@@ -41,11 +42,13 @@
 - The antenna counts as on the satellite within a window that fits inside the tolerance: 70% of it in
   elevation, and what's left in azimuth. If that window is wholly past a stop, all of the tolerance
   counts along the stop. So where a motor is too slow, a gap may still be just within the tolerance.
+- A point is *out of reach* if no position within the stops would be on the satellite.
 - In a gap, the antenna only turns toward where the gap ends, even if the satellite goes elsewhere.
 - A gap runs from the last point that's on the satellite to the next, or else from rise or to set.
-- Each gap has one cause. It's a swing if the gap is in mid-pass and its ends are over half a turn
-  apart. Otherwise it's a stop if, at any time in the gap, one keeps the antenna from following the
-  way that it was going (or, from rise, the way that it will go). Otherwise the motors are too slow.
+- Each gap has one cause. It's a stop if every point that the gap misses is out of reach. Otherwise
+  it's a swing if the gap is in mid-pass and its ends are over half a turn apart. Otherwise it's a stop
+  if, at any time in the gap, one keeps the antenna from following the way that it was going (or, from
+  rise, the way that it will go). Otherwise the motors are too slow.
 - Among starting positions that follow all of a pass that's within the stops, the plan takes the one
   that leaves the least parking to do after rise, then the one that points best, then one that isn't
   flipped, and then the nearest.
@@ -93,7 +96,7 @@ In a schedule:
   shortest turn. A whole pass is never dropped for being short.
 - A pass that the rotator can't reach at all gets no turn, and one gap that's beyond a stop.
 - In any other pass, points outside its turns count as off the satellite. A gap that has such a point
-  is busy, whatever else is wrong in it.
+  is busy, unless every point that it misses is out of reach.
 - A pass that's under way at the span's end is followed as in a plan, but passes that rise later are
   unknown. So start the next schedule at the span's end.
 - A satellite is left out if a plan would refuse its elements, its frequencies (but for an uplink of

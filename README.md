@@ -63,7 +63,8 @@ if it's on the satellite for under `shortest_turn` seconds. [NOTES.md](NOTES.md)
 
 To follow a schedule:
 1. Tell the operator what's `left_out`, and about each pass's `gaps`. A gap is *busy* if its pass
-   doesn't have the antenna for some of it.
+   doesn't have the antenna for some of it, but *beyond a stop* if no position could have followed any
+   of it.
 2. For each turn, send the rotator to `park`, at the span's start or as soon as the turn before ends.
 3. Follow its points as in a plan. Add `doppler.receive` to the downlink, and `doppler.transmit` to
    the uplink.

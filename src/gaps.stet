@@ -8,7 +8,8 @@ import ./rotator { Rotator }
 pub type Cause =
   // The antenna turns more than halfway round in mid-pass.
   | swing
-  // The satellite is on the far side of a stop.
+  // The satellite is on the far side of a stop. If no position could have followed any of the gap,
+  // this comes before the other causes.
   | beyond_stop
   // The motors can't keep up, or couldn't park in time.
   | too_slow
@@ -109,6 +110,7 @@ fn is_hit(aim: Aim, antenna: Position?) -> Bool {
 
 // The points in `first..end` are the ones that are missed.
 fn cause_of(rotator: Rotator, aims: [Aim], path: [Position?], first: Int, end: Int) -> Cause {
+  if not aims[first..end].any(aim => aim.is_in_reach(rotator)) { return :beyond_stop }
   if path[first..end].any(antenna => antenna is none) { return :busy }
 
   before = if first > 0 { path[first - 1] } else { none }

@@ -72,7 +72,8 @@ test cause_with {
   [10, 100, 190], [10, 90, 190]              => :too_slow
   [10, 100, 191], [10, 90, 191]              => :swing
   [191, 100, 10], [191, 90, 10]              => :swing
-  [10, 330, 290], [10, 150, 290]             => :swing
+  [10, 330, 290], [10, 150, 290]             => :beyond_stop
+  [10, 330, 295, 290], [10, 100, 200, 290]   => :swing
   [280, 290, 310, 290], [280, 285, 300, 290] => :beyond_stop
 }
 
