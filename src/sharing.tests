@@ -169,6 +169,28 @@ test "a gap isn't busy if the satellite is out of reach throughout" {
   expect made.passes[0].gap_list() == [(at(11, 1349), b_pass.end, :beyond_stop)]
 }
 
+fn starting(start: UnixMs, satellites: [Satellite]) -> ScheduleRequest {
+  ScheduleRequest { ..request_for(satellites), span: Span { start, end: at(60, 0) } }
+}
+
+test "a new schedule keeps a contact that's under way, however little is left of it" {
+  request = ScheduleRequest { ..starting(at(8, 0), [a, b]), shortest_turn: 240 }
+  expect schedule(request).outline() == [(0, a_pass.start, a_pass.end, 681)]
+
+  on_b = Position { azimuth: 275_269, elevation: 1909 }
+  made = schedule(ScheduleRequest { ..request, antenna: on_b })
+  expect made.outline() == [(1, at(8, 0), at(11, 42_000), 223), (0, a_pass.start, a_pass.end, 681)]
+  expect made.passes[0].gap_list() == [(at(11, 42_000), b_pass.end, :busy)]
+}
+
+test "a pass that sets before the antenna can get there leaves its time to the others" {
+  start = at(16, 20_000)
+  made = schedule(starting(start, [b, g]))
+  expect made.outline() == [(1, start, at(60, 0), 2621)]
+  expect made.passes[0].gap_list() == [(start, b_pass.end, :too_slow)]
+  expect made.passes[1].gap_list() == [(start, at(16, 47_000), :too_slow)]
+}
+
 test "passes that rise together are in the list's order" {
   made = schedule(request_for([a, g, a, g]))
   expect made.passes.map(pass => pass.satellite) == [1, 3, 0, 2]
