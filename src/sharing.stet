@@ -1,6 +1,6 @@
 // Makes one schedule for several satellites that share a rotator.
 
-import ./aim { Tolerance }
+import ./aim { Aim, Tolerance }
 import ./area { Millidegrees, Position }
 import ./gaps { Gap, ms_per_point }
 import ./orbit { Elements, Orbit, Span, UnixMs }
@@ -148,6 +148,19 @@ export fn schedule(request: ScheduleRequest) -> Schedule fails Problem {
     }
   }
 
+  // Every turn is on its satellite at one point at least.
+  claim if succeeds {
+    every turn in result.turns {
+      result.passes.get(turn.pass) is some(pass)
+        and pass.makes_use_of(
+          turn,
+          request.sky_for(pass.satellite),
+          request.rotator,
+          request.tolerance,
+        )
+    }
+  }
+
   terms = request.terms()
   (targets, left_out) = request.targets()
 
@@ -240,9 +253,25 @@ spec fn ListedPass.announces(
   tolerance: Int,
 ) -> Bool {
   checked = Tolerance.of(tolerance) else return false
-  aims = aim.aims_for(rotator, looks_from(sky, @rise, (@set - @rise) / 1000 + 1), checked)
+  aims = @aims(sky, rotator, checked)
   timeline.announces(@gaps, turns, number, @rise, aims)
     and gaps.blames_stops(@gaps, rotator, @rise, aims)
+}
+
+spec fn ListedPass.makes_use_of(
+  self,
+  turn: Turn,
+  sky: Sky,
+  rotator: Rotator,
+  tolerance: Int,
+) -> Bool {
+  opaque
+  checked = Tolerance.of(tolerance) else return false
+  turn.meets_satellite(@rise, @aims(sky, rotator, checked))
+}
+
+spec fn ListedPass.aims(self, sky: Sky, rotator: Rotator, tolerance: Tolerance) -> [Aim] {
+  aim.aims_for(rotator, looks_from(sky, @rise, (@set - @rise) / 1000 + 1), tolerance)
 }
 
 spec fn looks_from(sky: Sky, rise: UnixMs, count: Int) -> [Look] {
@@ -397,7 +426,7 @@ fn Target.passes(self, span: Span) -> List<ListedPass> {
 // Returns the turns, and fills in each pass's peak and gaps.
 fn follow_all(targets: [Target], terms: Terms, edit passes: List<ListedPass>) -> List<Turn> {
   proved require terms.allow([]) and every pass in passes { terms.start <= pass.rise <= pass.set }
-  claim terms.allow(result) and are_owned(targets, old passes, result)
+  claim terms.allow(result) and are_owned(targets, terms, old passes, result)
   claim every number, pass in passes {
     if any target in targets { target.number == pass.satellite } {
       is_done(targets, terms, pass, number, result)
@@ -410,7 +439,7 @@ fn follow_all(targets: [Target], terms: Terms, edit passes: List<ListedPass>) ->
   var turns = List<Turn>()
   for at, target in targets {
     for number in 0..passes.size {
-      invariant terms.allow(turns) and are_owned(targets, old passes, turns)
+      invariant terms.allow(turns) and are_owned(targets, terms, old passes, turns)
       invariant every i, pass in passes {
         if (i < number and pass.satellite == target.number)
             or any done in targets[..at] { done.number == pass.satellite } {
@@ -438,7 +467,7 @@ fn Target.follow(self, edit pass: ListedPass, number: Int, terms: Terms, edit tu
   claim pass.announces(number, turns, @sky, terms.rotator, terms.tolerance)
   claim every turn in old turns { timeline.has_turn(turns, turn) }
   claim every turn in turns {
-    timeline.has_turn(old turns, turn) or (turn.pass == number and @owns(turn, pass))
+    timeline.has_turn(old turns, turn) or (turn.pass == number and @owns(turn, pass, terms))
   }
 
   up = Span { start: pass.rise, end: pass.set }
@@ -462,10 +491,11 @@ fn looks_during(sky: Sky, up: Span) -> List<Look> {
   looks
 }
 
-spec fn Target.owns(self, turn: Turn, pass: ListedPass) -> Bool {
+spec fn Target.owns(self, turn: Turn, pass: ListedPass, terms: Terms) -> Bool {
   turn.is_within(Span { start: pass.rise, end: pass.set })
     and follows_model(turn, @sky)
     and is_tuned(turn, @link.downlink, @link.uplink else 0)
+    and pass.makes_use_of(turn, @sky, terms.rotator, terms.tolerance)
 }
 
 // A pass has its turns and its gaps, as one of these targets sees it.
@@ -482,9 +512,10 @@ spec fn is_done(
   }
 }
 
-spec fn are_owned(targets: [Target], passes: [ListedPass], turns: [Turn]) -> Bool {
+spec fn are_owned(targets: [Target], terms: Terms, passes: [ListedPass], turns: [Turn]) -> Bool {
   every turn in turns {
-    passes.get(turn.pass) is some(pass)
-      and any target in targets { target.number == pass.satellite and target.owns(turn, pass) }
+    passes.get(turn.pass) is some(pass) and any target in targets {
+      target.number == pass.satellite and target.owns(turn, pass, terms)
+    }
   }
 }

@@ -517,23 +517,51 @@ fn turn_slowly(
     }
   }
 
-  if path.size < pass.points.size and tracking.hits_of(aims, path).size < request.shortest_turn {
+  hits = tracking.hits_of(aims, path).size
+  is_in_contact = start == request.span.start and aims[0].is_met_by(request.antenna)
+  if path.size == pass.points.size {
+    if hits == 0 { return none }
+  } else if hits < request.shortest_turn and not is_in_contact {
     return none
   }
 
   Booking { start, end: ends[path.size - 1], satellite, path }
 }
 
+fn Schedule.bookings(self) -> List<Booking> {
+  @turns.map(turn => Booking {
+    start: turn.start,
+    end: turn.end,
+    satellite: @passes[turn.pass].satellite,
+    path: turn.points.map(point => point.antenna),
+  })
+}
+
 test "the turns are those of a slow model" (seed: u32) {
   var rng = random.new(seed)
   request = any_request(edit rng)
+  expect schedule(request).bookings() == booked_slowly(request)
+}
+
+test "only a more wanted satellite ends a contact when a new schedule takes over" (seed: u32) {
+  var rng = random.new(seed)
+  var request = any_request(edit rng)
+  earlier = schedule(request)
+  turn = rng.choice(earlier.turns) else return
+  point = turn.points[rng.below(turn.points.size)]
+  pass = earlier.passes[turn.pass]
+
+  request.span = Span { start: point.time, end: max(point.time, request.span.end) }
+  request.antenna = point.antenna
+  request.shortest_turn = 1 + rng.below(3600)
   made = schedule(request)
-  expect booked_slowly(request) == made.turns.map(turn => Booking {
-    start: turn.start,
-    end: turn.end,
-    satellite: made.passes[turn.pass].satellite,
-    path: turn.points.map(point => point.antenna),
-  })
+  expect made.bookings() == booked_slowly(request)
+
+  // At a pass's last point, there's no more contact to keep.
+  if request.aims_at([point])[0].is_met_by(point.antenna) and point.time + 1000 <= pass.set {
+    first = made.bookings()[0]
+    expect first.start == point.time and first.satellite <= pass.satellite
+  }
 }
 
 test "the rotator can do all that a schedule asks, and the radio stays on each link" (seed: u32) {

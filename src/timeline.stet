@@ -120,6 +120,16 @@ pub spec fn Turn.is_within(self, up: Span) -> Bool {
     and @end == if last + 1000 > up.end { up.end } else { last }
 }
 
+// It's on the satellite at one point at least. There's an aim for each second from `rise`.
+pub spec fn Turn.meets_satellite(self, rise: UnixMs, aims: [Aim]) -> Bool {
+  opaque
+  any i in 0..aims.size {
+    any point in @points {
+      point.time == rise + i * 1000 and aims[i].is_in_any_lane(point.antenna)
+    }
+  }
+}
+
 pub spec fn Turn.is_part_of(self, pass: Sighting) -> Bool {
   @pass == pass.number and @is_within(pass.up) and every point in @points {
     (any i in 0..pass.looks.size {
@@ -142,9 +152,12 @@ pub fn add_pass(edit turns: List<Turn>, terms: Terms, pass: Sighting) -> List<Ga
   claim announces(result, turns, pass.number, pass.up.start, all_aims)
   claim gaps.blames_stops(result, terms.rotator, pass.up.start, all_aims)
 
-  // No earlier turn is changed or lost, and each new one is this pass's.
+  // No earlier turn is changed or lost, and each new one is this pass's, and is of some use.
   claim every turn in old turns { has_turn(turns, turn) }
-  claim every turn in turns { has_turn(old turns, turn) or turn.is_part_of(pass) }
+  claim every turn in turns {
+    has_turn(old turns, turn)
+      or (turn.is_part_of(pass) and turn.meets_satellite(pass.up.start, all_aims))
+  }
 
   aims = aim.aims_along(terms.rotator, pass.looks, terms.tolerance)
   if not aims.any(aim => aim.is_in_reach(terms.rotator)) {
@@ -206,6 +219,8 @@ fn plan_turn(
   claim if result is some((turn, _)) {
     turn.is_part_of(pass) and turn.start == pass.up.start + first * 1000
   }
+
+  claim if result is some((turn, _)) { turn.meets_satellite(pass.up.start, aims) }
 
   claim if result is some((turn, planned)) {
     turn.points.size == planned.size <= aims.size - first and every i in 0..planned.size {
