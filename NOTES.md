@@ -27,6 +27,7 @@
     pass or a turn.
 13. A motor is never held back by as much as the least move from its planned position.
 14. A gap in which no position could have followed is always blamed on a stop.
+15. Every turn is on its satellite at one point at least.
 
 ## Other rules that a user would notice
 - "Another starting position" is one from which the whole pass can be followed. If there's none, the
@@ -94,6 +95,10 @@ In a schedule:
   planned again for just those points. It may then have to give way again.
 - A turn that has only part of its pass is dropped if it's on the satellite at fewer points than the
   shortest turn. A whole pass is never dropped for being short.
+- Nor is a turn that starts at the span's start, with the antenna already on its satellite (in the
+  window). It still gives way to a more wanted one.
+- A turn with a whole pass is dropped if it's never on the satellite. That frees its time, and doesn't
+  change its gap.
 - A pass that the rotator can't reach at all gets no turn, and one gap that's beyond a stop.
 - In any other pass, points outside its turns count as off the satellite. A gap that has such a point
   is busy, unless every point that it misses is out of reach.

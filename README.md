@@ -58,8 +58,10 @@ or 0 for none. It returns:
   aren't trusted for the span, each with its problem. The rest keep their numbers.
 
 Each satellite gets only the time that those before it leave free, so a pass may have several turns or
-none. A turn ends early enough to park for a more wanted one. One with only part of its pass is dropped
-if it's on the satellite for under `shortest_turn` seconds. [NOTES.md](NOTES.md) has the exact rules.
+none. A turn ends early enough to park for a more wanted one. One that loses points to a more wanted one
+is dropped if it's on the satellite for under `shortest_turn` seconds, unless it starts at the span's
+start with the antenna already on the satellite. A turn that would never be on its satellite is always
+dropped. [NOTES.md](NOTES.md) has the exact rules.
 
 To follow a schedule:
 1. Tell the operator what's `left_out`, and about each pass's `gaps`. A gap is *busy* if its pass

@@ -31,8 +31,8 @@ pub data ScheduleRequest {
   antenna: Position,
   // How far off a satellite the antenna may point. Millidegrees, from 10 to 90,000.
   tolerance: Millidegrees,
-  // A turn with only part of its pass has to be on the satellite for this long. Seconds, from 1 to
-  // 3,600.
+  // A turn that loses points to a more wanted one has to be on the satellite for this long, unless
+  // it carries on a contact at the span's start. Seconds, from 1 to 3,600.
   shortest_turn: Int,
   // In mid-turn, a motor waits until it has this far to go, unless that would lose the satellite or
   // need more than its speed. Millidegrees, from 0 to 20,000.

@@ -381,6 +381,7 @@ test "each pass of a plan is listed, and each second is on the satellite or anno
   made = schedule(request)
   expect made.passes.map(pass => (pass.rise, pass.satellite)).is_sorted()
 
+  (_, useless) = booked_slowly(request)
   for satellite in 0..request.satellites.size {
     (listed, turns) = made.share_of(satellite)
     planned = satpass.plan(request.alone(satellite)) catch problem {
@@ -402,6 +403,15 @@ test "each pass of a plan is listed, and each second is on the satellite or anno
 
       aims = request.aims_at(pass.points)
       if not aims.any(aim => aim.is_in_reach(request.rotator)) { expect announced == pass.gaps }
+
+      busy = List.filled_by(aims.size, i => {
+        time = pass.points[i].time
+        not followed.has(time)
+          and not useless.any(
+            turn => turn.satellite == satellite and turn.start <= time <= turn.end
+          )
+      })
+
       for gap in announced {
         missed = List.filled_by(aims.size, i => i).filter(i => {
           time = pass.points[i].time
@@ -410,7 +420,7 @@ test "each pass of a plan is listed, and each second is on the satellite or anno
         })
 
         if missed.any(i => aims[i].is_in_reach(request.rotator)) {
-          expect (gap.cause == :busy) == missed.any(i => not followed.has(pass.points[i].time))
+          expect (gap.cause == :busy) == missed.any(i => busy[i])
         } else {
           expect gap.cause == :beyond_stop
         }
@@ -464,8 +474,9 @@ fn is_in_time(
 // A slow model of the rules on sharing. It takes its passes from `plan`, and tries each point.
 data Booking { start: UnixMs, end: UnixMs, satellite: Int, path: List<Position> }
 
-fn booked_slowly(request: ScheduleRequest) -> List<Booking> {
-  var booked = List<Booking>()
+// Returns the turns, and those that were dropped for never being on the satellite.
+fn booked_slowly(request: ScheduleRequest) -> (List<Booking>, List<Booking>) {
+  var booked = List<Booking>(), useless = List<Booking>()
   for satellite in 0..request.satellites.size {
     passes = satpass.plan(request.alone(satellite)) catch _ { continue }
     for pass in passes {
@@ -476,12 +487,21 @@ fn booked_slowly(request: ScheduleRequest) -> List<Booking> {
         pass.points.filter(point => not booked.any(turn => turn.start <= point.time <= turn.end))
       stretches = free.group_by(point => booked.count(turn => turn.end < point.time))
       for _, points in stretches {
-        if turn_slowly(request, booked, satellite, pass, points) is some(turn) { booked.push(turn) }
+        turn = turn_slowly(request, booked, satellite, pass, points) else continue
+        own = request.aims_at(points)
+        hits = tracking.hits_of(own, turn.path).size
+        is_whole = turn.path.size == pass.points.size
+        is_in_contact = turn.start == request.span.start and own[0].is_met_by(request.antenna)
+        if is_whole and hits == 0 {
+          useless.push(turn)
+        } else if is_whole or is_in_contact or hits >= request.shortest_turn {
+          booked.push(turn)
+        }
       }
     }
   }
 
-  booked.sorted_by(turn => turn.start)
+  (booked.sorted_by(turn => turn.start), useless)
 }
 
 fn turn_slowly(
@@ -517,14 +537,6 @@ fn turn_slowly(
     }
   }
 
-  hits = tracking.hits_of(aims, path).size
-  is_in_contact = start == request.span.start and aims[0].is_met_by(request.antenna)
-  if path.size == pass.points.size {
-    if hits == 0 { return none }
-  } else if hits < request.shortest_turn and not is_in_contact {
-    return none
-  }
-
   Booking { start, end: ends[path.size - 1], satellite, path }
 }
 
@@ -540,7 +552,7 @@ fn Schedule.bookings(self) -> List<Booking> {
 test "the turns are those of a slow model" (seed: u32) {
   var rng = random.new(seed)
   request = any_request(edit rng)
-  expect schedule(request).bookings() == booked_slowly(request)
+  expect schedule(request).bookings() == booked_slowly(request).0
 }
 
 test "only a more wanted satellite ends a contact when a new schedule takes over" (seed: u32) {
@@ -555,7 +567,7 @@ test "only a more wanted satellite ends a contact when a new schedule takes over
   request.antenna = point.antenna
   request.shortest_turn = 1 + rng.below(3600)
   made = schedule(request)
-  expect made.bookings() == booked_slowly(request)
+  expect made.bookings() == booked_slowly(request).0
 
   // At a pass's last point, there's no more contact to keep.
   if request.aims_at([point])[0].is_met_by(point.antenna) and point.time + 1000 <= pass.set {

@@ -178,17 +178,19 @@ pub fn add_pass(edit turns: List<Turn>, terms: Terms, pass: Sighting) -> List<Ga
     first = if at > 0 { first_point_after(pass.up, turns[at - 1].end) } else { 0 }
     if first >= aims.size { break }
 
-    if plan_turn(turns, at, terms, pass, aims, first) is some((turn, planned)) {
-      // The gaps come from the planned positions, so that a least move doesn't change them.
-      spec before = path
-      for i, antenna in planned {
-        invariant path.size == aims.size and every k in 0..path.size {
-          path[k] == if first <= k < first + i { some(planned[k - first]) } else { before[k] }
-        }
+    (found, planned) = plan_turn(turns, at, terms, pass, aims, first)
 
-        path[first + i] = antenna
+    // The gaps come from the planned positions, so that a least move doesn't change them.
+    spec before = path
+    for i, antenna in planned {
+      invariant path.size == aims.size and every k in 0..path.size {
+        path[k] == if first <= k < first + i { some(planned[k - first]) } else { before[k] }
       }
 
+      path[first + i] = antenna
+    }
+
+    if take found is some(turn) {
       turns.insert(at, turn)
       at += 1
     }
@@ -204,7 +206,8 @@ fn first_point_after(up: Span, time: UnixMs) -> Int {
 }
 
 // Returns the turn that starts at the pass's point `first`, and goes before `turns[at]`. With it
-// comes the path that was planned for it, before the motors were held back.
+// comes the path that was planned for it, before the motors were held back. A turn that's dropped
+// for never being on the satellite still has its path, which gives the cause of its gap.
 fn plan_turn(
   turns: [Turn],
   at: Int,
@@ -212,31 +215,36 @@ fn plan_turn(
   pass: Sighting,
   aims: [Aim],
   first: Int,
-) -> (Turn, List<Position>)? {
+) -> (Turn?, List<Position>) {
   proved require terms.allow(turns) and terms.admit(pass) and aims.size == pass.looks.size
   proved require 0 <= first < aims.size and 0 <= at <= turns.size
   proved require at == 0 or turns[at - 1].end < pass.up.start + first * 1000
-  claim if result is some((turn, _)) {
+  claim result.1.size <= aims.size - first
+  claim if result.0 is none {
+    every i, antenna in result.1 { not aims[first + i].is_in_any_lane(antenna) }
+  }
+
+  claim if result.0 is some(turn) {
     turn.is_part_of(pass) and turn.start == pass.up.start + first * 1000
   }
 
-  claim if result is some((turn, _)) { turn.meets_satellite(pass.up.start, aims) }
+  claim if result.0 is some(turn) { turn.meets_satellite(pass.up.start, aims) }
 
-  claim if result is some((turn, planned)) {
-    turn.points.size == planned.size <= aims.size - first and every i in 0..planned.size {
+  claim if result is (some(turn), planned) {
+    turn.points.size == planned.size and every i in 0..planned.size {
       if aims[first + i].is_in_any_lane(planned[i]) {
         aims[first + i].is_in_any_lane(turn.points[i].antenna)
       }
     }
   }
 
-  claim if result is some((turn, planned)) {
+  claim if result is (some(turn), planned) {
     (own, path) = (aims[first..first + planned.size], turn.points.map(point => point.antenna))
     sparing.is_held_back(terms.least_move, own, planned, path)
       and sparing.waits_if_it_can(terms.rotator, terms.least_move, own, planned, path)
   }
 
-  claim if result is some((turn, _)) {
+  claim if result.0 is some(turn) {
     is_drivable(terms.rotator, turn)
       and (at > 0 or can_park(terms.rotator, terms.antenna, terms.start, turn))
       and (at == 0 or can_follow_on(terms.rotator, turns[at - 1], turn))
@@ -256,9 +264,10 @@ fn plan_turn(
   planned = giving_way.plan_path(terms.rotator, now, seconds_to_park, rest, aims[first..], deadline)
 
   is_whole = planned.size == aims.size
-  if not is_whole and tracking.hits_of(aims[first..], planned).size < terms.shortest_turn {
-    return none
-  }
+  is_in_contact = rest.start == terms.start and aims[first].is_met_by(terms.antenna)
+  hits = tracking.hits_of(aims[first..], planned).size
+  if hits < terms.shortest_turn and not is_whole and not is_in_contact { return (none, []) }
+  if hits == 0 { return (none, planned) }
 
   path =
     sparing.hold_back(terms.rotator, terms.least_move, aims[first..first + planned.size], planned)

@@ -71,9 +71,21 @@ test "a turn that's dropped doesn't move the antenna" {
   expect outcome.turns == [(0, 0, 10_000), (2, 31_000, 40_000)] and outcome.gaps[2].is_empty()
 }
 
-test "a whole pass keeps its turn, even if the antenna never gets there" {
-  outcome = share([(0, 5000, 280)], Terms { ..usual, shortest_turn: 3600 })
-  expect outcome.turns == [(0, 0, 5000)] and outcome.gaps == [[(0, 5000, :too_slow)]]
+test "a whole pass keeps its turn if the antenna gets there at all, and its gap either way" {
+  terms = Terms { ..usual, shortest_turn: 3600 }
+  expect share([(0, 30_000, 280)], terms)
+    == Outcome { turns: [(0, 0, 30_000)], gaps: [[(0, 30_000, :too_slow)]] }
+  expect share([(0, 29_999, 280)], terms) == Outcome { turns: [], gaps: [[(0, 29_999, :too_slow)]] }
+}
+
+test "a short contact is kept only if it's under way at the very start, and it still gives way" {
+  terms = Terms { ..usual, shortest_turn: 60 }
+  wanted = (10_000, 20_000, 160)
+  expect share([wanted, (0, 15_000, 100)], terms).turns == [(1, 0, 0), (0, 10_000, 20_000)]
+
+  later = (12_000, 20_000, 160)
+  expect share([later, each((1, 15_000, 100), (0, 15_000, 102))], terms).turns
+    == [(0, 12_000, 20_000)]
 }
 
 test "a pass that's out of reach takes no time, and isn't busy" {
