@@ -169,6 +169,62 @@ test "a gap isn't busy if the satellite is out of reach throughout" {
   expect made.passes[0].gap_list() == [(at(11, 1349), b_pass.end, :beyond_stop)]
 }
 
+test "a satellite gives up the antenna when it goes out of reach, but not in a plan" {
+  request = ScheduleRequest { ..on_balcony([b, a], 250_000), shortest_turn: each(60, 600) }
+  made = schedule(request)
+  expect made.outline()
+    == [(0, b_pass.start, at(11, 1349), 227), (1, a_pass.start, a_pass.end, 681)]
+  expect made.passes[0].gap_list() == [(at(11, 1349), b_pass.end, :beyond_stop)]
+  expect made.passes[1].gaps.is_empty()
+  expect satpass.plan(request.alone(0))[0].points.size == 566
+}
+
+test "120 points out of reach are idle, and 119 aren't" {
+  expect schedule(on_balcony([b, a], 206_000)).outline()
+    == [(0, b_pass.start, b_pass.end, 566), (1, at(16, 41_269), a_pass.end, 398)]
+  expect schedule(on_balcony([b, a], 206_100)).outline()
+    == [(0, b_pass.start, at(14, 40_349), 446), (1, at(14, 41_269), a_pass.end, 518)]
+}
+
+fn time_of(hours: Int, minutes: Int, ms: Int) -> UnixMs {
+  epoch + hours * hour + minutes * minute + ms
+}
+
+test "a satellite that's up all day only has the antenna for the hours that it's in reach" {
+  w = satellite_with(Elements { ..g.elements, inclination: 5.0 })
+  var request = ScheduleRequest {
+    ..request_for([w, a]),
+    span: Span { start: time_of(1, 0, 0), end: time_of(23, 0, 0) },
+    antenna: Position { azimuth: 0, elevation: 15_000 },
+    tolerance: 16_000,
+  }
+
+  request.rotator.elevation = Axis { low_stop: 15_000, high_stop: 15_000, speed: 3000 }
+  made = schedule(request)
+
+  (w_passes, w_turns) = made.share_of(0)
+  expect w_turns.map(turn => (turn.start, turn.end))
+    == [(time_of(5, 9, 44_000), time_of(14, 0, 49_000))]
+  expect w_passes.size == 1
+    and w_passes[0].gap_list() == [
+      (request.span.start, w_turns[0].start, :beyond_stop),
+      (w_turns[0].end, request.span.end, :beyond_stop),
+    ]
+
+  (passes, turns) = made.share_of(1)
+  lost = passes.first_where(pass => pass.rise == time_of(6, 29, 54_888)) else panic("it's listed")
+  expect passes.size == 7 and turns.size == 8
+  expect passes.flat_map(pass => pass.gap_list()) == [
+    (time_of(4, 55, 9890), time_of(4, 59, 1890), :beyond_stop),
+    (lost.rise, lost.set, :busy),
+    (time_of(20, 36, 22_399), time_of(20, 39, 47_399), :beyond_stop),
+  ]
+
+  for gap in passes.flat_map(pass => pass.gaps).filter(gap => gap.cause == :beyond_stop) {
+    expect turns.any(turn => turn.end == gap.start) and turns.any(turn => turn.start == gap.end)
+  }
+}
+
 fn starting(start: UnixMs, satellites: [Satellite]) -> ScheduleRequest {
   ScheduleRequest { ..request_for(satellites), span: Span { start, end: at(60, 0) } }
 }
