@@ -148,7 +148,8 @@ export fn schedule(request: ScheduleRequest) -> Schedule fails Problem {
     }
   }
 
-  // Every turn is on its satellite at one point at least.
+  // Every turn is on its satellite at one point at least. It has no point of a run of 120 or more
+  // that are out of reach.
   claim if succeeds {
     every turn in result.turns {
       result.passes.get(turn.pass) is some(pass)
@@ -267,7 +268,8 @@ spec fn ListedPass.makes_use_of(
 ) -> Bool {
   opaque
   checked = Tolerance.of(tolerance) else return false
-  turn.meets_satellite(@rise, @aims(sky, rotator, checked))
+  aims = @aims(sky, rotator, checked)
+  turn.meets_satellite(@rise, aims) and turn.is_never_idle(rotator, @rise, aims)
 }
 
 spec fn ListedPass.aims(self, sky: Sky, rotator: Rotator, tolerance: Tolerance) -> [Aim] {

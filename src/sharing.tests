@@ -431,6 +431,17 @@ test "adding satellites to the end of the list changes nothing for those before"
   }
 }
 
+// Returns whether each point is in an unbroken run of 120 or more that are out of reach.
+fn idle_slowly(request: ScheduleRequest, points: [Point]) -> List<Bool> {
+  in_reach = request.aims_at(points).map(aim => aim.is_in_reach(request.rotator))
+  var idle = List<Bool>()
+  for run in in_reach.chunks_by(is_in_reach => is_in_reach) {
+    idle.grow_by(run.size, not run[0] and run.size >= 120)
+  }
+
+  idle
+}
+
 test "each pass of a plan is listed, and each second is on the satellite or announced" (seed: u32) {
   var rng = random.new(seed)
   request = any_request(edit rng)
@@ -460,9 +471,11 @@ test "each pass of a plan is listed, and each second is on the satellite or anno
       aims = request.aims_at(pass.points)
       if not aims.any(aim => aim.is_in_reach(request.rotator)) { expect announced == pass.gaps }
 
+      idle = idle_slowly(request, pass.points)
       busy = List.filled_by(aims.size, i => {
         time = pass.points[i].time
-        not followed.has(time)
+        not idle[i]
+          and not followed.has(time)
           and not useless.any(
             turn => turn.satellite == satellite and turn.start <= time <= turn.end
           )
@@ -477,6 +490,7 @@ test "each pass of a plan is listed, and each second is on the satellite or anno
 
         if missed.any(i => aims[i].is_in_reach(request.rotator)) {
           expect (gap.cause == :busy) == missed.any(i => busy[i])
+          if missed.any(i => idle[i]) { expect gap.cause is :busy | :beyond_stop }
         } else {
           expect gap.cause == :beyond_stop
         }
@@ -536,22 +550,21 @@ fn booked_slowly(request: ScheduleRequest) -> (List<Booking>, List<Booking>) {
   for satellite in 0..request.satellites.size {
     passes = satpass.plan(request.alone(satellite)) catch _ { continue }
     for pass in passes {
-      aims = request.aims_at(pass.points)
-      if not aims.any(aim => aim.is_in_reach(request.rotator)) { continue }
-
-      free =
-        pass.points.filter(point => not booked.any(turn => turn.start <= point.time <= turn.end))
-      stretches = free.group_by(point => booked.count(turn => turn.end < point.time))
-      for _, points in stretches {
-        turn = turn_slowly(request, booked, satellite, pass, points) else continue
-        own = request.aims_at(points)
-        hits = tracking.hits_of(own, turn.path).size
-        is_whole = turn.path.size == pass.points.size
-        is_in_contact = turn.start == request.span.start and own[0].is_met_by(request.antenna)
-        if is_whole and hits == 0 {
-          useless.push(turn)
-        } else if is_whole or is_in_contact or hits >= request.shortest_turn {
-          booked.push(turn)
+      idle = idle_slowly(request, pass.points)
+      for part in pass.points.split_where(point => idle[(point.time - pass.rise) / 1000]) {
+        free = part.filter(point => not booked.any(turn => turn.start <= point.time <= turn.end))
+        stretches = free.group_by(point => booked.count(turn => turn.end < point.time))
+        for _, points in stretches {
+          turn = turn_slowly(request, booked, satellite, pass, part, points) else continue
+          own = request.aims_at(points)
+          hits = tracking.hits_of(own, turn.path).size
+          is_whole = turn.path.size == part.size
+          is_in_contact = turn.start == request.span.start and own[0].is_met_by(request.antenna)
+          if is_whole and hits == 0 {
+            useless.push(turn)
+          } else if is_whole or is_in_contact or hits >= request.shortest_turn {
+            booked.push(turn)
+          }
         }
       }
     }
@@ -565,6 +578,7 @@ fn turn_slowly(
   booked: [Booking],
   satellite: Int,
   pass: satpass.Pass,
+  part: [Point],
   points: [Point],
 ) -> Booking? {
   (rotator, start) = (request.rotator, points[0].time)
@@ -575,7 +589,8 @@ fn turn_slowly(
   ends = points.map(point => if point.time + 1000 > pass.set { pass.set } else { point.time })
 
   var aims = request.aims_at(points)
-  var path = tracking.plan_path(rotator, now, seconds, aims), gives_way = ends.last() != pass.set
+  var path = tracking.plan_path(rotator, now, seconds, aims)
+  var gives_way = points.last() != part.last()
   while after is some(next) {
     leaves_enough = List.filled_by(path.size, i => {
       ends[i] < next.start and is_in_time(rotator, path[i], ends[i], next.path[0], next.start)

@@ -5,6 +5,7 @@ import ./aim { Aim, Tolerance }
 import ./area { Position }
 import ./gaps { Gap, ms_per_point }
 import ./giving_way { Deadline }
+import ./idling
 import ./orbit { Span, UnixMs }
 import ./point { Point }
 import ./radio { Link }
@@ -130,6 +131,13 @@ pub spec fn Turn.meets_satellite(self, rise: UnixMs, aims: [Aim]) -> Bool {
   }
 }
 
+pub spec fn Turn.is_never_idle(self, rotator: Rotator, rise: UnixMs, aims: [Aim]) -> Bool {
+  opaque
+  every i in 0..aims.size {
+    if @start <= rise + i * 1000 <= @end { not idling.is_idle(rotator, aims, i) }
+  }
+}
+
 pub spec fn Turn.is_part_of(self, pass: Sighting) -> Bool {
   @pass == pass.number and @is_within(pass.up) and every point in @points {
     (any i in 0..pass.looks.size {
@@ -156,7 +164,9 @@ pub fn add_pass(edit turns: List<Turn>, terms: Terms, pass: Sighting) -> List<Ga
   claim every turn in old turns { has_turn(turns, turn) }
   claim every turn in turns {
     has_turn(old turns, turn)
-      or (turn.is_part_of(pass) and turn.meets_satellite(pass.up.start, all_aims))
+      or (turn.is_part_of(pass)
+        and turn.meets_satellite(pass.up.start, all_aims)
+        and turn.is_never_idle(terms.rotator, pass.up.start, all_aims))
   }
 
   aims = aim.aims_along(terms.rotator, pass.looks, terms.tolerance)
@@ -229,6 +239,7 @@ fn plan_turn(
   }
 
   claim if result.0 is some(turn) { turn.meets_satellite(pass.up.start, aims) }
+  claim if result.0 is some(turn) { turn.is_never_idle(terms.rotator, pass.up.start, aims) }
 
   claim if result is (some(turn), planned) {
     turn.points.size == planned.size and every i in 0..planned.size {
