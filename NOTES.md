@@ -28,6 +28,7 @@
 13. A motor is never held back by as much as the least move from its planned position.
 14. A gap in which no position could have followed is always blamed on a stop.
 15. Every turn is on its satellite at one point at least.
+16. In a schedule, a satellite never keeps my antenna for 120 points in a row at which it's out of reach.
 
 ## Other rules that a user would notice
 - "Another starting position" is one from which the whole pass can be followed. If there's none, the
@@ -80,6 +81,12 @@ With a least move, in each pass of a plan and each turn of a schedule:
 In a schedule:
 - Satellites are planned in the list's order. Each gets only the time that those before it leave
   free, so a pass may have several turns or none.
+- An unbroken run of 120 or more points of a pass that are out of reach is *idle*. None of them is in a
+  turn, even if no other satellite wants the time. If the span cuts a pass, only the points that it
+  keeps count toward a run.
+- Each *part* that remains is shared as a pass of its own would be, so the rules below on a pass's turns
+  hold for each part. One that ends before set ends at its last point. The pass is still listed once,
+  with its own rise, set and peak.
 - A turn starts at the first point of its pass in a free stretch. A turn includes both of its ends,
   so a point at the very millisecond that another starts or ends isn't free.
 - A turn ends at its last point, or at set if the pass has no more. The time to park then counts from
@@ -93,15 +100,16 @@ In a schedule:
   there's no turn.
 - If what's left of a turn that gave way has a swing, or another start would follow all of it, it's
   planned again for just those points. It may then have to give way again.
-- A turn that has only part of its pass is dropped if it's on the satellite at fewer points than the
-  shortest turn. A whole pass is never dropped for being short.
+- A turn that has only some of its pass or part is dropped if it's on the satellite at fewer points than
+  the shortest turn. A whole pass or part is never dropped for being short.
 - Nor is a turn that starts at the span's start, with the antenna already on its satellite (in the
   window). It still gives way to a more wanted one.
-- A turn with a whole pass is dropped if it's never on the satellite. That frees its time, and doesn't
-  change its gap.
+- A turn with a whole pass or part is dropped if it's never on the satellite. That frees its time, and
+  doesn't change its gap, so its points don't make that busy.
 - A pass that the rotator can't reach at all gets no turn, and one gap that's beyond a stop.
 - In any other pass, points outside its turns count as off the satellite. A gap that has such a point
-  is busy, unless every point that it misses is out of reach.
+  that isn't idle is busy, unless every point that it misses is out of reach. Any other gap with an idle
+  point is beyond a stop.
 - A pass that's under way at the span's end is followed as in a plan, but passes that rise later are
   unknown. So start the next schedule at the span's end.
 - A satellite is left out if a plan would refuse its elements, its frequencies (but for an uplink of

@@ -61,12 +61,15 @@ Each satellite gets only the time that those before it leave free, so a pass may
 none. A turn ends early enough to park for a more wanted one. One that loses points to a more wanted one
 is dropped if it's on the satellite for under `shortest_turn` seconds, unless it starts at the span's
 start with the antenna already on the satellite. A turn that would never be on its satellite is always
-dropped. [NOTES.md](NOTES.md) has the exact rules.
+dropped.
+
+A satellite gives up the antenna for any run of 120 or more points that are *out of reach*, where no
+position within the stops would be on it. Each part of its pass that remains is shared as a pass of its
+own would be. [NOTES.md](NOTES.md) has the exact rules.
 
 To follow a schedule:
-1. Tell the operator what's `left_out`, and about each pass's `gaps`. A gap is *busy* if its pass
-   doesn't have the antenna for some of it, but *beyond a stop* if no position could have followed any
-   of it.
+1. Tell the operator what's `left_out`, and about each pass's `gaps`. A gap is *busy* if some of it
+   is lost to a more wanted pass, but *beyond a stop* if no position could have followed any of it.
 2. For each turn, send the rotator to `park`, at the span's start or as soon as the turn before ends.
 3. Follow its points as in a plan. Add `doppler.receive` to the downlink, and `doppler.transmit` to
    the uplink.

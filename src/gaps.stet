@@ -2,6 +2,7 @@
 
 import ./aim { Aim }
 import ./area { Position, half_turn }
+import ./idling
 import ./orbit { Span, UnixMs }
 import ./rotator { Rotator }
 
@@ -13,7 +14,7 @@ pub type Cause =
   | beyond_stop
   // The motors can't keep up, or couldn't park in time.
   | too_slow
-  // Only in a schedule: for some of the gap, this pass doesn't have the antenna.
+  // Only in a schedule: this pass loses some of the gap to a more wanted one.
   | busy
 
 // It runs from the last point that's on the satellite to the next, or else from rise or to set.
@@ -111,7 +112,15 @@ fn is_hit(aim: Aim, antenna: Position?) -> Bool {
 // The points in `first..end` are the ones that are missed.
 fn cause_of(rotator: Rotator, aims: [Aim], path: [Position?], first: Int, end: Int) -> Cause {
   if not aims[first..end].any(aim => aim.is_in_reach(rotator)) { return :beyond_stop }
-  if path[first..end].any(antenna => antenna is none) { return :busy }
+
+  // An idle point is in no turn either, but that's a stop's doing. A gap has all of an idle run or
+  // none of it, so its own points are enough to tell which are idle.
+  missed = path[first..end]
+  if missed.has(none) {
+    parts = idling.parts_of(rotator, aims[first..end])
+    is_busy = parts.any(part => missed[part.first..part.end].has(none))
+    return if is_busy { :busy } else { :beyond_stop }
+  }
 
   before = if first > 0 { path[first - 1] } else { none }
   after = if end < path.size { path[end] } else { none }

@@ -11,7 +11,7 @@ import ./tracking
 pub data Deadline { time: UnixMs, park: Position }
 
 // Returns a position for each point of a turn, or no positions if there's no turn. `rest` runs from
-// the turn's first point to set, and has an aim for each second.
+// the turn's first point to the end of its pass or part, and has an aim for each second.
 pub fn plan_path(
   rotator: Rotator,
   now: Position,

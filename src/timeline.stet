@@ -5,7 +5,7 @@ import ./aim { Aim, Tolerance }
 import ./area { Position }
 import ./gaps { Gap, ms_per_point }
 import ./giving_way { Deadline }
-import ./idling
+import ./idling { Part }
 import ./orbit { Span, UnixMs }
 import ./point { Point }
 import ./radio { Link }
@@ -151,7 +151,15 @@ pub spec fn Turn.is_part_of(self, pass: Sighting) -> Bool {
   }
 }
 
-// Gives a pass up to one turn in each free stretch, and returns its gaps. The turns are in order.
+// It's this pass's, and is of some use to it.
+pub spec fn Turn.serves(self, rotator: Rotator, pass: Sighting, aims: [Aim]) -> Bool {
+  opaque
+  @is_part_of(pass)
+    and @meets_satellite(pass.up.start, aims)
+    and @is_never_idle(rotator, pass.up.start, aims)
+}
+
+// Gives each part of a pass its turns, and returns the pass's gaps. The turns are in order.
 pub fn add_pass(edit turns: List<Turn>, terms: Terms, pass: Sighting) -> List<Gap> {
   proved require terms.allow(turns) and terms.admit(pass)
   spec all_aims = aim.aims_for(terms.rotator, pass.looks, terms.tolerance)
@@ -163,34 +171,51 @@ pub fn add_pass(edit turns: List<Turn>, terms: Terms, pass: Sighting) -> List<Ga
   // No earlier turn is changed or lost, and each new one is this pass's, and is of some use.
   claim every turn in old turns { has_turn(turns, turn) }
   claim every turn in turns {
-    has_turn(old turns, turn)
-      or (turn.is_part_of(pass)
-        and turn.meets_satellite(pass.up.start, all_aims)
-        and turn.is_never_idle(terms.rotator, pass.up.start, all_aims))
+    has_turn(old turns, turn) or turn.serves(terms.rotator, pass, all_aims)
   }
 
   aims = aim.aims_along(terms.rotator, pass.looks, terms.tolerance)
-  if not aims.any(aim => aim.is_in_reach(terms.rotator)) {
-    return [Gap { start: pass.up.start, end: pass.up.end, cause: :beyond_stop }]
+  var path = List<Position?>.filled(aims.size, none)
+  for part in idling.parts_of(terms.rotator, aims) {
+    add_part(edit turns, terms, pass, aims, part, edit path)
+  }
+
+  gaps.find_gaps(terms.rotator, pass.up, aims, path)
+}
+
+// Gives a part up to one turn in each free stretch, and puts its planned positions in `path`. The
+// gaps come from those, so that a least move doesn't change them.
+fn add_part(
+  edit turns: List<Turn>,
+  terms: Terms,
+  pass: Sighting,
+  aims: [Aim],
+  part: Part,
+  edit path: List<Position?>,
+) {
+  proved require terms.allow(turns) and terms.admit(pass) and aims.size == pass.looks.size
+  proved require part.is_active(terms.rotator, aims) and keep_to(turns, pass, aims, path)
+  claim terms.allow(turns) and keep_to(turns, pass, aims, path)
+  claim every turn in old turns { has_turn(turns, turn) }
+  claim every turn in turns {
+    has_turn(old turns, turn) or turn.serves(terms.rotator, pass, aims)
   }
 
   // Each time round, this is at the free stretch before `turns[at]`, or else after the last turn.
-  var at = turns.partition_point(turn => turn.end < pass.up.start)
-  var path = List<Position?>.filled(aims.size, none)
+  var at = turns.partition_point(turn => turn.end < pass.time_of(part.first))
   while at <= turns.size {
-    invariant every turn in turns { has_turn(old turns, turn) or turn.is_part_of(pass) }
-    invariant every i in 0..aims.size {
-      if path[i] is some(antenna) and aims[i].is_in_any_lane(antenna) {
-        is_followed(turns, pass.number, pass.up.start + i * 1000, aims[i])
-      }
+    invariant every turn in turns {
+      has_turn(old turns, turn) or turn.serves(terms.rotator, pass, aims)
     }
 
-    first = if at > 0 { first_point_after(pass.up, turns[at - 1].end) } else { 0 }
-    if first >= aims.size { break }
+    invariant keep_to(turns, pass, aims, path)
 
-    (found, planned) = plan_turn(turns, at, terms, pass, aims, first)
+    free = if at > 0 { first_point_after(pass.up, turns[at - 1].end) } else { 0 }
+    first = max(free, part.first)
+    if first >= part.end { break }
 
-    // The gaps come from the planned positions, so that a least move doesn't change them.
+    (found, planned) = plan_turn(turns, at, terms, pass, aims, part, first)
+
     spec before = path
     for i, antenna in planned {
       invariant path.size == aims.size and every k in 0..path.size {
@@ -207,39 +232,49 @@ pub fn add_pass(edit turns: List<Turn>, terms: Terms, pass: Sighting) -> List<Ga
 
     at += 1
   }
-
-  gaps.find_gaps(terms.rotator, pass.up, aims, path)
 }
+
+// Wherever this path is on the satellite, one of the pass's turns is too.
+spec fn keep_to(turns: [Turn], pass: Sighting, aims: [Aim], path: [Position?]) -> Bool {
+  path.size == aims.size and every i in 0..aims.size {
+    if path[i] is some(antenna) and aims[i].is_in_any_lane(antenna) {
+      is_followed(turns, pass.number, pass.up.start + i * 1000, aims[i])
+    }
+  }
+}
+
+fn Sighting.time_of(self, point: Int) -> UnixMs { @up.start + point * ms_per_point }
 
 fn first_point_after(up: Span, time: UnixMs) -> Int {
   if time < up.start { 0 } else { (time - up.start) / ms_per_point + 1 }
 }
 
-// Returns the turn that starts at the pass's point `first`, and goes before `turns[at]`. With it
-// comes the path that was planned for it, before the motors were held back. A turn that's dropped
-// for never being on the satellite still has its path, which gives the cause of its gap.
+// Returns the turn in `part` that starts at the pass's point `first`, and goes before `turns[at]`.
+// With it comes the path that was planned for it, before the motors were held back. A turn that's
+// dropped for never being on the satellite still has its path, which gives the cause of its gap.
 fn plan_turn(
   turns: [Turn],
   at: Int,
   terms: Terms,
   pass: Sighting,
   aims: [Aim],
+  part: Part,
   first: Int,
 ) -> (Turn?, List<Position>) {
   proved require terms.allow(turns) and terms.admit(pass) and aims.size == pass.looks.size
-  proved require 0 <= first < aims.size and 0 <= at <= turns.size
+  proved require part.is_active(terms.rotator, aims) and part.first <= first < part.end
+  proved require 0 <= at <= turns.size
   proved require at == 0 or turns[at - 1].end < pass.up.start + first * 1000
-  claim result.1.size <= aims.size - first
+  claim result.1.size <= part.end - first
   claim if result.0 is none {
     every i, antenna in result.1 { not aims[first + i].is_in_any_lane(antenna) }
   }
 
   claim if result.0 is some(turn) {
-    turn.is_part_of(pass) and turn.start == pass.up.start + first * 1000
+    turn.serves(terms.rotator, pass, aims)
+      and turn.pass == pass.number
+      and turn.start == pass.up.start + first * 1000
   }
-
-  claim if result.0 is some(turn) { turn.meets_satellite(pass.up.start, aims) }
-  claim if result.0 is some(turn) { turn.is_never_idle(terms.rotator, pass.up.start, aims) }
 
   claim if result is (some(turn), planned) {
     turn.points.size == planned.size and every i in 0..planned.size {
@@ -269,14 +304,15 @@ fn plan_turn(
     (terms.antenna, terms.start)
   }
 
-  rest = Span { ..pass.up, start: pass.up.start + first * ms_per_point }
+  rest = Span { start: pass.time_of(first), end: giving_way.end_of(pass.up, part.end) }
+  ahead = aims[first..part.end]
   seconds_to_park = Size((rest.start - free_from) / 1000)
   deadline = turns.get(at).map(next => Deadline { time: next.start, park: next.park })
-  planned = giving_way.plan_path(terms.rotator, now, seconds_to_park, rest, aims[first..], deadline)
+  planned = giving_way.plan_path(terms.rotator, now, seconds_to_park, rest, ahead, deadline)
 
-  is_whole = planned.size == aims.size
+  is_whole = planned.size == part.end - part.first
   is_in_contact = rest.start == terms.start and aims[first].is_met_by(terms.antenna)
-  hits = tracking.hits_of(aims[first..], planned).size
+  hits = tracking.hits_of(ahead, planned).size
   if hits < terms.shortest_turn and not is_whole and not is_in_contact { return (none, []) }
   if hits == 0 { return (none, planned) }
 
@@ -296,6 +332,12 @@ fn plan_turn(
   }
 
   prove turn.points.map(point => point.antenna) == path
+
+  spec hit = tracking.hits_of(ahead, planned)[0]
+  prove 0 <= hit < path.size and aims[first + hit].is_in_any_lane(turn.points[hit].antenna)
+  prove turn.meets_satellite(pass.up.start, aims)
+  prove turn.is_never_idle(terms.rotator, pass.up.start, aims)
+  prove turn.is_part_of(pass)
 
   (turn, planned)
 }

@@ -14,17 +14,20 @@ const usual = Terms {
 // Each turn's pass, start and end, and each pass's gaps.
 data Outcome { turns: List<(Int, UnixMs, UnixMs)>, gaps: List<List<(UnixMs, UnixMs, Cause)>> }
 
+fn still_pass(number: Int, start: UnixMs, end: UnixMs, azimuth: Int) -> Sighting {
+  Sighting {
+    number,
+    up: Span { start, end },
+    looks: List.filled((end - start) / 1000 + 1, look_at(F64(azimuth), 0.0)),
+    link: Link { downlink: 435_000_000, uplink: none },
+  }
+}
+
 // Each pass has a rise, a set, and an azimuth at which its satellite stays.
 fn share(passes: [(UnixMs, UnixMs, Int)], terms: Terms = usual) -> Outcome {
   var turns = List<Turn>(), announced = List<List<(UnixMs, UnixMs, Cause)>>()
   for number, (start, end, azimuth) in passes {
-    found = add_pass(edit turns, terms, Sighting {
-      number,
-      up: Span { start, end },
-      looks: List.filled((end - start) / 1000 + 1, look_at(F64(azimuth), 0.0)),
-      link: Link { downlink: 435_000_000, uplink: none },
-    })
-
+    found = add_pass(edit turns, terms, still_pass(number, start, end, azimuth))
     announced.push(found.map(gap => (gap.start, gap.end, gap.cause)))
   }
 
@@ -92,4 +95,52 @@ test "a pass that's out of reach takes no time, and isn't busy" {
   outcome = share([(0, 9000, 330), (0, 9000, 100), (0, 9000, 330)])
   expect outcome.turns == [(1, 0, 9000)]
   expect outcome.gaps == [[(0, 9000, :beyond_stop)], [], [(0, 9000, :beyond_stop)]]
+}
+
+// Adds a pass from time 0 after the `wanted` ones. Its satellite stays at each azimuth for that
+// many points. Returns its turns and its gaps, in seconds.
+fn share_moving(
+  wanted: [(UnixMs, UnixMs, Int)],
+  stays: [(Int, Int)],
+) -> (List<(Int, Int)>, List<(Int, Int, Cause)>) {
+  terms = Terms { ..usual, shortest_turn: 60 }
+  var turns = List<Turn>()
+  for number, (start, end, azimuth) in wanted {
+    _ = add_pass(edit turns, terms, still_pass(number, start, end, azimuth))
+  }
+
+  looks = stays.flat_map(((azimuth, count)) => List.filled(count, look_at(F64(azimuth), 0.0)))
+  pass = Sighting { ..still_pass(wanted.size, 0, (looks.size - 1) * 1000, 0), looks }
+  found = add_pass(edit turns, terms, pass)
+  (
+    turns
+      .filter(turn => turn.pass == pass.number)
+      .map(turn => (turn.start / 1000, turn.end / 1000)),
+    found.map(gap => (gap.start / 1000, gap.end / 1000, gap.cause)),
+  )
+}
+
+test "a whole part keeps its turn however short it is, and an idle gap isn't a swing" {
+  expect share_moving([], [(330, 120), (10, 1), (330, 120), (290, 2)])
+    == ([(120, 120), (241, 242)], [(0, 120, :beyond_stop), (120, 241, :beyond_stop)])
+}
+
+test "a gap with idle points is only busy if it loses another point to a more wanted pass" {
+  stays = [(100, 10), (330, 120), (100, 100)]
+  expect share_moving([(20_000, 129_000, 100)], stays)
+    == ([(0, 9), (130, 229)], [(9, 130, :beyond_stop)])
+  expect share_moving([(20_000, 130_000, 100)], stays) == ([(0, 9), (131, 229)], [(9, 131, :busy)])
+
+  // This leaves no time to park, but takes none of its points.
+  expect share_moving([(40_000, 129_000, 166)], stays)
+    == ([(0, 9), (130, 229)], [(9, 140, :beyond_stop)])
+}
+
+test "a part that loses points is dropped if it's short" {
+  expect share_moving([(0, 120_000, 100)], [(330, 120), (100, 60)]) == ([], [(0, 179, :busy)])
+}
+
+test "a whole part that's never reached is dropped, and its gap isn't busy" {
+  expect share_moving([(0, 119_000, 100)], [(330, 120), (280, 10)])
+    == ([], [(0, 129, :beyond_stop)])
 }
