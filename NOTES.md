@@ -38,8 +38,10 @@
 - Near the zenith, the antenna may go round the other way with no gap, or with two short ones. Each
   has its own cause, which is a stop or slow motors, and isn't named a swing.
 - A pass that's under way when the span starts is cut there. One that's under way when it ends is
-  followed until it sets, since its end decides where to park. So start the next plan after that set.
-  If it stays up for another day, or beyond the trusted time, it's cut at the span's end.
+  followed until it sets, since its end decides where to park. If it stays up for another day, or
+  beyond the trusted time, it's cut at the span's end.
+- Nothing parks for a pass that rises after the span. So the span of a plan or a schedule should run past
+  the moment when the next takes over, by at least the longest time that a motor takes from stop to stop.
 - A pass that lasts less than a second has one point. A pass's peak is that of its highest point.
 - The antenna counts as on the satellite within a window that fits inside the tolerance: 70% of it in
   elevation, and what's left in azimuth. If that window is wholly past a stop, all of the tolerance
@@ -111,7 +113,7 @@ In a schedule:
   that isn't idle is busy, unless every point that it misses is out of reach. Any other gap with an idle
   point is beyond a stop.
 - A pass that's under way at the span's end is followed as in a plan, but passes that rise later are
-  unknown. So start the next schedule at the span's end.
+  unknown, so it doesn't give way to them.
 - A satellite is left out if a plan would refuse its elements, its frequencies (but for an uplink of
   0), or its elements' age for the span, too old or too new. The others are planned as though it
   weren't listed, and keep their numbers.

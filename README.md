@@ -40,6 +40,12 @@ To follow a plan, do this for each pass:
 3. At each point's `time`, add its `doppler` to the frequency, and send the rotator to the *next*
    point's `antenna`. The points are a second apart.
 
+**Have each span run past the moment when the next plan takes over,** by at least the longest time that
+a motor takes from stop to stop, rounded up to whole seconds. For 450° at 6° a second, that's 75 s. A
+plan knows nothing of passes that rise after its span, so with less, one could rise before the antenna
+has had time to park. Follow the old plan until that moment, and park for its next pass even if that
+rises later. Then start the new span there, from where the antenna is.
+
 A day of a low orbit takes a few milliseconds, and under a megabyte. Memory grows with the time that
 the satellite is up, so plan one that never sets a day at a time: all four weeks of it take 3 to 8 s
 and up to about 1.3 GB. Calls share nothing, so any thread may make one. If memory runs out,
@@ -73,9 +79,10 @@ To follow a schedule:
 2. For each turn, send the rotator to `park`, at the span's start or as soon as the turn before ends.
 3. Follow its points as in a plan. Add `doppler.receive` to the downlink, and `doppler.transmit` to
    the uplink.
-4. **Start the next schedule at this span's end,** from where the antenna is then, even in the middle
-   of a turn. A pass that's under way is followed beyond the span, but this schedule knows nothing of
-   passes that rise later, so waiting for its last turn could lose a more wanted one.
+4. **Have the span run past the moment when the next schedule takes over,** by at least the longest time
+   that a motor takes from stop to stop, as for a plan. Start the next span at that moment, from where
+   the antenna is then, even in the middle of a turn or of parking. This schedule knows nothing of passes
+   that rise after its span, so waiting for its last turn could lose a more wanted one.
 
 A day of six low satellites takes about 40 ms. Four weeks of 100 take 15 s and 170 MB, or three times
 as long with motors of 0.1° a second. Four weeks of 100 that never set take three minutes and 0.6 GB.

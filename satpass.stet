@@ -60,6 +60,9 @@ export fn trusted_span(elements: Elements) -> Span fails Problem {
 }
 
 // Returns the passes that are under way at some time in the request's span, in order.
+//
+// Nothing parks for a pass that rises later. So have the span run past the moment when the next
+// plan takes over, by at least the longest time that a motor takes from stop to stop.
 export fn plan(request: Request) -> List<Pass> fails Problem {
   // Numbers that make no sense are refused, and so is a span that the elements aren't trusted for.
   // Nothing else is.

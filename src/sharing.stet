@@ -75,8 +75,10 @@ const most_satellites = 100
 
 // Shares the rotator among the passes that are under way at some time in the request's span.
 //
-// Turns may go on after the span, but know nothing of the passes that rise then. So start the next
-// schedule at this span's end, from where the antenna is then, and leave the rest of this one.
+// Turns may go on after the span, but nothing parks for the passes that rise then. So have the span
+// run past the moment when the next schedule takes over, by at least the longest time that a motor
+// takes from stop to stop. Start that one from where the antenna is then, and leave the rest of
+// this.
 export fn schedule(request: ScheduleRequest) -> Schedule fails Problem {
   // A request is refused just when something that belongs to no one satellite makes no sense.
   claim succeeds == request.makes_sense()

@@ -259,6 +259,30 @@ test "a pass that's under way at the span's end is followed until it sets" {
     == schedule(usual)
 }
 
+test "a span has to run past the takeover for a pass that rises just after it to be parked for" {
+  (takeover, usual) = (at(11, 55_000), request_for([a]))
+  late = starting(takeover, [a])
+  short = ScheduleRequest { ..usual, span: Span { ..usual.span, end: takeover } }
+  expect schedule(short).turns.is_empty() and satpass.plan(short.alone(0)).is_empty()
+  expect schedule(late).passes[0].gap_list() == [(a_pass.start, at(12, 50_269), :too_slow)]
+
+  longer = ScheduleRequest { ..usual, span: Span { ..usual.span, end: at(13, 10_000) } }
+  park = Position { azimuth: 327_755, elevation: 0 }
+  expect longer.span.end == takeover + longest_move(usual.rotator)
+  expect schedule(longer).turns[0].park == park and satpass.plan(longer.alone(0))[0].park == park
+
+  parked = ScheduleRequest { ..late, antenna: park }
+  expect schedule(parked).passes[0].gaps.is_empty()
+  expect satpass.plan(parked.alone(0))[0].gaps.is_empty()
+}
+
+// How far README.md says that a span should run past the takeover, in milliseconds.
+fn longest_move(rotator: Rotator) -> Int {
+  max(seconds_across(rotator.azimuth), seconds_across(rotator.elevation)) * 1000
+}
+
+fn seconds_across(axis: Axis) -> Int { (axis.high_stop - axis.low_stop).ceil_div(axis.speed) }
+
 test "a satellite with a problem is left out, and the others keep their numbers" {
   (faulty, problem) = each(
     (
@@ -645,6 +669,53 @@ test "only a more wanted satellite ends a contact when a new schedule takes over
     first = made.bookings()[0]
     expect first.start == point.time and first.satellite <= pass.satellite
   }
+}
+
+// Returns where motors that run at full speed have got to, when they follow this schedule.
+fn Schedule.antenna_at(self, request: ScheduleRequest, time: UnixMs) -> Position {
+  var antenna = request.antenna, since = request.span.start
+  for turn in @turns {
+    for point in turn.points {
+      if point.time > time {
+        (rotator, goal, ms) = (request.rotator, point.antenna, max(time - since, 0))
+        return Position {
+          azimuth: toward(rotator.azimuth, antenna.azimuth, goal.azimuth, ms),
+          elevation: toward(rotator.elevation, antenna.elevation, goal.elevation, ms),
+        }
+      }
+
+      (antenna, since) = (point.antenna, point.time)
+    }
+
+    since = turn.end
+  }
+
+  antenna
+}
+
+fn toward(axis: Axis, from: Millidegrees, to: Millidegrees, ms: Int) -> Millidegrees {
+  most = (axis.speed * ms).ceil_div(1000)
+  to.clamp(from - most, from + most)
+}
+
+test "a takeover as README.md advises leaves the most wanted pass time to park" (seed: u32) {
+  var rng = random.new(seed)
+  request = any_request(edit rng)
+  (passes, _) = schedule(request).share_of(0)
+  pass = passes.first_where(pass => not pass.is_rise_cut and pass.gaps.is_empty()) else return
+
+  // Only whole seconds count toward parking, so this is a whole number of them before rise.
+  overlap = longest_move(request.rotator)
+  takeover =
+    pass.rise - rng.below(min(overlap * 2, pass.rise - request.span.start) / 1000 + 1) * 1000
+  first = ScheduleRequest { ..request, span: Span { ..request.span, end: takeover + overlap } }
+  next = ScheduleRequest {
+    ..request,
+    span: Span { ..request.span, start: takeover },
+    antenna: schedule(first).antenna_at(first, takeover),
+  }
+
+  expect schedule(next).share_of(0).0.has(pass)
 }
 
 test "the rotator can do all that a schedule asks, and the radio stays on each link" (seed: u32) {

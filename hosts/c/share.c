@@ -37,7 +37,8 @@ static void print_schedule(const satpass_Schedule *schedule) {
     }
   }
 
-  // A controller follows these until the span's end, and starts the next schedule there.
+  // A controller follows these until the next schedule takes over. The span should run past that
+  // moment by the longest time that a motor takes from stop to stop, which here is 75 s.
   for (size_t i = 0; i < schedule->turns.size; i++) {
     const satpass_Turn *turn = &schedule->turns.data[i];
     satpass_Correction doppler = turn->points.data[0].doppler;
