@@ -126,6 +126,9 @@ term for drag. It takes the numbers from a two-line element set, but it isn't SG
 - On SGP4's published low test orbit, the two are within 20 km for a day. That's under 3 s of flight,
   and about half a degree at the horizon, but up to 3° for a satellite that's 400 km overhead. It
   suits a Yagi, and not a narrow dish. Near the top of a high pass, it can put 435 MHz off by about 500 Hz.
+- **It drifts further from SGP4 each day, even with no drag.** A low orbit with an inclination of 10°,
+  seen from 5° N, is up to 0.3° off on the first day, 2.2° on the 7th and **4.8° on the 14th,** while
+  its elements are still trusted. That's the worst that has been found, and not a bound. Drag adds to it.
 - It leaves out the Moon, the Sun, the bulge's short-period effects and any maneuver. High orbits
   haven't been compared with SGP4, and will drift from it over days.
 - It leaves out refraction, which lifts a signal by about half a degree at the horizon. Give a
@@ -136,6 +139,10 @@ term for drag. It takes the numbers from a two-line element set, but it isn't SG
 the satellite by a hundredth of an orbit, if that's sooner. With a `decay` of 0.0004, that's 5 days.
 Drag is the model's weakest guess, so near that limit a low pass can be tens of seconds early or late.
 A span that goes beyond it is refused.
+
+**For a narrow beam, use fresher elements,** a day or two old at most. Being trusted doesn't make them
+accurate enough for every antenna. The tolerance and the gaps are judged from where the model has the
+satellite, so its drift comes on top of the tolerance, and no gap announces it.
 
 ## What's proved, and what's only tested
 

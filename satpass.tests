@@ -639,3 +639,18 @@ test "it's a swing if the satellite is in reach meanwhile" {
   expect pass.gaps
     == [Gap { start: after_three(14, 27_269), end: after_three(15, 24_269), cause: :swing }]
 }
+
+test "an orbit with no drag is as far from SGP4 as README.md says, on its last trusted day" {
+  time = epoch + 13 * day + 21 * hour + 47 * minute + 59_000
+  pass = only_pass(Request {
+    ..between(time, time),
+    elements: Elements { ..low, inclination: 10.0 },
+    station: Station { ..home, latitude: 5.0 },
+  })
+
+  look = pass.points[0].satellite
+  expect look.azimuth.is_near(209.607, 0.001) and look.elevation.is_near(84.084, 0.001)
+
+  sgp4 = samples.look_at(165.312, 83.235)
+  expect samples.degrees_apart(look, sgp4).is_near(4.8, 0.05)
+}
