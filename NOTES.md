@@ -1,11 +1,7 @@
 # Notes
 
 ## Open questions about the spec
-- **Should a least move give way to rules 2 and 5?** The ticket's rule can break both: a motor of 3°
-  a second can't make a move of 4° between two points, and with a tolerance of 1°, one that's held
-  back by 2° is off the satellite with no gap. We keep rules 2 and 5, and the gaps as they are, so
-  just there a motor moves sooner, by less than the least move. A least move that's larger than the
-  speed or the tolerance allows therefore saves few more moves.
+None.
 
 ## Rules that must always hold
 1. No command drives my rotator past its stops.
@@ -45,7 +41,10 @@
 - A pass that lasts less than a second has one point. A pass's peak is that of its highest point.
 - The antenna counts as on the satellite within a window that fits inside the tolerance: 70% of it in
   elevation, and what's left in azimuth. If that window is wholly past a stop, all of the tolerance
-  counts along the stop. So where a motor is too slow, a gap may still be just within the tolerance.
+  counts along the stop. Gaps are judged by the window, so where a motor is too slow, the antenna may be
+  well within the tolerance all through one.
+- Pointing is only judged at the points. Between two of them, a very fast motor can take the antenna
+  several degrees beyond the tolerance, with no gap.
 - A point is *out of reach* if no position within the stops would be on the satellite.
 - In a gap, the antenna only turns toward where the gap ends, even if the satellite goes elsewhere.
 - A gap runs from the last point that's on the satellite to the next, or else from rise or to set.
@@ -62,6 +61,8 @@
 - The search for detours cuts corners on a gap of over two minutes, after six hours of one pass, and
   when it has over 32 gap-free ways to one window. A gap may then be a little longer than it had to be,
   or in the last case avoidable. None of that affects a pass that a starting position can follow.
+- A gap that can't be avoided isn't always the shortest, even if it's brief. So wider stops can lengthen
+  one.
 - With very slow motors, there can be too many ways to compare to tell whether a swing saves time.
   The plan then goes without the swing, even if that makes a gap longer.
 - A speed above 90° a second is refused, since a swing could then hide between two points.
@@ -76,6 +77,8 @@ With a least move, in each pass of a plan and each turn of a schedule:
 - If those two rules would ask a motor for a move that's too fast, the last included, then in that
   pass or turn it also goes to its planned position whenever the next one is over a second away from
   where it is (rule 2).
+- So a least move gives way to rules 2 and 5, even one that's as small as README.md advises. One that's
+  larger than the speed or the tolerance allows saves few more moves, and the caller isn't told.
 - Gaps, turns and starts are decided from the planned positions. So an antenna that's held back may
   happen to be on the satellite during a gap.
 - A least move outside 0 to 20,000 refuses the request, but any other problem that does is given first.

@@ -228,5 +228,6 @@ Only tested:
 
 The proofs cover the calls that return. Overflow and indexes are checked at run time, where they
 aren't proved, and it's only tested that a good request doesn't fail such a check. Pointing is judged
-at each point, and not between them, where a low satellite can move by about a degree. The motors are
-taken to start and stop at once, so give a speed that allows for their ramps.
+at each point, and not between them, where a low satellite can move by about a degree, and a very fast
+motor can be several degrees beyond the tolerance. The motors are taken to start and stop at once, so
+give a speed that allows for their ramps.

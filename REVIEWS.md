@@ -1,5 +1,8 @@
 # Reviews
 
+The owner has decided all nine cases below. Cases 1, 2, 5, 6 and 8 were faults, and have been fixed. The
+program's answers in cases 3, 4, 7 and 9 stand, and are rules in NOTES.md.
+
 ## 6 January 2027, after the least move
 
 **No bug was found.** I read the library's code, and tried its release from callers in C:
