@@ -77,8 +77,7 @@ const most_satellites = 100
 //
 // Turns may go on after the span, but nothing parks for the passes that rise then. So have the span
 // run past the moment when the next schedule takes over, by at least the longest time that a motor
-// takes from stop to stop. Start that one from where the antenna is then, and leave the rest of
-// this.
+// takes from stop to stop. Start the next from where the antenna is at that moment.
 export fn schedule(request: ScheduleRequest) -> Schedule fails Problem {
   // A request is refused just when something that belongs to no one satellite makes no sense.
   claim succeeds == request.makes_sense()
@@ -451,6 +450,7 @@ fn follow_all(targets: [Target], terms: Terms, edit passes: List<ListedPass>) ->
         }
       }
 
+      // Only peaks and gaps are filled in, so a turn's pass stays the one that it was made for.
       invariant passes.size == old passes.size
         and every i in 0..passes.size { passes[i].matches((old passes)[i]) }
 

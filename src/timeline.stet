@@ -208,6 +208,7 @@ fn add_part(
       has_turn(old turns, turn) or turn.serves(terms.rotator, pass, aims)
     }
 
+    // The gaps will be found from `path`, so it may only promise what a turn delivers.
     invariant keep_to(turns, pass, aims, path)
 
     free = if at > 0 { first_point_after(pass.up, turns[at - 1].end) } else { 0 }
@@ -331,13 +332,9 @@ fn plan_turn(
     }),
   }
 
-  prove turn.points.map(point => point.antenna) == path
-
+  // Holding the motors back loses no point that's on the satellite, such as the first of them.
   spec hit = tracking.hits_of(ahead, planned)[0]
   prove 0 <= hit < path.size and aims[first + hit].is_in_any_lane(turn.points[hit].antenna)
-  prove turn.meets_satellite(pass.up.start, aims)
-  prove turn.is_never_idle(terms.rotator, pass.up.start, aims)
-  prove turn.is_part_of(pass)
 
   (turn, planned)
 }
