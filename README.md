@@ -173,6 +173,8 @@ Proved of what `satpass_plan` returns:
   outside, its azimuth never goes one way and then back, though its elevation may. Each gap is within
   its pass, and has a point at which the planned path is outside its window. That path can only be in
   a window at the gap's ends.
+- **Blaming a stop.** A gap is beyond a stop if no position could have followed any point that it misses.
+  If the gap borders on the pass's first or last point, that's proved only of the step that finds gaps.
 - **Refusals.** A request is refused just when a number is outside its range or is NaN, the orbit is
   judged too low, or the span is backward or outside `satpass_trusted_span`. No plan goes more than 14
   days from the elements' epoch.
@@ -190,7 +192,10 @@ Proved of what `satpass_schedule` returns:
   search's bound is right, each millisecond of the span in which a satellite that isn't left out is up
   is in one of its passes.
 - **Gaps.** Each point of each pass is in one of its gaps, unless one of its turns has the antenna in
-  the window then. That a pass gets its turns, and isn't just given a gap, is only tested.
+  the window then. That a pass gets its turns, and isn't just given a gap, is only tested. A stop is
+  blamed as in a plan.
+- **No idle antenna.** Each turn has the antenna in the window at one point at least. No turn has a
+  point from a run of 120 or more of its pass that are out of reach.
 - **Points.** A turn is an unbroken run of its pass's points, and ends at the last of them, or at set
   if there are no more. They have the model's angles, and the corrections for that satellite's
   downlink and uplink.
@@ -203,13 +208,16 @@ Proved of the steps that make a schedule, and only tested of the whole:
   holds for the points that it keeps.
 - A turn keeps the rule on the least move, as a pass does.
 - Adding a pass never changes or removes a turn that's already in the schedule.
+- A pass is cut into parts just at its runs of 120 or more points that are out of reach.
 
 Only tested:
 - That a least move changes no pass, gap, turn or parking position.
 - That adding a satellite to the end of the list changes nothing for those before it.
-- That a satellite gets all the turns that the rules on sharing give it, and no others. Random
-  schedules are compared with a slow model, which shares the code that plans one path. Also that a
-  schedule lists no pass twice, and that its gaps are no longer than what's lost.
+- That a satellite gets all the turns that the rules on sharing give it, and no others. That includes a
+  short part, and a contact that's under way at the span's start. Random schedules are compared with a
+  slow model, which shares the code that plans one path. Also that a schedule lists no pass twice, and
+  that its gaps are no longer than what's lost.
+- That a span which runs past the takeover, as advised, leaves the most wanted pass time to park.
 - The orbit model, the angles and the corrections, and that "up" means above the station's horizon.
   Whole plans are compared with a textbook version that shares no code with the library. It's the same
   model, so that catches a slip, and not a fault of the model.
@@ -223,8 +231,8 @@ Only tested:
   longer at 0.1° a second. The same search chooses between a swing and turning over, so it may miss
   a turn that's as good.
 - That an antenna with no time to park doesn't swing needlessly just after rise.
-- Each gap's cause, each pass's peak, the day that a pass is followed beyond the span, which problem a
-  refusal or a satellite that's left out is given, and the callers in C.
+- The cause of a gap with a point that's in reach, each pass's peak, the day that a pass is followed
+  beyond the span, which problem a refusal or a satellite that's left out is given, and the callers in C.
 
 The proofs cover the calls that return. Overflow and indexes are checked at run time, where they
 aren't proved, and it's only tested that a good request doesn't fail such a check. Pointing is judged
