@@ -231,8 +231,9 @@ Only tested:
   longer at 0.1° a second. The same search chooses between a swing and turning over, so it may miss
   a turn that's as good.
 - That an antenna with no time to park doesn't swing needlessly just after rise.
-- The cause of a gap with a point that's in reach, each pass's peak, the day that a pass is followed
-  beyond the span, which problem a refusal or a satellite that's left out is given, and the callers in C.
+- The cause of a gap that misses a point that's in reach, each pass's peak, the day that a pass is
+  followed beyond the span, which problem a refusal or a satellite that's left out is given, and the
+  callers in C.
 
 The proofs cover the calls that return. Overflow and indexes are checked at run time, where they
 aren't proved, and it's only tested that a good request doesn't fail such a check. Pointing is judged
