@@ -654,3 +654,82 @@ test "an orbit with no drag is as far from SGP4 as README.md says, on its last t
   sgp4 = samples.look_at(165.312, 83.235)
   expect samples.degrees_apart(look, sgp4).is_near(4.8, 0.05)
 }
+
+test "a plan with eight things wrong is refused for each in order" {
+  good = Request { ..spared, least_move: 0 }
+  var request = copy good
+  request.elements.inclination = 181.0
+  request.station.latitude = 91.0
+  request.frequency = 0
+  request.tolerance = 9
+  request.rotator.azimuth.speed = 0
+  request.antenna.azimuth = -1
+  request.span = Span { start: good.span.end, end: good.span.start }
+  request.least_move = -1
+
+  expect plan(request) fails :bad_inclination
+  request.elements = good.elements
+  expect plan(request) fails :bad_latitude
+  request.station = good.station
+  expect plan(request) fails :bad_frequency
+  request.frequency = good.frequency
+  expect plan(request) fails :bad_tolerance
+  request.tolerance = good.tolerance
+  expect plan(request) fails :bad_speed
+  request.rotator = good.rotator
+  expect plan(request) fails :antenna_past_stop
+  request.antenna = good.antenna
+  expect plan(request) fails :bad_span
+  request.span = good.span
+  expect plan(request) fails :bad_least_move
+  request.least_move = good.least_move
+  expect plan(request) succeeds
+}
+
+fn pass_rising_at(rise: UnixMs, request: Request) -> Pass {
+  plan(request).first_where(pass => pass.rise == rise) else panic("no pass rises then")
+}
+
+// Returns a time after 01:00.
+fn after_one(minutes: Int, ms: Int) -> UnixMs { epoch + hour + minutes * minute + ms }
+
+test "a gap is judged by the window, so the antenna may be well within the tolerance in one" {
+  pass = pass_rising_at(after_one(20, 21_428), Request {
+    ..between(epoch, epoch + day),
+    elements: Elements {
+      ..low,
+      inclination: 68.0,
+      ascending_node: 343.0,
+      mean_anomaly: 85.0,
+      mean_motion: 14.0,
+    },
+    rotator: rotator_with(0, 450, 90),
+    antenna: Position { azimuth: 380_000, elevation: 45_000 },
+    tolerance: 20_000,
+  })
+
+  expect pass.gaps == [
+    Gap { start: after_one(28, 35_428), end: after_one(28, 46_428), cause: :too_slow },
+    Gap { start: after_one(28, 58_428), end: after_one(29, 10_428), cause: :too_slow },
+  ]
+
+  in_first = pass.points.filter(point => pass.gaps[0].start <= point.time <= pass.gaps[0].end)
+  expect in_first.size == 12
+  expect in_first.all(point => degrees_off(point.antenna, point.satellite) <= 13.4)
+}
+
+test "wider stops can lengthen a gap" {
+  (high_stop, start, end) = each((350_000, 24_269, 29_269), (395_000, 43_269, 59_269))
+  pass = pass_rising_at(after_one(25, 45_269), Request {
+    ..between(epoch, epoch + day),
+    elements: Elements { ..low, inclination: 101.0, ascending_node: 148.0, mean_anomaly: 335.0 },
+    rotator: Rotator {
+      azimuth: Axis { low_stop: 0, high_stop, speed: 1000 },
+      elevation: Axis { low_stop: 0, high_stop: 180_000, speed: 2000 },
+    },
+    tolerance: 20_000,
+  })
+
+  expect pass.gaps
+    == [Gap { start: after_one(31, start), end: after_one(31, end), cause: :too_slow }]
+}

@@ -756,3 +756,95 @@ test "a least move only holds the motors back, and by the plain rule unless that
     moves.expect_held_back(request.rotator, request.tolerance, least_move, points, turn.points)
   }
 }
+
+test "a schedule with eight things wrong is refused for each in order" {
+  good = request_for([a])
+  var request = request_for([])
+  request.shortest_turn = 0
+  request.station.latitude = 91.0
+  request.tolerance = 9
+  request.rotator.azimuth.speed = 0
+  request.antenna.azimuth = -1
+  request.span = Span { start: good.span.end, end: good.span.start }
+  request.least_move = -1
+
+  expect schedule(request) fails :bad_satellite_count
+  request.satellites = good.satellites
+  expect schedule(request) fails :bad_shortest_turn
+  request.shortest_turn = good.shortest_turn
+  expect schedule(request) fails :bad_latitude
+  request.station = good.station
+  expect schedule(request) fails :bad_tolerance
+  request.tolerance = good.tolerance
+  expect schedule(request) fails :bad_speed
+  request.rotator = good.rotator
+  expect schedule(request) fails :antenna_past_stop
+  request.antenna = good.antenna
+  expect schedule(request) fails :bad_span
+  request.span = good.span
+  expect schedule(request) fails :bad_least_move
+  request.least_move = good.least_move
+  expect schedule(request) succeeds
+}
+
+test "a satellite is left out for its elements, then its frequencies, and then its elements' age" {
+  (inclination, downlink, uplink, problem) = each(
+    (181.0, 0, 0, Problem.bad_inclination),
+    (65.0, 0, 0, Problem.bad_frequency),
+    (65.0, 435_000_000, -1, Problem.bad_frequency),
+    (65.0, 435_000_000, 0, Problem.elements_too_old),
+  )
+
+  elements = Elements { ..a.elements, epoch: epoch - 20 * day, inclination }
+  expect schedule(request_for([Satellite { elements, downlink, uplink }])).left_out
+    == [LeftOut { satellite: 0, problem }]
+}
+
+fn without_uplinks(satellites: [Satellite]) -> List<Satellite> {
+  satellites.map(satellite => Satellite { ..satellite, uplink: 0 })
+}
+
+test "only the points that the span keeps count toward an idle run" {
+  (in_reach, set) = (time_of(4, 59, 2000), time_of(5, 3, 29_866))
+  (start, turn_start, points) =
+    each((time_of(4, 57, 2000), in_reach, 268), (time_of(4, 57, 3000), time_of(4, 57, 3000), 387))
+  var request = ScheduleRequest {
+    ..request_for(without_uplinks([a])),
+    span: Span { start, end: time_of(5, 10, 0) },
+    antenna: Position { azimuth: 0, elevation: 15_000 },
+    tolerance: 16_000,
+  }
+
+  request.rotator.elevation = Axis { low_stop: 15_000, high_stop: 15_000, speed: 3000 }
+  made = schedule(request)
+  expect made.outline() == [(0, turn_start, set, points)]
+  expect made.passes.map(pass => pass.gap_list()) == [[(start, in_reach, :beyond_stop)]]
+}
+
+test "a least move ends a part at its planned position, and changes no turn's times and no gap" {
+  request = on_balcony(without_uplinks([b, a]), 250_000)
+  (made, planned) = (schedule(ScheduleRequest { ..request, least_move: 2000 }), schedule(request))
+  expect made.outline() == planned.outline() and made.passes == planned.passes
+
+  points = made.turns[0].points
+  moved = moves.among(points)
+  expect made.outline()[0].0 == 0
+  expect (points.size, moved.azimuth.size, moved.elevation.size) == (227, 15, 5)
+  expect points[225].antenna == Position { azimuth: 250_000, elevation: 8080 }
+  expect points[226].antenna == Position { azimuth: 250_000, elevation: 8277 }
+  expect points[226] == planned.turns[0].points[226]
+}
+
+test "a span of no length has the passes that are under way at that moment" {
+  now = at(15, 0)
+  made = schedule(ScheduleRequest {
+    ..request_for(without_uplinks([g, a])),
+    span: Span { start: now, end: now },
+    antenna: Position { azimuth: 160_700, elevation: 33_109 },
+  })
+
+  expect made.passes.map(pass => (pass.satellite, pass.is_rise_cut, pass.is_set_cut))
+    == [(0, true, true), (1, true, false)]
+  expect made.outline() == [(0, now, now, 1), (1, at(15, 1000), at(23, 18_372), 498)]
+  expect made.passes.map(pass => pass.gap_list()) == [[], [(now, at(15, 27_000), :busy)]]
+}
