@@ -2,7 +2,7 @@
 
 import ./src/aim { Tolerance }
 import ./src/area { Millidegrees, Position }
-import ./src/gaps { Gap, ms_per_point }
+import ./src/gaps { Gap }
 import ./src/orbit { Elements, Orbit, Span, UnixMs }
 import ./src/overshoot
 import ./src/point { Point }
@@ -13,6 +13,7 @@ import ./src/search
 import ./src/sharing
 import ./src/sky { Sky, Station }
 import ./src/sparing { LeastMove }
+import ./src/timing
 import ./src/tracking
 
 pub data Request {
@@ -147,7 +148,7 @@ export fn plan(request: Request) -> List<Pass> fails Problem {
     invariant keeps_up(request, passes) and request.rotator.is_within_stops(antenna)
     invariant (antenna, free_from) == left_by(request, passes, passes.size)
 
-    pass = planner.plan_pass(up, antenna, Size((up.start - free_from) / 1000))
+    pass = planner.plan_pass(up, antenna, timing.whole_seconds(free_from, up.start))
     (antenna, free_from) = (pass.points[pass.points.size - 1].antenna, pass.set)
     proof tracks_one_more(request, tolerance, passes, pass)
     passes.push(pass)
@@ -299,14 +300,14 @@ fn Planner.plan_pass(self, up: Span, now: Position, seconds_to_park: Size) -> Pa
   claim @rotator.can_move(now, result.park, seconds_to_park)
   claim stays_within_stops(@rotator, result) and keeps_up_during(@rotator, result)
 
-  count = (up.end - up.start) / ms_per_point + 1
-  looks = List.filled_by(count, i => @sky.look(up.start + i * ms_per_point))
+  count = timing.point_count(up)
+  looks = List.filled_by(count, i => @sky.look(timing.time_of(up, i)))
   aims = aim.aims_along(@rotator, looks, @tolerance)
   movement = tracking.plan_movement(@rotator, now, seconds_to_park, up, aims)
   path = sparing.hold_back(@rotator, @least_move, aims, movement.path)
   proof overshoot.trailing_never_turns_back(aims, movement.path, path)
   points = List.filled_by(count, i => Point {
-    time: up.start + i * ms_per_point,
+    time: timing.time_of(up, i),
     satellite: looks[i],
     antenna: path[i],
     doppler: radio.correction(@frequency, looks[i].range_rate),

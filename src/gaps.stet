@@ -5,6 +5,7 @@ import ./area { Position, half_turn }
 import ./idling
 import ./orbit { Span, UnixMs }
 import ./rotator { Rotator }
+import ./timing
 
 pub type Cause =
   // The antenna turns more than halfway round in mid-pass.
@@ -19,8 +20,6 @@ pub type Cause =
 
 // It runs from the last point that's on the satellite to the next, or else from rise or to set.
 pub data Gap { start: UnixMs, end: UnixMs, cause: Cause }
-
-pub const ms_per_point = 1000
 
 // There's an aim for each second of `pass`, and a position unless it doesn't have the antenna then.
 pub fn find_gaps(rotator: Rotator, pass: Span, aims: [Aim], path: [Position?]) -> List<Gap> {
@@ -51,8 +50,8 @@ pub fn find_gaps(rotator: Rotator, pass: Span, aims: [Aim], path: [Position?]) -
     var end = first + 1
     while end < aims.size and not is_hit(aims[end], path[end]) { end += 1 }
     gaps.push(Gap {
-      start: pass.start + max(first - 1, 0) * ms_per_point,
-      end: if end < aims.size { pass.start + end * ms_per_point } else { pass.end },
+      start: timing.time_of(pass, max(first - 1, 0)),
+      end: if end < aims.size { timing.time_of(pass, end) } else { pass.end },
       cause: cause_of(rotator, aims, path, first, end),
     })
 

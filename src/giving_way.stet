@@ -2,9 +2,9 @@
 
 import ./aim { Aim }
 import ./area { Area, Position }
-import ./gaps { ms_per_point }
 import ./orbit { Span, UnixMs }
 import ./rotator { Rotator }
+import ./timing
 import ./tracking
 
 // When a more wanted turn starts, and where the antenna has to be by then.
@@ -44,7 +44,7 @@ pub fn plan_path(
   next = deadline else return tracking.plan_path(rotator, now, seconds_to_park, aims)
   if next.time <= rest.start { return [] }
 
-  free = min(aims.size, (next.time - rest.start).ceil_div(ms_per_point))
+  free = min(aims.size, timing.first_point_from(rest, next.time))
   var path = tracking.plan_path(rotator, now, seconds_to_park, aims[..free])
   if free == aims.size and next.can_be_met(rotator, path[free - 1], rest.end) { return path }
 
@@ -64,24 +64,17 @@ pub fn plan_path(
   }
 }
 
-// Returns when a turn of this many points ends: at the last of them, or at set if there are no
-// more.
-pub fn end_of(rest: Span, count: Int) -> UnixMs {
-  last = rest.start + (count - 1) * ms_per_point
-  if last + ms_per_point > rest.end { rest.end } else { last }
-}
-
 // Counts the points up to the last that's on the satellite and leaves enough time to park.
 fn points_kept(rotator: Rotator, rest: Span, aims: [Aim], path: [Position], next: Deadline) -> Int {
   for i in reverse 0..path.size {
-    if next.can_be_met(rotator, path[i], end_of(rest, i + 1)) and aims[i].is_met_by(path[i]) {
-      return i + 1
-    }
+    end = timing.span_of(rest, 0, i + 1).end
+    if next.can_be_met(rotator, path[i], end) and aims[i].is_met_by(path[i]) { return i + 1 }
   }
 
   0
 }
 
 fn Deadline.can_be_met(self, rotator: Rotator, antenna: Position, free_from: UnixMs) -> Bool {
-  free_from < @time and rotator.reach(Area.at(antenna), (@time - free_from) / 1000).has(@park)
+  free_from < @time
+    and rotator.reach(Area.at(antenna), timing.whole_seconds(free_from, @time)).has(@park)
 }

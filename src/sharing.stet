@@ -2,7 +2,7 @@
 
 import ./aim { Aim, Tolerance }
 import ./area { Millidegrees, Position }
-import ./gaps { Gap, ms_per_point }
+import ./gaps { Gap }
 import ./orbit { Elements, Orbit, Span, UnixMs }
 import ./problem { Problem }
 import ./radio { Frequency, Link }
@@ -11,6 +11,7 @@ import ./search
 import ./sky { Look, Sky, Station }
 import ./sparing { LeastMove }
 import ./timeline { ShortestTurn, Sighting, Terms, Turn }
+import ./timing
 
 pub data Satellite {
   elements: Elements,
@@ -488,9 +489,7 @@ fn looks_during(sky: Sky, up: Span) -> List<Look> {
   claim identical(result, looks_from(sky, up.start, result.size))
 
   var looks = List<Look>()
-  for i in 0..(up.end - up.start) / ms_per_point + 1 {
-    looks.push(sky.look(up.start + i * ms_per_point))
-  }
+  for i in 0..timing.point_count(up) { looks.push(sky.look(timing.time_of(up, i))) }
 
   looks
 }

@@ -3,7 +3,7 @@
 
 import ./aim { Aim, Tolerance }
 import ./area { Position }
-import ./gaps { Gap, ms_per_point }
+import ./gaps { Gap }
 import ./giving_way { Deadline }
 import ./idling { Part }
 import ./orbit { Span, UnixMs }
@@ -12,6 +12,7 @@ import ./radio { Link }
 import ./rotator { Rotator }
 import ./sky { Look }
 import ./sparing { LeastMove }
+import ./timing
 import ./tracking
 
 // An unbroken run of one pass's points, in which that satellite has the antenna.
@@ -202,7 +203,7 @@ fn add_part(
   }
 
   // Each time round, this is at the free stretch before `turns[at]`, or else after the last turn.
-  var at = turns.partition_point(turn => turn.end < pass.time_of(part.first))
+  var at = turns.partition_point(turn => turn.end < timing.time_of(pass.up, part.first))
   while at <= turns.size {
     invariant every turn in turns {
       has_turn(old turns, turn) or turn.serves(terms.rotator, pass, aims)
@@ -211,7 +212,7 @@ fn add_part(
     // The gaps will be found from `path`, so it may only promise what a turn delivers.
     invariant keep_to(turns, pass, aims, path)
 
-    free = if at > 0 { first_point_after(pass.up, turns[at - 1].end) } else { 0 }
+    free = if at > 0 { timing.first_point_from(pass.up, turns[at - 1].end + 1) } else { 0 }
     first = max(free, part.first)
     if first >= part.end { break }
 
@@ -242,12 +243,6 @@ spec fn keep_to(turns: [Turn], pass: Sighting, aims: [Aim], path: [Position?]) -
       is_followed(turns, pass.number, pass.up.start + i * 1000, aims[i])
     }
   }
-}
-
-fn Sighting.time_of(self, point: Int) -> UnixMs { @up.start + point * ms_per_point }
-
-fn first_point_after(up: Span, time: UnixMs) -> Int {
-  if time < up.start { 0 } else { (time - up.start) / ms_per_point + 1 }
 }
 
 // Returns the turn in `part` that starts at the pass's point `first`, and goes before `turns[at]`.
@@ -305,9 +300,9 @@ fn plan_turn(
     (terms.antenna, terms.start)
   }
 
-  rest = Span { start: pass.time_of(first), end: giving_way.end_of(pass.up, part.end) }
+  rest = timing.span_of(pass.up, first, part.end)
   ahead = aims[first..part.end]
-  seconds_to_park = Size((rest.start - free_from) / 1000)
+  seconds_to_park = timing.whole_seconds(free_from, rest.start)
   deadline = turns.get(at).map(next => Deadline { time: next.start, park: next.park })
   planned = giving_way.plan_path(terms.rotator, now, seconds_to_park, rest, ahead, deadline)
 
@@ -322,10 +317,10 @@ fn plan_turn(
   turn = Turn {
     pass: pass.number,
     start: rest.start,
-    end: giving_way.end_of(rest, path.size),
+    end: timing.span_of(rest, 0, path.size).end,
     park: path[0],
     points: List.filled_by(path.size, i => Point {
-      time: rest.start + i * ms_per_point,
+      time: timing.time_of(rest, i),
       satellite: pass.looks[first + i],
       antenna: path[i],
       doppler: pass.link.correction(pass.looks[first + i].range_rate),
