@@ -12,7 +12,8 @@ import ./src/rotator { Rotator }
 import ./src/search
 import ./src/sharing
 import ./src/sky { Sky, Station }
-import ./src/sparing { LeastMove }
+import ./src/sparing
+import ./src/terms { Terms }
 import ./src/timing
 import ./src/tracking
 
@@ -126,16 +127,10 @@ export fn plan(request: Request) -> List<Pass> fails Problem {
   orbit = Orbit.new(request.elements)
   sky = Sky.new(orbit, request.station)
   frequency = Frequency.of(request.frequency) else fail :bad_frequency
-  tolerance = Tolerance.of(request.tolerance) else fail :bad_tolerance
-  request.rotator.check()
-  if not request.rotator.travel().has(request.antenna) { fail :antenna_past_stop }
+  Request { rotator, span, tolerance, least_move, .. } = request
+  terms = Terms.new(rotator, request.antenna, span, tolerance, least_move, only_orbit: orbit)
 
-  span = request.span
-  if span.end < span.start { fail :bad_span }
-  orbit.check_age(span)
-  least_move = LeastMove.of(request.least_move) else fail :bad_least_move
-
-  planner = Planner { sky, rotator: request.rotator, frequency, tolerance, least_move }
+  planner = Planner { sky, frequency, terms }
   var passes = List<Pass>(), antenna = request.antenna, free_from = span.start
   times_up = search.passes(sky, span, orbit.trusted)
   for at, up in times_up {
@@ -150,7 +145,7 @@ export fn plan(request: Request) -> List<Pass> fails Problem {
 
     pass = planner.plan_pass(up, antenna, timing.whole_seconds(free_from, up.start))
     (antenna, free_from) = (pass.points[pass.points.size - 1].antenna, pass.set)
-    proof tracks_one_more(request, tolerance, passes, pass)
+    proof tracks_one_more(request, terms.tolerance, passes, pass)
     passes.push(pass)
   }
 
@@ -282,29 +277,25 @@ spec fn left_by(request: Request, passes: [Pass], count: Int) -> (Position, Unix
 }
 
 // The parts of a request that every pass needs, once they've been checked.
-type Planner {
-  sky: Sky,
-  rotator: Rotator,
-  frequency: Frequency,
-  tolerance: Tolerance,
-  least_move: LeastMove,
-}
+type Planner { sky: Sky, frequency: Frequency, terms: Terms }
 
 fn Planner.plan_pass(self, up: Span, now: Position, seconds_to_park: Size) -> Pass {
-  proved require @rotator.has_speed() and @rotator.is_within_stops(now) and up.start <= up.end
+  proved require @terms.rotator.has_speed()
+    and @terms.rotator.is_within_stops(now)
+    and up.start <= up.end
   claim result.is_rise_cut == is_up(@sky, up.start - 1)
   claim result.is_set_cut == is_up(@sky, up.end + 1)
   claim result.rise == up.start and result.set == up.end
   claim follows_model(@sky, @frequency, result)
-  claim tracks(@rotator, @tolerance, @least_move, now, seconds_to_park, result)
-  claim @rotator.can_move(now, result.park, seconds_to_park)
-  claim stays_within_stops(@rotator, result) and keeps_up_during(@rotator, result)
+  claim tracks(@terms.rotator, @terms.tolerance, @terms.least_move, now, seconds_to_park, result)
+  claim @terms.rotator.can_move(now, result.park, seconds_to_park)
+  claim stays_within_stops(@terms.rotator, result) and keeps_up_during(@terms.rotator, result)
 
   count = timing.point_count(up)
   looks = List.filled_by(count, i => @sky.look(timing.time_of(up, i)))
-  aims = aim.aims_along(@rotator, looks, @tolerance)
-  movement = tracking.plan_movement(@rotator, now, seconds_to_park, up, aims)
-  path = sparing.hold_back(@rotator, @least_move, aims, movement.path)
+  aims = aim.aims_along(@terms.rotator, looks, @terms.tolerance)
+  movement = tracking.plan_movement(@terms.rotator, now, seconds_to_park, up, aims)
+  path = sparing.hold_back(@terms.rotator, @terms.least_move, aims, movement.path)
   proof overshoot.trailing_never_turns_back(aims, movement.path, path)
   points = List.filled_by(count, i => Point {
     time: timing.time_of(up, i),

@@ -9,8 +9,8 @@ import ./radio { Frequency, Link }
 import ./rotator { Rotator }
 import ./search
 import ./sky { Look, Sky, Station }
-import ./sparing { LeastMove }
-import ./timeline { ShortestTurn, Sighting, Terms, Turn }
+import ./terms { Terms }
+import ./timeline { ShortestTurn, Sighting, Timeline, Turn, has_turn }
 import ./timing
 
 pub data Satellite {
@@ -164,13 +164,13 @@ export fn schedule(request: ScheduleRequest) -> Schedule fails Problem {
     }
   }
 
-  terms = request.terms()
+  var timeline = request.empty_timeline()
   (targets, left_out) = request.targets()
 
   // A turn names its pass by its position, so the passes are put in order first.
   var passes = list_passes(targets, request.span)
   spec listed = passes
-  turns = follow_all(targets, terms, edit passes)
+  follow_all(targets, edit passes, edit timeline)
 
   // Following the passes doesn't change which they are.
   prove every i, pass in listed { passes[i].matches(pass) }
@@ -178,7 +178,7 @@ export fn schedule(request: ScheduleRequest) -> Schedule fails Problem {
     lists_all(passes, target.number, target.sky, target.trusted, request.span)
   }
 
-  Schedule { passes, turns, left_out }
+  Schedule { passes, turns: timeline.turns, left_out }
 }
 
 spec fn ScheduleRequest.makes_sense(self) -> Bool {
@@ -302,24 +302,12 @@ spec fn ListedPass.matches(self, other: ListedPass) -> Bool {
 }
 
 // Checks all that doesn't belong to one satellite.
-fn ScheduleRequest.terms(self) -> Terms fails Problem {
+fn ScheduleRequest.empty_timeline(self) -> Timeline fails Problem {
   if not 1 <= @satellites.size <= most_satellites { fail :bad_satellite_count }
   shortest_turn = ShortestTurn.of(@shortest_turn) else fail :bad_shortest_turn
   @station.check()
-  tolerance = Tolerance.of(@tolerance) else fail :bad_tolerance
-  @rotator.check()
-  if not @rotator.travel().has(@antenna) { fail :antenna_past_stop }
-  if @span.end < @span.start { fail :bad_span }
-  least_move = LeastMove.of(@least_move) else fail :bad_least_move
-
-  Terms {
-    rotator: @rotator,
-    antenna: @antenna,
-    start: @span.start,
-    tolerance,
-    shortest_turn,
-    least_move,
-  }
+  terms = Terms.new(@rotator, @antenna, @span, @tolerance, @least_move, only_orbit: none)
+  Timeline { terms, shortest_turn }
 }
 
 // A satellite that isn't left out.
@@ -427,27 +415,31 @@ fn Target.passes(self, span: Span) -> List<ListedPass> {
   })
 }
 
-// Returns the turns, and fills in each pass's peak and gaps.
-fn follow_all(targets: [Target], terms: Terms, edit passes: List<ListedPass>) -> List<Turn> {
-  proved require terms.allow([]) and every pass in passes { terms.start <= pass.rise <= pass.set }
-  claim terms.allow(result) and are_owned(targets, terms, old passes, result)
+// Gives out the turns, and fills in each pass's peak and gaps.
+fn follow_all(targets: [Target], edit passes: List<ListedPass>, edit timeline: Timeline) {
+  spec terms = old timeline.terms
+
+  proved require timeline.is_sound() and timeline.turns.is_empty()
+  proved require every pass in passes { timeline.terms.start <= pass.rise <= pass.set }
+  claim timeline.is_sound() and timeline.terms == terms
+  claim are_owned(targets, terms, old passes, timeline.turns)
   claim every number, pass in passes {
     if any target in targets { target.number == pass.satellite } {
-      is_done(targets, terms, pass, number, result)
+      is_done(targets, terms, pass, number, timeline.turns)
     }
   }
 
   claim passes.size == old passes.size
     and every i in 0..passes.size { passes[i].matches((old passes)[i]) }
 
-  var turns = List<Turn>()
   for at, target in targets {
     for number in 0..passes.size {
-      invariant terms.allow(turns) and are_owned(targets, terms, old passes, turns)
+      invariant timeline.is_sound() and timeline.terms == terms
+      invariant are_owned(targets, terms, old passes, timeline.turns)
       invariant every i, pass in passes {
         if (i < number and pass.satellite == target.number)
             or any done in targets[..at] { done.number == pass.satellite } {
-          is_done(targets, terms, pass, i, turns)
+          is_done(targets, terms, pass, i, timeline.turns)
         }
       }
 
@@ -456,30 +448,30 @@ fn follow_all(targets: [Target], terms: Terms, edit passes: List<ListedPass>) ->
         and every i in 0..passes.size { passes[i].matches((old passes)[i]) }
 
       if passes[number].satellite == target.number {
-        target.follow(edit passes[number], number, terms, edit turns)
+        target.follow(edit passes[number], number, edit timeline)
       }
     }
   }
-
-  turns
 }
 
 // Adds a pass's turns, and fills in its peak and its gaps.
-fn Target.follow(self, edit pass: ListedPass, number: Int, terms: Terms, edit turns: List<Turn>) {
-  proved require terms.allow(turns) and terms.start <= pass.rise <= pass.set
-  claim terms.allow(turns)
+fn Target.follow(self, edit pass: ListedPass, number: Int, edit timeline: Timeline) {
+  spec terms = old timeline.terms
+
+  proved require timeline.is_sound() and timeline.terms.start <= pass.rise <= pass.set
+  claim timeline.is_sound() and timeline.terms == terms
   claim pass.matches(old pass)
-  claim pass.announces(number, turns, @sky, terms.rotator, terms.tolerance)
-  claim every turn in old turns { timeline.has_turn(turns, turn) }
-  claim every turn in turns {
-    timeline.has_turn(old turns, turn) or (turn.pass == number and @owns(turn, pass, terms))
+  claim pass.announces(number, timeline.turns, @sky, terms.rotator, terms.tolerance)
+  claim every turn in old timeline.turns { has_turn(timeline.turns, turn) }
+  claim every turn in timeline.turns {
+    has_turn(old timeline.turns, turn) or (turn.pass == number and @owns(turn, pass, terms))
   }
 
   up = Span { start: pass.rise, end: pass.set }
   looks = looks_during(@sky, up)
   highest = looks.max_by(look => look.elevation) else panic("a pass has a point")
   pass.peak_elevation = highest.elevation
-  pass.gaps = timeline.add_pass(edit turns, terms, Sighting { number, up, looks, link: @link })
+  pass.gaps = timeline.add_pass(Sighting { number, up, looks, link: @link })
 }
 
 fn looks_during(sky: Sky, up: Span) -> List<Look> {

@@ -1,7 +1,7 @@
 // Fits passes into the time that a rotator has free. A turn never changes once it's been added, so
 // the most wanted passes go in first.
 
-import ./aim { Aim, Tolerance }
+import ./aim { Aim }
 import ./area { Position }
 import ./gaps { Gap }
 import ./giving_way { Deadline }
@@ -11,7 +11,8 @@ import ./point { Point }
 import ./radio { Link }
 import ./rotator { Rotator }
 import ./sky { Look }
-import ./sparing { LeastMove }
+import ./sparing
+import ./terms { Terms }
 import ./timing
 import ./tracking
 
@@ -32,15 +33,8 @@ pub data Turn {
 // In seconds.
 pub type ShortestTurn = Int where 1 <= it <= 3600
 
-// What every pass is planned with. The antenna is at `antenna` at `start`.
-pub data Terms {
-  rotator: Rotator,
-  antenna: Position,
-  start: UnixMs,
-  tolerance: Tolerance,
-  shortest_turn: ShortestTurn,
-  least_move: LeastMove,
-}
+// The turns that have been given out so far, in order.
+pub data Timeline { terms: Terms, shortest_turn: ShortestTurn, turns: List<Turn> = [] }
 
 // A pass that's to be fitted in, with a look for each second.
 pub data Sighting { number: Int, up: Span, looks: List<Look>, link: Link }
@@ -78,14 +72,12 @@ spec fn can_follow_on(rotator: Rotator, before: Turn, turn: Turn) -> Bool {
   before.end < turn.start and can_park(rotator, last.antenna, before.end, turn)
 }
 
-pub spec fn Terms.allow(self, turns: [Turn]) -> Bool {
-  @rotator.has_speed()
-    and @rotator.is_within_stops(@antenna)
-    and can_be_driven(@rotator, @antenna, @start, turns)
+pub spec fn Timeline.is_sound(self) -> Bool {
+  @terms.make_sense() and can_be_driven(@terms.rotator, @terms.antenna, @terms.start, @turns)
 }
 
-spec fn Terms.admit(self, pass: Sighting) -> Bool {
-  @start <= pass.up.start <= pass.up.end
+spec fn Timeline.admits(self, pass: Sighting) -> Bool {
+  @terms.start <= pass.up.start <= pass.up.end
     and pass.looks.size == (pass.up.end - pass.up.start) / 1000 + 1
 }
 
@@ -160,63 +152,60 @@ pub spec fn Turn.serves(self, rotator: Rotator, pass: Sighting, aims: [Aim]) -> 
     and @is_never_idle(rotator, pass.up.start, aims)
 }
 
-// Gives each part of a pass its turns, and returns the pass's gaps. The turns are in order.
-pub fn add_pass(edit turns: List<Turn>, terms: Terms, pass: Sighting) -> List<Gap> {
-  proved require terms.allow(turns) and terms.admit(pass)
-  spec all_aims = aim.aims_for(terms.rotator, pass.looks, terms.tolerance)
+// Gives each part of a pass its turns, and returns the pass's gaps.
+pub fn Timeline.add_pass(edit self, pass: Sighting) -> List<Gap> {
+  proved require @is_sound() and @admits(pass)
+  spec all_aims = aim.aims_for((old @terms).rotator, pass.looks, (old @terms).tolerance)
 
-  claim terms.allow(turns)
-  claim announces(result, turns, pass.number, pass.up.start, all_aims)
-  claim gaps.blames_stops(result, terms.rotator, pass.up.start, all_aims)
+  claim @is_sound() and @terms == old @terms
+  claim announces(result, @turns, pass.number, pass.up.start, all_aims)
+  claim gaps.blames_stops(result, @terms.rotator, pass.up.start, all_aims)
 
   // No earlier turn is changed or lost, and each new one is this pass's, and is of some use.
-  claim every turn in old turns { has_turn(turns, turn) }
-  claim every turn in turns {
-    has_turn(old turns, turn) or turn.serves(terms.rotator, pass, all_aims)
+  claim every turn in old @turns { has_turn(@turns, turn) }
+  claim every turn in @turns {
+    has_turn(old @turns, turn) or turn.serves(@terms.rotator, pass, all_aims)
   }
 
-  aims = aim.aims_along(terms.rotator, pass.looks, terms.tolerance)
+  aims = aim.aims_along(@terms.rotator, pass.looks, @terms.tolerance)
   var path = List<Position?>.filled(aims.size, none)
-  for part in idling.parts_of(terms.rotator, aims) {
-    add_part(edit turns, terms, pass, aims, part, edit path)
-  }
+  for part in idling.parts_of(@terms.rotator, aims) { @add_part(pass, aims, part, edit path) }
 
-  gaps.find_gaps(terms.rotator, pass.up, aims, path)
+  gaps.find_gaps(@terms.rotator, pass.up, aims, path)
 }
 
 // Gives a part up to one turn in each free stretch, and puts its planned positions in `path`. The
 // gaps come from those, so that a least move doesn't change them.
-fn add_part(
-  edit turns: List<Turn>,
-  terms: Terms,
+fn Timeline.add_part(
+  edit self,
   pass: Sighting,
   aims: [Aim],
   part: Part,
   edit path: List<Position?>,
 ) {
-  proved require terms.allow(turns) and terms.admit(pass) and aims.size == pass.looks.size
-  proved require part.is_active(terms.rotator, aims) and keep_to(turns, pass, aims, path)
-  claim terms.allow(turns) and keep_to(turns, pass, aims, path)
-  claim every turn in old turns { has_turn(turns, turn) }
-  claim every turn in turns {
-    has_turn(old turns, turn) or turn.serves(terms.rotator, pass, aims)
+  proved require @is_sound() and @admits(pass) and aims.size == pass.looks.size
+  proved require part.is_active(@terms.rotator, aims) and keep_to(@turns, pass, aims, path)
+  claim @is_sound() and @terms == old @terms and keep_to(@turns, pass, aims, path)
+  claim every turn in old @turns { has_turn(@turns, turn) }
+  claim every turn in @turns {
+    has_turn(old @turns, turn) or turn.serves(@terms.rotator, pass, aims)
   }
 
   // Each time round, this is at the free stretch before `turns[at]`, or else after the last turn.
-  var at = turns.partition_point(turn => turn.end < timing.time_of(pass.up, part.first))
-  while at <= turns.size {
-    invariant every turn in turns {
-      has_turn(old turns, turn) or turn.serves(terms.rotator, pass, aims)
+  var at = @turns.partition_point(turn => turn.end < timing.time_of(pass.up, part.first))
+  while at <= @turns.size {
+    invariant every turn in @turns {
+      has_turn(old @turns, turn) or turn.serves(@terms.rotator, pass, aims)
     }
 
     // The gaps will be found from `path`, so it may only promise what a turn delivers.
-    invariant keep_to(turns, pass, aims, path)
+    invariant keep_to(@turns, pass, aims, path)
 
-    free = if at > 0 { timing.first_point_from(pass.up, turns[at - 1].end + 1) } else { 0 }
+    free = if at > 0 { timing.first_point_from(pass.up, @turns[at - 1].end + 1) } else { 0 }
     first = max(free, part.first)
     if first >= part.end { break }
 
-    (found, planned) = plan_turn(turns, at, terms, pass, aims, part, first)
+    (found, planned) = @plan_turn(at, pass, aims, part, first)
 
     spec before = path
     for i, antenna in planned {
@@ -228,7 +217,7 @@ fn add_part(
     }
 
     if take found is some(turn) {
-      turns.insert(at, turn)
+      @turns.insert(at, turn)
       at += 1
     }
 
@@ -248,26 +237,25 @@ spec fn keep_to(turns: [Turn], pass: Sighting, aims: [Aim], path: [Position?]) -
 // Returns the turn in `part` that starts at the pass's point `first`, and goes before `turns[at]`.
 // With it comes the path that was planned for it, before the motors were held back. A turn that's
 // dropped for never being on the satellite still has its path, which gives the cause of its gap.
-fn plan_turn(
-  turns: [Turn],
+fn Timeline.plan_turn(
+  self,
   at: Int,
-  terms: Terms,
   pass: Sighting,
   aims: [Aim],
   part: Part,
   first: Int,
 ) -> (Turn?, List<Position>) {
-  proved require terms.allow(turns) and terms.admit(pass) and aims.size == pass.looks.size
-  proved require part.is_active(terms.rotator, aims) and part.first <= first < part.end
-  proved require 0 <= at <= turns.size
-  proved require at == 0 or turns[at - 1].end < pass.up.start + first * 1000
+  proved require @is_sound() and @admits(pass) and aims.size == pass.looks.size
+  proved require part.is_active(@terms.rotator, aims) and part.first <= first < part.end
+  proved require 0 <= at <= @turns.size
+  proved require at == 0 or @turns[at - 1].end < pass.up.start + first * 1000
   claim result.1.size <= part.end - first
   claim if result.0 is none {
     every i, antenna in result.1 { not aims[first + i].is_in_any_lane(antenna) }
   }
 
   claim if result.0 is some(turn) {
-    turn.serves(terms.rotator, pass, aims)
+    turn.serves(@terms.rotator, pass, aims)
       and turn.pass == pass.number
       and turn.start == pass.up.start + first * 1000
   }
@@ -282,38 +270,38 @@ fn plan_turn(
 
   claim if result is (some(turn), planned) {
     (own, path) = (aims[first..first + planned.size], turn.points.map(point => point.antenna))
-    sparing.is_held_back(terms.least_move, own, planned, path)
-      and sparing.waits_if_it_can(terms.rotator, terms.least_move, own, planned, path)
+    sparing.is_held_back(@terms.least_move, own, planned, path)
+      and sparing.waits_if_it_can(@terms.rotator, @terms.least_move, own, planned, path)
   }
 
   claim if result.0 is some(turn) {
-    is_drivable(terms.rotator, turn)
-      and (at > 0 or can_park(terms.rotator, terms.antenna, terms.start, turn))
-      and (at == 0 or can_follow_on(terms.rotator, turns[at - 1], turn))
-      and (at == turns.size or can_follow_on(terms.rotator, turn, turns[at]))
+    is_drivable(@terms.rotator, turn)
+      and (at > 0 or can_park(@terms.rotator, @terms.antenna, @terms.start, turn))
+      and (at == 0 or can_follow_on(@terms.rotator, @turns[at - 1], turn))
+      and (at == @turns.size or can_follow_on(@terms.rotator, turn, @turns[at]))
   }
 
   (now, free_from) = if at > 0 {
-    before = turns[at - 1]
+    before = @turns[at - 1]
     (before.points[before.points.size - 1].antenna, before.end)
   } else {
-    (terms.antenna, terms.start)
+    (@terms.antenna, @terms.start)
   }
 
   rest = timing.span_of(pass.up, first, part.end)
   ahead = aims[first..part.end]
   seconds_to_park = timing.whole_seconds(free_from, rest.start)
-  deadline = turns.get(at).map(next => Deadline { time: next.start, park: next.park })
-  planned = giving_way.plan_path(terms.rotator, now, seconds_to_park, rest, ahead, deadline)
+  deadline = @turns.get(at).map(next => Deadline { time: next.start, park: next.park })
+  planned = giving_way.plan_path(@terms.rotator, now, seconds_to_park, rest, ahead, deadline)
 
   is_whole = planned.size == part.end - part.first
-  is_in_contact = rest.start == terms.start and aims[first].is_met_by(terms.antenna)
+  is_in_contact = rest.start == @terms.start and aims[first].is_met_by(@terms.antenna)
   hits = tracking.hits_of(ahead, planned).size
-  if hits < terms.shortest_turn and not is_whole and not is_in_contact { return (none, []) }
+  if hits < @shortest_turn and not is_whole and not is_in_contact { return (none, []) }
   if hits == 0 { return (none, planned) }
 
   path =
-    sparing.hold_back(terms.rotator, terms.least_move, aims[first..first + planned.size], planned)
+    sparing.hold_back(@terms.rotator, @terms.least_move, aims[first..first + planned.size], planned)
   turn = Turn {
     pass: pass.number,
     start: rest.start,

@@ -7,7 +7,6 @@ const usual = Terms {
   antenna: Position { azimuth: 100_000, elevation: 0 },
   start: 0,
   tolerance: 1000,
-  shortest_turn: 1,
   least_move: 0,
 }
 
@@ -24,14 +23,15 @@ fn still_pass(number: Int, start: UnixMs, end: UnixMs, azimuth: Int) -> Sighting
 }
 
 // Each pass has a rise, a set, and an azimuth at which its satellite stays.
-fn share(passes: [(UnixMs, UnixMs, Int)], terms: Terms = usual) -> Outcome {
-  var turns = List<Turn>(), announced = List<List<(UnixMs, UnixMs, Cause)>>()
+fn share(passes: [(UnixMs, UnixMs, Int)], shortest_turn: ShortestTurn = 1) -> Outcome {
+  var timeline = Timeline { terms: usual, shortest_turn }
+  var announced = List<List<(UnixMs, UnixMs, Cause)>>()
   for number, (start, end, azimuth) in passes {
-    found = add_pass(edit turns, terms, still_pass(number, start, end, azimuth))
+    found = timeline.add_pass(still_pass(number, start, end, azimuth))
     announced.push(found.map(gap => (gap.start, gap.end, gap.cause)))
   }
 
-  Outcome { turns: turns.map(turn => (turn.pass, turn.start, turn.end)), gaps: announced }
+  Outcome { turns: timeline.turns.map(turn => (turn.pass, turn.start, turn.end)), gaps: announced }
 }
 
 test "a pass gets a turn in each free stretch, and comes back from where the antenna was left" {
@@ -61,33 +61,30 @@ test "a pass of under a second can come between two points of another" {
 test "only the points that are on the satellite count toward the shortest turn" {
   // The second pass has 20 points after the first, and takes 10 of them to get there.
   passes = [(0, 10_000, 100), (0, 30_000, 166)]
-  expect share(passes, Terms { ..usual, shortest_turn: 10 }).gaps[1] == [(0, 21_000, :busy)]
-  expect share(passes, Terms { ..usual, shortest_turn: 11 }).gaps[1] == [(0, 30_000, :busy)]
+  expect share(passes, shortest_turn: 10).gaps[1] == [(0, 21_000, :busy)]
+  expect share(passes, shortest_turn: 11).gaps[1] == [(0, 30_000, :busy)]
 }
 
 test "a turn that's dropped doesn't move the antenna" {
-  outcome = share([(0, 10_000, 100), (0, 30_000, 166), (31_000, 40_000, 100)], Terms {
-    ..usual,
-    shortest_turn: 11,
-  })
+  outcome = share([(0, 10_000, 100), (0, 30_000, 166), (31_000, 40_000, 100)], shortest_turn: 11)
 
   expect outcome.turns == [(0, 0, 10_000), (2, 31_000, 40_000)] and outcome.gaps[2].is_empty()
 }
 
 test "a whole pass keeps its turn if the antenna gets there at all, and its gap either way" {
-  terms = Terms { ..usual, shortest_turn: 3600 }
-  expect share([(0, 30_000, 280)], terms)
+  expect share([(0, 30_000, 280)], shortest_turn: 3600)
     == Outcome { turns: [(0, 0, 30_000)], gaps: [[(0, 30_000, :too_slow)]] }
-  expect share([(0, 29_999, 280)], terms) == Outcome { turns: [], gaps: [[(0, 29_999, :too_slow)]] }
+  expect share([(0, 29_999, 280)], shortest_turn: 3600)
+    == Outcome { turns: [], gaps: [[(0, 29_999, :too_slow)]] }
 }
 
 test "a short contact is kept only if it's under way at the very start, and it still gives way" {
-  terms = Terms { ..usual, shortest_turn: 60 }
   wanted = (10_000, 20_000, 160)
-  expect share([wanted, (0, 15_000, 100)], terms).turns == [(1, 0, 0), (0, 10_000, 20_000)]
+  expect share([wanted, (0, 15_000, 100)], shortest_turn: 60).turns
+    == [(1, 0, 0), (0, 10_000, 20_000)]
 
   later = (12_000, 20_000, 160)
-  expect share([later, each((1, 15_000, 100), (0, 15_000, 102))], terms).turns
+  expect share([later, each((1, 15_000, 100), (0, 15_000, 102))], shortest_turn: 60).turns
     == [(0, 12_000, 20_000)]
 }
 
@@ -103,17 +100,16 @@ fn share_moving(
   wanted: [(UnixMs, UnixMs, Int)],
   stays: [(Int, Int)],
 ) -> (List<(Int, Int)>, List<(Int, Int, Cause)>) {
-  terms = Terms { ..usual, shortest_turn: 60 }
-  var turns = List<Turn>()
+  var timeline = Timeline { terms: usual, shortest_turn: 60 }
   for number, (start, end, azimuth) in wanted {
-    _ = add_pass(edit turns, terms, still_pass(number, start, end, azimuth))
+    _ = timeline.add_pass(still_pass(number, start, end, azimuth))
   }
 
   looks = stays.flat_map(((azimuth, count)) => List.filled(count, look_at(F64(azimuth), 0.0)))
   pass = Sighting { ..still_pass(wanted.size, 0, (looks.size - 1) * 1000, 0), looks }
-  found = add_pass(edit turns, terms, pass)
+  found = timeline.add_pass(pass)
   (
-    turns
+    timeline.turns
       .filter(turn => turn.pass == pass.number)
       .map(turn => (turn.start / 1000, turn.end / 1000)),
     found.map(gap => (gap.start / 1000, gap.end / 1000, gap.cause)),
