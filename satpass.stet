@@ -7,10 +7,11 @@ import ./src/orbit { Elements, Orbit, Span, UnixMs }
 import ./src/overshoot
 import ./src/point { Point }
 import ./src/problem { Problem }
-import ./src/radio { Frequency }
+import ./src/radio { Frequency, Link }
 import ./src/rotator { Rotator }
 import ./src/search
 import ./src/sharing
+import ./src/sighting { Sighting, is_up }
 import ./src/sky { Sky, Station }
 import ./src/sparing
 import ./src/terms { Terms }
@@ -105,7 +106,7 @@ export fn plan(request: Request) -> List<Pass> fails Problem {
 
   // Each pass runs from a rise to a set, or else says that an end of the span cut it.
   claim if succeeds {
-    every pass in result { is_whole(sky_for(request), request.span, pass) }
+    every pass in result { pass.has_true_ends(sky_for(request), request.span) }
   }
 
   // The passes are in order, and none is given twice.
@@ -138,7 +139,9 @@ export fn plan(request: Request) -> List<Pass> fails Problem {
       passes[i].rise == times_up[i].start and passes[i].set == times_up[i].end
     }
 
-    invariant every pass in passes { is_whole(sky, span, pass) and pass.set <= orbit.trusted.end }
+    invariant every pass in passes {
+      pass.has_true_ends(sky, span) and pass.set <= orbit.trusted.end
+    }
 
     invariant keeps_up(request, passes) and request.rotator.is_within_stops(antenna)
     invariant (antenna, free_from) == left_by(request, passes, passes.size)
@@ -172,24 +175,14 @@ spec fn is_up_throughout(sky: Sky, rise: UnixMs, set: UnixMs) -> Bool {
   every time in rise..set + 1 { is_up(sky, time) }
 }
 
-spec fn is_whole(sky: Sky, span: Span, pass: Pass) -> Bool {
-  span.start <= pass.rise <= min(pass.set, span.end)
-    and pass.is_rise_cut == is_up(sky, pass.rise - 1)
-    and pass.is_set_cut == is_up(sky, pass.set + 1)
-    and (not pass.is_rise_cut or pass.rise == span.start)
-    and (not pass.is_set_cut or pass.set == span.end)
-}
-
-spec fn is_up(sky: Sky, time: Int) -> Bool {
-  Int.min_value() <= time <= Int.max_value() and search.is_up(sky, time)
+spec fn Pass.has_true_ends(self, sky: Sky, span: Span) -> Bool {
+  sighting.has_true_ends(sky, span, Span { start: @rise, end: @set }, @is_rise_cut, @is_set_cut)
 }
 
 spec fn follows_model(sky: Sky, frequency: Int, pass: Pass) -> Bool {
-  hertz = Frequency.of(frequency) else return false
-  pass.points.size == (pass.set - pass.rise) / 1000 + 1 and every point in pass.points {
-    identical(point.satellite, sky.look(point.time))
-      and point.doppler == radio.correction(hertz, point.satellite.range_rate)
-  }
+  pass.points.size == (pass.set - pass.rise) / 1000 + 1
+    and point.follow_model(pass.points, sky)
+    and point.are_tuned(pass.points, frequency, frequency)
 }
 
 spec fn tracks_each_pass(request: Request, passes: [Pass]) -> Bool {
@@ -291,30 +284,24 @@ fn Planner.plan_pass(self, up: Span, now: Position, seconds_to_park: Size) -> Pa
   claim @terms.rotator.can_move(now, result.park, seconds_to_park)
   claim stays_within_stops(@terms.rotator, result) and keeps_up_during(@terms.rotator, result)
 
-  count = timing.point_count(up)
-  looks = List.filled_by(count, i => @sky.look(timing.time_of(up, i)))
-  aims = aim.aims_along(@terms.rotator, looks, @terms.tolerance)
-  movement = tracking.plan_movement(@terms.rotator, now, seconds_to_park, up, aims)
-  path = sparing.hold_back(@terms.rotator, @terms.least_move, aims, movement.path)
-  proof overshoot.trailing_never_turns_back(aims, movement.path, path)
-  points = List.filled_by(count, i => Point {
-    time: timing.time_of(up, i),
-    satellite: looks[i],
-    antenna: path[i],
-    doppler: radio.correction(@frequency, looks[i].range_rate),
-  })
+  pass = Sighting.new(@terms, @sky, up, Link.both_ways(@frequency))
+  movement = tracking.plan_movement(@terms.rotator, now, seconds_to_park, up, pass.aims)
+  points = pass.points_along(@terms, 0, movement.path)
+  proof overshoot.trailing_never_turns_back(
+    pass.aims,
+    movement.path,
+    points.map(point => point.antenna),
+  )
+  prove identical(points.map(point => point.satellite), pass.looks)
 
-  prove identical(points.map(point => point.satellite), looks)
-  prove points.map(point => point.antenna) == path
-
-  highest = looks.max_by(look => look.elevation) else panic("a pass has a point")
+  (is_rise_cut, is_set_cut) = sighting.cut_ends(@sky, up)
   Pass {
     rise: up.start,
     set: up.end,
-    is_rise_cut: search.is_up(@sky, up.start - 1),
-    is_set_cut: search.is_up(@sky, up.end + 1),
-    peak_elevation: highest.elevation,
-    park: path[0],
+    is_rise_cut,
+    is_set_cut,
+    peak_elevation: pass.peak_elevation(),
+    park: points[0].antenna,
     gaps: movement.gaps,
     points,
   }

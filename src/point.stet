@@ -3,7 +3,7 @@
 import ./area { Position }
 import ./orbit { UnixMs }
 import ./radio { Correction }
-import ./sky { Look }
+import ./sky { Look, Sky }
 
 // One second of a pass.
 pub data Point {
@@ -12,4 +12,16 @@ pub data Point {
   // Where the antenna should be at `time`. Send the rotator there a second earlier.
   antenna: Position,
   doppler: Correction,
+}
+
+pub spec fn follow_model(points: [Point], sky: Sky) -> Bool {
+  opaque
+  every point in points { identical(point.satellite, sky.look(point.time)) }
+}
+
+pub spec fn are_tuned(points: [Point], downlink: Int, uplink: Int) -> Bool {
+  opaque
+  every point in points {
+    point.doppler.suits(point.satellite.range_rate, downlink, uplink)
+  }
 }

@@ -1,3 +1,7 @@
+fn correction(frequency: Frequency, range_rate: F64) -> Correction {
+  Link.both_ways(frequency).correction(range_rate)
+}
+
 test "an approaching satellite is heard high, and is called low" {
   expect correction(435_000_000, -7.0) == Correction { receive: 10_157, transmit: -10_157 }
   expect correction(145_800_000, 7.0) == Correction { receive: -3404, transmit: 3404 }

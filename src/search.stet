@@ -57,8 +57,8 @@ pub fn last_before_crossing(sky: Sky, from: UnixMs, until: UnixMs) -> UnixMs {
   until
 }
 
-// It runs from a rise to a set, unless an end of the span cuts it.
-pub spec fn is_whole(sky: Sky, span: Span, pass: Span) -> Bool {
+// It's within the span, and runs from a rise to a set unless an end of the span cuts it.
+pub spec fn is_time_up(sky: Sky, span: Span, pass: Span) -> Bool {
   span.start <= pass.start <= pass.end <= span.end
     and is_up(sky, pass.start)
     and is_up(sky, pass.end)
@@ -68,7 +68,7 @@ pub spec fn is_whole(sky: Sky, span: Span, pass: Span) -> Bool {
 
 // Returns each stretch of the span in which the satellite is up, in order.
 pub fn times_up(sky: Sky, span: Span) -> List<Span> {
-  claim every pass in result { is_whole(sky, span, pass) }
+  claim every pass in result { is_time_up(sky, span, pass) }
   claim every i in 1..result.size { result[i - 1].end < result[i].start }
 
   // No pass is missed, and none is made up.
@@ -80,7 +80,7 @@ pub fn times_up(sky: Sky, span: Span) -> List<Span> {
 
   var found = List<Span>(), start = span.start
   while start <= span.end {
-    invariant every pass in found { is_whole(sky, span, pass) and pass.end < start }
+    invariant every pass in found { is_time_up(sky, span, pass) and pass.end < start }
     invariant start == span.start or start > span.end or is_up(sky, start - 1) != is_up(sky, start)
 
     invariant if is_bend_bounded(sky, span) {

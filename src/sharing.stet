@@ -4,14 +4,15 @@ import ./aim { Aim, Tolerance }
 import ./area { Millidegrees, Position }
 import ./gaps { Gap }
 import ./orbit { Elements, Orbit, Span, UnixMs }
+import ./point
 import ./problem { Problem }
 import ./radio { Frequency, Link }
 import ./rotator { Rotator }
 import ./search
-import ./sky { Look, Sky, Station }
+import ./sighting { Sighting }
+import ./sky { Sky, Station }
 import ./terms { Terms }
-import ./timeline { ShortestTurn, Sighting, Timeline, Turn, has_turn }
-import ./timing
+import ./timeline { ShortestTurn, Timeline, Turn, has_turn }
 
 pub data Satellite {
   elements: Elements,
@@ -116,7 +117,7 @@ export fn schedule(request: ScheduleRequest) -> Schedule fails Problem {
   claim if succeeds {
     every pass in result.passes {
       request.accepts(pass.satellite)
-        and pass.is_whole(request.sky_for(pass.satellite), request.span)
+        and pass.has_true_ends(request.sky_for(pass.satellite), request.span)
     }
   }
 
@@ -141,9 +142,9 @@ export fn schedule(request: ScheduleRequest) -> Schedule fails Problem {
     every turn in result.turns {
       result.passes.get(turn.pass) is some(pass)
         and turn.is_within(Span { start: pass.rise, end: pass.set })
-        and follows_model(turn, request.sky_for(pass.satellite))
-        and is_tuned(
-          turn,
+        and point.follow_model(turn.points, request.sky_for(pass.satellite))
+        and point.are_tuned(
+          turn.points,
           request.satellites[pass.satellite].downlink,
           request.satellites[pass.satellite].uplink,
         )
@@ -226,19 +227,8 @@ spec fn lists_all(
   }
 }
 
-spec fn is_up(sky: Sky, time: Int) -> Bool {
-  opaque
-  Int.min_value() <= time <= Int.max_value() and search.is_up(sky, time)
-}
-
-spec fn ListedPass.is_whole(self, sky: Sky, span: Span) -> Bool {
-  span.start <= @rise <= min(@set, span.end)
-    and is_up(sky, @rise)
-    and is_up(sky, @set)
-    and @is_rise_cut == is_up(sky, @rise - 1)
-    and @is_set_cut == is_up(sky, @set + 1)
-    and (not @is_rise_cut or @rise == span.start)
-    and (not @is_set_cut or @set == span.end)
+spec fn ListedPass.has_true_ends(self, sky: Sky, span: Span) -> Bool {
+  sighting.has_true_ends(sky, span, Span { start: @rise, end: @set }, @is_rise_cut, @is_set_cut)
 }
 
 spec fn are_in_order(passes: [ListedPass]) -> Bool {
@@ -275,25 +265,7 @@ spec fn ListedPass.makes_use_of(
 }
 
 spec fn ListedPass.aims(self, sky: Sky, rotator: Rotator, tolerance: Tolerance) -> [Aim] {
-  aim.aims_for(rotator, looks_from(sky, @rise, (@set - @rise) / 1000 + 1), tolerance)
-}
-
-spec fn looks_from(sky: Sky, rise: UnixMs, count: Int) -> [Look] {
-  time = rise + (count - 1) * 1000
-  if count <= 0 or time > Int.max_value() { return [] }
-  looks_from(sky, rise, count - 1) + [sky.look(time)]
-}
-
-spec fn follows_model(turn: Turn, sky: Sky) -> Bool {
-  opaque
-  every point in turn.points { identical(point.satellite, sky.look(point.time)) }
-}
-
-spec fn is_tuned(turn: Turn, downlink: Int, uplink: Int) -> Bool {
-  opaque
-  every point in turn.points {
-    point.doppler.suits(point.satellite.range_rate, downlink, uplink)
-  }
+  aim.aims_for(rotator, sighting.looks_from(sky, @rise, (@set - @rise) / 1000 + 1), tolerance)
 }
 
 // The two are the same, but for what `follow` fills in.
@@ -381,7 +353,7 @@ fn list_passes(targets: [Target], span: Span) -> List<ListedPass> {
 
   claim every pass in result {
     any target in targets {
-      pass.satellite == target.number and pass.is_whole(target.sky, span)
+      pass.satellite == target.number and pass.has_true_ends(target.sky, span)
     }
   }
 
@@ -402,16 +374,19 @@ fn list_passes(targets: [Target], span: Span) -> List<ListedPass> {
 fn Target.passes(self, span: Span) -> List<ListedPass> {
   proved require span.start <= span.end and @covers(span)
   claim lists_all(result, @number, @sky, @trusted, span)
-  claim every pass in result { pass.satellite == @number and pass.is_whole(@sky, span) }
+  claim every pass in result { pass.satellite == @number and pass.has_true_ends(@sky, span) }
 
-  search.passes(@sky, span, @trusted).map(up => ListedPass {
-    satellite: @number,
-    rise: up.start,
-    set: up.end,
-    is_rise_cut: search.is_up(@sky, up.start - 1),
-    is_set_cut: search.is_up(@sky, up.end + 1),
-    peak_elevation: 0.0,
-    gaps: [],
+  search.passes(@sky, span, @trusted).map(up => {
+    (is_rise_cut, is_set_cut) = sighting.cut_ends(@sky, up)
+    ListedPass {
+      satellite: @number,
+      rise: up.start,
+      set: up.end,
+      is_rise_cut,
+      is_set_cut,
+      peak_elevation: 0.0,
+      gaps: [],
+    }
   })
 }
 
@@ -467,29 +442,15 @@ fn Target.follow(self, edit pass: ListedPass, number: Int, edit timeline: Timeli
     has_turn(old timeline.turns, turn) or (turn.pass == number and @owns(turn, pass, terms))
   }
 
-  up = Span { start: pass.rise, end: pass.set }
-  looks = looks_during(@sky, up)
-  highest = looks.max_by(look => look.elevation) else panic("a pass has a point")
-  pass.peak_elevation = highest.elevation
-  pass.gaps = timeline.add_pass(Sighting { number, up, looks, link: @link })
-}
-
-fn looks_during(sky: Sky, up: Span) -> List<Look> {
-  proved require up.start <= up.end
-  claim result.size == (up.end - up.start) / 1000 + 1
-  claim every i, look in result { identical(look, sky.look(up.start + i * 1000)) }
-  claim identical(result, looks_from(sky, up.start, result.size))
-
-  var looks = List<Look>()
-  for i in 0..timing.point_count(up) { looks.push(sky.look(timing.time_of(up, i))) }
-
-  looks
+  seen = Sighting.new(timeline.terms, @sky, Span { start: pass.rise, end: pass.set }, @link)
+  pass.peak_elevation = seen.peak_elevation()
+  pass.gaps = timeline.add_pass(number, seen)
 }
 
 spec fn Target.owns(self, turn: Turn, pass: ListedPass, terms: Terms) -> Bool {
   turn.is_within(Span { start: pass.rise, end: pass.set })
-    and follows_model(turn, @sky)
-    and is_tuned(turn, @link.downlink, @link.uplink else 0)
+    and point.follow_model(turn.points, @sky)
+    and point.are_tuned(turn.points, @link.downlink, @link.uplink else 0)
     and pass.makes_use_of(turn, @sky, terms.rotator, terms.tolerance)
 }
 

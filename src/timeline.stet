@@ -8,9 +8,8 @@ import ./giving_way { Deadline }
 import ./idling { Part }
 import ./orbit { Span, UnixMs }
 import ./point { Point }
-import ./radio { Link }
 import ./rotator { Rotator }
-import ./sky { Look }
+import ./sighting { Sighting }
 import ./sparing
 import ./terms { Terms }
 import ./timing
@@ -35,9 +34,6 @@ pub type ShortestTurn = Int where 1 <= it <= 3600
 
 // The turns that have been given out so far, in order.
 pub data Timeline { terms: Terms, shortest_turn: ShortestTurn, turns: List<Turn> = [] }
-
-// A pass that's to be fitted in, with a look for each second.
-pub data Sighting { number: Int, up: Span, looks: List<Look>, link: Link }
 
 // The turns are in order and apart, and a rotator that's at `antenna` at `start` can do them all.
 pub spec fn can_be_driven(
@@ -77,8 +73,7 @@ pub spec fn Timeline.is_sound(self) -> Bool {
 }
 
 spec fn Timeline.admits(self, pass: Sighting) -> Bool {
-  @terms.start <= pass.up.start <= pass.up.end
-    and pass.looks.size == (pass.up.end - pass.up.start) / 1000 + 1
+  @terms.start <= pass.up.start and pass.has_each_point()
 }
 
 // At each second of a pass, either one of its turns is on the satellite or there's a gap.
@@ -132,84 +127,82 @@ pub spec fn Turn.is_never_idle(self, rotator: Rotator, rise: UnixMs, aims: [Aim]
 }
 
 pub spec fn Turn.is_part_of(self, pass: Sighting) -> Bool {
-  @pass == pass.number and @is_within(pass.up) and every point in @points {
-    (any i in 0..pass.looks.size {
-      point.time == pass.up.start + i * 1000 and identical(point.satellite, pass.looks[i])
-    })
-      and point.doppler.suits(
-        point.satellite.range_rate,
-        pass.link.downlink,
-        pass.link.uplink else 0,
-      )
-  }
+  @is_within(pass.up)
+    and point.are_tuned(@points, pass.link.downlink, pass.link.uplink else 0)
+    and every point in @points {
+      any i in 0..pass.looks.size {
+        point.time == pass.up.start + i * 1000 and identical(point.satellite, pass.looks[i])
+      }
+    }
 }
 
 // It's this pass's, and is of some use to it.
-pub spec fn Turn.serves(self, rotator: Rotator, pass: Sighting, aims: [Aim]) -> Bool {
+pub spec fn Turn.serves(self, rotator: Rotator, number: Int, pass: Sighting) -> Bool {
   opaque
-  @is_part_of(pass)
-    and @meets_satellite(pass.up.start, aims)
-    and @is_never_idle(rotator, pass.up.start, aims)
+  @pass == number
+    and @is_part_of(pass)
+    and @meets_satellite(pass.up.start, pass.aims)
+    and @is_never_idle(rotator, pass.up.start, pass.aims)
 }
 
-// Gives each part of a pass its turns, and returns the pass's gaps.
-pub fn Timeline.add_pass(edit self, pass: Sighting) -> List<Gap> {
+// Gives each part of a pass its turns, and returns the pass's gaps. `number` is its position in the
+// schedule's `passes`.
+pub fn Timeline.add_pass(edit self, number: Int, pass: Sighting) -> List<Gap> {
   proved require @is_sound() and @admits(pass)
-  spec all_aims = aim.aims_for((old @terms).rotator, pass.looks, (old @terms).tolerance)
-
   claim @is_sound() and @terms == old @terms
-  claim announces(result, @turns, pass.number, pass.up.start, all_aims)
-  claim gaps.blames_stops(result, @terms.rotator, pass.up.start, all_aims)
+  claim announces(result, @turns, number, pass.up.start, pass.aims)
+  claim gaps.blames_stops(result, @terms.rotator, pass.up.start, pass.aims)
 
   // No earlier turn is changed or lost, and each new one is this pass's, and is of some use.
   claim every turn in old @turns { has_turn(@turns, turn) }
   claim every turn in @turns {
-    has_turn(old @turns, turn) or turn.serves(@terms.rotator, pass, all_aims)
+    has_turn(old @turns, turn) or turn.serves(@terms.rotator, number, pass)
   }
 
-  aims = aim.aims_along(@terms.rotator, pass.looks, @terms.tolerance)
-  var path = List<Position?>.filled(aims.size, none)
-  for part in idling.parts_of(@terms.rotator, aims) { @add_part(pass, aims, part, edit path) }
+  var path = List<Position?>.filled(pass.aims.size, none)
+  for part in idling.parts_of(@terms.rotator, pass.aims) {
+    @add_part(number, pass, part, edit path)
+  }
 
-  gaps.find_gaps(@terms.rotator, pass.up, aims, path)
+  gaps.find_gaps(@terms.rotator, pass.up, pass.aims, path)
 }
 
 // Gives a part up to one turn in each free stretch, and puts its planned positions in `path`. The
 // gaps come from those, so that a least move doesn't change them.
 fn Timeline.add_part(
   edit self,
+  number: Int,
   pass: Sighting,
-  aims: [Aim],
   part: Part,
   edit path: List<Position?>,
 ) {
-  proved require @is_sound() and @admits(pass) and aims.size == pass.looks.size
-  proved require part.is_active(@terms.rotator, aims) and keep_to(@turns, pass, aims, path)
-  claim @is_sound() and @terms == old @terms and keep_to(@turns, pass, aims, path)
+  proved require @is_sound() and @admits(pass)
+  proved require part.is_active(@terms.rotator, pass.aims) and keep_to(@turns, number, pass, path)
+  claim @is_sound() and @terms == old @terms and keep_to(@turns, number, pass, path)
   claim every turn in old @turns { has_turn(@turns, turn) }
   claim every turn in @turns {
-    has_turn(old @turns, turn) or turn.serves(@terms.rotator, pass, aims)
+    has_turn(old @turns, turn) or turn.serves(@terms.rotator, number, pass)
   }
 
   // Each time round, this is at the free stretch before `turns[at]`, or else after the last turn.
   var at = @turns.partition_point(turn => turn.end < timing.time_of(pass.up, part.first))
   while at <= @turns.size {
     invariant every turn in @turns {
-      has_turn(old @turns, turn) or turn.serves(@terms.rotator, pass, aims)
+      has_turn(old @turns, turn) or turn.serves(@terms.rotator, number, pass)
     }
 
     // The gaps will be found from `path`, so it may only promise what a turn delivers.
-    invariant keep_to(@turns, pass, aims, path)
+    invariant keep_to(@turns, number, pass, path)
 
     free = if at > 0 { timing.first_point_from(pass.up, @turns[at - 1].end + 1) } else { 0 }
     first = max(free, part.first)
     if first >= part.end { break }
 
-    (found, planned) = @plan_turn(at, pass, aims, part, first)
+    (found, planned) = @plan_turn(at, number, pass, part, first)
 
     spec before = path
     for i, antenna in planned {
-      invariant path.size == aims.size and every k in 0..path.size {
+      invariant path.size == pass.aims.size and every k in 0..path.size {
         path[k] == if first <= k < first + i { some(planned[k - first]) } else { before[k] }
       }
 
@@ -226,10 +219,10 @@ fn Timeline.add_part(
 }
 
 // Wherever this path is on the satellite, one of the pass's turns is too.
-spec fn keep_to(turns: [Turn], pass: Sighting, aims: [Aim], path: [Position?]) -> Bool {
-  path.size == aims.size and every i in 0..aims.size {
-    if path[i] is some(antenna) and aims[i].is_in_any_lane(antenna) {
-      is_followed(turns, pass.number, pass.up.start + i * 1000, aims[i])
+spec fn keep_to(turns: [Turn], number: Int, pass: Sighting, path: [Position?]) -> Bool {
+  path.size == pass.aims.size and every i in 0..pass.aims.size {
+    if path[i] is some(antenna) and pass.aims[i].is_in_any_lane(antenna) {
+      is_followed(turns, number, pass.up.start + i * 1000, pass.aims[i])
     }
   }
 }
@@ -240,36 +233,36 @@ spec fn keep_to(turns: [Turn], pass: Sighting, aims: [Aim], path: [Position?]) -
 fn Timeline.plan_turn(
   self,
   at: Int,
+  number: Int,
   pass: Sighting,
-  aims: [Aim],
   part: Part,
   first: Int,
 ) -> (Turn?, List<Position>) {
-  proved require @is_sound() and @admits(pass) and aims.size == pass.looks.size
-  proved require part.is_active(@terms.rotator, aims) and part.first <= first < part.end
+  proved require @is_sound() and @admits(pass)
+  proved require part.is_active(@terms.rotator, pass.aims) and part.first <= first < part.end
   proved require 0 <= at <= @turns.size
   proved require at == 0 or @turns[at - 1].end < pass.up.start + first * 1000
   claim result.1.size <= part.end - first
   claim if result.0 is none {
-    every i, antenna in result.1 { not aims[first + i].is_in_any_lane(antenna) }
+    every i, antenna in result.1 { not pass.aims[first + i].is_in_any_lane(antenna) }
   }
 
   claim if result.0 is some(turn) {
-    turn.serves(@terms.rotator, pass, aims)
-      and turn.pass == pass.number
+    turn.serves(@terms.rotator, number, pass)
+      and turn.pass == number
       and turn.start == pass.up.start + first * 1000
   }
 
   claim if result is (some(turn), planned) {
     turn.points.size == planned.size and every i in 0..planned.size {
-      if aims[first + i].is_in_any_lane(planned[i]) {
-        aims[first + i].is_in_any_lane(turn.points[i].antenna)
+      if pass.aims[first + i].is_in_any_lane(planned[i]) {
+        pass.aims[first + i].is_in_any_lane(turn.points[i].antenna)
       }
     }
   }
 
   claim if result is (some(turn), planned) {
-    (own, path) = (aims[first..first + planned.size], turn.points.map(point => point.antenna))
+    (own, path) = (pass.aims[first..first + planned.size], turn.points.map(point => point.antenna))
     sparing.is_held_back(@terms.least_move, own, planned, path)
       and sparing.waits_if_it_can(@terms.rotator, @terms.least_move, own, planned, path)
   }
@@ -289,35 +282,24 @@ fn Timeline.plan_turn(
   }
 
   rest = timing.span_of(pass.up, first, part.end)
-  ahead = aims[first..part.end]
+  ahead = pass.aims[first..part.end]
   seconds_to_park = timing.whole_seconds(free_from, rest.start)
   deadline = @turns.get(at).map(next => Deadline { time: next.start, park: next.park })
   planned = giving_way.plan_path(@terms.rotator, now, seconds_to_park, rest, ahead, deadline)
 
   is_whole = planned.size == part.end - part.first
-  is_in_contact = rest.start == @terms.start and aims[first].is_met_by(@terms.antenna)
+  is_in_contact = rest.start == @terms.start and pass.aims[first].is_met_by(@terms.antenna)
   hits = tracking.hits_of(ahead, planned).size
   if hits < @shortest_turn and not is_whole and not is_in_contact { return (none, []) }
   if hits == 0 { return (none, planned) }
 
-  path =
-    sparing.hold_back(@terms.rotator, @terms.least_move, aims[first..first + planned.size], planned)
-  turn = Turn {
-    pass: pass.number,
-    start: rest.start,
-    end: timing.span_of(rest, 0, path.size).end,
-    park: path[0],
-    points: List.filled_by(path.size, i => Point {
-      time: timing.time_of(rest, i),
-      satellite: pass.looks[first + i],
-      antenna: path[i],
-      doppler: pass.link.correction(pass.looks[first + i].range_rate),
-    }),
-  }
+  points = pass.points_along(@terms, first, planned)
+  Span { start, end } = timing.span_of(pass.up, first, first + points.size)
+  turn = Turn { pass: number, start, end, park: points[0].antenna, points }
 
   // Holding the motors back loses no point that's on the satellite, such as the first of them.
   spec hit = tracking.hits_of(ahead, planned)[0]
-  prove 0 <= hit < path.size and aims[first + hit].is_in_any_lane(turn.points[hit].antenna)
+  prove 0 <= hit < planned.size and pass.aims[first + hit].is_in_any_lane(turn.points[hit].antenna)
 
   (turn, planned)
 }

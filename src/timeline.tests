@@ -1,5 +1,7 @@
 import ./gaps { Cause }
+import ./radio { Link }
 import ./samples { look_at, rotator_with }
+import ./sky { Look }
 
 // The rotator turns 6 degrees a second, and a tolerance of a degree allows it 0.7.
 const usual = Terms {
@@ -13,13 +15,13 @@ const usual = Terms {
 // Each turn's pass, start and end, and each pass's gaps.
 data Outcome { turns: List<(Int, UnixMs, UnixMs)>, gaps: List<List<(UnixMs, UnixMs, Cause)>> }
 
-fn still_pass(number: Int, start: UnixMs, end: UnixMs, azimuth: Int) -> Sighting {
-  Sighting {
-    number,
-    up: Span { start, end },
-    looks: List.filled((end - start) / 1000 + 1, look_at(F64(azimuth), 0.0)),
-    link: Link { downlink: 435_000_000, uplink: none },
-  }
+fn seen_as(up: Span, looks: [Look]) -> Sighting {
+  aims = aim.aims_along(usual.rotator, looks, usual.tolerance)
+  Sighting { up, looks, aims, link: Link { downlink: 435_000_000, uplink: none } }
+}
+
+fn still_pass(start: UnixMs, end: UnixMs, azimuth: Int) -> Sighting {
+  seen_as(Span { start, end }, List.filled((end - start) / 1000 + 1, look_at(F64(azimuth), 0.0)))
 }
 
 // Each pass has a rise, a set, and an azimuth at which its satellite stays.
@@ -27,7 +29,7 @@ fn share(passes: [(UnixMs, UnixMs, Int)], shortest_turn: ShortestTurn = 1) -> Ou
   var timeline = Timeline { terms: usual, shortest_turn }
   var announced = List<List<(UnixMs, UnixMs, Cause)>>()
   for number, (start, end, azimuth) in passes {
-    found = timeline.add_pass(still_pass(number, start, end, azimuth))
+    found = timeline.add_pass(number, still_pass(start, end, azimuth))
     announced.push(found.map(gap => (gap.start, gap.end, gap.cause)))
   }
 
@@ -102,15 +104,15 @@ fn share_moving(
 ) -> (List<(Int, Int)>, List<(Int, Int, Cause)>) {
   var timeline = Timeline { terms: usual, shortest_turn: 60 }
   for number, (start, end, azimuth) in wanted {
-    _ = timeline.add_pass(still_pass(number, start, end, azimuth))
+    _ = timeline.add_pass(number, still_pass(start, end, azimuth))
   }
 
   looks = stays.flat_map(((azimuth, count)) => List.filled(count, look_at(F64(azimuth), 0.0)))
-  pass = Sighting { ..still_pass(wanted.size, 0, (looks.size - 1) * 1000, 0), looks }
-  found = timeline.add_pass(pass)
+  pass = seen_as(Span { start: 0, end: (looks.size - 1) * 1000 }, looks)
+  found = timeline.add_pass(wanted.size, pass)
   (
     timeline.turns
-      .filter(turn => turn.pass == pass.number)
+      .filter(turn => turn.pass == wanted.size)
       .map(turn => (turn.start / 1000, turn.end / 1000)),
     found.map(gap => (gap.start / 1000, gap.end / 1000, gap.cause)),
   )
