@@ -1,9 +1,15 @@
 import random
+import ./src/aim
+import ./src/area { Position }
+import ./src/gaps { Gap }
 import ./src/moves
-import ./src/rotator { Axis }
+import ./src/orbit { UnixMs }
+import ./src/point { Point }
+import ./src/rotator { Axis, Rotator }
 import ./src/samples {
   day, degrees_off, epoch, geostationary, home, hour, low, minute, rotator_with,
 }
+import ./src/sky { Sky, Station }
 import ./src/textbook
 
 const usual = Request {
@@ -99,11 +105,11 @@ test "a request that makes no sense is refused" {
   expect plan(Request { ..usual, tolerance: each(9, 90_001) }) fails :bad_tolerance
   expect plan(Request { ..usual, rotator: rotator_with(360, 0, 90) }) fails :bad_azimuth_stops
   expect plan(Request { ..usual, rotator: rotator_with(1, 360, 90) }) fails :antenna_past_stop
-  expect problem.explain(:bad_span) == "the span ends before it starts"
+  expect explain(:bad_span) == "the span ends before it starts"
 }
 
 test "each problem has its own explanation" {
-  expect Set.of(Problem.all.map(each_one => "{problem.explain(each_one)}")).size == Problem.all.size
+  expect Set.of(Problem.all.map(each_one => "{explain(each_one)}")).size == Problem.all.size
 }
 
 test "a day's passes need a swing on a plain rotator, and none on one that can flip" {
@@ -342,7 +348,7 @@ test "a request with its numbers at the ends of their ranges is planned" (seed: 
 
   // So is a schedule, in which that satellite comes after one that's close to it.
   nearby = Elements { ..elements, mean_anomaly: elements.mean_anomaly * 0.99 }
-  made = sharing.schedule(sharing.ScheduleRequest {
+  made = schedule(ScheduleRequest {
     satellites: [nearby, elements].map(own => sharing.Satellite {
       elements: own,
       downlink: request.frequency,
@@ -588,7 +594,7 @@ test "a least move that's out of range is refused, after any other problem" {
   expect plan(bad) fails :bad_least_move
   expect plan(Request { ..bad, station: Station { ..home, latitude: 91.0 } }) fails :bad_latitude
   expect plan(Request { ..bad, span: Span { start: 0, end: epoch } }) fails :elements_too_new
-  expect problem.explain(:bad_least_move) == "the least move must be from 0 to 20 degrees"
+  expect explain(:bad_least_move) == "the least move must be from 0 to 20 degrees"
 }
 
 test "a least move only holds the motors back, and by the plain rule unless that does harm" (

@@ -26,10 +26,7 @@ pub type Problem =
   | bad_shortest_turn
   | bad_least_move
 
-// Says what's wrong, in words for the operator. The text lasts forever, and isn't freed.
-export fn explain(problem: Problem) -> Str { message(problem) }
-
-table message(problem: Problem) -> Str {
+pub table Problem.message(self) -> Str {
   :bad_epoch           => "the epoch must be in the years 1970 to 9999"
   :bad_inclination     => "the inclination must be from 0 to 180 degrees"
   :bad_orbit_angle     => "the node, perigee and mean anomaly must be from -360 to 360 degrees"

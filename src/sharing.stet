@@ -1,4 +1,7 @@
 // Makes one schedule for several satellites that share a rotator.
+//
+// It sees a pass as a plan does. But it takes the passes in order of how much they're wanted, and
+// each gets only the time that's still free, which timeline.stet keeps track of.
 
 import ./aim { Aim, Tolerance }
 import ./area { Millidegrees, Position }
@@ -75,96 +78,8 @@ pub data Schedule {
 
 const most_satellites = 100
 
-// Shares the rotator among the passes that are under way at some time in the request's span.
-//
-// Turns may go on after the span, but nothing parks for the passes that rise then. So have the span
-// run past the moment when the next schedule takes over, by at least the longest time that a motor
-// takes from stop to stop. Start the next from where the antenna is at that moment.
-export fn schedule(request: ScheduleRequest) -> Schedule fails Problem {
-  // A request is refused just when something that belongs to no one satellite makes no sense.
-  claim succeeds == request.makes_sense()
-
-  // Turns never overlap, and within or between them the rotator is never sent past a stop or faster
-  // than it can move.
-  claim if succeeds {
-    timeline.can_be_driven(request.rotator, request.antenna, request.span.start, result.turns)
-  }
-
-  // A satellite is left out just when its elements, its frequencies or its elements' age are wrong.
-  claim if succeeds {
-    every number in 0..request.satellites.size {
-      request.accepts(number) != any left in result.left_out { left.satellite == number }
-    }
-  }
-
-  // No pass of the others is missed, however short. As in a plan, that assumes that the search's
-  // bound on the satellite's motion is right.
-  claim if succeeds {
-    every number in 0..request.satellites.size {
-      if request.accepts(number) {
-        lists_all(
-          result.passes,
-          number,
-          request.sky_for(number),
-          request.trusted_for(number),
-          request.span,
-        )
-      }
-    }
-  }
-
-  // Each pass is one of theirs. It runs from a rise to a set, or says that the span cut it.
-  claim if succeeds {
-    every pass in result.passes {
-      request.accepts(pass.satellite)
-        and pass.has_true_ends(request.sky_for(pass.satellite), request.span)
-    }
-  }
-
-  claim if succeeds { are_in_order(result.passes) }
-
-  // Each second of a pass is in a gap, unless one of its turns has the antenna on the satellite. A
-  // gap in which no position could have followed is blamed on a stop.
-  claim if succeeds {
-    every number, pass in result.passes {
-      pass.announces(
-        number,
-        result.turns,
-        request.sky_for(pass.satellite),
-        request.rotator,
-        request.tolerance,
-      )
-    }
-  }
-
-  // A turn is a run of its pass's points, with the model's angles and each link's corrections.
-  claim if succeeds {
-    every turn in result.turns {
-      result.passes.get(turn.pass) is some(pass)
-        and turn.is_within(Span { start: pass.rise, end: pass.set })
-        and point.follow_model(turn.points, request.sky_for(pass.satellite))
-        and point.are_tuned(
-          turn.points,
-          request.satellites[pass.satellite].downlink,
-          request.satellites[pass.satellite].uplink,
-        )
-    }
-  }
-
-  // Every turn is on its satellite at one point at least. It has no point of a run of 120 or more
-  // that are out of reach.
-  claim if succeeds {
-    every turn in result.turns {
-      result.passes.get(turn.pass) is some(pass)
-        and pass.makes_use_of(
-          turn,
-          request.sky_for(pass.satellite),
-          request.rotator,
-          request.tolerance,
-        )
-    }
-  }
-
+// This is `satpass.schedule`, which has its claims.
+pub fn make_schedule(request: ScheduleRequest) -> Schedule fails Problem {
   var timeline = request.empty_timeline()
   (targets, left_out) = request.targets()
 
@@ -182,7 +97,7 @@ export fn schedule(request: ScheduleRequest) -> Schedule fails Problem {
   Schedule { passes, turns: timeline.turns, left_out }
 }
 
-spec fn ScheduleRequest.makes_sense(self) -> Bool {
+pub spec fn ScheduleRequest.makes_sense(self) -> Bool {
   1 <= @satellites.size <= 100
     and @station.makes_sense()
     and @span.start <= @span.end
@@ -193,7 +108,7 @@ spec fn ScheduleRequest.makes_sense(self) -> Bool {
     and 0 <= @least_move <= 20_000
 }
 
-spec fn ScheduleRequest.accepts(self, number: Int) -> Bool {
+pub spec fn ScheduleRequest.accepts(self, number: Int) -> Bool {
   0 <= number < @satellites.size
     and @trusted_for(number) returns trusted
     and trusted.start <= @span.start
@@ -202,16 +117,17 @@ spec fn ScheduleRequest.accepts(self, number: Int) -> Bool {
     and 0 <= @satellites[number].uplink <= 3_000_000_000_000
 }
 
-// Only the claims call these two, so that a slip in `schedule` can't change what they're about.
-fn ScheduleRequest.trusted_for(self, number: Int) -> Span fails Problem {
+// Only the claims call these two, so that a slip in `make_schedule` can't change what they're
+// about.
+pub fn ScheduleRequest.trusted_for(self, number: Int) -> Span fails Problem {
   Orbit.new(@satellites[number].elements).trusted
 }
 
-fn ScheduleRequest.sky_for(self, number: Int) -> Sky fails Problem {
+pub fn ScheduleRequest.sky_for(self, number: Int) -> Sky fails Problem {
   Sky.new(Orbit.new(@satellites[number].elements), @station)
 }
 
-spec fn lists_all(
+pub spec fn lists_all(
   passes: [ListedPass],
   satellite: Int,
   sky: Sky,
@@ -227,17 +143,17 @@ spec fn lists_all(
   }
 }
 
-spec fn ListedPass.has_true_ends(self, sky: Sky, span: Span) -> Bool {
+pub spec fn ListedPass.has_true_ends(self, sky: Sky, span: Span) -> Bool {
   sighting.has_true_ends(sky, span, Span { start: @rise, end: @set }, @is_rise_cut, @is_set_cut)
 }
 
-spec fn are_in_order(passes: [ListedPass]) -> Bool {
+pub spec fn are_in_order(passes: [ListedPass]) -> Bool {
   every i in 1..passes.size {
     (passes[i - 1].rise, passes[i - 1].satellite) <= (passes[i].rise, passes[i].satellite)
   }
 }
 
-spec fn ListedPass.announces(
+pub spec fn ListedPass.announces(
   self,
   number: Int,
   turns: [Turn],
@@ -251,7 +167,7 @@ spec fn ListedPass.announces(
     and gaps.blames_stops(@gaps, rotator, @rise, aims)
 }
 
-spec fn ListedPass.makes_use_of(
+pub spec fn ListedPass.makes_use_of(
   self,
   turn: Turn,
   sky: Sky,

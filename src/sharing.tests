@@ -1,7 +1,8 @@
 import random
-import ../satpass { Request }
+import ../satpass { schedule }
 import ./gaps { Cause }
 import ./moves
+import ./planning { Pass, Request }
 import ./point { Point }
 import ./rotator { Axis }
 import ./samples { day, epoch, geostationary, home, hour, low, minute, rotator_with }
@@ -601,7 +602,7 @@ fn turn_slowly(
   request: ScheduleRequest,
   booked: [Booking],
   satellite: Int,
-  pass: satpass.Pass,
+  pass: Pass,
   part: [Point],
   points: [Point],
 ) -> Booking? {
