@@ -63,7 +63,8 @@ test "a gap that can't be avoided doesn't bring on a swing that can" {
 fn cause_with(satellite: [Int], antenna: [Int]) -> Cause {
   rotator = rotator_with(0, 300, 90)
   aims = aim.aims_along(rotator, satellite.map(azimuth => samples.look_at(F64(azimuth), 0.0)), 1000)
-  path = antenna.map(azimuth => some(Position { azimuth: azimuth * 1000, elevation: 0 }))
+  path =
+    antenna.map(azimuth => Allotment.planned(Position { azimuth: azimuth * 1000, elevation: 0 }))
   [gap] = find_gaps(rotator, Span { start: 0, end: 9000 }, aims, path) else panic("one")
   gap.cause
 }
@@ -77,14 +78,15 @@ test cause_with {
   [280, 290, 310, 290], [280, 285, 300, 290] => :beyond_stop
 }
 
-// Each letter is a second: the antenna is on the satellite (o), off it (x), or elsewhere (-).
+// Each letter is a second: the antenna is on the satellite (o), off it (x), or taken by another
+// (-).
 fn shared_gaps(seconds: Str) -> List<(Int, Int, Cause)> {
   rotator = rotator_with(0, 360, 90)
   aims = aim.aims_along(rotator, List.filled(seconds.size, samples.look_at(100.0, 0.0)), 1000)
   path = seconds.bytes.map(letter => match letter {
-    'o' => some(Position { azimuth: 100_000, elevation: 0 })
-    'x' => some(Position { azimuth: 90_000, elevation: 0 })
-    else => none
+    'o' => Allotment.planned(Position { azimuth: 100_000, elevation: 0 })
+    'x' => Allotment.planned(Position { azimuth: 90_000, elevation: 0 })
+    else => Allotment.taken
   })
 
   find_gaps(rotator, Span { start: 0, end: seconds.size * 1000 - 500 }, aims, path)

@@ -3,7 +3,7 @@
 
 import ./aim { Tolerance }
 import ./area { Millidegrees, Position }
-import ./gaps { Gap }
+import ./gaps { Allotment, Gap }
 import ./orbit { Elements, Orbit, Span, UnixMs }
 import ./overshoot
 import ./point { Point }
@@ -181,14 +181,14 @@ spec fn tracks(
   path = pass.points.map(point => point.antenna)
   up = Span { start: pass.rise, end: pass.set }
   overshoot.never_turns_back(aims, path)
-    and gaps.announces(pass.gaps, up, aims, path.map(antenna => some(antenna)))
+    and gaps.announces(pass.gaps, up, aims, path.map(antenna => Allotment.planned(antenna)))
     and gaps.blames_stops(pass.gaps, rotator, pass.rise, aims)
     and any planned: List<Position> {
       sparing.is_held_back(least_move, aims, planned, path)
         and sparing.waits_if_it_can(rotator, least_move, aims, planned, path)
         and rotator.can_follow(now, seconds_to_park, planned)
         and tracking.avoids_swing(rotator, now, seconds_to_park, aims, planned)
-        and gaps.are_exact(pass.gaps, up, aims, planned.map(antenna => some(antenna)))
+        and gaps.are_exact(pass.gaps, up, aims, planned.map(antenna => Allotment.planned(antenna)))
     }
 }
 

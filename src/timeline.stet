@@ -3,7 +3,7 @@
 
 import ./aim { Aim }
 import ./area { Position }
-import ./gaps { Gap }
+import ./gaps { Allotment, Gap }
 import ./giving_way { Deadline }
 import ./idling { Part }
 import ./orbit { Span, UnixMs }
@@ -159,30 +159,33 @@ pub fn Timeline.add_pass(edit self, number: Int, pass: Sighting) -> List<Gap> {
     has_turn(old @turns, turn) or turn.serves(@terms.rotator, number, pass)
   }
 
-  var path = List<Position?>.filled(pass.aims.size, none)
+  var allotted = List<Allotment>.filled(pass.aims.size, :idle)
   for part in idling.parts_of(@terms.rotator, pass.aims) {
-    @add_part(number, pass, part, edit path)
+    @add_part(number, pass, part, edit allotted)
   }
 
-  gaps.find_gaps(@terms.rotator, pass.up, pass.aims, path)
+  gaps.find_gaps(@terms.rotator, pass.up, pass.aims, allotted)
 }
 
-// Gives a part up to one turn in each free stretch, and puts its planned positions in `path`. The
-// gaps come from those, so that a least move doesn't change them.
+// Gives a part up to one turn in each free stretch, and says in `allotted` what each of its points
+// gets. That has the planned positions, so that a least move doesn't change the gaps.
 fn Timeline.add_part(
   edit self,
   number: Int,
   pass: Sighting,
   part: Part,
-  edit path: List<Position?>,
+  edit allotted: List<Allotment>,
 ) {
   proved require @is_sound() and @admits(pass)
-  proved require part.is_active(@terms.rotator, pass.aims) and keep_to(@turns, number, pass, path)
-  claim @is_sound() and @terms == old @terms and keep_to(@turns, number, pass, path)
+  proved require part.is_active(@terms.rotator, pass.aims)
+    and keep_to(@turns, number, pass, allotted)
+  claim @is_sound() and @terms == old @terms and keep_to(@turns, number, pass, allotted)
   claim every turn in old @turns { has_turn(@turns, turn) }
   claim every turn in @turns {
     has_turn(old @turns, turn) or turn.serves(@terms.rotator, number, pass)
   }
+
+  for point in part.first..part.end { allotted[point] = :taken }
 
   // Each time round, this is at the free stretch before `turns[at]`, or else after the last turn.
   var at = @turns.partition_point(turn => turn.end < timing.time_of(pass.up, part.first))
@@ -191,115 +194,138 @@ fn Timeline.add_part(
       has_turn(old @turns, turn) or turn.serves(@terms.rotator, number, pass)
     }
 
-    // The gaps will be found from `path`, so it may only promise what a turn delivers.
-    invariant keep_to(@turns, number, pass, path)
+    // The gaps will be found from `allotted`, so it may only promise what a turn delivers.
+    invariant keep_to(@turns, number, pass, allotted)
 
-    free = if at > 0 { timing.first_point_from(pass.up, @turns[at - 1].end + 1) } else { 0 }
-    first = max(free, part.first)
-    if first >= part.end { break }
-
-    (found, planned) = @plan_turn(at, number, pass, part, first)
-
-    spec before = path
-    for i, antenna in planned {
-      invariant path.size == pass.aims.size and every k in 0..path.size {
-        path[k] == if first <= k < first + i { some(planned[k - first]) } else { before[k] }
+    opening = @opening(at, pass.up, part) else break
+    planned = opening.planned_path(@terms.rotator, pass)
+    match @judge(pass, opening, planned) {
+      :keep => {
+        @turns.insert(at, Turn.new(@terms, number, pass, opening.first, planned))
+        allot(edit allotted, opening.first, planned)
+        at += 1
       }
-
-      path[first + i] = antenna
-    }
-
-    if take found is some(turn) {
-      @turns.insert(at, turn)
-      at += 1
+      :too_short => {}
+      :never_reached => for point in part.first..part.end { allotted[point] = :never_reached }
     }
 
     at += 1
   }
 }
 
-// Wherever this path is on the satellite, one of the pass's turns is too.
-spec fn keep_to(turns: [Turn], number: Int, pass: Sighting, path: [Position?]) -> Bool {
-  path.size == pass.aims.size and every i in 0..pass.aims.size {
-    if path[i] is some(antenna) and pass.aims[i].is_in_any_lane(antenna) {
+// Wherever a planned position is on the satellite, one of the pass's turns is too.
+spec fn keep_to(turns: [Turn], number: Int, pass: Sighting, allotted: [Allotment]) -> Bool {
+  allotted.size == pass.aims.size and every i in 0..pass.aims.size {
+    if allotted[i] is :planned(antenna) and pass.aims[i].is_in_any_lane(antenna) {
       is_followed(turns, number, pass.up.start + i * 1000, pass.aims[i])
     }
   }
 }
 
-// Returns the turn in `part` that starts at the pass's point `first`, and goes before `turns[at]`.
-// With it comes the path that was planned for it, before the motors were held back. A turn that's
-// dropped for never being on the satellite still has its path, which gives the cause of its gap.
-fn Timeline.plan_turn(
-  self,
-  at: Int,
-  number: Int,
-  pass: Sighting,
+fn allot(edit allotted: List<Allotment>, first: Int, planned: [Position]) {
+  for i, antenna in planned {
+    invariant allotted.size == old allotted.size and every k in 0..allotted.size {
+      allotted[k]
+        == if first <= k < first + i { :planned(planned[k - first]) } else { (old allotted)[k] }
+    }
+
+    allotted[first + i] = :planned(antenna)
+  }
+}
+
+// Where a part's turn could start in a free stretch.
+type Opening {
   part: Part,
+  // The part's first point after the turn before.
   first: Int,
-) -> (Turn?, List<Position>) {
-  proved require @is_sound() and @admits(pass)
-  proved require part.is_active(@terms.rotator, pass.aims) and part.first <= first < part.end
-  proved require 0 <= at <= @turns.size
-  proved require at == 0 or @turns[at - 1].end < pass.up.start + first * 1000
-  claim result.1.size <= part.end - first
-  claim if result.0 is none {
-    every i, antenna in result.1 { not pass.aims[first + i].is_in_any_lane(antenna) }
+  // Where that turn leaves the antenna.
+  antenna: Position,
+  seconds_to_park: Size,
+  // The more wanted turn that ends the stretch.
+  deadline: Deadline?,
+}
+
+// Returns the opening in the free stretch before `turns[at]`, or none if the part is over by then.
+fn Timeline.opening(self, at: Int, up: Span, part: Part) -> Opening? {
+  (antenna, left_at, first_free) = if at > 0 {
+    before = @turns[at - 1]
+    last = before.points[before.points.size - 1]
+    (last.antenna, before.end, timing.first_point_from(up, before.end + 1))
+  } else {
+    (@terms.antenna, @terms.start, 0)
   }
 
-  claim if result.0 is some(turn) {
-    turn.serves(@terms.rotator, number, pass)
-      and turn.pass == number
-      and turn.start == pass.up.start + first * 1000
+  first = max(first_free, part.first)
+  if first >= part.end { return none }
+
+  Opening {
+    part,
+    first,
+    antenna,
+    seconds_to_park: timing.whole_seconds(left_at, timing.time_of(up, first)),
+    deadline: @turns.get(at).map(next => Deadline { time: next.start, park: next.park }),
+  }
+}
+
+// Returns a position for each point that the turn could have, which may be none.
+fn Opening.planned_path(self, rotator: Rotator, pass: Sighting) -> List<Position> {
+  (rest, ahead) = (timing.span_of(pass.up, @first, @part.end), pass.aims[@first..@part.end])
+  giving_way.plan_path(rotator, @antenna, @seconds_to_park, rest, ahead, @deadline)
+}
+
+// What becomes of a planned path.
+type Verdict =
+  | keep
+  // It's dropped, since more wanted turns leave it too little.
+  | too_short
+  // It's dropped, since it has all of its part and is still never on the satellite.
+  | never_reached
+
+fn Timeline.judge(self, pass: Sighting, opening: Opening, planned: [Position]) -> Verdict {
+  proved require opening.first + planned.size <= opening.part.end <= pass.aims.size
+  proved require 0 <= opening.first < opening.part.end
+  claim if result == :keep { meets_any(pass.aims, opening.first, planned) }
+  claim if result == :never_reached { not meets_any(pass.aims, opening.first, planned) }
+
+  Opening { part, first, .. } = opening
+  hits = tracking.hits_of(pass.aims[first..part.end], planned).size
+  is_whole_part = planned.size == part.end - part.first
+  if hits == 0 {
+    return if is_whole_part { :never_reached } else { :too_short }
   }
 
-  claim if result is (some(turn), planned) {
-    turn.points.size == planned.size and every i in 0..planned.size {
-      if pass.aims[first + i].is_in_any_lane(planned[i]) {
-        pass.aims[first + i].is_in_any_lane(turn.points[i].antenna)
-      }
+  is_contact_under_way =
+    timing.time_of(pass.up, first) == @terms.start and pass.aims[first].is_met_by(@terms.antenna)
+  if is_whole_part or is_contact_under_way or hits >= @shortest_turn { :keep } else { :too_short }
+}
+
+// A path that starts at the point `first` is on the satellite at one point at least.
+spec fn meets_any(aims: [Aim], first: Int, path: [Position]) -> Bool {
+  0 <= first <= aims.size - path.size
+    and any i in 0..path.size { aims[first + i].is_in_any_lane(path[i]) }
+}
+
+// Returns the turn that follows a planned path from the pass's point `first`.
+fn Turn.new(terms: Terms, number: Int, pass: Sighting, first: Int, planned: [Position]) -> Turn {
+  spec own = pass.aims[first..first + planned.size]
+  spec path = result.points.map(point => point.antenna)
+
+  proved require pass.has_each_point() and meets_any(pass.aims, first, planned)
+  proved require Part { first, end: first + planned.size }.is_active(terms.rotator, pass.aims)
+  proved require terms.make_sense() and terms.rotator.can_follow(planned[0], 0, planned)
+  claim result.serves(terms.rotator, number, pass) and is_drivable(terms.rotator, result)
+  claim result.pass == number and result.start == pass.up.start + first * 1000
+  claim result.is_within(pass.up)
+  claim result.points.size == planned.size and every i in 0..planned.size {
+    if pass.aims[first + i].is_in_any_lane(planned[i]) {
+      pass.aims[first + i].is_in_any_lane(result.points[i].antenna)
     }
   }
 
-  claim if result is (some(turn), planned) {
-    (own, path) = (pass.aims[first..first + planned.size], turn.points.map(point => point.antenna))
-    sparing.is_held_back(@terms.least_move, own, planned, path)
-      and sparing.waits_if_it_can(@terms.rotator, @terms.least_move, own, planned, path)
-  }
+  claim sparing.is_held_back(terms.least_move, own, planned, path)
+  claim sparing.waits_if_it_can(terms.rotator, terms.least_move, own, planned, path)
 
-  claim if result.0 is some(turn) {
-    is_drivable(@terms.rotator, turn)
-      and (at > 0 or can_park(@terms.rotator, @terms.antenna, @terms.start, turn))
-      and (at == 0 or can_follow_on(@terms.rotator, @turns[at - 1], turn))
-      and (at == @turns.size or can_follow_on(@terms.rotator, turn, @turns[at]))
-  }
-
-  (now, free_from) = if at > 0 {
-    before = @turns[at - 1]
-    (before.points[before.points.size - 1].antenna, before.end)
-  } else {
-    (@terms.antenna, @terms.start)
-  }
-
-  rest = timing.span_of(pass.up, first, part.end)
-  ahead = pass.aims[first..part.end]
-  seconds_to_park = timing.whole_seconds(free_from, rest.start)
-  deadline = @turns.get(at).map(next => Deadline { time: next.start, park: next.park })
-  planned = giving_way.plan_path(@terms.rotator, now, seconds_to_park, rest, ahead, deadline)
-
-  is_whole = planned.size == part.end - part.first
-  is_in_contact = rest.start == @terms.start and pass.aims[first].is_met_by(@terms.antenna)
-  hits = tracking.hits_of(ahead, planned).size
-  if hits < @shortest_turn and not is_whole and not is_in_contact { return (none, []) }
-  if hits == 0 { return (none, planned) }
-
-  points = pass.points_along(@terms, first, planned)
+  points = pass.points_along(terms, first, planned)
   Span { start, end } = timing.span_of(pass.up, first, first + points.size)
-  turn = Turn { pass: number, start, end, park: points[0].antenna, points }
-
-  // Holding the motors back loses no point that's on the satellite, such as the first of them.
-  spec hit = tracking.hits_of(ahead, planned)[0]
-  prove 0 <= hit < planned.size and pass.aims[first + hit].is_in_any_lane(turn.points[hit].antenna)
-
-  (turn, planned)
+  Turn { pass: number, start, end, park: points[0].antenna, points }
 }

@@ -3,7 +3,7 @@
 import ./aim { Aim, Lane }
 import ./area { Area, Millidegrees, Position, half_turn }
 import ./detour
-import ./gaps { Gap }
+import ./gaps { Allotment, Gap }
 import ./orbit { Span }
 import ./overshoot
 import ./rotator { Goal, Rotator }
@@ -48,7 +48,12 @@ pub fn plan_movement(
   proved require rotator.has_speed() and rotator.is_within_stops(now)
   proved require aims.size > 0 and pass.start + (aims.size - 1) * 1000 <= pass.end
   claim result.path.size == aims.size and rotator.can_follow(now, seconds_to_park, result.path)
-  claim gaps.are_exact(result.gaps, pass, aims, result.path.map(antenna => some(antenna)))
+  claim gaps.are_exact(
+    result.gaps,
+    pass,
+    aims,
+    result.path.map(antenna => Allotment.planned(antenna)),
+  )
   claim gaps.blames_stops(result.gaps, rotator, pass.start, aims)
   claim avoids_swing(rotator, now, seconds_to_park, aims, result.path)
   claim overshoot.never_turns_back(aims, result.path)
@@ -62,7 +67,10 @@ pub fn plan_movement(
   }
 
   path = plan_path(rotator, now, seconds_to_park, aims)
-  Movement { path, gaps: gaps.find_gaps(rotator, pass, aims, path.map(antenna => some(antenna))) }
+  Movement {
+    path,
+    gaps: gaps.find_gaps(rotator, pass, aims, path.map(antenna => Allotment.planned(antenna))),
+  }
 }
 
 // Returns the antenna's position for each aim. It's at `now`, and has this long to get to the
