@@ -263,7 +263,7 @@ test "a slow tilt doesn't bring on a swing that loses more than going without" {
 
 fn width(angles: [Int]) -> Int { (angles.max() else 0) - (angles.min() else 0) }
 
-// With two turns between its stops, this rotator has a start for any low pass, however it tilts.
+// With two circles between its stops, this rotator has a start for any low pass, however it tilts.
 test "a rotator that can't tilt far or fast enough turns no further than the satellite" (
   seed: u32,
 ) {
@@ -427,28 +427,28 @@ test "there's no gap if an antenna that waits at its stops stays within the tole
     if (azimuths[i] - azimuths[i - 1]).abs() > 90_000 { return }
   }
 
-  (turn, tilt) = (cramped_axis(edit rng, azimuths), cramped_axis(edit rng, elevations))
+  (azimuth, elevation) = (cramped_axis(edit rng, azimuths), cramped_axis(edit rng, elevations))
   var worst = 0.0
   for i, look in looks {
     waiting = Position {
-      azimuth: azimuths[i].clamp(turn.low_stop, turn.high_stop),
-      elevation: elevations[i].clamp(tilt.low_stop, tilt.high_stop),
+      azimuth: azimuths[i].clamp(azimuth.low_stop, azimuth.high_stop),
+      elevation: elevations[i].clamp(elevation.low_stop, elevation.high_stop),
     }
 
     worst = max(worst, degrees_off(waiting, look))
   }
 
-  // With a whole turn between the stops, the plan could swing.
+  // With a full circle between the stops, the plan could swing.
   request = Request {
     ..open,
     rotator: Rotator {
       azimuth: Axis {
-        ..turn,
-        high_stop: one_of(edit rng, [turn.high_stop, turn.low_stop + 360_000]),
+        ..azimuth,
+        high_stop: one_of(edit rng, [azimuth.high_stop, azimuth.low_stop + 360_000]),
       },
-      elevation: tilt,
+      elevation,
     },
-    antenna: Position { azimuth: turn.low_stop, elevation: tilt.low_stop },
+    antenna: Position { azimuth: azimuth.low_stop, elevation: elevation.low_stop },
     tolerance: (worst * 1000.0).to_int_clamped(0, 90_000) + 10,
   }
 

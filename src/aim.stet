@@ -1,12 +1,12 @@
 // Which antenna positions point at a satellite.
 //
-// Several do. The antenna can be a whole turn further round, or half a turn round and flipped. Each
-// of these ways is a *lane*: lane n adds n half turns to the azimuth, and the odd lanes are
+// Several do. The antenna can be a full circle further round, or half a circle round and flipped.
+// Each of these ways is a *lane*: lane n adds n half circles to the azimuth, and the odd lanes are
 // flipped. A pass's azimuths are unwrapped, so a lane never jumps at north. So an antenna that
 // stays in one lane only turns as the satellite does, and to swing around is to move over by two
 // lanes.
 
-import ./area { Area, Millidegrees, Position, Range, full_turn, half_turn }
+import ./area { Area, Millidegrees, Position, Range, full_circle, half_circle }
 import ./beam
 import ./rotator { Goal, Rotator }
 import ./sky { Look }
@@ -64,7 +64,7 @@ fn aim_at(rotator: Rotator, look: Look, tolerance: Tolerance, previous: Millideg
   (bearing, elevation) = (to_millidegrees(look.azimuth), to_millidegrees(look.elevation))
   from = previous else bearing
   aim = Aim {
-    azimuth: from + shortest_turn(from, bearing),
+    azimuth: from + shortest_rotation(from, bearing),
     elevation,
     azimuth_leeway: beam.azimuth_leeway(radius, elevation, elevation_leeway),
     elevation_leeway,
@@ -77,7 +77,7 @@ fn aim_at(rotator: Rotator, look: Look, tolerance: Tolerance, previous: Millideg
 fn Aim.find_edges(self, rotator: Rotator, radius: Millidegrees) -> List<Edge> {
   travel = rotator.travel()
   var edges = List<Edge>()
-  (first, last) = @lanes_at(travel.azimuth.widened(half_turn))
+  (first, last) = @lanes_at(travel.azimuth.widened(half_circle))
   for lane in first..=last {
     if @is_open(rotator, lane) { continue }
     if @along_stop(travel, radius, lane) is some(window) and not window.is_empty() {
@@ -94,7 +94,7 @@ fn Aim.along_stop(self, travel: Area, radius: Millidegrees, lane: Lane) -> Area?
   // An antenna that's further round than this, or over the top, is in another lane.
   ideal = @goal(lane).ideal
   room = travel.overlap(Area {
-    azimuth: Range.around(ideal.azimuth, half_turn),
+    azimuth: Range.around(ideal.azimuth, half_circle),
     elevation: if is_flipped(lane) { past_zenith } else { up_to_zenith },
   })
 
@@ -102,11 +102,11 @@ fn Aim.along_stop(self, travel: Area, radius: Millidegrees, lane: Lane) -> Area?
   nearest = room.nearest(ideal)
   var line = Area.at(nearest)
   if nearest.azimuth == ideal.azimuth {
-    turn = try beam.azimuth_error(radius, @elevation, tilted(lane, nearest.elevation))
-    line.azimuth = Range.around(ideal.azimuth, turn)
+    leeway = try beam.azimuth_error(radius, @elevation, tilted(lane, nearest.elevation))
+    line.azimuth = Range.around(ideal.azimuth, leeway)
   } else {
     upright = try beam.elevations(radius, @elevation, nearest.azimuth - ideal.azimuth)
-    flipped = Range { low: half_turn - upright.high, high: half_turn - upright.low }
+    flipped = Range { low: half_circle - upright.high, high: half_circle - upright.low }
     line.elevation = if is_flipped(lane) { flipped } else { upright }
   }
 
@@ -118,15 +118,15 @@ const past_zenith = Range { low: 90_001, high: 270_000 }
 
 // Converts an elevation in the sky to the rotator's scale, or back.
 fn tilted(lane: Lane, elevation: Millidegrees) -> Millidegrees {
-  if is_flipped(lane) { half_turn - elevation } else { elevation }
+  if is_flipped(lane) { half_circle - elevation } else { elevation }
 }
 
 fn to_millidegrees(degrees: F64) -> Millidegrees {
   (degrees * 1000.0).round().to_int() else panic("an angle in the sky is finite")
 }
 
-fn shortest_turn(from: Millidegrees, to: Millidegrees) -> Millidegrees {
-  (to - from + half_turn).floor_mod(full_turn) - half_turn
+fn shortest_rotation(from: Millidegrees, to: Millidegrees) -> Millidegrees {
+  (to - from + half_circle).floor_mod(full_circle) - half_circle
 }
 
 pub fn is_flipped(lane: Lane) -> Bool { lane.floor_mod(2) == 1 }
@@ -145,7 +145,7 @@ pub spec fn Aim.is_in_any_lane(self, antenna: Position) -> Bool {
 pub fn Aim.goal(self, lane: Lane) -> Goal {
   claim every antenna: Position { result.window.has(antenna) == @is_in_lane(antenna, lane) }
 
-  ideal = Position { azimuth: @azimuth + lane * half_turn, elevation: tilted(lane, @elevation) }
+  ideal = Position { azimuth: @azimuth + lane * half_circle, elevation: tilted(lane, @elevation) }
   if @edges.first_where(edge => edge.lane == lane) is some(edge) {
     return Goal { window: edge.window, ideal }
   }
@@ -177,8 +177,8 @@ fn Aim.lanes_at(self, azimuths: Range) -> (Lane, Lane) {
     }
   }
 
-  var first = (azimuths.low - @azimuth - @azimuth_leeway).ceil_div(half_turn)
-  var last = (azimuths.high - @azimuth + @azimuth_leeway).floor_div(half_turn)
+  var first = (azimuths.low - @azimuth - @azimuth_leeway).ceil_div(half_circle)
+  var last = (azimuths.high - @azimuth + @azimuth_leeway).floor_div(half_circle)
   spec usual = (first, last)
   for edge in @edges {
     invariant first <= usual.0 and usual.1 <= last
@@ -220,9 +220,9 @@ pub fn Aim.is_in_reach(self, rotator: Rotator) -> Bool {
 
 // Returns the lane that this antenna is nearest to, without turning it over.
 pub fn Aim.nearest_lane(self, antenna: Position) -> Lane {
-  flip = if antenna.elevation > half_turn / 2 { 1 } else { 0 }
-  ahead = antenna.azimuth - @azimuth - flip * half_turn
-  flip + 2 * (ahead + half_turn).floor_div(full_turn)
+  flip = if antenna.elevation > half_circle / 2 { 1 } else { 0 }
+  ahead = antenna.azimuth - @azimuth - flip * half_circle
+  flip + 2 * (ahead + half_circle).floor_div(full_circle)
 }
 
 // Returns whether an antenna at this position is on the satellite.

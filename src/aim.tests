@@ -31,7 +31,7 @@ test "an antenna is on the satellite in any lane, and not a millidegree outside 
     elevation,
   })
 
-  expect not aim.is_met_by(Position { azimuth: azimuth + half_turn, elevation })
+  expect not aim.is_met_by(Position { azimuth: azimuth + half_circle, elevation })
 }
 
 test "all of a window is within the tolerance" (seed: u32, tolerance: Tolerance) {

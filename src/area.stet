@@ -4,8 +4,8 @@
 // Thousandths of a degree.
 pub type Millidegrees = Int
 
-pub const half_turn = 180_000
-pub const full_turn = 360_000
+pub const half_circle = 180_000
+pub const full_circle = 360_000
 
 // A position on the rotator's own scales. Azimuth 0 is true north, and 370,000 faces the same way
 // as 10,000. Above an elevation of 90,000 the antenna is flipped, and points behind itself.

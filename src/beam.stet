@@ -2,7 +2,7 @@
 //
 // Here the antenna is upright, and each answer is rounded toward the satellite.
 
-import ./area { Millidegrees, Range, half_turn }
+import ./area { Millidegrees, Range, half_circle }
 
 // Returns the widest azimuth error, for an antenna at this elevation. It's none if the elevation
 // is too far off by itself.
@@ -13,7 +13,7 @@ pub fn azimuth_error(
 ) -> Millidegrees? {
   spare = haversine(radius) - haversine(antenna - satellite)
   if spare < 0.0 { return none }
-  turn_within(spare, to_radians(satellite).cos() * to_radians(antenna).cos())
+  azimuth_within(spare, to_radians(satellite).cos() * to_radians(antenna).cos())
 }
 
 // Returns the widest azimuth error for every antenna that's within `elevation_error` of the
@@ -25,17 +25,22 @@ pub fn azimuth_leeway(
   elevation_error: Millidegrees,
 ) -> Millidegrees {
   flattest_antenna = max(satellite.abs() - elevation_error, 0)
-  turn_within(
+  azimuth_within(
     haversine(radius) - haversine(elevation_error),
     to_radians(satellite).cos() * to_radians(flattest_antenna).cos(),
   )
 }
 
-// Returns the elevations that will do for an antenna with this azimuth error, if any will. They
-// lie nearer to the zenith than the satellite does, since azimuths draw together there.
-pub fn elevations(radius: Millidegrees, satellite: Millidegrees, turn: Millidegrees) -> Range? {
+// Returns the elevations that will do for an antenna whose azimuth is this far off, if any will.
+// They lie nearer to the zenith than the satellite does, since azimuths draw together there.
+pub fn elevations(
+  radius: Millidegrees,
+  satellite: Millidegrees,
+  azimuth_off: Millidegrees,
+) -> Range? {
   // This is the satellite's shadow on the plane that the antenna tilts in.
-  (ahead, up) = (to_radians(satellite).cos() * to_radians(turn).cos(), to_radians(satellite).sin())
+  (ahead, up) =
+    (to_radians(satellite).cos() * to_radians(azimuth_off).cos(), to_radians(satellite).sin())
   share = to_radians(radius).cos() / ahead.hypot(up)
   if share > 1.0 { return none }
   (middle, half) = (up.atan2(ahead), share.acos())
@@ -43,8 +48,8 @@ pub fn elevations(radius: Millidegrees, satellite: Millidegrees, turn: Millidegr
 }
 
 // Solves the haversine formula for the azimuth.
-fn turn_within(spare: F64, scale: F64) -> Millidegrees {
-  if spare >= scale { half_turn } else { rounded_down(2.0 * (spare / scale).sqrt().asin()) }
+fn azimuth_within(spare: F64, scale: F64) -> Millidegrees {
+  if spare >= scale { half_circle } else { rounded_down(2.0 * (spare / scale).sqrt().asin()) }
 }
 
 fn haversine(angle: Millidegrees) -> F64 { (to_radians(angle) / 2.0).sin().powi(2) }

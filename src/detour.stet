@@ -41,9 +41,9 @@ type Layer { first: Int, end: Int, most_hits_so_far: Int }
 // A second with no visits has no layer.
 type Search { rotator: Rotator, start: Area, visits: List<Visit> = [], layers: List<Layer> = [] }
 
-// Returns a goal for each aim. `now` is where the antenna stays if it can never be on the
-// satellite.
-pub fn best_goals(rotator: Rotator, now: Position, start: Area, aims: [Aim]) -> List<Goal> {
+// Returns a goal for each aim, in whichever lane suits it. `now` is where the antenna stays if it
+// can never be on the satellite.
+pub fn goals_across_lanes(rotator: Rotator, now: Position, start: Area, aims: [Aim]) -> List<Goal> {
   claim result.size == aims.size
 
   var search = Search { rotator, start }

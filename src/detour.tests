@@ -37,7 +37,7 @@ fn any_world(edit rng: random.Rng, most_leeway: Int) -> World {
 
 fn World.planned_hits(self, seconds_to_park: Int) -> Int {
   start = @rotator.reach(Area.at(@now), seconds_to_park)
-  path = @rotator.steer(start, best_goals(@rotator, @now, start, @aims))
+  path = @rotator.steer(start, goals_across_lanes(@rotator, @now, start, @aims))
   List.filled_by(path.size, i => i).count(i => @aims[i].is_met_by(path[i]))
 }
 
@@ -88,7 +88,7 @@ fn swings_needlessly(seed: u32) -> Bool {
   var rng = random.new(seed)
   world = any_world(edit rng, 1 + seed % 2)
   (aims, pass) = (world.aims, Span { start: 0, end: 12_000 })
-  path = tracking.plan_movement(world.rotator, world.now, 20, pass, aims).path
+  path = tracking.full_path_with_gaps(world.rotator, world.now, 20, pass, aims).path
   hits = List.filled_by(path.size, i => i).filter(i => aims[i].is_met_by(path[i]))
   lanes = List.filled_by(24, i => i - 16)
   is_near = lanes.any(
@@ -109,7 +109,7 @@ test "with no leeway, it only swings or turns over if that gains time" (seed: u3
   var rng = random.new(seed)
   world = any_world(edit rng, 0)
   (aims, travel) = (world.aims, world.rotator.travel())
-  path = world.rotator.steer(travel, best_goals(world.rotator, world.now, travel, aims))
+  path = world.rotator.steer(travel, goals_across_lanes(world.rotator, world.now, travel, aims))
   hits = List.filled_by(path.size, i => i).filter(i => aims[i].is_met_by(path[i]))
   lanes = List.filled_by(24, i => i - 16)
   expect lanes.any(lane => hits.all(i => is_hit(aims[i], path[i], lane)))

@@ -1,7 +1,7 @@
 // Announces the parts of a pass in which the antenna will be off the satellite.
 
 import ./aim { Aim, Lane }
-import ./area { Millidegrees, Position, half_turn }
+import ./area { Millidegrees, Position, half_circle }
 import ./orbit { Span, UnixMs }
 import ./rotator { Rotator }
 import ./timing
@@ -140,7 +140,7 @@ fn hit_at(aims: [Aim], allotted: [Allotment], point: Int) -> Hit? {
 }
 
 fn is_swing(before: Hit?, after: Hit?) -> Bool {
-  before is some(from) and after is some(to) and (to.azimuth - from.azimuth).abs() > half_turn
+  before is some(from) and after is some(to) and (to.azimuth - from.azimuth).abs() > half_circle
 }
 
 // Returns whether a stop keeps the antenna from following at one of the missed points. The lane

@@ -12,7 +12,7 @@ fn gaps_of(
 ) -> List<(Int, Int, Cause)> {
   aims = aim.aims_along(rotator, looks, 5000)
   (now, pass) = (Position { azimuth: 0, elevation: 0 }, Span { start: 0, end: 600_400 })
-  tracking.plan_movement(rotator, now, seconds_to_park, pass, aims).gaps
+  tracking.full_path_with_gaps(rotator, now, seconds_to_park, pass, aims).gaps
     .map(gap => (gap.start, gap.end, gap.cause))
 }
 

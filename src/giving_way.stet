@@ -10,9 +10,9 @@ import ./tracking
 // When a more wanted turn starts, and where the antenna has to be by then.
 pub data Deadline { time: UnixMs, park: Position }
 
-// Returns a position for each point of a turn, or no positions if there's no turn. `rest` runs from
-// the turn's first point to the end of its pass or part, and has an aim for each second.
-pub fn plan_path(
+// Returns a position for each point that a turn can have before the deadline, which may be none.
+// `rest` runs from its first point to the end of its pass or part, and has an aim for each second.
+pub fn path_to_deadline(
   rotator: Rotator,
   now: Position,
   seconds_to_park: Size,
@@ -41,11 +41,11 @@ pub fn plan_path(
     tracking.avoids_swing(rotator, now, seconds_to_park, aims[..result.size], result)
   }
 
-  next = deadline else return tracking.plan_path(rotator, now, seconds_to_park, aims)
+  next = deadline else return tracking.full_path(rotator, now, seconds_to_park, aims)
   if next.time <= rest.start { return [] }
 
   free = min(aims.size, timing.first_point_from(rest, next.time))
-  var path = tracking.plan_path(rotator, now, seconds_to_park, aims[..free])
+  var path = tracking.full_path(rotator, now, seconds_to_park, aims[..free])
   if free == aims.size and next.can_be_met(rotator, path[free - 1], rest.end) { return path }
 
   // The path gets shorter each time. It's seldom planned again more than once.
@@ -60,7 +60,7 @@ pub fn plan_path(
 
     path.truncate(count)
     if tracking.stands_alone(rotator, now, seconds_to_park, aims[..count], path) { return path }
-    path = tracking.plan_path(rotator, now, seconds_to_park, aims[..count])
+    path = tracking.full_path(rotator, now, seconds_to_park, aims[..count])
   }
 }
 

@@ -6,7 +6,7 @@ import ./sky { Look }
 fn path_before(time: UnixMs, azimuth: Int, rotator: Rotator, looks: [Look]) -> List<Position> {
   deadline = Deadline { time, park: Position { azimuth: azimuth * 1000, elevation: 20_000 } }
   (now, rest) = (Position { azimuth: 0, elevation: 0 }, Span { start: 0, end: 600_400 })
-  plan_path(rotator, now, 3600, rest, aim.aims_along(rotator, looks, 5000), deadline)
+  path_to_deadline(rotator, now, 3600, rest, aim.aims_along(rotator, looks, 5000), deadline)
 }
 
 // The satellite stays at 100 degrees, and the rotator turns 6 degrees a second.

@@ -163,7 +163,7 @@ pub fn Orbit.state_at(self, time: UnixMs) -> State {
   anomaly = eccentric_anomaly(mean_anomaly, @eccentricity)
   anomaly_rate = motion / (1.0 - @eccentricity * anomaly.cos())
 
-  // The ellipse's axes: `major` points to the perigee, and `minor` a quarter turn further on.
+  // The ellipse's axes: `major` points to the perigee, and `minor` a right angle further on.
   node = @node_longitude.after(seconds)
   perigee = @perigee.after(seconds)
   to_node = vec3(node.cos(), node.sin(), 0.0)

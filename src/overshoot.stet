@@ -1,7 +1,7 @@
 // Keeps an antenna that's off the satellite from turning further than it has to.
 
 import ./aim { Aim }
-import ./area { Area, Position }
+import ./area { Position }
 import ./rotator { Rotator }
 
 // While the antenna is off the satellite, it never turns one way and then back.
@@ -81,10 +81,10 @@ proof fn trails_one_way(aims: [Aim], lead: [Position], path: [Position], from: I
 }
 
 // In a gap, the searches have the antenna chase the satellite, which may be anywhere. This leaves
-// out each turn that doesn't bring it nearer to where the gap ends.
+// out each move that doesn't bring it nearer to where the gap ends.
 pub fn trimmed(rotator: Rotator, aims: [Aim], path: [Position]) -> List<Position> {
-  proved require path.size == aims.size > 0 and rotator.can_drive(Area.at(path[0]), path)
-  claim result.size == path.size and rotator.can_drive(Area.at(path[0]), result)
+  proved require path.size == aims.size > 0 and rotator.can_drive(path)
+  claim result.size == path.size and result[0] == path[0] and rotator.can_drive(result)
   claim every i in 0..path.size {
     if aims[i].is_in_any_lane(path[i]) { result[i] == path[i] }
   }

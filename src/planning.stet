@@ -103,11 +103,11 @@ fn Planner.plan_pass(self, up: Span, now: Position, seconds_to_park: Size) -> Pa
   claim stays_within_stops(@terms.rotator, result) and keeps_up_during(@terms.rotator, result)
 
   pass = Sighting.new(@terms, @sky, up, Link.both_ways(@frequency))
-  movement = tracking.plan_movement(@terms.rotator, now, seconds_to_park, up, pass.aims)
-  points = pass.points_along(@terms, 0, movement.path)
+  planned = tracking.full_path_with_gaps(@terms.rotator, now, seconds_to_park, up, pass.aims)
+  points = pass.points_along(@terms, 0, planned.path)
   proof overshoot.trailing_never_turns_back(
     pass.aims,
-    movement.path,
+    planned.path,
     points.map(point => point.antenna),
   )
   prove identical(points.map(point => point.satellite), pass.looks)
@@ -120,7 +120,7 @@ fn Planner.plan_pass(self, up: Span, now: Position, seconds_to_park: Size) -> Pa
     is_set_cut,
     peak_elevation: pass.peak_elevation(),
     park: points[0].antenna,
-    gaps: movement.gaps,
+    gaps: planned.gaps,
     points,
   }
 }

@@ -55,18 +55,20 @@ pub spec fn Rotator.can_move(self, from: Position, to: Position, seconds: Int) -
     and (to.elevation - from.elevation).abs() <= @elevation.speed * seconds
 }
 
-// A path has a position for each second. The rotator can drive this one, if it's put in `start`.
-pub spec fn Rotator.can_drive(self, start: Area, path: [Position]) -> Bool {
-  (path.size == 0 or start.has(path[0]))
-    and (every position in path { @is_within_stops(position) })
+// A path has a position for each second. This one is within the stops, and is never too fast.
+pub spec fn Rotator.can_drive(self, path: [Position]) -> Bool {
+  (every position in path { @is_within_stops(position) })
     and (every i in 1..path.size { @can_move(path[i - 1], path[i], 1) })
+}
+
+// The rotator can drive this path, which begins in `start`.
+pub spec fn Rotator.can_drive_from(self, start: Area, path: [Position]) -> Bool {
+  (path.size == 0 or start.has(path[0])) and @can_drive(path)
 }
 
 // The rotator can get from `now` to the start of this path in time, and then drive it.
 pub spec fn Rotator.can_follow(self, now: Position, seconds: Int, path: [Position]) -> Bool {
-  (path.size == 0 or @can_move(now, path[0], seconds))
-    and (every position in path { @is_within_stops(position) })
-    and (every i in 1..path.size { @can_move(path[i - 1], path[i], 1) })
+  (path.size == 0 or @can_move(now, path[0], seconds)) and @can_drive(path)
 }
 
 // Returns all the positions between the stops.
@@ -96,14 +98,14 @@ pub spec fn meets(path: [Position], goals: [Goal]) -> Bool {
 // that can't be reached after the earlier ones.
 pub fn Rotator.steer(self, start: Area, goals: [Goal]) -> List<Position> {
   proved require @has_speed() and not start.is_empty() and @travel().covers(start)
-  claim result.size == goals.size and @can_drive(start, result)
+  claim result.size == goals.size and @can_drive_from(start, result)
 
   // If any path meets all the goals, so does this one.
   claim every other: List<Position> {
-    if @can_drive(start, other) and meets(other, goals) { meets(result, goals) }
+    if @can_drive_from(start, other) and meets(other, goals) { meets(result, goals) }
   }
 
-  // Choosing from the end backward lets the antenna get ahead of a turn that's too fast to follow.
+  // Choosing from the end backward lets the antenna get ahead of a move that's too fast to follow.
   options = @options(start, goals)
   var path = goals.map(goal => goal.ideal)
   for i in reverse 0..goals.size {
@@ -122,7 +124,7 @@ fn Rotator.options(self, start: Area, goals: [Goal]) -> List<Area> {
   proved require @has_speed() and not start.is_empty() and @travel().covers(start)
   claim result.size == goals.size and @are_linked(start, result)
   claim every path: List<Position> {
-    if @can_drive(start, path) and meets(path, goals) {
+    if @can_drive_from(start, path) and meets(path, goals) {
       every k in 0..goals.size { goals[k].window.covers(result[k]) }
     }
   }
@@ -131,7 +133,7 @@ fn Rotator.options(self, start: Area, goals: [Goal]) -> List<Area> {
   for i, goal in goals {
     invariant options.size == i and @are_linked(start, options)
     invariant every path: List<Position> {
-      if @can_drive(start, path) and meets(path, goals) {
+      if @can_drive_from(start, path) and meets(path, goals) {
         every k in 0..i {
           options[k].has(path[k]) and goals[k].window.covers(options[k])
         }

@@ -18,7 +18,7 @@ test "goals that can be followed exactly are" {
   expect steered(small.travel(), [], 8).is_empty()
 }
 
-test "the antenna gets ahead of a turn that's too fast for it" {
+test "the antenna gets ahead of a move that's too fast for it" {
   expect steered(small.travel(), [30, 30, 30, 54, 54], 7) == [30, 30, 37, 47, 54]
 }
 

@@ -614,7 +614,7 @@ fn turn_slowly(
   ends = points.map(point => if point.time + 1000 > pass.set { pass.set } else { point.time })
 
   var aims = request.aims_at(points)
-  var path = tracking.plan_path(rotator, now, seconds, aims)
+  var path = tracking.full_path(rotator, now, seconds, aims)
   var gives_way = points.last() != part.last()
   while after is some(next) {
     leaves_enough = List.filled_by(path.size, i => {
@@ -629,7 +629,7 @@ fn turn_slowly(
     path.truncate(last + 1)
     aims.truncate(last + 1)
     if not tracking.stands_alone(rotator, now, seconds, aims, path) {
-      path = tracking.plan_path(rotator, now, seconds, aims)
+      path = tracking.full_path(rotator, now, seconds, aims)
     }
   }
 

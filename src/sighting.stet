@@ -81,7 +81,7 @@ pub fn Sighting.points_along(self, terms: Terms, first: Int, planned: [Position]
   spec path = result.map(point => point.antenna)
 
   proved require @has_each_point() and 0 <= first < first + planned.size <= @aims.size
-  proved require terms.make_sense() and terms.rotator.can_follow(planned[0], 0, planned)
+  proved require terms.make_sense() and terms.rotator.can_drive(planned)
   claim result.size == planned.size and every i, point in result {
     point.time == @up.start + (first + i) * 1000 and identical(point.satellite, @looks[first + i])
   }
@@ -89,7 +89,7 @@ pub fn Sighting.points_along(self, terms: Terms, first: Int, planned: [Position]
   claim point.are_tuned(result, @link.downlink, @link.uplink else 0)
   claim sparing.is_held_back(terms.least_move, own, planned, path)
   claim sparing.waits_if_it_can(terms.rotator, terms.least_move, own, planned, path)
-  claim terms.rotator.can_follow(planned[0], 0, path) and overshoot.trails(own, planned, path)
+  claim terms.rotator.can_drive(path) and overshoot.trails(own, planned, path)
 
   aims = @aims[first..first + planned.size]
   held = sparing.hold_back(terms.rotator, terms.least_move, aims, planned)

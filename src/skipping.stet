@@ -26,7 +26,7 @@ pub spec fn meets_enough(path: [Position], goals: [Goal], least: Int) -> Bool {
 // Returns the goals with the windows of those to skip thrown open, or none if no path that begins
 // in `start` meets `least` of them. If there are ever more than `most_ways` to compare, it takes
 // the hopeful view, so the goals may then ask for more than can be done.
-pub fn best_goals(
+pub fn goals_with_fewest_skipped(
   rotator: Rotator,
   start: Area,
   goals: [Goal],
@@ -38,7 +38,9 @@ pub fn best_goals(
 
   // No path is overlooked.
   claim every path: List<Position> {
-    if rotator.can_drive(start, path) and meets_enough(path, goals, least) { result is not none }
+    if rotator.can_drive_from(start, path) and meets_enough(path, goals, least) {
+      result is not none
+    }
   }
 
   travel = rotator.travel()
@@ -48,7 +50,7 @@ pub fn best_goals(
   for second, goal in goals {
     invariant left == goals[second..].count(later => is_open(rotator, later))
     invariant every path: List<Position> {
-      if rotator.can_drive(start, path) and meets_enough(path, goals, least) {
+      if rotator.can_drive_from(start, path) and meets_enough(path, goals, least) {
         any way in ways {
           way.hits >= hits_among(path, goals, second)
             and (second == path.size or way.area.has(path[second]))

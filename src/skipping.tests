@@ -51,9 +51,10 @@ test "no path meets more goals than the ones that are kept" (seed: u32) {
   world = any_world(edit rng)
   World { rotator, start, goals } = copy world
   most = world.most_possible_hits()
-  expect best_goals(rotator, start, goals, most + 1, 1000) is none
+  expect goals_with_fewest_skipped(rotator, start, goals, most + 1, 1000) is none
 
-  kept = best_goals(rotator, start, goals, most - rng.below(4), 1000) else panic("it can be done")
+  kept = goals_with_fewest_skipped(rotator, start, goals, most - rng.below(4), 1000)
+    else panic("it can be done")
   path = rotator.steer(start, kept)
   expect List.filled_by(path.size, i => i).count(i => goals[i].window.has(path[i])) == most
 }
@@ -62,5 +63,6 @@ test "with too many ways to compare, it still doesn't give up on what can be don
   var rng = random.new(seed)
   world = any_world(edit rng)
   most = world.most_possible_hits()
-  expect best_goals(world.rotator, world.start, world.goals, most, 1 + rng.below(3)) is not none
+  expect goals_with_fewest_skipped(world.rotator, world.start, world.goals, most, 1 + rng.below(3))
+    is not none
 }

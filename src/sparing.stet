@@ -51,7 +51,7 @@ pub spec fn waits_if_it_can(
   every other: List<Position> {
     if always_waits(least_move, planned, other)
         and loses_nothing(aims, planned, other)
-        and rotator.can_follow(other[0], 0, other) {
+        and rotator.can_drive(other) {
       path == other
     }
   }
@@ -77,35 +77,35 @@ pub fn hold_back(
   planned: [Position],
 ) -> List<Position> {
   proved require planned.size == aims.size > 0
-  proved require rotator.has_speed() and rotator.can_follow(planned[0], 0, planned)
+  proved require rotator.has_speed() and rotator.can_drive(planned)
   claim is_held_back(least_move, aims, planned, result)
   claim waits_if_it_can(rotator, least_move, aims, planned, result)
-  claim rotator.can_follow(planned[0], 0, result)
+  claim rotator.can_drive(result)
   claim overshoot.trails(aims, planned, result)
 
   if least_move == 0 { return planned }
 
   // A motor isn't paced until it has to be, since the planned path may come back to where it waits.
-  var turn = Motor { least_move, speed: rotator.azimuth.speed }
-  var tilt = Motor { least_move, speed: rotator.elevation.speed }
+  var azimuth = Motor { least_move, speed: rotator.azimuth.speed }
+  var elevation = Motor { least_move, speed: rotator.elevation.speed }
   loop {
     // If either is paced, waiting for every least move would have been too fast or lost a point.
     invariant every other: List<Position> {
-      if (turn.is_paced or tilt.is_paced)
+      if (azimuth.is_paced or elevation.is_paced)
           and always_waits(least_move, planned, other)
           and loses_nothing(aims, planned, other) {
-        not rotator.can_follow(other[0], 0, other)
+        not rotator.can_drive(other)
       }
     }
 
-    decreases (if turn.is_paced { 0 } else { 1 }) + (if tilt.is_paced { 0 } else { 1 })
+    decreases (if azimuth.is_paced { 0 } else { 1 }) + (if elevation.is_paced { 0 } else { 1 })
 
-    path = drive(turn, tilt, aims, planned)
-    (azimuth, elevation) = largest_moves(path)
-    if azimuth > turn.speed {
-      turn.is_paced = true
-    } else if elevation > tilt.speed {
-      tilt.is_paced = true
+    path = drive(azimuth, elevation, aims, planned)
+    (azimuth_move, elevation_move) = largest_moves(path)
+    if azimuth_move > azimuth.speed {
+      azimuth.is_paced = true
+    } else if elevation_move > elevation.speed {
+      elevation.is_paced = true
     } else {
       return path
     }
@@ -145,36 +145,39 @@ fn Motor.step(self, now: Millidegrees, goal: Millidegrees, next: Millidegrees) -
 }
 
 // Each motor that's paced can make this move in a second.
-spec fn keeps_pace(turn: Motor, tilt: Motor, from: Position, to: Position) -> Bool {
-  (not turn.is_paced or (to.azimuth - from.azimuth).abs() <= turn.speed)
-    and (not tilt.is_paced or (to.elevation - from.elevation).abs() <= tilt.speed)
+spec fn keeps_pace(azimuth: Motor, elevation: Motor, from: Position, to: Position) -> Bool {
+  (not azimuth.is_paced or (to.azimuth - from.azimuth).abs() <= azimuth.speed)
+    and (not elevation.is_paced or (to.elevation - from.elevation).abs() <= elevation.speed)
 }
 
-fn drive(turn: Motor, tilt: Motor, aims: [Aim], planned: [Position]) -> List<Position> {
-  proved require planned.size == aims.size > 0 and turn.least_move == tilt.least_move
-  proved require every i in 1..planned.size { keeps_pace(turn, tilt, planned[i - 1], planned[i]) }
-  claim is_held_back(turn.least_move, aims, planned, result)
+fn drive(azimuth: Motor, elevation: Motor, aims: [Aim], planned: [Position]) -> List<Position> {
+  proved require planned.size == aims.size > 0 and azimuth.least_move == elevation.least_move
+  proved require every i in 1..planned.size {
+    keeps_pace(azimuth, elevation, planned[i - 1], planned[i])
+  }
+
+  claim is_held_back(azimuth.least_move, aims, planned, result)
   claim overshoot.trails(aims, planned, result)
-  claim every i in 1..result.size { keeps_pace(turn, tilt, result[i - 1], result[i]) }
+  claim every i in 1..result.size { keeps_pace(azimuth, elevation, result[i - 1], result[i]) }
   claim every other: List<Position> {
-    if always_waits(turn.least_move, planned, other) and loses_nothing(aims, planned, other) {
-      turn.is_paced or tilt.is_paced or result == other
+    if always_waits(azimuth.least_move, planned, other) and loses_nothing(aims, planned, other) {
+      azimuth.is_paced or elevation.is_paced or result == other
     }
   }
 
   var path = copy planned
   for at in 1..planned.size - 1 {
-    invariant at == planned.size or keeps_pace(turn, tilt, path[at - 1], planned[at])
+    invariant at == planned.size or keeps_pace(azimuth, elevation, path[at - 1], planned[at])
     invariant every other: List<Position> {
-      if always_waits(turn.least_move, planned, other) and loses_nothing(aims, planned, other) {
-        turn.is_paced or tilt.is_paced or every i in 0..at { path[i] == other[i] }
+      if always_waits(azimuth.least_move, planned, other) and loses_nothing(aims, planned, other) {
+        azimuth.is_paced or elevation.is_paced or every i in 0..at { path[i] == other[i] }
       }
     }
 
     (now, goal, next) = (path[at - 1], planned[at], planned[at + 1])
     path[at] = kept_on_satellite(aims[at], goal, Position {
-      azimuth: turn.step(now.azimuth, goal.azimuth, next.azimuth),
-      elevation: tilt.step(now.elevation, goal.elevation, next.elevation),
+      azimuth: azimuth.step(now.azimuth, goal.azimuth, next.azimuth),
+      elevation: elevation.step(now.elevation, goal.elevation, next.elevation),
     })
   }
 

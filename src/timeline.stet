@@ -270,7 +270,7 @@ fn Timeline.opening(self, at: Int, up: Span, part: Part) -> Opening? {
 // Returns a position for each point that the turn could have, which may be none.
 fn Opening.planned_path(self, rotator: Rotator, pass: Sighting) -> List<Position> {
   (rest, ahead) = (timing.span_of(pass.up, @first, @part.end), pass.aims[@first..@part.end])
-  giving_way.plan_path(rotator, @antenna, @seconds_to_park, rest, ahead, @deadline)
+  giving_way.path_to_deadline(rotator, @antenna, @seconds_to_park, rest, ahead, @deadline)
 }
 
 // What becomes of a planned path.
@@ -312,7 +312,7 @@ fn Turn.new(terms: Terms, number: Int, pass: Sighting, first: Int, planned: [Pos
 
   proved require pass.has_each_point() and meets_any(pass.aims, first, planned)
   proved require Part { first, end: first + planned.size }.is_active(terms.rotator, pass.aims)
-  proved require terms.make_sense() and terms.rotator.can_follow(planned[0], 0, planned)
+  proved require terms.make_sense() and terms.rotator.can_drive(planned)
   claim result.serves(terms.rotator, number, pass) and is_drivable(terms.rotator, result)
   claim result.pass == number and result.start == pass.up.start + first * 1000
   claim result.is_within(pass.up)

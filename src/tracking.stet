@@ -1,7 +1,7 @@
 // Chooses where the antenna starts a pass, and how it moves from there.
 
 import ./aim { Aim, Lane }
-import ./area { Area, Millidegrees, Position, half_turn }
+import ./area { Area, Millidegrees, Position, half_circle }
 import ./detour
 import ./gaps { Allotment, Gap }
 import ./orbit { Span }
@@ -35,16 +35,16 @@ pub spec fn avoids_swing(
   }
 }
 
-pub data Movement { path: List<Position>, gaps: List<Gap> }
+pub data PathWithGaps { path: List<Position>, gaps: List<Gap> }
 
-// Plans a pass that has an aim for each second.
-pub fn plan_movement(
+// Returns the full path and its gaps, for a pass that has the antenna to itself, as in a plan.
+pub fn full_path_with_gaps(
   rotator: Rotator,
   now: Position,
   seconds_to_park: Size,
   pass: Span,
   aims: [Aim],
-) -> Movement {
+) -> PathWithGaps {
   proved require rotator.has_speed() and rotator.is_within_stops(now)
   proved require aims.size > 0 and pass.start + (aims.size - 1) * 1000 <= pass.end
   claim result.path.size == aims.size and rotator.can_follow(now, seconds_to_park, result.path)
@@ -66,8 +66,8 @@ pub fn plan_movement(
     }
   }
 
-  path = plan_path(rotator, now, seconds_to_park, aims)
-  Movement {
+  path = full_path(rotator, now, seconds_to_park, aims)
+  PathWithGaps {
     path,
     gaps: gaps.find_gaps(rotator, pass, aims, path.map(antenna => Allotment.planned(antenna))),
   }
@@ -75,7 +75,7 @@ pub fn plan_movement(
 
 // Returns the antenna's position for each aim. It's at `now`, and has this long to get to the
 // first.
-pub fn plan_path(
+pub fn full_path(
   rotator: Rotator,
   now: Position,
   seconds_to_park: Size,
@@ -86,7 +86,7 @@ pub fn plan_path(
   claim avoids_swing(rotator, now, seconds_to_park, aims, result)
   claim overshoot.never_turns_back(aims, result)
 
-  overshoot.trimmed(rotator, aims, track(rotator, now, seconds_to_park, aims))
+  overshoot.trimmed(rotator, aims, untrimmed_path(rotator, now, seconds_to_park, aims))
 }
 
 // Returns whether a path that was planned for more aims than these is still right without them. It
@@ -125,15 +125,20 @@ fn is_in_one_lane(rotator: Rotator, aims: [Aim], path: [Position]) -> Bool {
   false
 }
 
-// This may still overshoot in a gap.
-fn track(rotator: Rotator, now: Position, seconds_to_park: Size, aims: [Aim]) -> List<Position> {
+// The full path, before `overshoot.trimmed` has taken the needless moves out of its gaps.
+fn untrimmed_path(
+  rotator: Rotator,
+  now: Position,
+  seconds_to_park: Size,
+  aims: [Aim],
+) -> List<Position> {
   proved require rotator.has_speed() and rotator.is_within_stops(now) and aims.size > 0
   claim result.size == aims.size and rotator.can_follow(now, seconds_to_park, result)
   claim avoids_swing(rotator, now, seconds_to_park, aims, result)
 
   start = rotator.reach(Area.at(now), seconds_to_park)
   if follow_in_one_lane(rotator, now, start, aims) is some(chosen) { return chosen.path }
-  path = rotator.steer(start, detour.best_goals(rotator, now, start, aims))
+  path = rotator.steer(start, detour.goals_across_lanes(rotator, now, start, aims))
   if swings(rotator, start, aims, path) {
     without_needless_swing(rotator, start, aims, path)
   } else {
@@ -148,11 +153,12 @@ type Candidate { lane: Lane, path: List<Position>, total_error: Int }
 fn follow_in_one_lane(rotator: Rotator, now: Position, start: Area, aims: [Aim]) -> Candidate? {
   proved require rotator.has_speed() and not start.is_empty() and rotator.travel().covers(start)
   claim if result is some(chosen) {
-    rotator.can_drive(start, chosen.path) and stays_in_lane(rotator, chosen.path, aims, chosen.lane)
+    rotator.can_drive_from(start, chosen.path)
+      and stays_in_lane(rotator, chosen.path, aims, chosen.lane)
   }
 
   claim every lane: Lane, path: List<Position> {
-    if rotator.can_drive(start, path) and stays_in_lane(rotator, path, aims, lane) {
+    if rotator.can_drive_from(start, path) and stays_in_lane(rotator, path, aims, lane) {
       result is not none or every aim in aims { not aim.can_be_met(rotator) }
     }
   }
@@ -162,13 +168,14 @@ fn follow_in_one_lane(rotator: Rotator, now: Position, start: Area, aims: [Aim])
   (first, last) = aims[begin].lanes(rotator)
   for lane in first..last + 1 {
     invariant every found in candidates {
-      rotator.can_drive(start, found.path) and stays_in_lane(rotator, found.path, aims, found.lane)
+      rotator.can_drive_from(start, found.path)
+        and stays_in_lane(rotator, found.path, aims, found.lane)
     }
 
     // No lane that could be followed has been passed over.
     invariant every tried: Lane, path: List<Position> {
       if tried < lane
-          and rotator.can_drive(start, path)
+          and rotator.can_drive_from(start, path)
           and stays_in_lane(rotator, path, aims, tried) {
         candidates.size > 0
       }
@@ -190,11 +197,12 @@ fn follow_in_one_lane(rotator: Rotator, now: Position, start: Area, aims: [Aim])
 fn try_lane(rotator: Rotator, start: Area, aims: [Aim], lane: Lane) -> Candidate? {
   proved require rotator.has_speed() and not start.is_empty() and rotator.travel().covers(start)
   claim if result is some(found) {
-    rotator.can_drive(start, found.path) and stays_in_lane(rotator, found.path, aims, found.lane)
+    rotator.can_drive_from(start, found.path)
+      and stays_in_lane(rotator, found.path, aims, found.lane)
   }
 
   claim every path: List<Position> {
-    if rotator.can_drive(start, path) and stays_in_lane(rotator, path, aims, lane) {
+    if rotator.can_drive_from(start, path) and stays_in_lane(rotator, path, aims, lane) {
       result is not none
     }
   }
@@ -229,7 +237,7 @@ fn lead_in(start: Area, aims: [Aim], path: [Position]) -> Millidegrees {
 // Returns whether the antenna goes all the way around, to get on the satellite or to stay on it.
 // Turning over only takes it to the next lane.
 fn swings(rotator: Rotator, start: Area, aims: [Aim], path: [Position]) -> Bool {
-  if lead_in(start, aims, path) > half_turn { return true }
+  if lead_in(start, aims, path) > half_circle { return true }
 
   hits = hits_of(aims, path)
   (first, last) = aims[hits.first() else return false].lanes(rotator)
@@ -258,18 +266,20 @@ fn without_needless_swing(
   take swinging: List<Position>,
 ) -> List<Position> {
   proved require rotator.has_speed() and not start.is_empty() and rotator.travel().covers(start)
-  proved require swinging.size == aims.size and rotator.can_drive(start, swinging)
-  claim result.size == aims.size and rotator.can_drive(start, result)
+  proved require swinging.size == aims.size and rotator.can_drive_from(start, swinging)
+  claim result.size == aims.size and rotator.can_drive_from(start, result)
 
   least = hits_of(aims, swinging).size
   most_ways = (most_comparisons / aims.size).isqrt()
   var paths: List<List<Position>> = [swinging]
   for lane, seconds in seconds_in_reach(rotator, aims) {
-    invariant every path in paths { path.size == aims.size and rotator.can_drive(start, path) }
+    invariant every path in paths {
+      path.size == aims.size and rotator.can_drive_from(start, path)
+    }
 
     if seconds < least { continue }
     goals = aims.map(aim => aim.goal(lane))
-    if skipping.best_goals(rotator, start, goals, least, most_ways) is some(kept) {
+    if skipping.goals_with_fewest_skipped(rotator, start, goals, least, most_ways) is some(kept) {
       paths.push(rotator.steer(start, kept))
     }
   }

@@ -59,7 +59,7 @@ test "a high pass is followed by getting ahead of it, until it's too high" {
 }
 
 fn tracked(rotator: Rotator, looks: [Look]) -> List<Position> {
-  track(rotator, north, 3600, aim.aims_along(rotator, looks, 5000))
+  untrimmed_path(rotator, north, 3600, aim.aims_along(rotator, looks, 5000))
 }
 
 fn seconds_lost(rotator: Rotator, looks: [Look]) -> List<Int> {
@@ -104,7 +104,7 @@ test "it stays where it is for a pass that it can't reach at all" {
   expect tracked(rotator, sweep(150.0, 250.0)).all(position => position == north)
 
   now = Position { azimuth: 30_000, elevation: 45_000 }
-  path = track(rotator, now, 3600, aim.aims_along(rotator, sweep(150.0, 250.0), 5000))
+  path = untrimmed_path(rotator, now, 3600, aim.aims_along(rotator, sweep(150.0, 250.0), 5000))
   expect path.all(position => position == now)
 }
 
@@ -122,7 +122,7 @@ test "with no time to park, it takes the lane that it's near, and doesn't swing 
   looks =
     List.filled_by(400, second => samples.look_at(20.0 + F64(second) / 10.0, F64(second) / 6.0))
   now = Position { azimuth: each(10_000, 370_000), elevation: 20_000 }
-  path = track(rotator, now, 0, aim.aims_along(rotator, looks, 5000))
+  path = untrimmed_path(rotator, now, 0, aim.aims_along(rotator, looks, 5000))
   expect path.all(antenna => (antenna.azimuth - now.azimuth).abs() < 60_000)
   expect degrees_off(path[399], looks[399]) < 0.001
 }
@@ -137,7 +137,7 @@ test "it doesn't swing to a lane that would point better, if its own will do" {
   })
 
   now = Position { azimuth: 370_000, elevation: 20_000 }
-  expect track(rotator, now, 0, aim.aims_along(rotator, looks, 5000))
+  expect untrimmed_path(rotator, now, 0, aim.aims_along(rotator, looks, 5000))
     .all(antenna => antenna.azimuth >= 370_000)
 }
 
@@ -146,7 +146,7 @@ test "nor does it swing to another lane while it waits for a slow motor to tilt"
   rotator = Rotator { ..quick, elevation: Axis { ..quick.elevation, speed: 100 } }
   looks = sweep(20.0, 80.0)
   now = Position { azimuth: each(10_000, 370_000), elevation: 0 }
-  path = track(rotator, now, 0, aim.aims_along(rotator, looks, 5000))
+  path = untrimmed_path(rotator, now, 0, aim.aims_along(rotator, looks, 5000))
   expect path.all(antenna => (antenna.azimuth - now.azimuth).abs() <= 70_000)
   expect degrees_off(path[600], looks[600]) < 0.001
 }
