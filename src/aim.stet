@@ -37,6 +37,7 @@ pub fn aims_along(rotator: Rotator, looks: [Look], tolerance: Tolerance) -> List
   claim every i in 1..result.size { (result[i].azimuth - result[i - 1].azimuth).abs() <= 180_000 }
 
   var aims = List<Aim>()
+  aims.reserve_exact(looks.size)
   for look in looks {
     aims.push(aim_at(rotator, look, tolerance, aims.last()?.azimuth))
   }
