@@ -56,6 +56,11 @@ pub data Pass {
 
 // This is `satpass.plan`, which has its claims.
 pub fn make_plan(request: Request) -> List<Pass> fails Problem {
+  // The prover needs this one of them here, next to the loop.
+  claim if succeeds {
+    every pass in result { follows_model(request.sky_for(), request.frequency, pass) }
+  }
+
   orbit = Orbit.new(request.elements)
   sky = Sky.new(orbit, request.station)
   frequency = Frequency.of(request.frequency) else fail :bad_frequency
@@ -74,7 +79,6 @@ pub fn make_plan(request: Request) -> List<Pass> fails Problem {
       pass.has_true_ends(sky, span) and pass.set <= orbit.trusted.end
     }
 
-    invariant every pass in passes { follows_model(sky, frequency, pass) }
     invariant keeps_up(request, passes) and request.rotator.is_within_stops(antenna)
     invariant (antenna, free_from) == left_by(request, passes, passes.size)
 
@@ -105,11 +109,9 @@ fn Planner.plan_pass(self, up: Span, now: Position, seconds_to_park: Size) -> Pa
   pass = Sighting.new(@terms, @sky, up, Link.both_ways(@frequency))
   planned = tracking.full_path_with_gaps(@terms.rotator, now, seconds_to_park, up, pass.aims)
   points = pass.points_along(@terms, 0, planned.path)
-  proof overshoot.trailing_never_turns_back(
-    pass.aims,
-    planned.path,
-    points.map(point => point.antenna),
-  )
+
+  spec held_back = points.map(point => point.antenna)
+  proof overshoot.trailing_never_turns_back(pass.aims, planned.path, held_back)
   prove identical(points.map(point => point.satellite), pass.looks)
 
   (is_rise_cut, is_set_cut) = sighting.cut_ends(@sky, up)
@@ -148,6 +150,7 @@ pub spec fn Pass.has_true_ends(self, sky: Sky, span: Span) -> Bool {
 }
 
 pub spec fn follows_model(sky: Sky, frequency: Int, pass: Pass) -> Bool {
+  opaque
   pass.points.size == (pass.set - pass.rise) / 1000 + 1
     and point.follow_model(pass.points, sky)
     and point.are_tuned(pass.points, frequency, frequency)

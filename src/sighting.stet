@@ -81,7 +81,7 @@ pub fn Sighting.points_along(self, terms: Terms, first: Int, planned: [Position]
   spec path = result.map(point => point.antenna)
 
   proved require @has_each_point() and 0 <= first < first + planned.size <= @aims.size
-  proved require terms.make_sense() and terms.rotator.can_drive(planned)
+  proved require terms.rotator.has_speed() and terms.rotator.can_drive(planned)
   claim result.size == planned.size and every i, point in result {
     point.time == @up.start + (first + i) * 1000 and identical(point.satellite, @looks[first + i])
   }

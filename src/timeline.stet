@@ -161,6 +161,10 @@ pub fn Timeline.add_pass(edit self, number: Int, pass: Sighting) -> List<Gap> {
 
   var allotted = List<Allotment>.filled(pass.aims.size, :idle)
   for part in idling.parts_of(@terms.rotator, pass.aims) {
+    invariant every turn in @turns {
+      has_turn(old @turns, turn) or turn.serves(@terms.rotator, number, pass)
+    }
+
     @add_part(number, pass, part, edit allotted)
   }
 
@@ -269,6 +273,9 @@ fn Timeline.opening(self, at: Int, up: Span, part: Part) -> Opening? {
 
 // Returns a position for each point that the turn could have, which may be none.
 fn Opening.planned_path(self, rotator: Rotator, pass: Sighting) -> List<Position> {
+  proved require rotator.has_speed() and rotator.is_within_stops(@antenna)
+  proved require pass.has_each_point() and 0 <= @first < @part.end <= pass.aims.size
+
   (rest, ahead) = (timing.span_of(pass.up, @first, @part.end), pass.aims[@first..@part.end])
   giving_way.path_to_deadline(rotator, @antenna, @seconds_to_park, rest, ahead, @deadline)
 }
@@ -312,7 +319,7 @@ fn Turn.new(terms: Terms, number: Int, pass: Sighting, first: Int, planned: [Pos
 
   proved require pass.has_each_point() and meets_any(pass.aims, first, planned)
   proved require Part { first, end: first + planned.size }.is_active(terms.rotator, pass.aims)
-  proved require terms.make_sense() and terms.rotator.can_drive(planned)
+  proved require terms.rotator.has_speed() and terms.rotator.can_drive(planned)
   claim result.serves(terms.rotator, number, pass) and is_drivable(terms.rotator, result)
   claim result.pass == number and result.start == pass.up.start + first * 1000
   claim result.is_within(pass.up)
