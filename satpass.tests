@@ -7,7 +7,7 @@ import ./src/orbit { UnixMs }
 import ./src/point { Point }
 import ./src/rotator { Axis, Rotator }
 import ./src/samples {
-  day, degrees_off, epoch, geostationary, home, hour, low, minute, rotator_with,
+  at, day, degrees_off, epoch, geostationary, home, hour, low, minute, rotator_with, station_under,
 }
 import ./src/sky { Sky, Station }
 import ./src/textbook
@@ -22,13 +22,7 @@ const usual = Request {
   tolerance: 5000,
 }
 
-fn between(start: UnixMs, end: UnixMs) -> Request { Request { ..usual, span: Span { start, end } } }
-
-fn station_under(elements: Elements, time: UnixMs, degrees_east: F64 = 0.0) -> Station {
-  at = Orbit.new(elements).state_at(time).position
-  latitude = (at.z / at.length()).asin().to_degrees()
-  Station { ..home, latitude, longitude: at.y.atan2(at.x).to_degrees() + degrees_east }
-}
+fn during(start: UnixMs, end: UnixMs) -> Request { Request { ..usual, span: Span { start, end } } }
 
 test "a pass has a point for each second, and is heard high and then low" {
   passes = plan(usual)
@@ -49,19 +43,18 @@ test "a pass has a point for each second, and is heard high and then low" {
 
 test "a pass that's under way when the span starts is cut, and says so" {
   whole = plan(usual)[0]
-  [pass] = plan(between(whole.rise + minute, whole.set + minute)) else panic("one pass")
+  [pass] = plan(during(whole.rise + minute, whole.set + minute)) else panic("one pass")
   expect pass.is_rise_cut and pass.rise == whole.rise + minute and pass.set == whole.set
 }
 
 test "a pass that's under way when the span ends is followed until it sets" {
   whole = plan(usual)[0]
-  expect plan(between(usual.span.start, each(whole.rise, whole.rise + minute, whole.set)))
-    == [whole]
-  expect plan(between(usual.span.start, whole.rise - 1)).is_empty()
+  expect plan(during(usual.span.start, each(whole.rise, whole.rise + minute, whole.set))) == [whole]
+  expect plan(during(usual.span.start, whole.rise - 1)).is_empty()
 }
 
 test "a satellite that never sets is followed for just the span" {
-  [pass] = plan(Request { ..between(epoch, epoch + minute), elements: geostationary })
+  [pass] = plan(Request { ..during(epoch, epoch + minute), elements: geostationary })
     else panic("one pass")
   expect pass.is_rise_cut and pass.is_set_cut and pass.points.size == 61
 }
@@ -72,7 +65,7 @@ test "a pass is followed for up to a day beyond the span" {
   (hours, is_followed) = each((23, true), (25, false))
   set = epoch + hours * hour
   station = Station { ..home, horizon: textbook.elevation(elements, home, set) }
-  [pass] = plan(Request { ..between(epoch, epoch), elements, station }) else panic("one pass")
+  [pass] = plan(Request { ..during(epoch, epoch), elements, station }) else panic("one pass")
   expect pass.is_set_cut != is_followed
   expect if is_followed { (pass.set - set).abs() < 1000 } else { pass.set == epoch }
 }
@@ -82,25 +75,25 @@ test "no pass is followed beyond the time that the elements are trusted for" {
   elements = Elements { ..low, decay: 0.0004 }
   end = trusted_span(elements).end
   station = station_under(elements, end)
-  [pass] = plan(Request { ..between(end - minute, end), elements, station }) else panic("one pass")
+  [pass] = plan(Request { ..during(end - minute, end), elements, station }) else panic("one pass")
   expect pass.is_set_cut and pass.set == epoch + 5 * day
 }
 
 test "a span has to be within the time that the elements are trusted for" {
-  expect plan(between(epoch + 14 * day - hour, epoch + 14 * day)) succeeds
-  expect plan(between(epoch - 14 * day, epoch - 14 * day + hour)) succeeds
-  expect plan(between(epoch, each(epoch + 14 * day + 1, Int.max_value()))) fails :elements_too_old
-  expect plan(between(each(epoch - 14 * day - 1, Int.min_value()), epoch)) fails :elements_too_new
+  expect plan(during(epoch + 14 * day - hour, epoch + 14 * day)) succeeds
+  expect plan(during(epoch - 14 * day, epoch - 14 * day + hour)) succeeds
+  expect plan(during(epoch, each(epoch + 14 * day + 1, Int.max_value()))) fails :elements_too_old
+  expect plan(during(each(epoch - 14 * day - 1, Int.min_value()), epoch)) fails :elements_too_new
 
   dragged = Elements { ..low, decay: 0.01 }
   expect plan(Request {
-    ..between(epoch, epoch + 2 * day),
+    ..during(epoch, epoch + 2 * day),
     elements: dragged,
   }) fails :elements_too_old
 }
 
 test "a request that makes no sense is refused" {
-  expect plan(between(epoch + 1, epoch)) fails :bad_span
+  expect plan(during(epoch + 1, epoch)) fails :bad_span
   expect plan(Request { ..usual, frequency: each(0, -1, Int.max_value()) }) fails :bad_frequency
   expect plan(Request { ..usual, tolerance: each(9, 90_001) }) fails :bad_tolerance
   expect plan(Request { ..usual, rotator: rotator_with(360, 0, 90) }) fails :bad_azimuth_stops
@@ -134,9 +127,10 @@ fn any_request(edit rng: random.Rng) -> Request {
 
   // The station is near where the satellite will be, so that there's a pass.
   elements = samples.any_elements(edit rng)
-  station = station_under(elements, epoch + 2 * minute, samples.between(edit rng, 0.0, 3.0).powi(2))
+  station =
+    station_under(elements, epoch + 2 * minute, samples.any_number(edit rng, 0.0, 3.0).powi(2))
   Request {
-    ..between(epoch - rng.below(10 * minute), epoch + 2 * minute),
+    ..during(epoch - rng.below(10 * minute), epoch + 2 * minute),
     elements,
     station,
     rotator,
@@ -167,13 +161,13 @@ fn any_sky_request(edit rng: random.Rng) -> Request {
   trusted = trusted_span(elements)
   time = trusted.start + hour + rng.below(trusted.end - trusted.start - 2 * hour)
   station = Station {
-    ..station_under(elements, time, samples.between(edit rng, -0.3, 0.3)),
-    altitude: samples.between(edit rng, -500.0, 9000.0),
-    horizon: samples.between(edit rng, -5.0, 60.0),
+    ..station_under(elements, time, samples.any_number(edit rng, -0.3, 0.3)),
+    altitude: samples.any_number(edit rng, -500.0, 9000.0),
+    horizon: samples.any_number(edit rng, -5.0, 60.0),
   }
 
   frequency = 1 + rng.below(3 * 10.pow(6 + rng.below(7)))
-  Request { ..between(time - rng.below(hour), time + 2 * minute), elements, station, frequency }
+  Request { ..during(time - rng.below(hour), time + 2 * minute), elements, station, frequency }
 }
 
 test "the passes, angles and corrections are the textbook's, for the request's own sky" (
@@ -246,7 +240,7 @@ test "the antenna has all the time before a pass to park, and no more" {
   needed = window.azimuth.low.ceil_div(1000) * 1000
   expect needed > 5 * minute
   (notice, gaps) = each((needed, 0), (needed - 1, 1))
-  [pass] = plan(Request { ..between(ready.rise - notice, ready.set), rotator }) else panic("one")
+  [pass] = plan(Request { ..during(ready.rise - notice, ready.set), rotator }) else panic("one")
   expect pass.gaps.size == gaps and pass.gaps.all(gap => gap.start == pass.rise)
 }
 
@@ -257,7 +251,7 @@ test "a slow tilt doesn't bring on a swing that loses more than going without" {
     elevation: Axis { low_stop: 0, high_stop: 180_000, speed: 250 },
   }
 
-  request = Request { ..between(epoch + 4 * hour, epoch + 5 * hour), rotator, tolerance: 10_000 }
+  request = Request { ..during(epoch + 4 * hour, epoch + 5 * hour), rotator, tolerance: 10_000 }
   expect plan(request)[0].gaps.map(gap => (gap.end - gap.start, gap.cause)) == [(46_000, :too_slow)]
 }
 
@@ -277,11 +271,11 @@ test "a rotator that can't tilt far or fast enough turns no further than the sat
     },
   }
 
-  elements = Elements { ..low, mean_anomaly: samples.between(edit rng, 0.0, 360.0) }
+  elements = Elements { ..low, mean_anomaly: samples.any_number(edit rng, 0.0, 360.0) }
   [pass] = plan(Request {
-    ..between(epoch - 30 * minute, epoch),
+    ..during(epoch - 30 * minute, epoch),
     elements,
-    station: station_under(elements, epoch, samples.between(edit rng, -9.0, 9.0)),
+    station: station_under(elements, epoch, samples.any_number(edit rng, -9.0, 9.0)),
     rotator,
     antenna: Position { azimuth: rng.below(720_000) - 180_000, elevation: 20_000 },
     tolerance: 1000 + rng.below(20_000),
@@ -370,7 +364,7 @@ test "a request with its numbers at the ends of their ranges is planned" (seed: 
 test "a pass that goes past a stop by less than the tolerance is followed, with no swing" {
   // This one rises 18 degrees past the stop at south.
   request = Request {
-    ..between(epoch + 4 * hour, epoch + 5 * hour),
+    ..during(epoch + 4 * hour, epoch + 5 * hour),
     elements: Elements {
       ..low,
       inclination: 98.0,
@@ -401,13 +395,13 @@ fn cramped_axis(edit rng: random.Rng, angles: [Int]) -> Axis {
 // and waits at any stop that's in its way. The tolerance is just enough for that.
 test "there's no gap if an antenna that waits at its stops stays within the tolerance" (seed: u32) {
   var rng = random.new(seed)
-  elements = Elements { ..low, mean_anomaly: samples.between(edit rng, 0.0, 360.0) }
+  elements = Elements { ..low, mean_anomaly: samples.any_number(edit rng, 0.0, 360.0) }
   open = Request {
-    ..between(epoch - 30 * minute, epoch),
+    ..during(epoch - 30 * minute, epoch),
     elements,
     station: Station {
-      ..station_under(elements, epoch, samples.between(edit rng, -15.0, 15.0)),
-      horizon: samples.between(edit rng, -5.0, 5.0),
+      ..station_under(elements, epoch, samples.any_number(edit rng, -15.0, 15.0)),
+      horizon: samples.any_number(edit rng, -5.0, 5.0),
     },
   }
 
@@ -468,7 +462,7 @@ fn turning_in(pass: Pass, gap: Gap) -> (Int, Int) {
 
 test "an antenna that loses a high pass doesn't run to the far stop and back" {
   request = Request {
-    ..between(epoch + 4 * hour, epoch + 5 * hour),
+    ..during(epoch + 4 * hour, epoch + 5 * hour),
     rotator: rotator_with(0, 360, 20),
   }
 
@@ -495,12 +489,9 @@ test "in a gap, the antenna turns no further than it has to" (seed: u32) {
   }
 }
 
-// Returns a time after 03:00.
-fn after_three(minutes: Int, ms: Int) -> UnixMs { epoch + 3 * hour + minutes * minute + ms }
-
 // One low pass, with a least move of two degrees.
 const spared = Request {
-  ..between(after_three(0, 0), after_three(60, 0)),
+  ..during(at(3, 0), at(4, 0)),
   elements: Elements { ..low, decay: 0.00002 },
   rotator: rotator_with(0, 450, 90),
   least_move: 2000,
@@ -526,8 +517,8 @@ test "a least move gives fewer moves, and the same corrections" {
   expect pass.points.last()?.antenna == Position { azimuth: 450_000, elevation: 5 }
 
   moved = moves.among(pass.points)
-  expect moved.azimuth.size == 59 and moved.azimuth[0] == (after_three(12, 22_269), 329_803)
-  expect moved.elevation.size == 17 and moved.elevation[0] == (after_three(12, 37_269), 2049)
+  expect moved.azimuth.size == 59 and moved.azimuth[0] == (at(3, 12, 22_269), 329_803)
+  expect moved.elevation.size == 17 and moved.elevation[0] == (at(3, 12, 37_269), 2049)
 }
 
 const flipped = Request { ..spared, rotator: rotator_with(0, 360, 180) }
@@ -539,13 +530,13 @@ test "a flipped antenna is held back on the rotator's own scales" {
 
   moved = moves.among(pass.points)
   expect moved.azimuth.size == 60
-  expect moved.elevation.size == 17 and moved.elevation[0] == (after_three(12, 37_269), 177_951)
+  expect moved.elevation.size == 17 and moved.elevation[0] == (at(3, 12, 37_269), 177_951)
 }
 
 test "a motor moves when it has exactly the least move to go" {
   (least_move, ms, azimuth) = each((2048, 22_269, 149_803), (2049, 23_269, 149_892))
   moved = moves.among(only_pass(Request { ..flipped, least_move }).points)
-  expect moved.azimuth[0] == (after_three(12, ms), azimuth)
+  expect moved.azimuth[0] == (at(3, 12, ms), azimuth)
 }
 
 test "a short pass still ends at its planned position" {
@@ -558,7 +549,7 @@ test "a short pass still ends at its planned position" {
   expect pass.points.size == 18 and pass.park == Position { azimuth: 234_752, elevation: 8800 }
   last = pass.points[17].time
   moved = moves.among(pass.points)
-  expect moved.azimuth == [(after_three(11, 59_918), 232_583), (last, 231_064)]
+  expect moved.azimuth == [(at(3, 11, 59_918), 232_583), (last, 231_064)]
   expect moved.elevation == [(last, 8801)]
 }
 
@@ -570,7 +561,7 @@ test "with the largest least move, a low pass needs no tilting, even from a slow
 
   pass = only_pass(Request { ..spared, rotator, tolerance: 45_000, least_move: 20_000 })
   moved = moves.among(pass.points)
-  expect moved.azimuth.size == 7 and moved.azimuth[0] == (after_three(14, 46_269), 347_810)
+  expect moved.azimuth.size == 7 and moved.azimuth[0] == (at(3, 14, 46_269), 347_810)
   expect pass.park.elevation == 0 and moved.elevation == [(pass.points[680].time, 5)]
 }
 
@@ -619,7 +610,7 @@ test "a least move only holds the motors back, and by the plain rule unless that
 
 test "a gap is beyond a stop if the satellite is too high throughout, though the antenna swings" {
   pass = only_pass(Request {
-    ..between(after_three(14, 1000), after_three(60, 0)),
+    ..during(at(3, 14, 1000), at(4, 0)),
     elements: Elements {
       ..low,
       inclination: 77.0,
@@ -635,21 +626,20 @@ test "a gap is beyond a stop if the satellite is too high throughout, though the
     tolerance: 2000,
   })
 
-  gap = pass.gaps.first_where(gap => gap.start == after_three(20, 25_000)) else panic("no such gap")
-  expect gap.end == after_three(28, 33_000) and turning_in(pass, gap).1 > 180_000
+  gap = pass.gaps.first_where(gap => gap.start == at(3, 20, 25_000)) else panic("no such gap")
+  expect gap.end == at(3, 28, 33_000) and turning_in(pass, gap).1 > 180_000
   expect gap.cause == :beyond_stop
 }
 
 test "it's a swing if the satellite is in reach meanwhile" {
   pass = only_pass(Request { ..spared, rotator: rotator_with(0, 360, 90), least_move: 0 })
-  expect pass.gaps
-    == [Gap { start: after_three(14, 27_269), end: after_three(15, 24_269), cause: :swing }]
+  expect pass.gaps == [Gap { start: at(3, 14, 27_269), end: at(3, 15, 24_269), cause: :swing }]
 }
 
 test "an orbit with no drag is as far from SGP4 as README.md says, on its last trusted day" {
   time = epoch + 13 * day + 21 * hour + 47 * minute + 59_000
   pass = only_pass(Request {
-    ..between(time, time),
+    ..during(time, time),
     elements: Elements { ..low, inclination: 10.0 },
     station: Station { ..home, latitude: 5.0 },
   })
@@ -696,12 +686,9 @@ fn pass_rising_at(rise: UnixMs, request: Request) -> Pass {
   plan(request).first_where(pass => pass.rise == rise) else panic("no pass rises then")
 }
 
-// Returns a time after 01:00.
-fn after_one(minutes: Int, ms: Int) -> UnixMs { epoch + hour + minutes * minute + ms }
-
 test "a gap is judged by the window, so the antenna may be well within the tolerance in one" {
-  pass = pass_rising_at(after_one(20, 21_428), Request {
-    ..between(epoch, epoch + day),
+  pass = pass_rising_at(at(1, 20, 21_428), Request {
+    ..during(epoch, epoch + day),
     elements: Elements {
       ..low,
       inclination: 68.0,
@@ -715,8 +702,8 @@ test "a gap is judged by the window, so the antenna may be well within the toler
   })
 
   expect pass.gaps == [
-    Gap { start: after_one(28, 35_428), end: after_one(28, 46_428), cause: :too_slow },
-    Gap { start: after_one(28, 58_428), end: after_one(29, 10_428), cause: :too_slow },
+    Gap { start: at(1, 28, 35_428), end: at(1, 28, 46_428), cause: :too_slow },
+    Gap { start: at(1, 28, 58_428), end: at(1, 29, 10_428), cause: :too_slow },
   ]
 
   in_first = pass.points.filter(point => pass.gaps[0].start <= point.time <= pass.gaps[0].end)
@@ -726,8 +713,8 @@ test "a gap is judged by the window, so the antenna may be well within the toler
 
 test "wider stops can lengthen a gap" {
   (high_stop, start, end) = each((350_000, 24_269, 29_269), (395_000, 43_269, 59_269))
-  pass = pass_rising_at(after_one(25, 45_269), Request {
-    ..between(epoch, epoch + day),
+  pass = pass_rising_at(at(1, 25, 45_269), Request {
+    ..during(epoch, epoch + day),
     elements: Elements { ..low, inclination: 101.0, ascending_node: 148.0, mean_anomaly: 335.0 },
     rotator: Rotator {
       azimuth: Axis { low_stop: 0, high_stop, speed: 1000 },
@@ -736,6 +723,5 @@ test "wider stops can lengthen a gap" {
     tolerance: 20_000,
   })
 
-  expect pass.gaps
-    == [Gap { start: after_one(31, start), end: after_one(31, end), cause: :too_slow }]
+  expect pass.gaps == [Gap { start: at(1, 31, start), end: at(1, 31, end), cause: :too_slow }]
 }

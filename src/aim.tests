@@ -1,6 +1,6 @@
 import random
 import ./rotator { Axis }
-import ./samples { between, degrees_off, look_at }
+import ./samples { any_number, degrees_off, look_at }
 
 const unhindered = Rotator {
   azimuth: Axis { low_stop: -720_000, high_stop: 720_000, speed: 1 },
@@ -36,8 +36,8 @@ test "an antenna is on the satellite in any lane, and not a millidegree outside 
 
 test "all of a window is within the tolerance" (seed: u32, tolerance: Tolerance) {
   var rng = random.new(seed)
-  for elevation in [between(edit rng, -5.0, 90.0), between(edit rng, 85.0, 90.0), 0.0, 90.0] {
-    look = look_at(between(edit rng, 0.0, 360.0), elevation)
+  for elevation in [any_number(edit rng, -5.0, 90.0), any_number(edit rng, 85.0, 90.0), 0.0, 90.0] {
+    look = look_at(any_number(edit rng, 0.0, 360.0), elevation)
     window = aims_along(unhindered, [look], tolerance)[0].goal(rng.below(7) - 3).window
     for azimuth in [window.azimuth.low, window.azimuth.high] {
       for tenths in 0..=10 {
@@ -62,7 +62,7 @@ fn any_rotator(edit rng: random.Rng) -> Rotator {
 
 fn any_look(edit rng: random.Rng) -> Look {
   lowest = if rng.below(4) == 0 { 85.0 } else { -5.0 }
-  look_at(between(edit rng, 0.0, 360.0), between(edit rng, lowest, 90.0))
+  look_at(any_number(edit rng, 0.0, 360.0), any_number(edit rng, lowest, 90.0))
 }
 
 // Returns positions all over an area, including its corners.

@@ -1,6 +1,6 @@
 import random
 import ./rotator { Axis }
-import ./samples { flyover, rotator_with, sweep }
+import ./samples { as_tuples, flyover, rotator_with, sweep }
 import ./sky { Look }
 import ./tracking
 
@@ -12,8 +12,7 @@ fn gaps_of(
 ) -> List<(Int, Int, Cause)> {
   aims = aim.aims_along(rotator, looks, 5000)
   (now, pass) = (Position { azimuth: 0, elevation: 0 }, Span { start: 0, end: 600_400 })
-  tracking.full_path_with_gaps(rotator, now, seconds_to_park, pass, aims).gaps
-    .map(gap => (gap.start, gap.end, gap.cause))
+  as_tuples(tracking.full_path_with_gaps(rotator, now, seconds_to_park, pass, aims).gaps)
 }
 
 test "a pass that's followed throughout has no gaps" {
@@ -89,8 +88,7 @@ fn shared_gaps(seconds: Str) -> List<(Int, Int, Cause)> {
     else => Allotment.taken
   })
 
-  find_gaps(rotator, Span { start: 0, end: seconds.size * 1000 - 500 }, aims, path)
-    .map(gap => (gap.start, gap.end, gap.cause))
+  as_tuples(find_gaps(rotator, Span { start: 0, end: seconds.size * 1000 - 500 }, aims, path))
 }
 
 test shared_gaps {
@@ -104,7 +102,7 @@ test shared_gaps {
 // Returns a sweep that's at least 10 degrees from each of these stops.
 fn any_sweep_between(edit rng: random.Rng, low_stop: Int, high_stop: Int) -> List<Look> {
   (low, high) = (F64(low_stop + 10), F64(high_stop - 10))
-  sweep(samples.between(edit rng, low, high), samples.between(edit rng, low, high))
+  sweep(samples.any_number(edit rng, low, high), samples.any_number(edit rng, low, high))
 }
 
 test "a stop isn't blamed for a gap in a pass that's clear of the stops" (seed: u32) {
@@ -128,7 +126,7 @@ test "nor are the motors, if they're quick and have time to park" (seed: u32) {
   var rng = random.new(seed)
   low_stop = -rng.below(180)
   rotator = rotator_with(low_stop, low_stop + 180 + rng.below(271), rng.below(90))
-  from = samples.between(edit rng, 0.0, 360.0)
-  looks = sweep(from, from + samples.between(edit rng, -180.0, 180.0))
+  from = samples.any_number(edit rng, 0.0, 360.0)
+  looks = sweep(from, from + samples.any_number(edit rng, -180.0, 180.0))
   for (_, _, cause) in gaps_of(rotator, looks) { expect cause != :too_slow }
 }

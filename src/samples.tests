@@ -3,7 +3,8 @@
 import random
 import vectors { Vec3, vec3 }
 import ./area { Position }
-import ./orbit { Elements }
+import ./gaps { Cause, Gap }
+import ./orbit { Elements, Orbit, UnixMs }
 import ./rotator { Axis, Rotator }
 import ./sky { Look, Station }
 
@@ -12,6 +13,11 @@ pub const epoch = 1_798_761_600_000
 pub const minute = 60_000
 pub const hour = 60 * minute
 pub const day = 24 * hour
+
+// Returns a time on that day.
+pub fn at(hours: Int, minutes: Int, ms: Int = 0) -> UnixMs {
+  epoch + hours * hour + minutes * minute + ms
+}
 
 // A nearly circular orbit, 570 km up.
 pub const low = Elements {
@@ -44,6 +50,12 @@ pub const geostationary = Elements {
 
 pub const home = Station { latitude: 48.0, longitude: 11.0, altitude: 500.0, horizon: 0.0 }
 
+pub fn station_under(elements: Elements, time: UnixMs, degrees_east: F64 = 0.0) -> Station {
+  above = Orbit.new(elements).state_at(time).position
+  latitude = (above.z / above.length()).asin().to_degrees()
+  Station { ..home, latitude, longitude: above.y.atan2(above.x).to_degrees() + degrees_east }
+}
+
 // Returns a rotator with these stops in degrees, which turns 6 degrees a second and tilts 3.
 pub fn rotator_with(low_azimuth: Int, high_azimuth: Int, high_elevation: Int) -> Rotator {
   Rotator {
@@ -52,30 +64,32 @@ pub fn rotator_with(low_azimuth: Int, high_azimuth: Int, high_elevation: Int) ->
   }
 }
 
-pub fn between(edit rng: random.Rng, from: F64, to: F64) -> F64 { from + (to - from) * rng.float() }
+pub fn any_number(edit rng: random.Rng, from: F64, to: F64) -> F64 {
+  from + (to - from) * rng.float()
+}
 
 // Returns an orbit of any shape that's accepted. Half of them are low.
 pub fn any_elements(edit rng: random.Rng) -> Elements {
-  mean_motion = between(edit rng, if rng.below(2) == 0 { 0.5 } else { 12.0 }, 16.4)
+  mean_motion = any_number(edit rng, if rng.below(2) == 0 { 0.5 } else { 12.0 }, 16.4)
   semi_major_axis = 42_241.0 / mean_motion.pow(2.0 / 3.0)
   Elements {
     epoch,
-    inclination: between(edit rng, 0.0, 180.0),
-    ascending_node: between(edit rng, -360.0, 360.0),
-    eccentricity: between(edit rng, 0.0, 1.0 - 6530.0 / semi_major_axis),
-    argument_of_perigee: between(edit rng, -360.0, 360.0),
-    mean_anomaly: between(edit rng, -360.0, 360.0),
+    inclination: any_number(edit rng, 0.0, 180.0),
+    ascending_node: any_number(edit rng, -360.0, 360.0),
+    eccentricity: any_number(edit rng, 0.0, 1.0 - 6530.0 / semi_major_axis),
+    argument_of_perigee: any_number(edit rng, -360.0, 360.0),
+    mean_anomaly: any_number(edit rng, -360.0, 360.0),
     mean_motion,
-    decay: between(edit rng, -0.001, 0.001),
+    decay: any_number(edit rng, -0.001, 0.001),
   }
 }
 
 pub fn any_station(edit rng: random.Rng) -> Station {
   Station {
-    latitude: between(edit rng, -90.0, 90.0),
-    longitude: between(edit rng, -360.0, 360.0),
-    altitude: between(edit rng, -500.0, 9000.0),
-    horizon: between(edit rng, -5.0, if rng.below(4) == 0 { 90.0 } else { 10.0 }),
+    latitude: any_number(edit rng, -90.0, 90.0),
+    longitude: any_number(edit rng, -360.0, 360.0),
+    altitude: any_number(edit rng, -500.0, 9000.0),
+    horizon: any_number(edit rng, -5.0, if rng.below(4) == 0 { 90.0 } else { 10.0 }),
   }
 }
 
@@ -114,10 +128,15 @@ pub fn degrees_off(antenna: Position, satellite: Look) -> F64 {
 
 // Returns an orbit of any shape with any drag that's accepted, from a millionth to the most.
 pub fn any_dragged_elements(edit rng: random.Rng) -> Elements {
-  decay = 10.0.pow(between(edit rng, -6.0, 0.0)) * if rng.below(2) == 0 { 1.0 } else { -1.0 }
+  decay = 10.0.pow(any_number(edit rng, -6.0, 0.0)) * if rng.below(2) == 0 { 1.0 } else { -1.0 }
   elements = Elements { ..any_elements(edit rng), decay }
 
   // The bounds on an orbit's motion are tightest for a circle over the equator.
   if rng.below(3) > 0 { return elements }
   Elements { ..elements, eccentricity: 0.0, inclination: F64(180 * rng.below(2)) }
+}
+
+// Returns each gap's start, end and cause, which are shorter to write out than a Gap.
+pub fn as_tuples(gaps: [Gap]) -> List<(UnixMs, UnixMs, Cause)> {
+  gaps.map(gap => (gap.start, gap.end, gap.cause))
 }

@@ -1,11 +1,11 @@
 import random
 import ../satpass { schedule }
-import ./gaps { Cause }
+import ./aim
 import ./moves
 import ./planning { Pass, Request }
 import ./point { Point }
 import ./rotator { Axis }
-import ./samples { day, epoch, geostationary, home, hour, low, minute, rotator_with }
+import ./samples { as_tuples, at, day, epoch, geostationary, home, low, minute, rotator_with }
 import ./tracking
 
 fn satellite_with(elements: Elements) -> Satellite {
@@ -25,17 +25,14 @@ const g = satellite_with(Elements {
   mean_anomaly: 126.0,
 })
 
-// Returns a time after 03:00.
-fn at(minutes: Int, ms: Int) -> UnixMs { epoch + 3 * hour + minutes * minute + ms }
-
-const a_pass = Span { start: at(11, 58_269), end: at(23, 18_372) }
-const b_pass = Span { start: at(7, 15_349), end: at(16, 40_982) }
+const a_pass = Span { start: at(3, 11, 58_269), end: at(3, 23, 18_372) }
+const b_pass = Span { start: at(3, 7, 15_349), end: at(3, 16, 40_982) }
 
 fn request_for(satellites: [Satellite]) -> ScheduleRequest {
   ScheduleRequest {
     satellites,
     station: home,
-    span: Span { start: at(0, 0), end: at(60, 0) },
+    span: Span { start: at(3, 0), end: at(4, 0) },
     rotator: rotator_with(0, 450, 90),
     antenna: Position { azimuth: 0, elevation: 0 },
     tolerance: 5000,
@@ -57,10 +54,6 @@ fn ScheduleRequest.alone(self, number: Int) -> Request {
 
 fn ScheduleRequest.aims_at(self, points: [Point]) -> List<aim.Aim> {
   aim.aims_along(@rotator, points.map(point => point.satellite), @tolerance)
-}
-
-fn ListedPass.gap_list(self) -> List<(UnixMs, UnixMs, Cause)> {
-  @gaps.map(gap => (gap.start, gap.end, gap.cause))
 }
 
 // Returns each turn's satellite, start, end and number of points.
@@ -90,20 +83,20 @@ test "a less wanted pass gives way in time to park for a more wanted one" {
   expect made.passes.map(pass => (pass.satellite, pass.rise, pass.set))
     == [(1, b_pass.start, b_pass.end), (0, a_pass.start, a_pass.end)]
   expect made.outline()
-    == [(1, b_pass.start, at(11, 41_349), 267), (0, a_pass.start, a_pass.end, 681)]
+    == [(1, b_pass.start, at(3, 11, 41_349), 267), (0, a_pass.start, a_pass.end, 681)]
   expect made.turns[0].points[266].antenna.azimuth == 236_607
-  expect made.passes[0].gap_list() == [(at(11, 41_349), b_pass.end, :busy)]
+  expect as_tuples(made.passes[0].gaps) == [(at(3, 11, 41_349), b_pass.end, :busy)]
   expect made.turns[1] == Turn { ..turn_of_a(), pass: 1 } and made.passes[1].gaps.is_empty()
 }
 
 test "a less wanted pass takes over from where the antenna was left" {
   made = schedule(request_for([b, a]))
   expect made.outline()
-    == [(0, b_pass.start, b_pass.end, 566), (1, at(16, 41_269), a_pass.end, 398)]
+    == [(0, b_pass.start, b_pass.end, 566), (1, at(3, 16, 41_269), a_pass.end, 398)]
   expect made.turns[1].park == made.turns[0].points[565].antenna
   expect made.turns[1].park.azimuth == 185_386
   expect made.passes[0].gaps.is_empty()
-  expect made.passes[1].gap_list() == [(a_pass.start, at(17, 8269), :busy)]
+  expect as_tuples(made.passes[1].gaps) == [(a_pass.start, at(3, 17, 8269), :busy)]
 }
 
 test "part of a pass is dropped if it's shorter than the shortest turn" {
@@ -112,7 +105,7 @@ test "part of a pass is dropped if it's shorter than the shortest turn" {
 
   made = schedule(ScheduleRequest { ..usual, shortest_turn: 268 })
   expect made.outline() == [(0, a_pass.start, a_pass.end, 681)]
-  expect made.passes[0].gap_list() == [(b_pass.start, b_pass.end, :busy)]
+  expect as_tuples(made.passes[0].gaps) == [(b_pass.start, b_pass.end, :busy)]
 }
 
 test "a whole pass isn't" {
@@ -122,28 +115,28 @@ test "a whole pass isn't" {
     station: Station { ..home, horizon: 8.8 },
   })
 
-  expect (made.passes[0].rise, made.passes[0].set) == (at(11, 49_918), at(12, 7125))
-  expect made.outline()[0] == (1, at(11, 49_918), at(12, 7125), 18)
+  expect (made.passes[0].rise, made.passes[0].set) == (at(3, 11, 49_918), at(3, 12, 7125))
+  expect made.outline()[0] == (1, at(3, 11, 49_918), at(3, 12, 7125), 18)
 }
 
 test "a satellite that's always up fills the time around a more wanted one" {
   made = schedule(request_for([a, g]))
   expect made.outline() == [
-    (1, at(0, 0), at(11, 30_000), 691),
+    (1, at(3, 0), at(3, 11, 30_000), 691),
     (0, a_pass.start, a_pass.end, 681),
-    (1, at(23, 19_000), at(60, 0), 2202),
+    (1, at(3, 23, 19_000), at(4, 0), 2202),
   ]
 
   expect made.turns[1] == Turn { ..turn_of_a(), pass: 1 }
   expect made.passes[0].is_rise_cut and made.passes[0].is_set_cut
-  expect made.passes[0].gap_list()
-    == [(at(0, 0), at(0, 27_000), :too_slow), (at(11, 30_000), at(24, 7000), :busy)]
+  expect as_tuples(made.passes[0].gaps)
+    == [(at(3, 0), at(3, 0, 27_000), :too_slow), (at(3, 11, 30_000), at(3, 24, 7000), :busy)]
 }
 
 test "if it's the more wanted, the other's pass is listed as busy" {
   made = schedule(request_for([g, a]))
-  expect made.outline() == [(0, at(0, 0), at(60, 0), 3601)]
-  expect made.passes[1].gap_list() == [(a_pass.start, a_pass.end, :busy)]
+  expect made.outline() == [(0, at(3, 0), at(4, 0), 3601)]
+  expect as_tuples(made.passes[1].gaps) == [(a_pass.start, a_pass.end, :busy)]
 }
 
 test "a pass that's out of reach leaves its time to the others" {
@@ -154,7 +147,7 @@ test "a pass that's out of reach leaves its time to the others" {
   })
 
   expect made.outline() == [(1, b_pass.start, b_pass.end, 566)] and made.passes[0].gaps.is_empty()
-  expect made.passes[1].gap_list() == [(a_pass.start, a_pass.end, :beyond_stop)]
+  expect as_tuples(made.passes[1].gaps) == [(a_pass.start, a_pass.end, :beyond_stop)]
 }
 
 // B goes out of reach at this stop, and all of A's pass is in reach.
@@ -167,35 +160,31 @@ fn on_balcony(satellites: [Satellite], low_stop: Millidegrees) -> ScheduleReques
 
 test "a gap isn't busy if the satellite is out of reach throughout" {
   made = schedule(on_balcony([a, b], 250_000))
-  expect made.passes[0].gap_list() == [(at(11, 1349), b_pass.end, :beyond_stop)]
+  expect as_tuples(made.passes[0].gaps) == [(at(3, 11, 1349), b_pass.end, :beyond_stop)]
 }
 
 test "a satellite gives up the antenna when it goes out of reach, but not in a plan" {
   request = ScheduleRequest { ..on_balcony([b, a], 250_000), shortest_turn: each(60, 600) }
   made = schedule(request)
   expect made.outline()
-    == [(0, b_pass.start, at(11, 1349), 227), (1, a_pass.start, a_pass.end, 681)]
-  expect made.passes[0].gap_list() == [(at(11, 1349), b_pass.end, :beyond_stop)]
+    == [(0, b_pass.start, at(3, 11, 1349), 227), (1, a_pass.start, a_pass.end, 681)]
+  expect as_tuples(made.passes[0].gaps) == [(at(3, 11, 1349), b_pass.end, :beyond_stop)]
   expect made.passes[1].gaps.is_empty()
   expect satpass.plan(request.alone(0))[0].points.size == 566
 }
 
 test "120 points out of reach are idle, and 119 aren't" {
   expect schedule(on_balcony([b, a], 206_000)).outline()
-    == [(0, b_pass.start, b_pass.end, 566), (1, at(16, 41_269), a_pass.end, 398)]
+    == [(0, b_pass.start, b_pass.end, 566), (1, at(3, 16, 41_269), a_pass.end, 398)]
   expect schedule(on_balcony([b, a], 206_100)).outline()
-    == [(0, b_pass.start, at(14, 40_349), 446), (1, at(14, 41_269), a_pass.end, 518)]
-}
-
-fn time_of(hours: Int, minutes: Int, ms: Int) -> UnixMs {
-  epoch + hours * hour + minutes * minute + ms
+    == [(0, b_pass.start, at(3, 14, 40_349), 446), (1, at(3, 14, 41_269), a_pass.end, 518)]
 }
 
 test "a satellite that's up all day only has the antenna for the hours that it's in reach" {
   w = satellite_with(Elements { ..g.elements, inclination: 5.0 })
   var request = ScheduleRequest {
     ..request_for([w, a]),
-    span: Span { start: time_of(1, 0, 0), end: time_of(23, 0, 0) },
+    span: Span { start: at(1, 0), end: at(23, 0) },
     antenna: Position { azimuth: 0, elevation: 15_000 },
     tolerance: 16_000,
   }
@@ -204,21 +193,20 @@ test "a satellite that's up all day only has the antenna for the hours that it's
   made = schedule(request)
 
   (w_passes, w_turns) = made.share_of(0)
-  expect w_turns.map(turn => (turn.start, turn.end))
-    == [(time_of(5, 9, 44_000), time_of(14, 0, 49_000))]
+  expect w_turns.map(turn => (turn.start, turn.end)) == [(at(5, 9, 44_000), at(14, 0, 49_000))]
   expect w_passes.size == 1
-    and w_passes[0].gap_list() == [
+    and as_tuples(w_passes[0].gaps) == [
       (request.span.start, w_turns[0].start, :beyond_stop),
       (w_turns[0].end, request.span.end, :beyond_stop),
     ]
 
   (passes, turns) = made.share_of(1)
-  lost = passes.first_where(pass => pass.rise == time_of(6, 29, 54_888)) else panic("it's listed")
+  lost = passes.first_where(pass => pass.rise == at(6, 29, 54_888)) else panic("it's listed")
   expect passes.size == 7 and turns.size == 8
-  expect passes.flat_map(pass => pass.gap_list()) == [
-    (time_of(4, 55, 9890), time_of(4, 59, 1890), :beyond_stop),
+  expect passes.flat_map(pass => as_tuples(pass.gaps)) == [
+    (at(4, 55, 9890), at(4, 59, 1890), :beyond_stop),
     (lost.rise, lost.set, :busy),
-    (time_of(20, 36, 22_399), time_of(20, 39, 47_399), :beyond_stop),
+    (at(20, 36, 22_399), at(20, 39, 47_399), :beyond_stop),
   ]
 
   for gap in passes.flat_map(pass => pass.gaps).filter(gap => gap.cause == :beyond_stop) {
@@ -227,25 +215,26 @@ test "a satellite that's up all day only has the antenna for the hours that it's
 }
 
 fn starting(start: UnixMs, satellites: [Satellite]) -> ScheduleRequest {
-  ScheduleRequest { ..request_for(satellites), span: Span { start, end: at(60, 0) } }
+  ScheduleRequest { ..request_for(satellites), span: Span { start, end: at(4, 0) } }
 }
 
 test "a new schedule keeps a contact that's under way, however little is left of it" {
-  request = ScheduleRequest { ..starting(at(8, 0), [a, b]), shortest_turn: 240 }
+  request = ScheduleRequest { ..starting(at(3, 8), [a, b]), shortest_turn: 240 }
   expect schedule(request).outline() == [(0, a_pass.start, a_pass.end, 681)]
 
   on_b = Position { azimuth: 275_269, elevation: 1909 }
   made = schedule(ScheduleRequest { ..request, antenna: on_b })
-  expect made.outline() == [(1, at(8, 0), at(11, 42_000), 223), (0, a_pass.start, a_pass.end, 681)]
-  expect made.passes[0].gap_list() == [(at(11, 42_000), b_pass.end, :busy)]
+  expect made.outline()
+    == [(1, at(3, 8), at(3, 11, 42_000), 223), (0, a_pass.start, a_pass.end, 681)]
+  expect as_tuples(made.passes[0].gaps) == [(at(3, 11, 42_000), b_pass.end, :busy)]
 }
 
 test "a pass that sets before the antenna can get there leaves its time to the others" {
-  start = at(16, 20_000)
+  start = at(3, 16, 20_000)
   made = schedule(starting(start, [b, g]))
-  expect made.outline() == [(1, start, at(60, 0), 2621)]
-  expect made.passes[0].gap_list() == [(start, b_pass.end, :too_slow)]
-  expect made.passes[1].gap_list() == [(start, at(16, 47_000), :too_slow)]
+  expect made.outline() == [(1, start, at(4, 0), 2621)]
+  expect as_tuples(made.passes[0].gaps) == [(start, b_pass.end, :too_slow)]
+  expect as_tuples(made.passes[1].gaps) == [(start, at(3, 16, 47_000), :too_slow)]
 }
 
 test "passes that rise together are in the list's order" {
@@ -261,13 +250,13 @@ test "a pass that's under way at the span's end is followed until it sets" {
 }
 
 test "a span has to run past the takeover for a pass that rises just after it to be parked for" {
-  (takeover, usual) = (at(11, 55_000), request_for([a]))
+  (takeover, usual) = (at(3, 11, 55_000), request_for([a]))
   late = starting(takeover, [a])
   short = ScheduleRequest { ..usual, span: Span { ..usual.span, end: takeover } }
   expect schedule(short).turns.is_empty() and satpass.plan(short.alone(0)).is_empty()
-  expect schedule(late).passes[0].gap_list() == [(a_pass.start, at(12, 50_269), :too_slow)]
+  expect as_tuples(schedule(late).passes[0].gaps) == [(a_pass.start, at(3, 12, 50_269), :too_slow)]
 
-  longer = ScheduleRequest { ..usual, span: Span { ..usual.span, end: at(13, 10_000) } }
+  longer = ScheduleRequest { ..usual, span: Span { ..usual.span, end: at(3, 13, 10_000) } }
   park = Position { azimuth: 327_755, elevation: 0 }
   expect longer.span.end == takeover + longest_move(usual.rotator)
   expect schedule(longer).turns[0].park == park and satpass.plan(longer.alone(0))[0].park == park
@@ -315,7 +304,7 @@ test "a satellite with a problem is left out, and the others keep their numbers"
 }
 
 test "a span that no elements are trusted for leaves every satellite out" {
-  span = Span { start: Int.min_value(), end: each(at(0, 0), Int.max_value()) }
+  span = Span { start: Int.min_value(), end: each(at(3, 0), Int.max_value()) }
   expect schedule(ScheduleRequest { ..request_for([a, b]), span }).left_out.size == 2
 }
 
@@ -334,7 +323,7 @@ test "anything else that's wrong refuses the request, even if no satellite would
 
   expect schedule(ScheduleRequest {
     ..usual,
-    span: Span { start: at(0, 1), end: at(0, 0) },
+    span: Span { start: at(3, 0, 1), end: at(3, 0) },
   }) fails :bad_span
 
   expect schedule(ScheduleRequest { ..usual, tolerance: 9 }) fails :bad_tolerance
@@ -363,12 +352,12 @@ test "a least move holds the motors back in each turn" {
 
   made = schedule(request)
   expect made.outline()
-    == [(1, b_pass.start, at(11, 41_349), 267), (0, a_pass.start, a_pass.end, 681)]
+    == [(1, b_pass.start, at(3, 11, 41_349), 267), (0, a_pass.start, a_pass.end, 681)]
   expect made.turns[0].points[266].antenna == Position { azimuth: 236_607, elevation: 8763 }
-  expect made.passes[0].gap_list() == [(at(11, 41_349), b_pass.end, :busy)]
+  expect as_tuples(made.passes[0].gaps) == [(at(3, 11, 41_349), b_pass.end, :busy)]
 
   moved = moves.among(made.turns[0].points)
-  expect moved.azimuth.size == 21 and moved.azimuth[0] == (at(7, 34_349), 278_171)
+  expect moved.azimuth.size == 21 and moved.azimuth[0] == (at(3, 7, 34_349), 278_171)
   expect moved.elevation.size == 5
 
   alone = satpass.plan(Request { ..request.alone(0), least_move: 2000 })[0]
@@ -395,9 +384,9 @@ fn any_satellite(edit rng: random.Rng) -> Satellite {
   elements = Elements {
     ..low,
     epoch: if rng.below(12) == 0 { epoch - 20 * day } else { epoch },
-    inclination: samples.between(edit rng, 48.0, 70.0),
-    ascending_node: samples.between(edit rng, 0.0, 90.0),
-    mean_anomaly: samples.between(edit rng, -40.0, 70.0),
+    inclination: samples.any_number(edit rng, 48.0, 70.0),
+    ascending_node: samples.any_number(edit rng, 0.0, 90.0),
+    mean_anomaly: samples.any_number(edit rng, -40.0, 70.0),
   }
 
   Satellite {
@@ -417,8 +406,8 @@ fn any_request(edit rng: random.Rng) -> ScheduleRequest {
   width = [120_000, 270_000, 360_000, 360_000, 450_000, 540_000][rng.below(6)]
   ScheduleRequest {
     satellites: List.filled_by(2 + rng.below(4), _ => any_satellite(edit rng)),
-    station: Station { ..home, horizon: samples.between(edit rng, -2.0, 15.0) },
-    span: Span { start: at(0, rng.below(12 * minute)), end: at(12, rng.below(20 * minute)) },
+    station: Station { ..home, horizon: samples.any_number(edit rng, -2.0, 15.0) },
+    span: Span { start: at(3, 0, rng.below(12 * minute)), end: at(3, 12, rng.below(20 * minute)) },
     rotator: Rotator {
       azimuth: Axis { low_stop, high_stop: low_stop + width, speed: any_speed(edit rng) },
       elevation: Axis {
@@ -806,12 +795,12 @@ fn without_uplinks(satellites: [Satellite]) -> List<Satellite> {
 }
 
 test "only the points that the span keeps count toward an idle run" {
-  (in_reach, set) = (time_of(4, 59, 2000), time_of(5, 3, 29_866))
+  (in_reach, set) = (at(4, 59, 2000), at(5, 3, 29_866))
   (start, turn_start, points) =
-    each((time_of(4, 57, 2000), in_reach, 268), (time_of(4, 57, 3000), time_of(4, 57, 3000), 387))
+    each((at(4, 57, 2000), in_reach, 268), (at(4, 57, 3000), at(4, 57, 3000), 387))
   var request = ScheduleRequest {
     ..request_for(without_uplinks([a])),
-    span: Span { start, end: time_of(5, 10, 0) },
+    span: Span { start, end: at(5, 10) },
     antenna: Position { azimuth: 0, elevation: 15_000 },
     tolerance: 16_000,
   }
@@ -819,7 +808,7 @@ test "only the points that the span keeps count toward an idle run" {
   request.rotator.elevation = Axis { low_stop: 15_000, high_stop: 15_000, speed: 3000 }
   made = schedule(request)
   expect made.outline() == [(0, turn_start, set, points)]
-  expect made.passes.map(pass => pass.gap_list()) == [[(start, in_reach, :beyond_stop)]]
+  expect made.passes.map(pass => as_tuples(pass.gaps)) == [[(start, in_reach, :beyond_stop)]]
 }
 
 test "a least move ends a part at its planned position, and changes no turn's times and no gap" {
@@ -837,7 +826,7 @@ test "a least move ends a part at its planned position, and changes no turn's ti
 }
 
 test "a span of no length has the passes that are under way at that moment" {
-  now = at(15, 0)
+  now = at(3, 15)
   made = schedule(ScheduleRequest {
     ..request_for(without_uplinks([g, a])),
     span: Span { start: now, end: now },
@@ -846,6 +835,6 @@ test "a span of no length has the passes that are under way at that moment" {
 
   expect made.passes.map(pass => (pass.satellite, pass.is_rise_cut, pass.is_set_cut))
     == [(0, true, true), (1, true, false)]
-  expect made.outline() == [(0, now, now, 1), (1, at(15, 1000), at(23, 18_372), 498)]
-  expect made.passes.map(pass => pass.gap_list()) == [[], [(now, at(15, 27_000), :busy)]]
+  expect made.outline() == [(0, now, now, 1), (1, at(3, 15, 1000), at(3, 23, 18_372), 498)]
+  expect made.passes.map(pass => as_tuples(pass.gaps)) == [[], [(now, at(3, 15, 27_000), :busy)]]
 }

@@ -63,20 +63,16 @@ test "the clearance never bends more than the search assumes" (seed: u32) {
 
 test "nor does it under heavy drag, or overhead, or as the trust runs out" (seed: u32) {
   var rng = random.new(seed)
-  orbit = Orbit.new(samples.any_dragged_elements(edit rng))
+  elements = samples.any_dragged_elements(edit rng)
+  orbit = Orbit.new(elements)
   middle = if rng.below(2) == 0 {
     orbit.trusted.start + 500_000
   } else {
     orbit.trusted.end - 500_000
   }
 
-  at = orbit.state_at(middle).position
-  sky = Sky.new(orbit, Station {
-    ..any_station(edit rng),
-    latitude: (at.z / at.length()).asin().to_degrees(),
-    longitude: at.y.atan2(at.x).to_degrees(),
-  })
-
+  Station { latitude, longitude, .. } = samples.station_under(elements, middle)
+  sky = Sky.new(orbit, Station { ..any_station(edit rng), latitude, longitude })
   for time in middle - 490_000..middle + 490_000 by 10_000 {
     bend = sky.clearance(time - 1000) - 2.0 * sky.clearance(time) + sky.clearance(time + 1000)
     expect bend.abs() <= sky.sharpest_bend

@@ -1,6 +1,6 @@
 import ./gaps { Cause }
 import ./radio { Link }
-import ./samples { look_at, rotator_with }
+import ./samples { as_tuples, look_at, rotator_with }
 import ./sky { Look }
 
 // The rotator turns 6 degrees a second, and a tolerance of a degree allows it 0.7.
@@ -20,20 +20,37 @@ fn seen_as(up: Span, looks: [Look]) -> Sighting {
   Sighting { up, looks, aims, link: Link { downlink: 435_000_000, uplink: none } }
 }
 
-fn still_pass(start: UnixMs, end: UnixMs, azimuth: Int) -> Sighting {
+// A rise, a set, and an azimuth at which the satellite stays.
+type Still = (UnixMs, UnixMs, Int)
+
+fn still_pass(still: Still) -> Sighting {
+  (start, end, azimuth) = still
   seen_as(Span { start, end }, List.filled((end - start) / 1000 + 1, look_at(F64(azimuth), 0.0)))
 }
 
-// Each pass has a rise, a set, and an azimuth at which its satellite stays.
-fn share(passes: [(UnixMs, UnixMs, Int)], shortest_turn: ShortestTurn = 1) -> Outcome {
+fn add_all(passes: [Sighting], shortest_turn: ShortestTurn) -> Outcome {
   var timeline = Timeline { terms: usual, shortest_turn }
-  var announced = List<List<(UnixMs, UnixMs, Cause)>>()
-  for number, (start, end, azimuth) in passes {
-    found = timeline.add_pass(number, still_pass(start, end, azimuth))
-    announced.push(found.map(gap => (gap.start, gap.end, gap.cause)))
-  }
+  var gaps = List<List<(UnixMs, UnixMs, Cause)>>()
+  for number, pass in passes { gaps.push(as_tuples(timeline.add_pass(number, pass))) }
 
-  Outcome { turns: timeline.turns.map(turn => (turn.pass, turn.start, turn.end)), gaps: announced }
+  Outcome { turns: timeline.turns.map(turn => (turn.pass, turn.start, turn.end)), gaps }
+}
+
+fn share(passes: [Still], shortest_turn: ShortestTurn = 1) -> Outcome {
+  add_all(passes.map(still_pass), shortest_turn)
+}
+
+// Adds a pass from time 0 after the `wanted` ones. Its satellite stays at each azimuth for that
+// many points. Returns just its turns and its gaps.
+fn share_moving(
+  wanted: [Still],
+  stays: [(Int, Int)],
+) -> (List<(UnixMs, UnixMs)>, List<(UnixMs, UnixMs, Cause)>) {
+  looks = stays.flat_map(((azimuth, count)) => List.filled(count, look_at(F64(azimuth), 0.0)))
+  moving = seen_as(Span { start: 0, end: (looks.size - 1) * 1000 }, looks)
+  outcome = add_all(wanted.map(still_pass) + [moving], shortest_turn: 60)
+  own_turns = outcome.turns.filter(turn => turn.0 == wanted.size)
+  (own_turns.map(((_, start, end)) => (start, end)), outcome.gaps[wanted.size])
 }
 
 test "a pass gets a turn in each free stretch, and comes back from where the antenna was left" {
@@ -96,49 +113,31 @@ test "a pass that's out of reach takes no time, and isn't busy" {
   expect outcome.gaps == [[(0, 9000, :beyond_stop)], [], [(0, 9000, :beyond_stop)]]
 }
 
-// Adds a pass from time 0 after the `wanted` ones. Its satellite stays at each azimuth for that
-// many points. Returns its turns and its gaps, in seconds.
-fn share_moving(
-  wanted: [(UnixMs, UnixMs, Int)],
-  stays: [(Int, Int)],
-) -> (List<(Int, Int)>, List<(Int, Int, Cause)>) {
-  var timeline = Timeline { terms: usual, shortest_turn: 60 }
-  for number, (start, end, azimuth) in wanted {
-    _ = timeline.add_pass(number, still_pass(start, end, azimuth))
-  }
-
-  looks = stays.flat_map(((azimuth, count)) => List.filled(count, look_at(F64(azimuth), 0.0)))
-  pass = seen_as(Span { start: 0, end: (looks.size - 1) * 1000 }, looks)
-  found = timeline.add_pass(wanted.size, pass)
-  (
-    timeline.turns
-      .filter(turn => turn.pass == wanted.size)
-      .map(turn => (turn.start / 1000, turn.end / 1000)),
-    found.map(gap => (gap.start / 1000, gap.end / 1000, gap.cause)),
-  )
-}
-
 test "a whole part keeps its turn however short it is, and an idle gap isn't a swing" {
   expect share_moving([], [(330, 120), (10, 1), (330, 120), (290, 2)])
-    == ([(120, 120), (241, 242)], [(0, 120, :beyond_stop), (120, 241, :beyond_stop)])
+    == (
+      [(120_000, 120_000), (241_000, 242_000)],
+      [(0, 120_000, :beyond_stop), (120_000, 241_000, :beyond_stop)],
+    )
 }
 
 test "a gap with idle points is only busy if it loses another point to a more wanted pass" {
   stays = [(100, 10), (330, 120), (100, 100)]
   expect share_moving([(20_000, 129_000, 100)], stays)
-    == ([(0, 9), (130, 229)], [(9, 130, :beyond_stop)])
-  expect share_moving([(20_000, 130_000, 100)], stays) == ([(0, 9), (131, 229)], [(9, 131, :busy)])
+    == ([(0, 9000), (130_000, 229_000)], [(9000, 130_000, :beyond_stop)])
+  expect share_moving([(20_000, 130_000, 100)], stays)
+    == ([(0, 9000), (131_000, 229_000)], [(9000, 131_000, :busy)])
 
   // This leaves no time to park, but takes none of its points.
   expect share_moving([(40_000, 129_000, 166)], stays)
-    == ([(0, 9), (130, 229)], [(9, 140, :beyond_stop)])
+    == ([(0, 9000), (130_000, 229_000)], [(9000, 140_000, :beyond_stop)])
 }
 
 test "a part that loses points is dropped if it's short" {
-  expect share_moving([(0, 120_000, 100)], [(330, 120), (100, 60)]) == ([], [(0, 179, :busy)])
+  expect share_moving([(0, 120_000, 100)], [(330, 120), (100, 60)]) == ([], [(0, 179_000, :busy)])
 }
 
 test "a whole part that's never reached is dropped, and its gap isn't busy" {
   expect share_moving([(0, 119_000, 100)], [(330, 120), (280, 10)])
-    == ([], [(0, 129, :beyond_stop)])
+    == ([], [(0, 129_000, :beyond_stop)])
 }
