@@ -11,21 +11,11 @@ import ./src/samples {
 }
 import ./src/sky { Sky, Station }
 import ./src/textbook
-
-const usual = Request {
-  elements: low,
-  station: home,
-  span: Span { start: epoch + hour, end: epoch + 23 * hour },
-  frequency: 435_000_000,
-  rotator: rotator_with(0, 360, 90),
-  antenna: Position { azimuth: 0, elevation: 0 },
-  tolerance: 5000,
-}
-
-fn during(start: UnixMs, end: UnixMs) -> Request { Request { ..usual, span: Span { start, end } } }
+import ./test/answers { is_on_target_outside_gaps, only_pass, turning_in }
+import ./test/requests { b, day_plan, during, plan_of_a }
 
 test "a pass has a point for each second, and is heard high and then low" {
-  passes = plan(usual)
+  passes = plan(day_plan)
   expect passes.size >= 5
   for pass in passes {
     (first, last) = (pass.points[0], pass.points[pass.points.size - 1])
@@ -42,20 +32,20 @@ test "a pass has a point for each second, and is heard high and then low" {
 }
 
 test "a pass that's under way when the span starts is cut, and says so" {
-  whole = plan(usual)[0]
-  [pass] = plan(during(whole.rise + minute, whole.set + minute)) else panic("one pass")
+  whole = plan(day_plan)[0]
+  pass = only_pass(during(whole.rise + minute, whole.set + minute))
   expect pass.is_rise_cut and pass.rise == whole.rise + minute and pass.set == whole.set
 }
 
 test "a pass that's under way when the span ends is followed until it sets" {
-  whole = plan(usual)[0]
-  expect plan(during(usual.span.start, each(whole.rise, whole.rise + minute, whole.set))) == [whole]
-  expect plan(during(usual.span.start, whole.rise - 1)).is_empty()
+  whole = plan(day_plan)[0]
+  expect plan(during(day_plan.span.start, each(whole.rise, whole.rise + minute, whole.set)))
+    == [whole]
+  expect plan(during(day_plan.span.start, whole.rise - 1)).is_empty()
 }
 
 test "a satellite that never sets is followed for just the span" {
-  [pass] = plan(Request { ..during(epoch, epoch + minute), elements: geostationary })
-    else panic("one pass")
+  pass = only_pass(Request { ..during(epoch, epoch + minute), elements: geostationary })
   expect pass.is_rise_cut and pass.is_set_cut and pass.points.size == 61
 }
 
@@ -65,7 +55,7 @@ test "a pass is followed for up to a day beyond the span" {
   (hours, is_followed) = each((23, true), (25, false))
   set = epoch + hours * hour
   station = Station { ..home, horizon: textbook.elevation(elements, home, set) }
-  [pass] = plan(Request { ..during(epoch, epoch), elements, station }) else panic("one pass")
+  pass = only_pass(Request { ..during(epoch, epoch), elements, station })
   expect pass.is_set_cut != is_followed
   expect if is_followed { (pass.set - set).abs() < 1000 } else { pass.set == epoch }
 }
@@ -75,7 +65,7 @@ test "no pass is followed beyond the time that the elements are trusted for" {
   elements = Elements { ..low, decay: 0.0004 }
   end = trusted_span(elements).end
   station = station_under(elements, end)
-  [pass] = plan(Request { ..during(end - minute, end), elements, station }) else panic("one pass")
+  pass = only_pass(Request { ..during(end - minute, end), elements, station })
   expect pass.is_set_cut and pass.set == epoch + 5 * day
 }
 
@@ -94,10 +84,10 @@ test "a span has to be within the time that the elements are trusted for" {
 
 test "a request that makes no sense is refused" {
   expect plan(during(epoch + 1, epoch)) fails :bad_span
-  expect plan(Request { ..usual, frequency: each(0, -1, Int.max_value()) }) fails :bad_frequency
-  expect plan(Request { ..usual, tolerance: each(9, 90_001) }) fails :bad_tolerance
-  expect plan(Request { ..usual, rotator: rotator_with(360, 0, 90) }) fails :bad_azimuth_stops
-  expect plan(Request { ..usual, rotator: rotator_with(1, 360, 90) }) fails :antenna_past_stop
+  expect plan(Request { ..day_plan, frequency: each(0, -1, Int.max_value()) }) fails :bad_frequency
+  expect plan(Request { ..day_plan, tolerance: each(9, 90_001) }) fails :bad_tolerance
+  expect plan(Request { ..day_plan, rotator: rotator_with(360, 0, 90) }) fails :bad_azimuth_stops
+  expect plan(Request { ..day_plan, rotator: rotator_with(1, 360, 90) }) fails :antenna_past_stop
   expect explain(:bad_span) == "the span ends before it starts"
 }
 
@@ -106,8 +96,8 @@ test "each problem has its own explanation" {
 }
 
 test "a day's passes need a swing on a plain rotator, and none on one that can flip" {
-  expect plan(usual).any(pass => pass.gaps.any(gap => gap.cause == :swing))
-  for pass in plan(Request { ..usual, rotator: rotator_with(0, 360, 180) }) {
+  expect plan(day_plan).any(pass => pass.gaps.any(gap => gap.cause == :swing))
+  for pass in plan(Request { ..day_plan, rotator: rotator_with(0, 360, 180) }) {
     expect pass.gaps.is_empty()
     expect pass.points.all(point => (point.antenna.azimuth - pass.park.azimuth).abs() < 200_000)
   }
@@ -119,7 +109,7 @@ fn any_axis(edit rng: random.Rng, lowest: Int, highest: Int) -> Axis {
   Axis { low_stop: min(one, other), high_stop: max(one, other), speed }
 }
 
-fn any_request(edit rng: random.Rng) -> Request {
+fn any_plan_request(edit rng: random.Rng) -> Request {
   rotator = Rotator {
     azimuth: any_axis(edit rng, -720_000, 720_000),
     elevation: Axis { ..any_axis(edit rng, 60_000, 200_000), low_stop: rng.below(20_000) - 10_000 },
@@ -139,16 +129,9 @@ fn any_request(edit rng: random.Rng) -> Request {
   }
 }
 
-fn is_on_target_outside_gaps(request: Request, passes: [Pass]) -> Bool {
-  passes.all(pass => pass.points.all(point => {
-    degrees_off(point.antenna, point.satellite) <= F64(request.tolerance) / 1000.0
-      or pass.gaps.any(gap => gap.start <= point.time <= gap.end)
-  }))
-}
-
 test "outside its gaps, the antenna truly points at the satellite" (seed: u32) {
   var rng = random.new(seed)
-  request = any_request(edit rng)
+  request = any_plan_request(edit rng)
   passes = plan(request)
   expect passes.size > 0
   expect is_on_target_outside_gaps(request, passes)
@@ -211,7 +194,7 @@ test "the passes, angles and corrections are the textbook's, for the request's o
 
 test "the controller gets a pass that lasts a few seconds, or less than one" {
   (headroom, longest) = each((1e-2, 20_000), (1e-4, 2000), (1e-8, 20))
-  whole = plan(usual).min_by(pass => pass.peak_elevation) else panic("a day has passes")
+  whole = plan(day_plan).min_by(pass => pass.peak_elevation) else panic("a day has passes")
   highest = whole.points.max_by(point => point.satellite.elevation) else panic("it has points")
   top = List
       .filled_by(2000, i => highest.time - 1000 + i)
@@ -219,8 +202,8 @@ test "the controller gets a pass that lasts a few seconds, or less than one" {
     else panic("it has times")
 
   horizon = Sky.new(Orbit.new(low), home).look(top).elevation - headroom
-  passes = plan(Request { ..usual, station: Station { ..home, horizon } })
-  expect passes.size == plan(usual).size
+  passes = plan(Request { ..day_plan, station: Station { ..home, horizon } })
+  expect passes.size == plan(day_plan).size
   brief = passes.first_where(pass => pass.rise <= top <= pass.set) else panic("it was missed")
   expect brief.set - brief.rise < longest and brief.gaps.is_empty()
   expect degrees_off(brief.park, textbook.look(low, home, brief.rise)) < 0.001
@@ -229,18 +212,18 @@ test "the controller gets a pass that lasts a few seconds, or less than one" {
 test "the antenna has all the time before a pass to park, and no more" {
   // The first pass rises in the northwest, so this takes minutes to get there from north.
   rotator = Rotator {
-    ..usual.rotator,
+    ..day_plan.rotator,
     azimuth: Axis { low_stop: 0, high_stop: 450_000, speed: 1000 },
   }
 
-  ready = plan(Request { ..usual, rotator })[0]
+  ready = plan(Request { ..day_plan, rotator })[0]
   expect ready.gaps.is_empty()
 
   window = aim.aims_along(rotator, [ready.points[0].satellite], 5000)[0].goal(0).window
   needed = window.azimuth.low.ceil_div(1000) * 1000
   expect needed > 5 * minute
   (notice, gaps) = each((needed, 0), (needed - 1, 1))
-  [pass] = plan(Request { ..during(ready.rise - notice, ready.set), rotator }) else panic("one")
+  pass = only_pass(Request { ..during(ready.rise - notice, ready.set), rotator })
   expect pass.gaps.size == gaps and pass.gaps.all(gap => gap.start == pass.rise)
 }
 
@@ -272,14 +255,14 @@ test "a rotator that can't tilt far or fast enough turns no further than the sat
   }
 
   elements = Elements { ..low, mean_anomaly: samples.any_number(edit rng, 0.0, 360.0) }
-  [pass] = plan(Request {
+  pass = only_pass(Request {
     ..during(epoch - 30 * minute, epoch),
     elements,
     station: station_under(elements, epoch, samples.any_number(edit rng, -9.0, 9.0)),
     rotator,
     antenna: Position { azimuth: rng.below(720_000) - 180_000, elevation: 20_000 },
     tolerance: 1000 + rng.below(20_000),
-  }) else panic("one pass")
+  })
 
   satellite =
     aim.aims_along(rotator, pass.points.map(point => point.satellite), 1000).map(aim => aim.azimuth)
@@ -378,7 +361,7 @@ test "a pass that goes past a stop by less than the tolerance is followed, with 
     tolerance: 20_000,
   }
 
-  [pass] = plan(request) else panic("one pass")
+  pass = only_pass(request)
   expect pass.gaps.is_empty() and is_on_target_outside_gaps(request, [pass])
   expect width(pass.points.map(point => point.antenna.azimuth)) < 180_000
 }
@@ -446,18 +429,9 @@ test "there's no gap if an antenna that waits at its stops stays within the tole
     tolerance: (worst * 1000.0).to_int_clamped(0, 90_000) + 10,
   }
 
-  [pass] = plan(request) else panic("one pass")
+  pass = only_pass(request)
   expect pass.gaps.is_empty() and is_on_target_outside_gaps(request, [pass])
   expect width(pass.points.map(point => point.antenna.azimuth)) <= width(azimuths) + 2
-}
-
-// Returns how far the antenna turns during a gap, and how far apart the gap's ends are.
-fn turning_in(pass: Pass, gap: Gap) -> (Int, Int) {
-  azimuths = pass.points
-    .filter(point => gap.start <= point.time <= gap.end)
-    .map(point => point.antenna.azimuth)
-  steps = List.filled_by(azimuths.size - 1, i => azimuths[i + 1] - azimuths[i])
-  (steps.sum(step => step.abs()), steps.sum().abs())
 }
 
 test "an antenna that loses a high pass doesn't run to the far stop and back" {
@@ -466,7 +440,7 @@ test "an antenna that loses a high pass doesn't run to the far stop and back" {
     rotator: rotator_with(0, 360, 20),
   }
 
-  [pass] = plan(request) else panic("one pass")
+  pass = only_pass(request)
   [gap] = pass.gaps else panic("one gap")
   (turned, needed) = turning_in(pass, gap)
   expect turned == needed and needed < 200_000
@@ -476,7 +450,7 @@ test "in a gap, the antenna turns no further than it has to" (seed: u32) {
   var rng = random.new(seed)
   low_stop = rng.below(360) - 180
   request = Request {
-    ..any_request(edit rng),
+    ..any_plan_request(edit rng),
     rotator: rotator_with(low_stop, low_stop + 270 + rng.below(180), rng.below(90)),
     antenna: Position { azimuth: (low_stop + rng.below(270)) * 1000, elevation: 0 },
   }
@@ -489,21 +463,11 @@ test "in a gap, the antenna turns no further than it has to" (seed: u32) {
   }
 }
 
-// One low pass, with a least move of two degrees.
-const spared = Request {
-  ..during(at(3, 0), at(4, 0)),
-  elements: Elements { ..low, decay: 0.00002 },
-  rotator: rotator_with(0, 450, 90),
-  least_move: 2000,
-}
-
-fn only_pass(request: Request) -> Pass {
-  [pass] = plan(request) else panic("one pass")
-  pass
-}
+// A low pass, with a least move of two degrees.
+const spared = Request { ..plan_of_a, least_move: 2000 }
 
 test "a least move of 0 or 1 holds nothing back" {
-  pass = only_pass(Request { ..spared, least_move: 0 })
+  pass = only_pass(plan_of_a)
   moved = moves.among(pass.points)
   expect (pass.points.size, moved.azimuth.size, moved.elevation.size) == (681, 654, 680)
   expect only_pass(Request { ..spared, least_move: 1 }) == pass
@@ -512,7 +476,7 @@ test "a least move of 0 or 1 holds nothing back" {
 test "a least move gives fewer moves, and the same corrections" {
   pass = only_pass(spared)
   expect pass.points.map(point => point.doppler)
-    == only_pass(Request { ..spared, least_move: 0 }).points.map(point => point.doppler)
+    == only_pass(plan_of_a).points.map(point => point.doppler)
   expect pass.gaps.is_empty() and pass.park == Position { azimuth: 327_755, elevation: 0 }
   expect pass.points.last()?.antenna == Position { azimuth: 450_000, elevation: 5 }
 
@@ -540,11 +504,8 @@ test "a motor moves when it has exactly the least move to go" {
 }
 
 test "a short pass still ends at its planned position" {
-  pass = only_pass(Request {
-    ..spared,
-    elements: Elements { ..low, inclination: 52.0, ascending_node: 0.0, mean_anomaly: 40.0 },
-    station: Station { ..home, horizon: 8.8 },
-  })
+  pass =
+    only_pass(Request { ..spared, elements: b.elements, station: Station { ..home, horizon: 8.8 } })
 
   expect pass.points.size == 18 and pass.park == Position { azimuth: 234_752, elevation: 8800 }
   last = pass.points[17].time
@@ -593,7 +554,7 @@ test "a least move only holds the motors back, and by the plain rule unless that
 ) {
   set_time_limit(120s)  // Some of these passes last for a day.
   var rng = random.new(seed)
-  request = Request { ..any_request(edit rng), least_move: moves.any_least_move(edit rng) }
+  request = Request { ..any_plan_request(edit rng), least_move: moves.any_least_move(edit rng) }
   (passes, planned) = (plan(request), plan(Request { ..request, least_move: 0 }))
   expect passes.size == planned.size and is_on_target_outside_gaps(request, passes)
 
@@ -632,7 +593,7 @@ test "a gap is beyond a stop if the satellite is too high throughout, though the
 }
 
 test "it's a swing if the satellite is in reach meanwhile" {
-  pass = only_pass(Request { ..spared, rotator: rotator_with(0, 360, 90), least_move: 0 })
+  pass = only_pass(Request { ..plan_of_a, rotator: rotator_with(0, 360, 90) })
   expect pass.gaps == [Gap { start: at(3, 14, 27_269), end: at(3, 15, 24_269), cause: :swing }]
 }
 
@@ -652,7 +613,7 @@ test "an orbit with no drag is as far from SGP4 as README.md says, on its last t
 }
 
 test "a plan with eight things wrong is refused for each in order" {
-  good = Request { ..spared, least_move: 0 }
+  good = plan_of_a
   var request = copy good
   request.elements.inclination = 181.0
   request.station.latitude = 91.0

@@ -1,74 +1,23 @@
 import random
-import ../satpass { schedule }
+import ../satpass { plan, schedule }
+import ../test/answers { aims_at, is_in_time, outline, share_of, turn_of_a }
+import ../test/requests {
+  a, a_pass, alone, b, b_pass, g, on_balcony, request_for, satellite_with, without_uplinks,
+}
 import ./aim
 import ./moves
 import ./planning { Pass, Request }
 import ./point { Point }
 import ./rotator { Axis }
-import ./samples { as_tuples, at, day, epoch, geostationary, home, low, minute, rotator_with }
+import ./samples { as_tuples, at, day, epoch, home, low, minute, rotator_with }
 import ./tracking
-
-fn satellite_with(elements: Elements) -> Satellite {
-  Satellite { elements, downlink: 435_000_000, uplink: 145_900_000 }
-}
-
-// The two low ones overlap, and the third is always up.
-const a = satellite_with(Elements { ..low, decay: 0.00002 })
-
-const b =
-  satellite_with(Elements { ..low, inclination: 52.0, ascending_node: 0.0, mean_anomaly: 40.0 })
-
-const g = satellite_with(Elements {
-  ..geostationary,
-  ascending_node: 0.0,
-  argument_of_perigee: 0.0,
-  mean_anomaly: 126.0,
-})
-
-const a_pass = Span { start: at(3, 11, 58_269), end: at(3, 23, 18_372) }
-const b_pass = Span { start: at(3, 7, 15_349), end: at(3, 16, 40_982) }
-
-fn request_for(satellites: [Satellite]) -> ScheduleRequest {
-  ScheduleRequest {
-    satellites,
-    station: home,
-    span: Span { start: at(3, 0), end: at(4, 0) },
-    rotator: rotator_with(0, 450, 90),
-    antenna: Position { azimuth: 0, elevation: 0 },
-    tolerance: 5000,
-    shortest_turn: 60,
-  }
-}
-
-fn ScheduleRequest.alone(self, number: Int) -> Request {
-  Request {
-    elements: @satellites[number].elements,
-    station: @station,
-    span: @span,
-    frequency: @satellites[number].downlink,
-    rotator: @rotator,
-    antenna: @antenna,
-    tolerance: @tolerance,
-  }
-}
-
-fn ScheduleRequest.aims_at(self, points: [Point]) -> List<aim.Aim> {
-  aim.aims_along(@rotator, points.map(point => point.satellite), @tolerance)
-}
-
-// Returns each turn's satellite, start, end and number of points.
-fn Schedule.outline(self) -> List<(Int, UnixMs, UnixMs, Int)> {
-  @turns.map(turn => (@passes[turn.pass].satellite, turn.start, turn.end, turn.points.size))
-}
-
-fn turn_of_a() -> Turn { schedule(request_for([a])).turns[0] }
 
 test "a satellite on its own is followed as a plan would, with corrections for each link" {
   made = schedule(request_for([a]))
-  expect made.outline() == [(0, a_pass.start, a_pass.end, 681)]
+  expect outline(made) == [(0, a_pass.start, a_pass.end, 681)]
   expect made.passes.size == 1 and made.passes[0].gaps.is_empty() and made.left_out.is_empty()
 
-  (turn, planned) = (made.turns[0], satpass.plan(request_for([a]).alone(0))[0])
+  (turn, planned) = (made.turns[0], plan(alone(request_for([a]), 0))[0])
   expect turn.park.azimuth == 327_755
   expect turn.points.map(point => point.antenna) == planned.points.map(point => point.antenna)
   expect turn.points[0].doppler == radio.Correction { receive: 8285, transmit: -2779 }
@@ -82,7 +31,7 @@ test "a less wanted pass gives way in time to park for a more wanted one" {
   made = schedule(request_for([a, b]))
   expect made.passes.map(pass => (pass.satellite, pass.rise, pass.set))
     == [(1, b_pass.start, b_pass.end), (0, a_pass.start, a_pass.end)]
-  expect made.outline()
+  expect outline(made)
     == [(1, b_pass.start, at(3, 11, 41_349), 267), (0, a_pass.start, a_pass.end, 681)]
   expect made.turns[0].points[266].antenna.azimuth == 236_607
   expect as_tuples(made.passes[0].gaps) == [(at(3, 11, 41_349), b_pass.end, :busy)]
@@ -91,7 +40,7 @@ test "a less wanted pass gives way in time to park for a more wanted one" {
 
 test "a less wanted pass takes over from where the antenna was left" {
   made = schedule(request_for([b, a]))
-  expect made.outline()
+  expect outline(made)
     == [(0, b_pass.start, b_pass.end, 566), (1, at(3, 16, 41_269), a_pass.end, 398)]
   expect made.turns[1].park == made.turns[0].points[565].antenna
   expect made.turns[1].park.azimuth == 185_386
@@ -104,7 +53,7 @@ test "part of a pass is dropped if it's shorter than the shortest turn" {
   expect schedule(ScheduleRequest { ..usual, shortest_turn: 267 }) == schedule(usual)
 
   made = schedule(ScheduleRequest { ..usual, shortest_turn: 268 })
-  expect made.outline() == [(0, a_pass.start, a_pass.end, 681)]
+  expect outline(made) == [(0, a_pass.start, a_pass.end, 681)]
   expect as_tuples(made.passes[0].gaps) == [(b_pass.start, b_pass.end, :busy)]
 }
 
@@ -116,12 +65,12 @@ test "a whole pass isn't" {
   })
 
   expect (made.passes[0].rise, made.passes[0].set) == (at(3, 11, 49_918), at(3, 12, 7125))
-  expect made.outline()[0] == (1, at(3, 11, 49_918), at(3, 12, 7125), 18)
+  expect outline(made)[0] == (1, at(3, 11, 49_918), at(3, 12, 7125), 18)
 }
 
 test "a satellite that's always up fills the time around a more wanted one" {
   made = schedule(request_for([a, g]))
-  expect made.outline() == [
+  expect outline(made) == [
     (1, at(3, 0), at(3, 11, 30_000), 691),
     (0, a_pass.start, a_pass.end, 681),
     (1, at(3, 23, 19_000), at(4, 0), 2202),
@@ -135,7 +84,7 @@ test "a satellite that's always up fills the time around a more wanted one" {
 
 test "if it's the more wanted, the other's pass is listed as busy" {
   made = schedule(request_for([g, a]))
-  expect made.outline() == [(0, at(3, 0), at(4, 0), 3601)]
+  expect outline(made) == [(0, at(3, 0), at(4, 0), 3601)]
   expect as_tuples(made.passes[1].gaps) == [(a_pass.start, a_pass.end, :busy)]
 }
 
@@ -146,16 +95,8 @@ test "a pass that's out of reach leaves its time to the others" {
     antenna: Position { azimuth: 200_000, elevation: 0 },
   })
 
-  expect made.outline() == [(1, b_pass.start, b_pass.end, 566)] and made.passes[0].gaps.is_empty()
+  expect outline(made) == [(1, b_pass.start, b_pass.end, 566)] and made.passes[0].gaps.is_empty()
   expect as_tuples(made.passes[1].gaps) == [(a_pass.start, a_pass.end, :beyond_stop)]
-}
-
-// B goes out of reach at this stop, and all of A's pass is in reach.
-fn on_balcony(satellites: [Satellite], low_stop: Millidegrees) -> ScheduleRequest {
-  var request = request_for(satellites)
-  request.rotator.azimuth.low_stop = low_stop
-  request.antenna.azimuth = 300_000
-  request
 }
 
 test "a gap isn't busy if the satellite is out of reach throughout" {
@@ -166,33 +107,34 @@ test "a gap isn't busy if the satellite is out of reach throughout" {
 test "a satellite gives up the antenna when it goes out of reach, but not in a plan" {
   request = ScheduleRequest { ..on_balcony([b, a], 250_000), shortest_turn: each(60, 600) }
   made = schedule(request)
-  expect made.outline()
+  expect outline(made)
     == [(0, b_pass.start, at(3, 11, 1349), 227), (1, a_pass.start, a_pass.end, 681)]
   expect as_tuples(made.passes[0].gaps) == [(at(3, 11, 1349), b_pass.end, :beyond_stop)]
   expect made.passes[1].gaps.is_empty()
-  expect satpass.plan(request.alone(0))[0].points.size == 566
+  expect plan(alone(request, 0))[0].points.size == 566
 }
 
 test "120 points out of reach are idle, and 119 aren't" {
-  expect schedule(on_balcony([b, a], 206_000)).outline()
+  expect outline(schedule(on_balcony([b, a], 206_000)))
     == [(0, b_pass.start, b_pass.end, 566), (1, at(3, 16, 41_269), a_pass.end, 398)]
-  expect schedule(on_balcony([b, a], 206_100)).outline()
+  expect outline(schedule(on_balcony([b, a], 206_100)))
     == [(0, b_pass.start, at(3, 14, 40_349), 446), (1, at(3, 14, 41_269), a_pass.end, 518)]
+}
+
+// The antenna can't tilt from 15 degrees, and has a tolerance of 16.
+fn at_fixed_elevation(satellites: [Satellite], span: Span) -> ScheduleRequest {
+  var request = ScheduleRequest { ..request_for(satellites), span, tolerance: 16_000 }
+  request.rotator.elevation = Axis { low_stop: 15_000, high_stop: 15_000, speed: 3000 }
+  request.antenna.elevation = 15_000
+  request
 }
 
 test "a satellite that's up all day only has the antenna for the hours that it's in reach" {
   w = satellite_with(Elements { ..g.elements, inclination: 5.0 })
-  var request = ScheduleRequest {
-    ..request_for([w, a]),
-    span: Span { start: at(1, 0), end: at(23, 0) },
-    antenna: Position { azimuth: 0, elevation: 15_000 },
-    tolerance: 16_000,
-  }
-
-  request.rotator.elevation = Axis { low_stop: 15_000, high_stop: 15_000, speed: 3000 }
+  request = at_fixed_elevation([w, a], Span { start: at(1, 0), end: at(23, 0) })
   made = schedule(request)
 
-  (w_passes, w_turns) = made.share_of(0)
+  (w_passes, w_turns) = share_of(made, 0)
   expect w_turns.map(turn => (turn.start, turn.end)) == [(at(5, 9, 44_000), at(14, 0, 49_000))]
   expect w_passes.size == 1
     and as_tuples(w_passes[0].gaps) == [
@@ -200,7 +142,7 @@ test "a satellite that's up all day only has the antenna for the hours that it's
       (w_turns[0].end, request.span.end, :beyond_stop),
     ]
 
-  (passes, turns) = made.share_of(1)
+  (passes, turns) = share_of(made, 1)
   lost = passes.first_where(pass => pass.rise == at(6, 29, 54_888)) else panic("it's listed")
   expect passes.size == 7 and turns.size == 8
   expect passes.flat_map(pass => as_tuples(pass.gaps)) == [
@@ -220,11 +162,11 @@ fn starting(start: UnixMs, satellites: [Satellite]) -> ScheduleRequest {
 
 test "a new schedule keeps a contact that's under way, however little is left of it" {
   request = ScheduleRequest { ..starting(at(3, 8), [a, b]), shortest_turn: 240 }
-  expect schedule(request).outline() == [(0, a_pass.start, a_pass.end, 681)]
+  expect outline(schedule(request)) == [(0, a_pass.start, a_pass.end, 681)]
 
   on_b = Position { azimuth: 275_269, elevation: 1909 }
   made = schedule(ScheduleRequest { ..request, antenna: on_b })
-  expect made.outline()
+  expect outline(made)
     == [(1, at(3, 8), at(3, 11, 42_000), 223), (0, a_pass.start, a_pass.end, 681)]
   expect as_tuples(made.passes[0].gaps) == [(at(3, 11, 42_000), b_pass.end, :busy)]
 }
@@ -232,7 +174,7 @@ test "a new schedule keeps a contact that's under way, however little is left of
 test "a pass that sets before the antenna can get there leaves its time to the others" {
   start = at(3, 16, 20_000)
   made = schedule(starting(start, [b, g]))
-  expect made.outline() == [(1, start, at(4, 0), 2621)]
+  expect outline(made) == [(1, start, at(4, 0), 2621)]
   expect as_tuples(made.passes[0].gaps) == [(start, b_pass.end, :too_slow)]
   expect as_tuples(made.passes[1].gaps) == [(start, at(3, 16, 47_000), :too_slow)]
 }
@@ -240,7 +182,7 @@ test "a pass that sets before the antenna can get there leaves its time to the o
 test "passes that rise together are in the list's order" {
   made = schedule(request_for([a, g, a, g]))
   expect made.passes.map(pass => pass.satellite) == [1, 3, 0, 2]
-  expect made.outline().map(turn => turn.0) == [1, 0, 1]
+  expect outline(made).map(turn => turn.0) == [1, 0, 1]
 }
 
 test "a pass that's under way at the span's end is followed until it sets" {
@@ -253,17 +195,17 @@ test "a span has to run past the takeover for a pass that rises just after it to
   (takeover, usual) = (at(3, 11, 55_000), request_for([a]))
   late = starting(takeover, [a])
   short = ScheduleRequest { ..usual, span: Span { ..usual.span, end: takeover } }
-  expect schedule(short).turns.is_empty() and satpass.plan(short.alone(0)).is_empty()
+  expect schedule(short).turns.is_empty() and plan(alone(short, 0)).is_empty()
   expect as_tuples(schedule(late).passes[0].gaps) == [(a_pass.start, at(3, 12, 50_269), :too_slow)]
 
   longer = ScheduleRequest { ..usual, span: Span { ..usual.span, end: at(3, 13, 10_000) } }
   park = Position { azimuth: 327_755, elevation: 0 }
   expect longer.span.end == takeover + longest_move(usual.rotator)
-  expect schedule(longer).turns[0].park == park and satpass.plan(longer.alone(0))[0].park == park
+  expect schedule(longer).turns[0].park == park and plan(alone(longer, 0))[0].park == park
 
   parked = ScheduleRequest { ..late, antenna: park }
   expect schedule(parked).passes[0].gaps.is_empty()
-  expect satpass.plan(parked.alone(0))[0].gaps.is_empty()
+  expect plan(alone(parked, 0))[0].gaps.is_empty()
 }
 
 // How far README.md says that a span should run past the takeover, in milliseconds.
@@ -299,7 +241,7 @@ test "a satellite with a problem is left out, and the others keep their numbers"
   left_out: List<LeftOut> = [LeftOut { satellite: 0, problem }]
   made = schedule(request_for([faulty, b]))
   expect made.left_out == left_out and made.passes.size == 1
-  expect made.outline() == [(1, b_pass.start, b_pass.end, 566)]
+  expect outline(made) == [(1, b_pass.start, b_pass.end, 566)]
   expect schedule(request_for([faulty])) == Schedule { passes: [], turns: [], left_out }
 }
 
@@ -345,13 +287,10 @@ test "the ends of those ranges are accepted" {
 }
 
 test "a least move holds the motors back in each turn" {
-  request = ScheduleRequest {
-    ..request_for([a, b].map(satellite => Satellite { ..satellite, uplink: 0 })),
-    least_move: 2000,
-  }
+  request = ScheduleRequest { ..request_for(without_uplinks([a, b])), least_move: 2000 }
 
   made = schedule(request)
-  expect made.outline()
+  expect outline(made)
     == [(1, b_pass.start, at(3, 11, 41_349), 267), (0, a_pass.start, a_pass.end, 681)]
   expect made.turns[0].points[266].antenna == Position { azimuth: 236_607, elevation: 8763 }
   expect as_tuples(made.passes[0].gaps) == [(at(3, 11, 41_349), b_pass.end, :busy)]
@@ -360,7 +299,7 @@ test "a least move holds the motors back in each turn" {
   expect moved.azimuth.size == 21 and moved.azimuth[0] == (at(3, 7, 34_349), 278_171)
   expect moved.elevation.size == 5
 
-  alone = satpass.plan(Request { ..request.alone(0), least_move: 2000 })[0]
+  alone = plan(Request { ..alone(request, 0), least_move: 2000 })[0]
   expect made.turns[1].points.map(point => point.antenna)
     == alone.points.map(point => point.antenna)
 }
@@ -401,7 +340,7 @@ fn any_speed(edit rng: random.Rng) -> Int {
 }
 
 // Returns a request whose passes mostly overlap, on a rotator that may be slow or cramped.
-fn any_request(edit rng: random.Rng) -> ScheduleRequest {
+fn any_schedule_request(edit rng: random.Rng) -> ScheduleRequest {
   low_stop = rng.below(360_000) - 180_000
   width = [120_000, 270_000, 360_000, 360_000, 450_000, 540_000][rng.below(6)]
   ScheduleRequest {
@@ -422,32 +361,20 @@ fn any_request(edit rng: random.Rng) -> ScheduleRequest {
   }
 }
 
-// Returns one satellite's passes and turns, which mustn't depend on the passes' numbers.
-fn Schedule.share_of(self, satellite: Int) -> (List<ListedPass>, List<Turn>) {
-  turns = @turns.filter(turn => @passes[turn.pass].satellite == satellite)
-  (
-    @passes.filter(pass => pass.satellite == satellite),
-    turns.map(turn => Turn {
-      ..turn,
-      pass: @passes[..turn.pass].count(pass => pass.satellite == satellite),
-    }),
-  )
-}
-
 test "adding satellites to the end of the list changes nothing for those before" (seed: u32) {
   var rng = random.new(seed)
-  request = any_request(edit rng)
+  request = any_schedule_request(edit rng)
   count = 1 + rng.below(request.satellites.size - 1)
   shorter = schedule(ScheduleRequest { ..request, satellites: request.satellites[..count] })
   longer = schedule(request)
   for satellite in 0..count {
-    expect longer.share_of(satellite) == shorter.share_of(satellite)
+    expect share_of(longer, satellite) == share_of(shorter, satellite)
   }
 }
 
 // Returns whether each point is in an unbroken run of 120 or more that are out of reach.
 fn idle_slowly(request: ScheduleRequest, points: [Point]) -> List<Bool> {
-  in_reach = request.aims_at(points).map(aim => aim.is_in_reach(request.rotator))
+  in_reach = aims_at(request, points).map(aim => aim.is_in_reach(request.rotator))
   var idle = List<Bool>()
   for run in in_reach.chunks_by(is_in_reach => is_in_reach) {
     idle.grow_by(run.size, not run[0] and run.size >= 120)
@@ -458,14 +385,14 @@ fn idle_slowly(request: ScheduleRequest, points: [Point]) -> List<Bool> {
 
 test "each pass of a plan is listed, and each second is on the satellite or announced" (seed: u32) {
   var rng = random.new(seed)
-  request = any_request(edit rng)
+  request = any_schedule_request(edit rng)
   made = schedule(request)
   expect made.passes.map(pass => (pass.rise, pass.satellite)).is_sorted()
 
   (_, useless) = booked_slowly(request)
   for satellite in 0..request.satellites.size {
-    (listed, turns) = made.share_of(satellite)
-    planned = satpass.plan(request.alone(satellite)) catch problem {
+    (listed, turns) = share_of(made, satellite)
+    planned = plan(alone(request, satellite)) catch problem {
       expect made.left_out.has(LeftOut { satellite, problem }) and listed.is_empty()
       continue
     }
@@ -482,7 +409,7 @@ test "each pass of a plan is listed, and each second is on the satellite or anno
         expect is_on or announced.any(gap => gap.start <= point.time <= gap.end)
       }
 
-      aims = request.aims_at(pass.points)
+      aims = aims_at(request, pass.points)
       if not aims.any(aim => aim.is_in_reach(request.rotator)) { expect announced == pass.gaps }
 
       idle = idle_slowly(request, pass.points)
@@ -515,7 +442,7 @@ test "each pass of a plan is listed, and each second is on the satellite or anno
 
 test "a schedule's gaps are in order, and raise no false alarms" (seed: u32) {
   var rng = random.new(seed)
-  request = any_request(edit rng)
+  request = any_schedule_request(edit rng)
   made = schedule(request)
   for number, pass in made.passes {
     hits = made.turns
@@ -542,19 +469,6 @@ test "a schedule's gaps are in order, and raise no false alarms" (seed: u32) {
   }
 }
 
-fn is_in_time(
-  rotator: Rotator,
-  from: Position,
-  since: UnixMs,
-  to: Position,
-  until: UnixMs,
-) -> Bool {
-  seconds = (until - since) / 1000
-  since <= until
-    and (to.azimuth - from.azimuth).abs() <= rotator.azimuth.speed * seconds
-    and (to.elevation - from.elevation).abs() <= rotator.elevation.speed * seconds
-}
-
 // A slow model of the rules on sharing. It takes its passes from `plan`, and tries each point.
 data Booking { start: UnixMs, end: UnixMs, satellite: Int, path: List<Position> }
 
@@ -562,7 +476,7 @@ data Booking { start: UnixMs, end: UnixMs, satellite: Int, path: List<Position> 
 fn booked_slowly(request: ScheduleRequest) -> (List<Booking>, List<Booking>) {
   var booked = List<Booking>(), useless = List<Booking>()
   for satellite in 0..request.satellites.size {
-    passes = satpass.plan(request.alone(satellite)) catch _ { continue }
+    passes = plan(alone(request, satellite)) catch _ { continue }
     for pass in passes {
       idle = idle_slowly(request, pass.points)
       for part in pass.points.split_where(point => idle[(point.time - pass.rise) / 1000]) {
@@ -570,7 +484,7 @@ fn booked_slowly(request: ScheduleRequest) -> (List<Booking>, List<Booking>) {
         stretches = free.group_by(point => booked.count(turn => turn.end < point.time))
         for _, points in stretches {
           turn = turn_slowly(request, booked, satellite, pass, part, points) else continue
-          own = request.aims_at(points)
+          own = aims_at(request, points)
           hits = tracking.hits_of(own, turn.path).size
           is_whole = turn.path.size == part.size
           is_in_contact = turn.start == request.span.start and own[0].is_met_by(request.antenna)
@@ -602,7 +516,7 @@ fn turn_slowly(
   seconds = Size((start - (before?.end else request.span.start)) / 1000)
   ends = points.map(point => if point.time + 1000 > pass.set { pass.set } else { point.time })
 
-  var aims = request.aims_at(points)
+  var aims = aims_at(request, points)
   var path = tracking.full_path(rotator, now, seconds, aims)
   var gives_way = points.last() != part.last()
   while after is some(next) {
@@ -625,24 +539,24 @@ fn turn_slowly(
   Booking { start, end: ends[path.size - 1], satellite, path }
 }
 
-fn Schedule.bookings(self) -> List<Booking> {
-  @turns.map(turn => Booking {
+fn bookings(made: Schedule) -> List<Booking> {
+  made.turns.map(turn => Booking {
     start: turn.start,
     end: turn.end,
-    satellite: @passes[turn.pass].satellite,
+    satellite: made.passes[turn.pass].satellite,
     path: turn.points.map(point => point.antenna),
   })
 }
 
 test "the turns are those of a slow model" (seed: u32) {
   var rng = random.new(seed)
-  request = any_request(edit rng)
-  expect schedule(request).bookings() == booked_slowly(request).0
+  request = any_schedule_request(edit rng)
+  expect bookings(schedule(request)) == booked_slowly(request).0
 }
 
 test "only a more wanted satellite ends a contact when a new schedule takes over" (seed: u32) {
   var rng = random.new(seed)
-  var request = any_request(edit rng)
+  var request = any_schedule_request(edit rng)
   earlier = schedule(request)
   turn = rng.choice(earlier.turns) else return
   point = turn.points[rng.below(turn.points.size)]
@@ -652,19 +566,19 @@ test "only a more wanted satellite ends a contact when a new schedule takes over
   request.antenna = point.antenna
   request.shortest_turn = 1 + rng.below(3600)
   made = schedule(request)
-  expect made.bookings() == booked_slowly(request).0
+  expect bookings(made) == booked_slowly(request).0
 
   // At a pass's last point, there's no more contact to keep.
-  if request.aims_at([point])[0].is_met_by(point.antenna) and point.time + 1000 <= pass.set {
-    first = made.bookings()[0]
+  if aims_at(request, [point])[0].is_met_by(point.antenna) and point.time + 1000 <= pass.set {
+    first = bookings(made)[0]
     expect first.start == point.time and first.satellite <= pass.satellite
   }
 }
 
 // Returns where motors that run at full speed have got to, when they follow this schedule.
-fn Schedule.antenna_at(self, request: ScheduleRequest, time: UnixMs) -> Position {
+fn antenna_at(made: Schedule, request: ScheduleRequest, time: UnixMs) -> Position {
   var antenna = request.antenna, since = request.span.start
-  for turn in @turns {
+  for turn in made.turns {
     for point in turn.points {
       if point.time > time {
         (rotator, goal, ms) = (request.rotator, point.antenna, max(time - since, 0))
@@ -690,8 +604,8 @@ fn toward(axis: Axis, from: Millidegrees, to: Millidegrees, ms: Int) -> Millideg
 
 test "a takeover as README.md advises leaves the most wanted pass time to park" (seed: u32) {
   var rng = random.new(seed)
-  request = any_request(edit rng)
-  (passes, _) = schedule(request).share_of(0)
+  request = any_schedule_request(edit rng)
+  (passes, _) = share_of(schedule(request), 0)
   pass = passes.first_where(pass => not pass.is_rise_cut and pass.gaps.is_empty()) else return
 
   // Only whole seconds count toward parking, so this is a whole number of them before rise.
@@ -702,15 +616,15 @@ test "a takeover as README.md advises leaves the most wanted pass time to park" 
   next = ScheduleRequest {
     ..request,
     span: Span { ..request.span, start: takeover },
-    antenna: schedule(first).antenna_at(first, takeover),
+    antenna: antenna_at(schedule(first), first, takeover),
   }
 
-  expect schedule(next).share_of(0).0.has(pass)
+  expect share_of(schedule(next), 0).0.has(pass)
 }
 
 test "the rotator can do all that a schedule asks, and the radio stays on each link" (seed: u32) {
   var rng = random.new(seed)
-  request = any_request(edit rng)
+  request = any_schedule_request(edit rng)
   made = schedule(request)
   var antenna = request.antenna, time = request.span.start
   for number, turn in made.turns {
@@ -735,7 +649,7 @@ test "a least move only holds the motors back, and by the plain rule unless that
   seed: u32,
 ) {
   var rng = random.new(seed)
-  request = any_request(edit rng)
+  request = any_schedule_request(edit rng)
   least_move = moves.any_least_move(edit rng)
   (made, planned) = (schedule(ScheduleRequest { ..request, least_move }), schedule(request))
   expect Schedule { ..made, turns: planned.turns } == planned
@@ -790,35 +704,23 @@ test "a satellite is left out for its elements, then its frequencies, and then i
     == [LeftOut { satellite: 0, problem }]
 }
 
-fn without_uplinks(satellites: [Satellite]) -> List<Satellite> {
-  satellites.map(satellite => Satellite { ..satellite, uplink: 0 })
-}
-
 test "only the points that the span keeps count toward an idle run" {
   (in_reach, set) = (at(4, 59, 2000), at(5, 3, 29_866))
   (start, turn_start, points) =
     each((at(4, 57, 2000), in_reach, 268), (at(4, 57, 3000), at(4, 57, 3000), 387))
-  var request = ScheduleRequest {
-    ..request_for(without_uplinks([a])),
-    span: Span { start, end: at(5, 10) },
-    antenna: Position { azimuth: 0, elevation: 15_000 },
-    tolerance: 16_000,
-  }
-
-  request.rotator.elevation = Axis { low_stop: 15_000, high_stop: 15_000, speed: 3000 }
-  made = schedule(request)
-  expect made.outline() == [(0, turn_start, set, points)]
+  made = schedule(at_fixed_elevation(without_uplinks([a]), Span { start, end: at(5, 10) }))
+  expect outline(made) == [(0, turn_start, set, points)]
   expect made.passes.map(pass => as_tuples(pass.gaps)) == [[(start, in_reach, :beyond_stop)]]
 }
 
 test "a least move ends a part at its planned position, and changes no turn's times and no gap" {
   request = on_balcony(without_uplinks([b, a]), 250_000)
   (made, planned) = (schedule(ScheduleRequest { ..request, least_move: 2000 }), schedule(request))
-  expect made.outline() == planned.outline() and made.passes == planned.passes
+  expect outline(made) == outline(planned) and made.passes == planned.passes
 
   points = made.turns[0].points
   moved = moves.among(points)
-  expect made.outline()[0].0 == 0
+  expect outline(made)[0].0 == 0
   expect (points.size, moved.azimuth.size, moved.elevation.size) == (227, 15, 5)
   expect points[225].antenna == Position { azimuth: 250_000, elevation: 8080 }
   expect points[226].antenna == Position { azimuth: 250_000, elevation: 8277 }
@@ -835,6 +737,6 @@ test "a span of no length has the passes that are under way at that moment" {
 
   expect made.passes.map(pass => (pass.satellite, pass.is_rise_cut, pass.is_set_cut))
     == [(0, true, true), (1, true, false)]
-  expect made.outline() == [(0, now, now, 1), (1, at(3, 15, 1000), at(3, 23, 18_372), 498)]
+  expect outline(made) == [(0, now, now, 1), (1, at(3, 15, 1000), at(3, 23, 18_372), 498)]
   expect made.passes.map(pass => as_tuples(pass.gaps)) == [[], [(now, at(3, 15, 27_000), :busy)]]
 }
