@@ -12,6 +12,7 @@ import ./src/samples {
 import ./src/sky { Sky, Station }
 import ./src/textbook
 import ./test/answers { is_on_target_outside_gaps, only_pass, turning_in }
+import ./test/generators { any_plan_request, any_sky_request, one_of }
 import ./test/requests { b, day_plan, during, plan_of_a }
 
 test "a pass has a point for each second, and is heard high and then low" {
@@ -103,54 +104,12 @@ test "a day's passes need a swing on a plain rotator, and none on one that can f
   }
 }
 
-fn any_axis(edit rng: random.Rng, lowest: Int, highest: Int) -> Axis {
-  (one, other) = (lowest + rng.below(highest - lowest), lowest + rng.below(highest - lowest))
-  speed = 1 + rng.below(if rng.below(4) == 0 { 90_000 } else { 6000 })
-  Axis { low_stop: min(one, other), high_stop: max(one, other), speed }
-}
-
-fn any_plan_request(edit rng: random.Rng) -> Request {
-  rotator = Rotator {
-    azimuth: any_axis(edit rng, -720_000, 720_000),
-    elevation: Axis { ..any_axis(edit rng, 60_000, 200_000), low_stop: rng.below(20_000) - 10_000 },
-  }
-
-  // The station is near where the satellite will be, so that there's a pass.
-  elements = samples.any_elements(edit rng)
-  station =
-    station_under(elements, epoch + 2 * minute, samples.any_number(edit rng, 0.0, 3.0).powi(2))
-  Request {
-    ..during(epoch - rng.below(10 * minute), epoch + 2 * minute),
-    elements,
-    station,
-    rotator,
-    antenna: Position { azimuth: rotator.azimuth.high_stop, elevation: rotator.elevation.low_stop },
-    tolerance: 10 + rng.below(20_000),
-  }
-}
-
 test "outside its gaps, the antenna truly points at the satellite" (seed: u32) {
   var rng = random.new(seed)
   request = any_plan_request(edit rng)
   passes = plan(request)
   expect passes.size > 0
   expect is_on_target_outside_gaps(request, passes)
-}
-
-// Returns a request for any satellite, horizon and frequency, at any time that's trusted. The
-// satellite is nearly overhead two minutes before the span ends.
-fn any_sky_request(edit rng: random.Rng) -> Request {
-  elements = Elements { ..samples.any_elements(edit rng), epoch: epoch + rng.below(4000 * day) }
-  trusted = trusted_span(elements)
-  time = trusted.start + hour + rng.below(trusted.end - trusted.start - 2 * hour)
-  station = Station {
-    ..station_under(elements, time, samples.any_number(edit rng, -0.3, 0.3)),
-    altitude: samples.any_number(edit rng, -500.0, 9000.0),
-    horizon: samples.any_number(edit rng, -5.0, 60.0),
-  }
-
-  frequency = 1 + rng.below(3 * 10.pow(6 + rng.below(7)))
-  Request { ..during(time - rng.below(hour), time + 2 * minute), elements, station, frequency }
 }
 
 test "the passes, angles and corrections are the textbook's, for the request's own sky" (
@@ -267,10 +226,6 @@ test "a rotator that can't tilt far or fast enough turns no further than the sat
   satellite =
     aim.aims_along(rotator, pass.points.map(point => point.satellite), 1000).map(aim => aim.azimuth)
   expect width(pass.points.map(point => point.antenna.azimuth)) <= width(satellite)
-}
-
-fn one_of<T: Copy + Owned>(edit rng: random.Rng, choices: [T]) -> T {
-  choices[rng.below(choices.size)]
 }
 
 fn edge_axis(edit rng: random.Rng, lowest: Int, highest: Int) -> Axis {

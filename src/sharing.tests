@@ -1,16 +1,16 @@
 import random
 import ../satpass { plan, schedule }
 import ../test/answers { aims_at, is_in_time, outline, share_of, turn_of_a }
+import ../test/generators { any_schedule_request }
 import ../test/requests {
   a, a_pass, alone, b, b_pass, g, on_balcony, request_for, satellite_with, without_uplinks,
 }
+import ../test/slow_model { booked_slowly, bookings, idle_slowly }
 import ./aim
 import ./moves
-import ./planning { Pass, Request }
-import ./point { Point }
+import ./planning { Request }
 import ./rotator { Axis }
-import ./samples { as_tuples, at, day, epoch, home, low, minute, rotator_with }
-import ./tracking
+import ./samples { as_tuples, at, day, epoch, home, rotator_with }
 
 test "a satellite on its own is followed as a plan would, with corrections for each link" {
   made = schedule(request_for([a]))
@@ -318,49 +318,6 @@ test "a least move that's out of range refuses the request, after any other prob
   }) fails :bad_latitude
 }
 
-fn any_satellite(edit rng: random.Rng) -> Satellite {
-  if rng.below(8) == 0 { return g }
-  elements = Elements {
-    ..low,
-    epoch: if rng.below(12) == 0 { epoch - 20 * day } else { epoch },
-    inclination: samples.any_number(edit rng, 48.0, 70.0),
-    ascending_node: samples.any_number(edit rng, 0.0, 90.0),
-    mean_anomaly: samples.any_number(edit rng, -40.0, 70.0),
-  }
-
-  Satellite {
-    elements,
-    downlink: 1 + rng.below(10.pow(10)),
-    uplink: rng.below(2) * rng.below(10.pow(10)),
-  }
-}
-
-fn any_speed(edit rng: random.Rng) -> Int {
-  300 + rng.below(if rng.below(4) == 0 { 89_000 } else { 6000 })
-}
-
-// Returns a request whose passes mostly overlap, on a rotator that may be slow or cramped.
-fn any_schedule_request(edit rng: random.Rng) -> ScheduleRequest {
-  low_stop = rng.below(360_000) - 180_000
-  width = [120_000, 270_000, 360_000, 360_000, 450_000, 540_000][rng.below(6)]
-  ScheduleRequest {
-    satellites: List.filled_by(2 + rng.below(4), _ => any_satellite(edit rng)),
-    station: Station { ..home, horizon: samples.any_number(edit rng, -2.0, 15.0) },
-    span: Span { start: at(3, 0, rng.below(12 * minute)), end: at(3, 12, rng.below(20 * minute)) },
-    rotator: Rotator {
-      azimuth: Axis { low_stop, high_stop: low_stop + width, speed: any_speed(edit rng) },
-      elevation: Axis {
-        low_stop: 0,
-        high_stop: [30_000, 90_000, 180_000][rng.below(3)],
-        speed: any_speed(edit rng),
-      },
-    },
-    antenna: Position { azimuth: low_stop + rng.below(width), elevation: rng.below(30_000) },
-    tolerance: 500 + rng.below(15_000),
-    shortest_turn: 1 + rng.below(if rng.below(2) == 0 { 5 } else { 200 }),
-  }
-}
-
 test "adding satellites to the end of the list changes nothing for those before" (seed: u32) {
   var rng = random.new(seed)
   request = any_schedule_request(edit rng)
@@ -370,17 +327,6 @@ test "adding satellites to the end of the list changes nothing for those before"
   for satellite in 0..count {
     expect share_of(longer, satellite) == share_of(shorter, satellite)
   }
-}
-
-// Returns whether each point is in an unbroken run of 120 or more that are out of reach.
-fn idle_slowly(request: ScheduleRequest, points: [Point]) -> List<Bool> {
-  in_reach = aims_at(request, points).map(aim => aim.is_in_reach(request.rotator))
-  var idle = List<Bool>()
-  for run in in_reach.chunks_by(is_in_reach => is_in_reach) {
-    idle.grow_by(run.size, not run[0] and run.size >= 120)
-  }
-
-  idle
 }
 
 test "each pass of a plan is listed, and each second is on the satellite or announced" (seed: u32) {
@@ -467,85 +413,6 @@ test "a schedule's gaps are in order, and raise no false alarms" (seed: u32) {
 
     expect pass.gaps.map(gap => (gap.start, gap.end)) == expected
   }
-}
-
-// A slow model of the rules on sharing. It takes its passes from `plan`, and tries each point.
-data Booking { start: UnixMs, end: UnixMs, satellite: Int, path: List<Position> }
-
-// Returns the turns, and those that were dropped for never being on the satellite.
-fn booked_slowly(request: ScheduleRequest) -> (List<Booking>, List<Booking>) {
-  var booked = List<Booking>(), useless = List<Booking>()
-  for satellite in 0..request.satellites.size {
-    passes = plan(alone(request, satellite)) catch _ { continue }
-    for pass in passes {
-      idle = idle_slowly(request, pass.points)
-      for part in pass.points.split_where(point => idle[(point.time - pass.rise) / 1000]) {
-        free = part.filter(point => not booked.any(turn => turn.start <= point.time <= turn.end))
-        stretches = free.group_by(point => booked.count(turn => turn.end < point.time))
-        for _, points in stretches {
-          turn = turn_slowly(request, booked, satellite, pass, part, points) else continue
-          own = aims_at(request, points)
-          hits = tracking.hits_of(own, turn.path).size
-          is_whole = turn.path.size == part.size
-          is_in_contact = turn.start == request.span.start and own[0].is_met_by(request.antenna)
-          if is_whole and hits == 0 {
-            useless.push(turn)
-          } else if is_whole or is_in_contact or hits >= request.shortest_turn {
-            booked.push(turn)
-          }
-        }
-      }
-    }
-  }
-
-  (booked.sorted_by(turn => turn.start), useless)
-}
-
-fn turn_slowly(
-  request: ScheduleRequest,
-  booked: [Booking],
-  satellite: Int,
-  pass: Pass,
-  part: [Point],
-  points: [Point],
-) -> Booking? {
-  (rotator, start) = (request.rotator, points[0].time)
-  before = booked.filter(turn => turn.end < start).max_by(turn => turn.end)
-  after = booked.filter(turn => turn.start > start).min_by(turn => turn.start)
-  now = before.map(turn => turn.path[turn.path.size - 1]) else request.antenna
-  seconds = Size((start - (before?.end else request.span.start)) / 1000)
-  ends = points.map(point => if point.time + 1000 > pass.set { pass.set } else { point.time })
-
-  var aims = aims_at(request, points)
-  var path = tracking.full_path(rotator, now, seconds, aims)
-  var gives_way = points.last() != part.last()
-  while after is some(next) {
-    leaves_enough = List.filled_by(path.size, i => {
-      ends[i] < next.start and is_in_time(rotator, path[i], ends[i], next.path[0], next.start)
-    })
-
-    if not gives_way and leaves_enough[path.size - 1] { break }
-    gives_way = true
-    last = try tracking.hits_of(aims, path).filter(i => leaves_enough[i]).max()
-    if last == path.size - 1 { break }
-
-    path.truncate(last + 1)
-    aims.truncate(last + 1)
-    if not tracking.stands_alone(rotator, now, seconds, aims, path) {
-      path = tracking.full_path(rotator, now, seconds, aims)
-    }
-  }
-
-  Booking { start, end: ends[path.size - 1], satellite, path }
-}
-
-fn bookings(made: Schedule) -> List<Booking> {
-  made.turns.map(turn => Booking {
-    start: turn.start,
-    end: turn.end,
-    satellite: made.passes[turn.pass].satellite,
-    path: turn.points.map(point => point.antenna),
-  })
 }
 
 test "the turns are those of a slow model" (seed: u32) {
