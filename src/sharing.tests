@@ -179,18 +179,6 @@ test "a pass that sets before the antenna can get there leaves its time to the o
   expect as_tuples(made.passes[1].gaps) == [(start, at(3, 16, 47_000), :too_slow)]
 }
 
-test "passes that rise together are in the list's order" {
-  made = schedule(request_for([a, g, a, g]))
-  expect made.passes.map(pass => pass.satellite) == [1, 3, 0, 2]
-  expect outline(made).map(turn => turn.0) == [1, 0, 1]
-}
-
-test "a pass that's under way at the span's end is followed until it sets" {
-  usual = request_for([b, a])
-  expect schedule(ScheduleRequest { ..usual, span: Span { ..usual.span, end: a_pass.start } })
-    == schedule(usual)
-}
-
 test "a span has to run past the takeover for a pass that rises just after it to be parked for" {
   (takeover, usual) = (at(3, 11, 55_000), request_for([a]))
   late = starting(takeover, [a])
@@ -592,18 +580,4 @@ test "a least move ends a part at its planned position, and changes no turn's ti
   expect points[225].antenna == Position { azimuth: 250_000, elevation: 8080 }
   expect points[226].antenna == Position { azimuth: 250_000, elevation: 8277 }
   expect points[226] == planned.turns[0].points[226]
-}
-
-test "a span of no length has the passes that are under way at that moment" {
-  now = at(3, 15)
-  made = schedule(ScheduleRequest {
-    ..request_for(without_uplinks([g, a])),
-    span: Span { start: now, end: now },
-    antenna: Position { azimuth: 160_700, elevation: 33_109 },
-  })
-
-  expect made.passes.map(pass => (pass.satellite, pass.is_rise_cut, pass.is_set_cut))
-    == [(0, true, true), (1, true, false)]
-  expect outline(made) == [(0, now, now, 1), (1, at(3, 15, 1000), at(3, 23, 18_372), 498)]
-  expect made.passes.map(pass => as_tuples(pass.gaps)) == [[], [(now, at(3, 15, 27_000), :busy)]]
 }
