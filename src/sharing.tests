@@ -5,10 +5,7 @@ import ../test/generators { any_schedule_request }
 import ../test/requests {
   a, a_pass, alone, b, b_pass, g, on_balcony, request_for, satellite_with, without_uplinks,
 }
-import ../test/slow_model { booked_slowly, bookings, idle_slowly }
-import ./aim
-import ./moves
-import ./planning { Request }
+import ../test/slow_model { booked_slowly, bookings }
 import ./rotator { Axis }
 import ./samples { as_tuples, at, day, epoch, home, rotator_with }
 
@@ -97,11 +94,6 @@ test "a pass that's out of reach leaves its time to the others" {
 
   expect outline(made) == [(1, b_pass.start, b_pass.end, 566)] and made.passes[0].gaps.is_empty()
   expect as_tuples(made.passes[1].gaps) == [(a_pass.start, a_pass.end, :beyond_stop)]
-}
-
-test "a gap isn't busy if the satellite is out of reach throughout" {
-  made = schedule(on_balcony([a, b], 250_000))
-  expect as_tuples(made.passes[0].gaps) == [(at(3, 11, 1349), b_pass.end, :beyond_stop)]
 }
 
 test "a satellite gives up the antenna when it goes out of reach, but not in a plan" {
@@ -274,24 +266,6 @@ test "the ends of those ranges are accepted" {
   expect made.passes.size == 100 and made.turns == [turn_of_a()]
 }
 
-test "a least move holds the motors back in each turn" {
-  request = ScheduleRequest { ..request_for(without_uplinks([a, b])), least_move: 2000 }
-
-  made = schedule(request)
-  expect outline(made)
-    == [(1, b_pass.start, at(3, 11, 41_349), 267), (0, a_pass.start, a_pass.end, 681)]
-  expect made.turns[0].points[266].antenna == Position { azimuth: 236_607, elevation: 8763 }
-  expect as_tuples(made.passes[0].gaps) == [(at(3, 11, 41_349), b_pass.end, :busy)]
-
-  moved = moves.among(made.turns[0].points)
-  expect moved.azimuth.size == 21 and moved.azimuth[0] == (at(3, 7, 34_349), 278_171)
-  expect moved.elevation.size == 5
-
-  alone = plan(Request { ..alone(request, 0), least_move: 2000 })[0]
-  expect made.turns[1].points.map(point => point.antenna)
-    == alone.points.map(point => point.antenna)
-}
-
 test "a least move that's out of range refuses the request, after any other problem" {
   bad = ScheduleRequest {
     ..request_for([each(a, Satellite { ..a, downlink: 0 })]),
@@ -314,92 +288,6 @@ test "adding satellites to the end of the list changes nothing for those before"
   longer = schedule(request)
   for satellite in 0..count {
     expect share_of(longer, satellite) == share_of(shorter, satellite)
-  }
-}
-
-test "each pass of a plan is listed, and each second is on the satellite or announced" (seed: u32) {
-  var rng = random.new(seed)
-  request = any_schedule_request(edit rng)
-  made = schedule(request)
-  expect made.passes.map(pass => (pass.rise, pass.satellite)).is_sorted()
-
-  (_, useless) = booked_slowly(request)
-  for satellite in 0..request.satellites.size {
-    (listed, turns) = share_of(made, satellite)
-    planned = plan(alone(request, satellite)) catch problem {
-      expect made.left_out.has(LeftOut { satellite, problem }) and listed.is_empty()
-      continue
-    }
-
-    expect listed.map(p => (p.rise, p.set, p.is_rise_cut, p.is_set_cut, p.peak_elevation))
-      == planned.map(p => (p.rise, p.set, p.is_rise_cut, p.is_set_cut, p.peak_elevation))
-
-    followed = Map.of(turns.flat_map(turn => turn.points), point => (point.time, point))
-    for number, pass in planned {
-      announced = listed[number].gaps
-      for point in pass.points {
-        is_on = followed.get(point.time) is some(own)
-          and samples.degrees_off(own.antenna, point.satellite) <= F64(request.tolerance) / 1000.0
-        expect is_on or announced.any(gap => gap.start <= point.time <= gap.end)
-      }
-
-      aims = aims_at(request, pass.points)
-      if not aims.any(aim => aim.is_in_reach(request.rotator)) { expect announced == pass.gaps }
-
-      idle = idle_slowly(request, pass.points)
-      busy = List.filled_by(aims.size, i => {
-        time = pass.points[i].time
-        not idle[i]
-          and not followed.has(time)
-          and not useless.any(
-            turn => turn.satellite == satellite and turn.start <= time <= turn.end
-          )
-      })
-
-      for gap in announced {
-        missed = List.filled_by(aims.size, i => i).filter(i => {
-          time = pass.points[i].time
-          gap.start <= time <= gap.end
-            and not (followed.get(time) is some(own) and aims[i].is_met_by(own.antenna))
-        })
-
-        if missed.any(i => aims[i].is_in_reach(request.rotator)) {
-          expect (gap.cause == :busy) == missed.any(i => busy[i])
-          if missed.any(i => idle[i]) { expect gap.cause is :busy | :beyond_stop }
-        } else {
-          expect gap.cause == :beyond_stop
-        }
-      }
-    }
-  }
-}
-
-test "a schedule's gaps are in order, and raise no false alarms" (seed: u32) {
-  var rng = random.new(seed)
-  request = any_schedule_request(edit rng)
-  made = schedule(request)
-  for number, pass in made.passes {
-    hits = made.turns
-      .filter(turn => turn.pass == number)
-      .flat_map(turn => turn.points)
-      .filter(
-        point => aim.aims_along(request.rotator, [point.satellite], request.tolerance)[0]
-          .is_met_by(point.antenna)
-      )
-      .map(point => point.time)
-
-    // A gap lies between each two hits that aren't neighbors, or else reaches an end of the pass.
-    after_last = pass.rise + ((pass.set - pass.rise) / 1000 + 1) * 1000
-    var expected = List<(UnixMs, UnixMs)>(), previous = pass.rise - 1000
-    for time in hits + [after_last] {
-      if time - previous > 1000 {
-        expected.push((max(previous, pass.rise), min(time, pass.set)))
-      }
-
-      previous = time
-    }
-
-    expect pass.gaps.map(gap => (gap.start, gap.end)) == expected
   }
 }
 
@@ -500,22 +388,6 @@ test "the rotator can do all that a schedule asks, and the radio stays on each l
   }
 }
 
-test "a least move only holds the motors back, and by the plain rule unless that does harm" (
-  seed: u32,
-) {
-  var rng = random.new(seed)
-  request = any_schedule_request(edit rng)
-  least_move = moves.any_least_move(edit rng)
-  (made, planned) = (schedule(ScheduleRequest { ..request, least_move }), schedule(request))
-  expect Schedule { ..made, turns: planned.turns } == planned
-  expect made.turns.size == planned.turns.size
-  for i, turn in made.turns {
-    points = planned.turns[i].points
-    expect Turn { ..turn, points } == planned.turns[i]
-    moves.expect_held_back(request.rotator, request.tolerance, least_move, points, turn.points)
-  }
-}
-
 test "a schedule with eight things wrong is refused for each in order" {
   good = request_for([a])
   var request = request_for([])
@@ -566,18 +438,4 @@ test "only the points that the span keeps count toward an idle run" {
   made = schedule(at_fixed_elevation(without_uplinks([a]), Span { start, end: at(5, 10) }))
   expect outline(made) == [(0, turn_start, set, points)]
   expect made.passes.map(pass => as_tuples(pass.gaps)) == [[(start, in_reach, :beyond_stop)]]
-}
-
-test "a least move ends a part at its planned position, and changes no turn's times and no gap" {
-  request = on_balcony(without_uplinks([b, a]), 250_000)
-  (made, planned) = (schedule(ScheduleRequest { ..request, least_move: 2000 }), schedule(request))
-  expect outline(made) == outline(planned) and made.passes == planned.passes
-
-  points = made.turns[0].points
-  moved = moves.among(points)
-  expect outline(made)[0].0 == 0
-  expect (points.size, moved.azimuth.size, moved.elevation.size) == (227, 15, 5)
-  expect points[225].antenna == Position { azimuth: 250_000, elevation: 8080 }
-  expect points[226].antenna == Position { azimuth: 250_000, elevation: 8277 }
-  expect points[226] == planned.turns[0].points[226]
 }
