@@ -73,7 +73,10 @@ fn grid_over(area: Area) -> List<Position> {
   })
 }
 
-test "so is all of a window that lies along a stop" (seed: u32, tolerance: Tolerance) {
+test "all of a window that lies along a stop is within the tolerance" (
+  seed: u32,
+  tolerance: Tolerance,
+) {
   var rng = random.new(seed)
   for _ in 0..50 {
     look = any_look(edit rng)

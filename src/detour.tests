@@ -68,14 +68,16 @@ fn World.most_possible_hits(self, seconds_to_park: Int, lane: Lane? = none) -> I
   best.values().max() else panic("the antenna is somewhere")
 }
 
-test "with no leeway, no path is on the satellite for longer" (seed: u32) {
+test "with no leeway, no path is on the satellite for longer than the detour that's found" (
+  seed: u32,
+) {
   var rng = random.new(seed)
   world = any_world(edit rng, 0)
   seconds_to_park = rng.below(12)
   expect world.planned_hits(seconds_to_park) == world.most_possible_hits(seconds_to_park)
 }
 
-test "there's a gap only if every path has one" (seed: u32) {
+test "a detour has a gap only if every path has one" (seed: u32) {
   var rng = random.new(seed)
   world = any_world(edit rng, 2)
   seconds_to_park = rng.below(12)
@@ -101,11 +103,11 @@ test "a plan that swings is on the satellite for longer than any path in one lan
   expect not swings_needlessly(seed)
 }
 
-test "so is one in the worlds where the search for detours underrates a lane" {
+test "a plan doesn't swing needlessly where the search for detours underrates a lane" {
   expect not swings_needlessly(each(905, 2934))
 }
 
-test "with no leeway, it only swings or turns over if that gains time" (seed: u32) {
+test "with no leeway, a detour only swings or turns over if that gains time" (seed: u32) {
   var rng = random.new(seed)
   world = any_world(edit rng, 0)
   (aims, travel) = (world.aims, world.rotator.travel())

@@ -46,7 +46,7 @@ test "an antenna that can't park in time is announced as late" {
   expect gaps_of(rotator, sweep(100.0, 220.0), 17).is_empty()
 }
 
-test "it's still just late, if it has to go the long way round" {
+test "an antenna that has to go the long way round to park is just late, and doesn't swing" {
   // The antenna is at the low stop, and the pass is well clear of both.
   expect gaps_of(rotator_with(0, 360, 90), sweep(300.0, 240.0), 0) == [(0, 49_000, :too_slow)]
 }
@@ -122,7 +122,7 @@ test "a stop isn't blamed for a gap in a pass that's clear of the stops" (seed: 
   for (_, _, cause) in gaps_of(rotator, looks, rng.below(20)) { expect cause != :beyond_stop }
 }
 
-test "nor are the motors, if they're quick and have time to park" (seed: u32) {
+test "the motors aren't blamed for a gap if they're quick and have time to park" (seed: u32) {
   var rng = random.new(seed)
   low_stop = -rng.below(180)
   rotator = rotator_with(low_stop, low_stop + 180 + rng.below(271), rng.below(90))

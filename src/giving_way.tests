@@ -19,12 +19,12 @@ test "a turn leaves enough whole seconds to park, and no more" {
   expect points_before(10_000, 160) == 1 and points_before(9999, 160) == 0
 }
 
-test "it ends before the next starts, even if the antenna needn't move" {
+test "a turn ends before the next starts, even if the antenna needn't move" {
   expect points_before(300_001, 100) == 301 and points_before(300_000, 100) == 300
   expect points_before(1, 100) == 1 and points_before(each(0, -1), 100) == 0
 }
 
-test "with its pass's last point, it has the antenna until set" {
+test "a turn with its pass's last point has the antenna until set" {
   expect points_before(600_401, 100) == 601 and points_before(600_400, 100) == 600
   expect points_before(610_400, 160) == 601 and points_before(610_399, 160) == 600
 }
@@ -44,7 +44,7 @@ test "a turn that's cut short keeps its path, if another start is no better" {
   expect path.size == 295 and path[0].azimuth == 420_000
 }
 
-test "it doesn't keep a swing that was only for the points that it lost" {
+test "a turn that's cut short doesn't keep a swing that was only for the points that it lost" {
   // The satellite needs a start at 420 degrees, and this rotator only gets to 400. It can follow
   // from 60 for 326 seconds, and then has to swing.
   (rotator, looks) = (rotator_with(0, 400, 90), sweep(60.0, -60.0))
@@ -57,7 +57,7 @@ test "it doesn't keep a swing that was only for the points that it lost" {
   }
 }
 
-test "nor a gap that another start avoids, once those points are gone" {
+test "a turn that's cut short doesn't keep a gap that another start would now avoid" {
   // From the stop at 405 degrees, the antenna misses the first 49 seconds, and then has the rest.
   // From 60 degrees it has the first 327, and leaves in time for a deadline that's far away.
   (rotator, looks) = (rotator_with(0, 405, 90), sweep(60.0, -60.0))

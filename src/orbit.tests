@@ -107,7 +107,7 @@ test "the perigee has to be 150 km up" {
 }
 
 // The proof that no pass is missed rests on these bounds.
-test "the motion is within its extremes for as long as it's trusted" (seed: u32) {
+test "an orbit's motion is within its extremes for as long as it's trusted" (seed: u32) {
   var rng = random.new(seed)
   orbit = Orbit.new(samples.any_dragged_elements(edit rng))
   (trusted, extremes) = (orbit.trusted, orbit.extremes())

@@ -13,7 +13,7 @@ fn steered(start: Area, azimuths: [Int], leeway: Int) -> List<Int> {
   small.steer(start, goals).map(position => position.azimuth)
 }
 
-test "goals that can be followed exactly are" {
+test "the antenna follows its goals exactly if it can" {
   expect steered(small.travel(), [30, 40, 45, 35], 8) == [30, 40, 45, 35]
   expect steered(small.travel(), [], 8).is_empty()
 }

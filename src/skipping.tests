@@ -59,7 +59,9 @@ test "no path meets more goals than the ones that are kept" (seed: u32) {
   expect List.filled_by(path.size, i => i).count(i => goals[i].window.has(path[i])) == most
 }
 
-test "with too many ways to compare, it still doesn't give up on what can be done" (seed: u32) {
+test "with too many ways to compare, the search still doesn't give up on what can be done" (
+  seed: u32,
+) {
   var rng = random.new(seed)
   world = any_world(edit rng)
   most = world.most_possible_hits()

@@ -61,7 +61,9 @@ test "the clearance never bends more than the search assumes" (seed: u32) {
   }
 }
 
-test "nor does it under heavy drag, or overhead, or as the trust runs out" (seed: u32) {
+test "the clearance keeps to its bound under heavy drag, overhead, and as the trust runs out" (
+  seed: u32,
+) {
   var rng = random.new(seed)
   elements = samples.any_dragged_elements(edit rng)
   orbit = Orbit.new(elements)

@@ -38,7 +38,7 @@ test "a motor waits for a least move in either direction, but for the first and 
   expect held(3, [5]) == [5]
 }
 
-test "each motor is judged separately" {
+test "each motor waits for its own least move" {
   planned = positions([(0, 0), (3, 2), (4, 3), (5, 4)])
   (least_move, leeway) = each((3, 99), (9, 2))
   expect hold_back(with_speeds(99, 99), least_move, aims_at(planned, leeway), planned)
@@ -49,7 +49,7 @@ test "a motor moves sooner if waiting would lose the satellite" {
   expect held(9, [0, 1, 2, 3, 4, 5, 6, 7], leeway: 2) == [0, 0, 0, 3, 3, 3, 6, 7]
 }
 
-test "but not in a gap, where it's lost anyway" {
+test "a motor doesn't move sooner in a gap, where the satellite is lost anyway" {
   planned = positions([(0, 0), (1, 1), (2, 2), (3, 3), (4, 4)])
   satellite = positions([(0, 0), (50, 50), (50, 50), (3, 3), (4, 4)])
   expect hold_back(with_speeds(99, 99), 9, aims_at(satellite, 0), planned)
@@ -62,7 +62,7 @@ test "a motor moves sooner if waiting would need more than its speed" {
   expect held(5, [0, 1, 2, 3, 4, 5, 6, 7], speed: 3) == [0, 0, 0, 3, 3, 3, 6, 7]
 }
 
-test "that goes for the move to the last point too" {
+test "a motor moves sooner if the move to the last point would need more than its speed" {
   expect held(9, [0, 1, 2, 3, 4], speed: 3) == [0, 0, 0, 3, 4]
 }
 
@@ -73,6 +73,6 @@ test "a slow motor waits for a path that comes back, even if the other can't" {
   expect held(5, [0, 2, 4, 2, 1], speed: 2) == [0, 0, 0, 0, 1]
 }
 
-test "a move that's made to stay on the satellite isn't too fast either" {
+test "a move that's made to stay on the satellite is never too fast" {
   expect held(5, [0, 2, 4, 2, 1], speed: 2, leeway: 3) == [0, 2, 2, 2, 1]
 }

@@ -81,7 +81,7 @@ test "no pass near the zenith costs a rotator that can flip anything" {
   expect seconds_lost(rotator_with(0, 360, 180), looks).is_empty()
 }
 
-test "one that can't flip loses only a few seconds at the zenith" {
+test "a rotator that can't flip loses only a few seconds at the zenith" {
   lost = seconds_lost(rotator_with(0, 360, 90), flyover(90.0, 5.0))
   expect 1 <= lost.size <= 20 and lost.all(second => 280 < second < 320)
 }
@@ -93,13 +93,13 @@ test "the antenna swings when that saves most of the pass" {
   expect 40 < lost.size < 60 and lost.all(second => 274 - 58 < second < 326 + 58)
 }
 
-test "it waits at the stop when a swing would lose more" {
+test "the antenna waits at the stop when a swing would lose more" {
   rotator = rotator_with(0, 360, 90)
   expect tracked(rotator, sweep(-8.0, 112.0)).all(position => position.azimuth <= 112_000)
   expect tracked(rotator, sweep(248.0, 368.0)).all(position => position.azimuth >= 248_000)
 }
 
-test "it stays where it is for a pass that it can't reach at all" {
+test "the antenna stays where it is for a pass that it can't reach at all" {
   rotator = rotator_with(0, 90, 90)
   expect tracked(rotator, sweep(150.0, 250.0)).all(position => position == north)
 
@@ -115,7 +115,7 @@ test "a swing late in a very long pass is still found" {
   expect 50 < lost.size < 60 and lost[lost.size - 1] - lost[0] < 60
 }
 
-test "with no time to park, it takes the lane that it's near, and doesn't swing to another" {
+test "with no time to park, the antenna takes the lane that it's near, and doesn't swing" {
   // The satellite climbs above the low stop after a minute and a half, which would leave time to.
   upright = rotator_with(0, 450, 90)
   rotator = Rotator { ..upright, elevation: Axis { ..upright.elevation, low_stop: 20_000 } }
@@ -127,7 +127,7 @@ test "with no time to park, it takes the lane that it's near, and doesn't swing 
   expect degrees_off(path[399], looks[399]) < 0.001
 }
 
-test "it doesn't swing to a lane that would point better, if its own will do" {
+test "the antenna doesn't swing to a lane that would point better, if its own will do" {
   // From 370 degrees, the satellite ends up 2 degrees past the stop. It stays there for hours, so
   // that adds up to more error than a swing would.
   upright = rotator_with(0, 450, 90)
@@ -141,7 +141,7 @@ test "it doesn't swing to a lane that would point better, if its own will do" {
     .all(antenna => antenna.azimuth >= 370_000)
 }
 
-test "nor does it swing to another lane while it waits for a slow motor to tilt" {
+test "the antenna doesn't swing to another lane while it waits for a slow motor to tilt" {
   quick = rotator_with(0, 450, 90)
   rotator = Rotator { ..quick, elevation: Axis { ..quick.elevation, speed: 100 } }
   looks = sweep(20.0, 80.0)

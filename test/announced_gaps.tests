@@ -38,7 +38,7 @@ test "a gap is beyond a stop if the satellite is too high throughout, though the
   expect gap.cause == :beyond_stop
 }
 
-test "it's a swing if the satellite is in reach meanwhile" {
+test "a gap is a swing if the antenna goes around while the satellite is in reach" {
   pass = only_pass(Request { ..plan_of_a, rotator: rotator_with(0, 360, 90) })
   expect pass.gaps == [Gap { start: at(3, 14, 27_269), end: at(3, 15, 24_269), cause: :swing }]
 }
@@ -92,7 +92,9 @@ test "a gap isn't busy if the satellite is out of reach throughout" {
   expect as_tuples(made.passes[0].gaps) == [(at(3, 11, 1349), b_pass.end, :beyond_stop)]
 }
 
-test "each pass of a plan is listed, and each second is on the satellite or announced" (seed: u32) {
+test "a schedule lists each pass of a plan, and announces each lost second with its cause" (
+  seed: u32,
+) {
   var rng = random.new(seed)
   request = any_schedule_request(edit rng)
   made = schedule(request)

@@ -32,7 +32,7 @@ test "a satellite gives up the antenna when it goes out of reach, but not in a p
   expect plan(alone(request, 0))[0].points.size == 566
 }
 
-test "120 points out of reach are idle, and 119 aren't" {
+test "a run of 120 points out of reach is idle, and one of 119 isn't" {
   expect outline(schedule(on_balcony([b, a], 206_000)))
     == [(0, b_pass.start, b_pass.end, 566), (1, at(3, 16, 41_269), a_pass.end, 398)]
   expect outline(schedule(on_balcony([b, a], 206_100)))

@@ -39,7 +39,7 @@ test "a pass that's under way when the span starts is cut, and says so" {
   expect pass.is_rise_cut and pass.rise == whole.rise + minute and pass.set == whole.set
 }
 
-test "a pass that's under way when the span ends is followed until it sets" {
+test "a plan follows a pass that's under way at the span's end until it sets" {
   whole = plan(day_plan)[0]
   expect plan(during(day_plan.span.start, each(whole.rise, whole.rise + minute, whole.set)))
     == [whole]
@@ -148,7 +148,7 @@ test "passes that rise together are in the list's order" {
   expect outline(made).map(turn => turn.0) == [1, 0, 1]
 }
 
-test "a pass that's under way at the span's end is followed until it sets" {
+test "a schedule follows a pass that's under way at the span's end until it sets" {
   usual = request_for([b, a])
   expect schedule(ScheduleRequest { ..usual, span: Span { ..usual.span, end: a_pass.start } })
     == schedule(usual)
