@@ -1,242 +1,176 @@
 # satpass
 
-Predicts a satellite's passes, and plans the antenna movement and tuning that follow them, or
-shares one antenna among several satellites. It's a library for a rotator controller that's written in
-C. The controller keeps the clock, the radio and the motors.
+satpass is a library for a radio amateur's rotator controller, written to be called from C. It predicts
+when a satellite will cross the sky, and plans the antenna movement and tuning that follow it. A *plan*
+follows one satellite, and a *schedule* shares the antenna among several. Your controller keeps the
+clock, the radio and the motors.
 
-## Using it
+## Words that it uses
 
-    stet release satpass.stet --lib c -o dist/c
-    cc -iquote dist/c hosts/c/timetable.c dist/c/libsatpass.a -pthread -lm -o dist/timetable
-    dist/timetable
+- A **pass** runs from a satellite's rise to its set. You ask for those in a **span** of time.
+- A **point** is one second of a pass. It says where to point the antenna, and how to correct the radio.
+- The **tolerance** is how far off the satellite you let the antenna point. The **window** is the range
+  of positions that count as *on the satellite* at a point, and it fits inside the tolerance.
+- A point is **out of reach** if none of its window is between the rotator's stops.
+- A **gap** is a stretch of a pass in which the antenna will be outside the window. Its cause is a stop,
+  slow motors, a more wanted satellite, or a **swing,** in which the antenna goes around in mid-pass.
+- A **turn** is a run of points in which one pass has the antenna in a schedule.
 
-prints
+Times are milliseconds since 1970 in UTC. Angles in the sky are degrees, but **the rotator's angles are
+whole thousandths of a degree,** on its own scales. So an azimuth may be above 360°, and an elevation
+above 90° means that the antenna is flipped.
 
-    01:32:30 to 01:41:46  rises at 319  peak  8   +6564 Hz  park at 319  gaps: 0
-    03:11:58 to 03:23:18  rises at 328  peak 17   +8285 Hz  park at 328  gaps: 0
-    04:50:38 to 05:03:29  rises at 323  peak 75   +9777 Hz  park at 323  gaps: 1
-    06:29:54 to 06:40:37  rises at 307  peak 14   +8259 Hz  park at 307  gaps: 0
+## Making and following a plan
 
-Start from [timetable.c](hosts/c/timetable.c). [controller.c](hosts/c/controller.c) goes on to follow
-a day's passes on four simulated rotators, and on one of them again with a least move. It also needs
-dist/c/satpass_try.c on its `cc` line. dist/c/satpass.h gives each field's unit and range.
+Fill in a `satpass_Request` with the orbital elements, your station, a span, a frequency, the rotator's
+stops and speeds, where the antenna is, and a tolerance. `satpass_plan` returns the passes, which
+`satpass_drop_PassList` frees, or else a problem, which `satpass_explain` puts in words.
 
-| Call | What it does |
-|-|-|
-| `satpass_plan` | Takes the elements, the station, a span, a frequency, the rotator's stops and speeds, where the antenna is, how far off it may point, and a least move. Returns the passes, or a problem |
-| `satpass_schedule` | Takes the same, but for a list of satellites, and a shortest turn. Returns one schedule for them all, or a problem |
-| `satpass_trusted_span` | Returns the times that some elements can be used for |
-| `satpass_explain` | Puts a problem in words |
-| `satpass_drop_PassList`, `satpass_drop_Schedule` | Free a plan and a schedule |
+[timetable.c](hosts/c/timetable.c) does that for a made-up satellite. These commands build the library
+and run it. They also write dist/c/satpass.h, which gives each field's unit and range.
 
-Times are milliseconds since 1970 in UTC. Angles in the sky are degrees, and **the rotator's angles
-are whole thousandths of a degree,** on its own scales. So an azimuth may be above 360°, and an
-elevation above 90° means that the antenna is flipped.
+```sh
+stet release satpass.stet --lib c -o dist/c
+cc -iquote dist/c hosts/c/timetable.c dist/c/libsatpass.a -pthread -lm -o dist/timetable
+dist/timetable
+```
+```
+01:32:30 to 01:41:46  rises at 319  peak  8   +6564 Hz  park at 319  gaps: 0
+03:11:58 to 03:23:18  rises at 328  peak 17   +8285 Hz  park at 328  gaps: 0
+04:50:38 to 05:03:29  rises at 323  peak 75   +9777 Hz  park at 323  gaps: 1
+06:29:54 to 06:40:37  rises at 307  peak 14   +8259 Hz  park at 307  gaps: 0
+```
 
-To follow a plan, do this for each pass:
-1. Tell the operator about its `gaps`. Each has a start, an end and a cause: a swing, a stop, or
-   motors that are too slow.
+To follow the plan, do this for each pass, as [controller.c](hosts/c/controller.c) does with simulated
+motors:
+1. Tell the operator about its `gaps`.
 2. Send the rotator to `park`, at the span's start or as soon as the pass before has set.
-3. At each point's `time`, add its `doppler` to the frequency, and send the rotator to the *next*
-   point's `antenna`. The points are a second apart.
+3. At each point's `time`, send the rotator to the *next* point's `antenna`.
+4. Retune at the same time. There are two corrections: listen on the frequency plus `doppler.receive`,
+   and send on the frequency plus `doppler.transmit`.
 
-**Have each span run past the moment when the next plan takes over,** by at least the longest time that
-a motor takes from stop to stop, rounded up to whole seconds. For 450° at 6° a second, that's 75 s. A
-plan knows nothing of passes that rise after its span, so with less, one could rise before the antenna
-has had time to park. Follow the old plan until that moment, and park for its next pass even if that
-rises later. Then start the new span there, from where the antenna is.
+## Making and following a schedule
 
-A day of a low orbit takes a few milliseconds, and under a megabyte. Memory grows with the time that
-the satellite is up, so plan one that never sets a day at a time: all four weeks of it take 3 to 8 s
-and up to about 1.3 GB. Calls share nothing, so any thread may make one. If memory runs out,
-`satpass_plan` aborts the process, and `satpass_try_plan` returns a status.
+A `satpass_ScheduleRequest` lists from 1 to 100 satellites, with the most wanted first. Each has a
+`downlink`, and an `uplink` or 0 for none. Each gets only the time that those before it leave free, so a
+pass may have several turns or none. The request's `shortest_turn` says how many seconds make a fragment
+of a pass worth having. Call `satpass_schedule`, and free its answer with `satpass_drop_Schedule`.
 
-## Sharing the rotator
+[share.c](hosts/c/share.c) schedules four satellites. With the library built as above, these commands
+run it.
 
-[share.c](hosts/c/share.c) is built like timetable.c, and prints a schedule. Give `satpass_schedule`
-from 1 to 100 satellites, with the most wanted first. Each has elements, a `downlink`, and an `uplink`
-or 0 for none. It returns:
-- **`passes`:** every pass, followed or not, in order of rise and then of the list. Each has its
-  satellite's position in the list (from 0), and its gaps.
-- **`turns`:** the runs of points in which one pass has the antenna, in order. Each has its pass's
-  position in `passes`.
-- **`left_out`:** the satellites whose elements or frequencies a plan would refuse, or whose elements
-  aren't trusted for the span, each with its problem. The rest keep their numbers.
+```sh
+cc -iquote dist/c hosts/c/share.c dist/c/libsatpass.a -pthread -lm -o dist/share
+dist/share
+```
+```
+Stale: the elements are too old for this span, so get newer ones
+pass 03:00:00 to 04:00:00  G  peak 33
+ gap 03:00:00 to 03:00:27  too slow
+ gap 03:06:55 to 03:24:07  busy
+pass 03:07:15 to 03:16:40  B  peak  9
+ gap 03:11:41 to 03:16:40  busy
+pass 03:11:58 to 03:23:18  A  peak 17
+turn 03:00:00 to 03:06:55  G  park at   0  receive    +0 Hz  transmit    +0 Hz
+turn 03:07:15 to 03:11:41  B  park at 280  receive +7059 Hz  transmit    +0 Hz
+turn 03:11:58 to 03:23:18  A  park at 328  receive +8285 Hz  transmit -2779 Hz
+turn 03:23:19 to 04:00:00  G  park at 450  receive    +0 Hz  transmit    +0 Hz
+```
 
-Each satellite gets only the time that those before it leave free, so a pass may have several turns or
-none. A turn ends early enough to park for a more wanted one. One that loses points to a more wanted one
-is dropped if it's on the satellite for under `shortest_turn` seconds, unless it starts at the span's
-start with the antenna already on the satellite. A turn that would never be on its satellite is always
-dropped.
+To follow the schedule:
+1. Tell the operator which satellites are `left_out`, and about the `gaps` in each of the `passes`.
+2. For each of the `turns`, send the rotator to `park`, at the span's start or as soon as the turn
+   before ends. A turn's `pass` is a position in `passes`, which names its satellite.
+3. Follow its points as in a plan. Add `doppler.receive` to the downlink, and `doppler.transmit` to the
+   uplink.
 
-A satellite gives up the antenna for any run of 120 or more points that are *out of reach*, where no
-position within the stops would be on it. Each part of its pass that remains is shared as a pass of its
-own would be. [NOTES.md](NOTES.md) has the exact rules.
+[NOTES.md](NOTES.md) has the exact rules on parking, gaps and sharing.
 
-To follow a schedule:
-1. Tell the operator what's `left_out`, and about each pass's `gaps`. A gap is *busy* if some of it
-   is lost to a more wanted pass, but *beyond a stop* if no position could have followed any of it.
-2. For each turn, send the rotator to `park`, at the span's start or as soon as the turn before ends.
-3. Follow its points as in a plan. Add `doppler.receive` to the downlink, and `doppler.transmit` to
-   the uplink.
-4. **Have the span run past the moment when the next schedule takes over,** by at least the longest time
-   that a motor takes from stop to stop, as for a plan. Start the next span at that moment, from where
-   the antenna is then, even in the middle of a turn or of parking. This schedule knows nothing of passes
-   that rise after its span, so waiting for its last turn could lose a more wanted one.
+## Advice
 
-A day of six low satellites takes about 40 ms. Four weeks of 100 take 15 s and 170 MB, or three times
-as long with motors of 0.1° a second. Four weeks of 100 that never set take three minutes and 0.6 GB.
-`satpass_try_schedule` returns a status if memory runs out.
+**Overlap your spans.** Nothing parks for a pass that rises after the span. So have each span run past
+the moment when the next takes over, by at least the longest time that a motor takes from stop to stop,
+rounded up to whole seconds. For 450° at 6° a second, that's 75 s. Follow the old plan or schedule until
+that moment, and park for its next pass even if that rises later. Then start the new span there, from
+where the antenna is, even in the middle of a turn or of parking.
 
-## Sparing the rotator
+**Spare a rotator's relays with a least move.** The *planned path* has a new position at nearly every
+point. Give a `least_move` of up to 20,000, and each motor waits until it has that far to go. Start with
+2,000, which on one low pass cuts 654 moves in azimuth to 59. Each motor can then trail by almost 2°,
+which costs some signal on a narrow beam. Keep it below both of these:
+- 70% of the tolerance, since a motor moves sooner if waiting would lose the satellite.
+- What the slower motor turns in a second, less the satellite's own motion, which is mostly under a
+  degree a second. A motor moves sooner if it couldn't catch up.
 
-The antenna's *planned* path has a new position at nearly every point, which wears out a rotator
-that's switched by relays. So a plan and a schedule each take a `least_move`, from 0 to 20,000
-thousandths of a degree. Between the first and last points of a pass or a turn, each motor then stays
-where it is until its planned position is that far away, and then goes there. Nothing else changes,
-and there's still a point for each second. With 0, nothing is held back.
+With a tolerance of 5° and motors of 6° and 3° a second, that allows about 2,500. A larger one is safe,
+but saves few more moves, and you aren't told so.
 
-**To choose one,** start with 2,000. On a low pass, that cuts 654 moves in azimuth to 59, and 680 in
-elevation to 17. Each motor can then trail by almost 2°, which costs some signal on a narrow beam.
-Keep it below both of these:
-- **70% of the tolerance.** A motor moves sooner if waiting would take the antenna off the satellite.
-- **What the slower motor turns in a second,** less the satellite's own motion, which for a low one is
-  mostly under a degree a second. Each move has to fit between two points, so a motor moves sooner if
-  it couldn't catch up.
+**Ask for about a day at a time.** A day of a low orbit takes a few milliseconds and under a megabyte.
+Four weeks of a satellite that never sets take up to 8 s and 1.3 GB, and a schedule of 100 of them
+takes about three minutes. Any thread may make a call. If memory runs out, the process aborts, unless
+you compile dist/c/satpass_try.c and call `satpass_try_plan` or `satpass_try_schedule`.
 
-A larger one is safe, and adds no gap, but saves little more on a motor that's at either limit. With a
-tolerance of 5° and motors of 6° and 3° a second, they allow up to about 2,500.
+## Limits
 
-## How it plans
+The orbit model is a Kepler ellipse that the Earth's bulge (J2) turns, with one term for drag. It takes
+the numbers from a two-line element set, but it isn't SGP4. It suits a Yagi, and not a narrow dish.
 
-**Passes.** The search has no fixed step. It only steps over time in which the satellite's greatest
-possible acceleration rules out a rise or a set, and otherwise halves the step, down to a millisecond.
+- On SGP4's published low test orbit, the two are within 20 km for a day. That's about half a degree at
+  the horizon, but up to 3° overhead, where 435 MHz can be off by about 500 Hz.
+- **It drifts further from SGP4 each day, even with no drag.** The worst that has been found is 0.3° on
+  the first day, 2.2° on the 7th and 4.8° on the 14th, which isn't a bound. That comes on top of the
+  tolerance, and no gap announces it. So for a narrow beam, use elements a day or two old at most.
+- It leaves out the Moon, the Sun, the bulge's short-period effects and any maneuver. High orbits haven't
+  been compared with SGP4. Orbits that dip below 150 km, or take over two days, are refused.
+- It leaves out refraction. Give a `horizon` of -0.5 to include the passes that this reveals.
+- **Elements are trusted for 14 days on either side of their epoch,** or until the drag term has moved
+  the satellite by a hundredth of an orbit, if that's sooner. Near that limit, a low pass can be tens of
+  seconds early or late. A plan's span has to be within the times that `satpass_trusted_span` returns.
 
-**The antenna.** It tries each way to start a pass: as it is, a turn further round, or flipped. If
-one follows all of the pass that's within the stops, it takes that. Otherwise it looks for the mix of
-going over the top, waiting at a stop and swinging around that loses the least time. It keeps a swing
-only if each start would lose more without one, and announces what's lost. Waiting at a stop loses
-nothing while the satellite is within the tolerance.
+The antenna's path has limits too.
 
-## The orbit model, and its limits
-
-The orbit is a Kepler ellipse whose plane and perigee are turned by the Earth's bulge (J2), with one
-term for drag. It takes the numbers from a two-line element set, but it isn't SGP4.
-
-- On SGP4's published low test orbit, the two are within 20 km for a day. That's under 3 s of flight,
-  and about half a degree at the horizon, but up to 3° for a satellite that's 400 km overhead. It
-  suits a Yagi, and not a narrow dish. Near the top of a high pass, it can put 435 MHz off by about 500 Hz.
-- **It drifts further from SGP4 each day, even with no drag.** A low orbit with an inclination of 10°,
-  seen from 5° N, is up to 0.3° off on the first day, 2.2° on the 7th and **4.8° on the 14th,** while
-  its elements are still trusted. That's the worst that has been found, and not a bound. Drag adds to it.
-- It leaves out the Moon, the Sun, the bulge's short-period effects and any maneuver. High orbits
-  haven't been compared with SGP4, and will drift from it over days.
-- It leaves out refraction, which lifts a signal by about half a degree at the horizon. Give a
-  `horizon` of -0.5 to include the passes that this reveals.
-- Orbits that dip below 150 km, or take more than two days, are refused.
-
-**Elements are trusted for 14 days on either side of their epoch,** or until the drag term has moved
-the satellite by a hundredth of an orbit, if that's sooner. With a `decay` of 0.0004, that's 5 days.
-Drag is the model's weakest guess, so near that limit a low pass can be tens of seconds early or late.
-A span that goes beyond it is refused.
-
-**For a narrow beam, use fresher elements,** a day or two old at most. Being trusted doesn't make them
-accurate enough for every antenna. The tolerance and the gaps are judged from where the model has the
-satellite, so its drift comes on top of the tolerance, and no gap announces it.
+- Gaps are judged by the window, so the antenna may be well within the tolerance all through one.
+- A gap that can't be avoided isn't always the shortest, so wider stops can lengthen one. With very slow
+  motors, it can be minutes too long.
+- Pointing is only judged at the points. Between two, a low satellite can move by about a degree, and a
+  very fast motor can take the antenna several degrees beyond the tolerance, with no gap.
+- The motors are taken to start and stop at once, so give a speed that allows for their ramps.
 
 ## What's proved, and what's only tested
 
-The proofs take three things as they are: the orbit model, the Doppler formula, and the *window* of
-antenna positions that count as on the satellite at each point. Those three are only tested.
+The proofs cover the calls that return. They take the orbit model, the Doppler formula and the window as
+they are. [satpass.stet](satpass.stet) has the exact claims.
 
-The *planned path* is where the antenna would go if no motor were held back. The proofs show that a
-plan has such a path, which keeps the rules below. That it's the very path that you get with a least
-move of 0 is only tested.
+These are proved of every plan and schedule:
+- No parking position or point is past a stop, and the rotator can reach each one in time.
+- Passes are in order, and each runs from a rise to a set, or is marked as cut by the span. None is
+  missed, however short, provided that the search's bound on the satellite's motion is right.
+- Each point has the model's angles, and the formula's corrections for your frequencies.
+- Each point of a pass that the antenna won't be on is in a gap.
+- A gap that only misses points out of reach is blamed on a stop. If it borders on the pass's first or
+  last point, that's proved only of the step that finds gaps.
+- A request is refused, or a satellite left out, just when a number is out of range, the orbit is judged
+  too low, or the span is backward or isn't trusted.
 
-Proved of what `satpass_plan` returns:
-- **Stops and speed.** No parking position or point is past a stop. At its stated speeds, the rotator
-  can reach each parking position by rise, and each point from the one before.
-- **Passes.** They are in order, and each runs from a rise to a set, or else is marked as cut by an
-  end of the span. If the search's bound on the satellite's motion is right, each millisecond of the
-  span in which the model has the satellite up is in a pass, and it's up for all of each pass.
-- **Points.** A pass has one for each second. It has the model's angles for the request's elements and
-  station, and the formula's corrections for the request's frequency.
-- **Swings.** Suppose that some starting position can be reached in time, and lets the antenna be in
-  the window at every point where the stops allow that, without swinging around or turning over.
-  Then the planned path does so too. That covers a rotator that can't tilt high enough.
-- **The least move.** The first and last points are on the planned path. At each other point, a motor
-  is on it, or stays where it was, less than the least move away. The antenna is in a window wherever
-  that path is. If both motors can wait for every least move of a pass, without leaving a window or
-  moving too fast, they do. If either has to move sooner even once, as it may for a swing or at a
-  stop, it's only tested that the pass saves any moves.
-- **Gaps.** Each point at which the antenna is outside its window is in an announced gap. While it's
-  outside, its azimuth never goes one way and then back, though its elevation may. Each gap is within
-  its pass, and has a point at which the planned path is outside its window. That path can only be in
-  a window at the gap's ends.
-- **Blaming a stop.** A gap is beyond a stop if no position could have followed any point that it misses.
-  If the gap borders on the pass's first or last point, that's proved only of the step that finds gaps.
-- **Refusals.** A request is refused just when a number is outside its range or is NaN, the orbit is
-  judged too low, or the span is backward or outside `satpass_trusted_span`. No plan goes more than 14
-  days from the elements' epoch.
+These are proved of every plan, but in a schedule only of the steps that make a turn:
+- The planned path doesn't swing if some start that can be reached in time would follow all that's in
+  reach without swinging or flipping over.
+- A least move keeps each motor on that path or less than the least move from it, and loses no point
+  that's on the satellite.
 
-If no start can follow all that the stops allow, as when a motor is too slow, the rule on swings is
-mostly tested. Before the plan keeps a swing, it searches for a way to be on the satellite for as long
-without swinging or turning over. It's proved that this search never reports "none" when there is
-one. That the plan asks it about each start, and then follows its answer, is only tested.
+It's also proved that each gap in a plan has a point that the planned path misses. In a schedule, turns
+never overlap, each is on its satellite at least once, and none has a point from a run of 120 or more
+that are out of reach.
 
-Proved of what `satpass_schedule` returns:
-- **Turns.** They are in order and never overlap. No parking position or point is past a stop. The
-  rotator can reach each parking position in the whole seconds after the turn before, and each point
-  from the one before.
-- **Passes.** They are in order, and each runs from a rise to a set, or else is marked as cut. If the
-  search's bound is right, each millisecond of the span in which a satellite that isn't left out is up
-  is in one of its passes.
-- **Gaps.** Each point of each pass is in one of its gaps, unless one of its turns has the antenna in
-  the window then. That a pass gets its turns, and isn't just given a gap, is only tested. A stop is
-  blamed as in a plan.
-- **No idle antenna.** Each turn has the antenna in the window at one point at least. No turn has a
-  point from a run of 120 or more of its pass that are out of reach.
-- **Points.** A turn is an unbroken run of its pass's points, and ends at the last of them, or at set
-  if there are no more. They have the model's angles, and the corrections for that satellite's
-  downlink and uplink.
-- **Refusals.** A satellite is left out just when its elements or frequencies are refused, or the span
-  is outside `satpass_trusted_span`. The request is refused just when another number is outside its
-  range or is NaN, or the span is backward.
-
-Proved of the steps that make a schedule, and only tested of the whole:
-- A turn's planned path keeps the rule on swings. If the turn ends early for a more wanted one, that
-  holds for the points that it keeps.
-- A turn keeps the rule on the least move, as a pass does.
-- Adding a pass never changes or removes a turn that's already in the schedule.
-- A pass is cut into parts just at its runs of 120 or more points that are out of reach.
-
-Only tested:
-- That a least move changes no pass, gap, turn or parking position.
-- That adding a satellite to the end of the list changes nothing for those before it.
-- That a satellite gets all the turns that the rules on sharing give it, and no others. That includes a
-  short part, and a contact that's under way at the span's start. Random schedules are compared with a
-  slow model, which shares the code that plans one path. Also that a schedule lists no pass twice, and
-  that its gaps are no longer than what's lost.
-- That a span which runs past the takeover, as advised, leaves the most wanted pass time to park.
-- The orbit model, the angles and the corrections, and that "up" means above the station's horizon.
-  Whole plans are compared with a textbook version that shares no code with the library. It's the same
-  model, so that catches a slip, and not a fault of the model.
-- The bound on the satellite's motion, the 150 km limit, and how long elements are trusted within the
-  14 days.
-- That the windows lie within the tolerance, and that there's one between the stops whenever the
-  antenna could point within the tolerance from there.
-- How much of a pass is lost when a gap can't be avoided. In small worlds the plan is compared with
-  every possible path. There it finds a way with no gap when there is one, but a gap isn't always the
-  shortest. Near the zenith it has been 15 s longer with motors of 2° a second, and it can be minutes
-  longer at 0.1° a second. The same search chooses between a swing and turning over, so it may miss
-  a turn that's as good.
-- That an antenna with no time to park doesn't swing needlessly just after rise.
-- The cause of a gap that misses a point that's in reach, each pass's peak, the day that a pass is
-  followed beyond the span, which problem a refusal or a satellite that's left out is given, and the
-  callers in C.
-
-The proofs cover the calls that return. Overflow and indexes are checked at run time, where they
-aren't proved, and it's only tested that a good request doesn't fail such a check. Pointing is judged
-at each point, and not between them, where a low satellite can move by about a degree, and a very fast
-motor can be several degrees beyond the tolerance. The motors are taken to start and stop at once, so
-give a speed that allows for their ramps.
+These are only tested:
+- The orbit model, its bound on motion, its limits on height and age, and the Doppler formula are right.
+- The window lies within the tolerance, and isn't out of reach when the satellite could be pointed at.
+- The planned path is the one that a least move of 0 gives, and a least move changes no gap or turn. It
+  still saves moves in a pass where a motor has to move sooner.
+- A pass that no start can follow loses little time, and swings only if that gains some.
+- A satellite gets just the turns that the rules give it, and adding one to the end of the list changes
+  nothing for the others. A schedule lists no pass twice, and its gaps are no longer than what's lost.
+- Spans that overlap as advised leave the most wanted pass time to park.
+- The other causes of gaps, each pass's peak, how far it's followed beyond the span, and which problem is
+  given are right.
+- A good request doesn't fail a check at run time, such as one for overflow, and the callers in C work.

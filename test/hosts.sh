@@ -15,5 +15,9 @@ for demo in timetable controller share; do
   diff hosts/c/$demo.expected dist/$demo.txt
 done
 
+for demo in timetable share; do
+  if grep -vxFf README.md dist/$demo.txt; then echo "README.md doesn't show those lines of $demo"; exit 1; fi
+done
+
 compile limits
 dist/limits
