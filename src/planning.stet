@@ -67,6 +67,9 @@ pub fn make_plan(request: Request) -> List<Pass> fails Problem {
   Request { rotator, span, tolerance, least_move, .. } = request
   terms = Terms.new(rotator, request.antenna, span, tolerance, least_move, only_orbit: orbit)
 
+  // The claim's sky is worked out apart from this one, and is the same.
+  prove request.sky_for() returns claimed and identical(claimed, sky)
+
   planner = Planner { sky, frequency, terms }
   var passes = List<Pass>(), antenna = request.antenna, free_from = span.start
   times_up = search.passes(sky, span, orbit.trusted)

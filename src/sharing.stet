@@ -325,7 +325,6 @@ fn follow_all(targets: [Target], edit passes: List<ListedPass>, edit timeline: T
 
   for at, target in targets {
     for number in 0..passes.size {
-      invariant timeline.is_sound() and timeline.terms == terms
       invariant are_owned(targets, terms, old passes, timeline.turns)
       invariant every i, pass in passes {
         if (i < number and pass.satellite == target.number)

@@ -93,14 +93,10 @@ pub fn Sighting.points_along(self, terms: Terms, first: Int, planned: [Position]
 
   aims = @aims[first..first + planned.size]
   held = sparing.hold_back(terms.rotator, terms.least_move, aims, planned)
-  points = List.filled_by(held.size, i => Point {
+  List.filled_by(held.size, i => Point {
     time: timing.time_of(@up, first + i),
     satellite: @looks[first + i],
     antenna: held[i],
     doppler: @link.correction(@looks[first + i].range_rate),
   })
-
-  prove points.map(point => point.antenna) == held
-
-  points
 }

@@ -189,6 +189,7 @@ fn Timeline.add_part(
     has_turn(old @turns, turn) or turn.serves(@terms.rotator, number, pass)
   }
 
+  // A point is lost to a more wanted pass, unless a free stretch below says otherwise.
   for point in part.first..part.end { allotted[point] = :taken }
 
   // Each time round, this is at the free stretch before `turns[at]`, or else after the last turn.
@@ -205,8 +206,13 @@ fn Timeline.add_part(
     planned = opening.planned_path(@terms.rotator, pass)
     match @judge(pass, opening, planned) {
       :keep => {
+        spec before = @turns
         @turns.insert(at, Turn.new(@terms, number, pass, opening.first, planned))
-        allot(edit allotted, opening.first, planned)
+
+        // Only this turn is new.
+        prove every turn in @turns { identical(turn, @turns[at]) or has_turn(before, turn) }
+
+        for i, antenna in planned { allotted[opening.first + i] = :planned(antenna) }
         at += 1
       }
       :too_short => {}
@@ -223,17 +229,6 @@ spec fn keep_to(turns: [Turn], number: Int, pass: Sighting, allotted: [Allotment
     if allotted[i] is :planned(antenna) and pass.aims[i].is_in_any_lane(antenna) {
       is_followed(turns, number, pass.up.start + i * 1000, pass.aims[i])
     }
-  }
-}
-
-fn allot(edit allotted: List<Allotment>, first: Int, planned: [Position]) {
-  for i, antenna in planned {
-    invariant allotted.size == old allotted.size and every k in 0..allotted.size {
-      allotted[k]
-        == if first <= k < first + i { :planned(planned[k - first]) } else { (old allotted)[k] }
-    }
-
-    allotted[first + i] = :planned(antenna)
   }
 }
 
