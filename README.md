@@ -143,10 +143,10 @@ they are. [satpass.stet](satpass.stet) has the exact claims.
 
 These are proved of every plan and schedule:
 - No parking position or point is past a stop, and the rotator can reach each one in time.
-- Passes are in order, and each runs from a rise to a set, or is marked as cut by the span. None is
-  missed, however short, provided that the search's bound on the satellite's motion is right.
+- Passes are in order, and each runs from a rise to a set, or is marked as cut by the span. If the
+  search's bound on the satellite's motion is right, no pass is missed, unless its satellite is left out.
 - Each point has the model's angles, and the formula's corrections for your frequencies.
-- Each point of a pass that the antenna won't be on is in a gap.
+- Each point of a pass at which the antenna will be off the satellite is in a gap.
 - A gap that only misses points out of reach is blamed on a stop. If it borders on the pass's first or
   last point, that's proved only of the step that finds gaps.
 - A request is refused, or a satellite left out, just when a number is out of range, the orbit is judged
@@ -163,14 +163,17 @@ never overlap, each is on its satellite at least once, and none has a point from
 that are out of reach.
 
 These are only tested:
-- The orbit model, its bound on motion, its limits on height and age, and the Doppler formula are right.
-- The window lies within the tolerance, and isn't out of reach when the satellite could be pointed at.
+- The orbit model, its bound on motion, its limits on height and age, its test for being above the
+  horizon, and the Doppler formula are right.
+- The window lies within the tolerance. A point isn't out of reach if some position between the stops is
+  within the tolerance.
 - The planned path is the one that a least move of 0 gives, and a least move changes no gap or turn. It
   still saves moves in a pass where a motor has to move sooner.
-- A pass that no start can follow loses little time, and swings only if that gains some.
+- A pass that no start can follow has a gap only if every path does, and swings only if that gains time.
+  That's tested in small made-up worlds, and NOTES.md gives the exceptions.
 - A satellite gets just the turns that the rules give it, and adding one to the end of the list changes
   nothing for the others. A schedule lists no pass twice, and its gaps are no longer than what's lost.
 - Spans that overlap as advised leave the most wanted pass time to park.
-- The other causes of gaps, each pass's peak, how far it's followed beyond the span, and which problem is
-  given are right.
+- A gap's other causes, a pass's peak, how long it's followed beyond the span, and the problem that a
+  refusal gives are as NOTES.md says.
 - A good request doesn't fail a check at run time, such as one for overflow, and the callers in C work.
