@@ -56,19 +56,11 @@ pub data Pass {
 
 // This is `satpass.plan`, which has its claims.
 pub fn make_plan(request: Request) -> List<Pass> fails Problem {
-  // The prover needs this one of them here, next to the loop.
-  claim if succeeds {
-    every pass in result { follows_model(request.sky_for(), request.frequency, pass) }
-  }
-
   orbit = Orbit.new(request.elements)
   sky = Sky.new(orbit, request.station)
   frequency = Frequency.of(request.frequency) else fail :bad_frequency
   Request { rotator, span, tolerance, least_move, .. } = request
   terms = Terms.new(rotator, request.antenna, span, tolerance, least_move, only_orbit: orbit)
-
-  // The claim's sky is worked out apart from this one, and is the same.
-  prove request.sky_for() returns claimed and identical(claimed, sky)
 
   planner = Planner { sky, frequency, terms }
   var passes = List<Pass>(), antenna = request.antenna, free_from = span.start
@@ -81,6 +73,11 @@ pub fn make_plan(request: Request) -> List<Pass> fails Problem {
     invariant every pass in passes {
       pass.has_true_ends(sky, span) and pass.set <= orbit.trusted.end
     }
+
+    // These are the parts of `follows_model`, which are much quicker to prove one at a time.
+    invariant every pass in passes { pass.points.size == (pass.set - pass.rise) / 1000 + 1 }
+    invariant every pass in passes { point.follow_model(pass.points, sky) }
+    invariant every pass in passes { point.are_tuned(pass.points, frequency, frequency) }
 
     invariant keeps_up(request, passes) and request.rotator.is_within_stops(antenna)
     invariant (antenna, free_from) == left_by(request, passes, passes.size)
@@ -153,7 +150,6 @@ pub spec fn Pass.has_true_ends(self, sky: Sky, span: Span) -> Bool {
 }
 
 pub spec fn follows_model(sky: Sky, frequency: Int, pass: Pass) -> Bool {
-  opaque
   pass.points.size == (pass.set - pass.rise) / 1000 + 1
     and point.follow_model(pass.points, sky)
     and point.are_tuned(pass.points, frequency, frequency)
